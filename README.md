@@ -1,0 +1,2 @@
+# refont
+Replaces licensed fonts in flat OpenDocument templates. See SPEC.md.
