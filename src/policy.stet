@@ -1,0 +1,94 @@
+// Which fonts are licensed, and what may replace each of them.
+import unicode
+import ./charset { Charset }
+
+pub data Proposal { font: Text, charset: Charset }
+
+// A licensed font, and the replacements that are proposed for it, best first.
+pub data Rule { font: Text, proposals: List<Proposal> }
+
+pub type Policy { rules: Map<Text, Rule> }
+
+pub table Mistake   | message: Str {
+  no_equals_sign    | "expected LICENSED FONT = REPLACEMENT, ..."
+  empty_name        | "a font has no name"
+  listed_twice      | "this font already has a line"
+  proposes_licensed | "a replacement is itself licensed"
+}
+
+pub data BadLine { line_number: Int, mistake: Mistake }
+
+data Line { number: Int, font: Text, replacements: List<Text> }
+
+fn parse_line(number: Int, text: Str) -> Line {
+  (before, some(after)) = text.cut('=')
+    else fail BadLine { line_number: number, mistake: :no_equals_sign }
+  font = unicode.trim(before)
+  var replacements = List<Text>()
+  if not after.is_blank() {
+    for name in after.split(',') { replacements.push_unique(unicode.trim(name)) }
+  }
+
+  if font.is_empty() or replacements.has("") {
+    fail BadLine { line_number: number, mistake: :empty_name }
+  }
+
+  Line { number, font, replacements }
+}
+
+// Reads lines such as `Arial = Liberation Sans, Noto Sans`. A line that starts with # is a comment.
+pub fn Policy.parse<E>(text: Str, charset_of: fn(Str) -> Charset fails E) -> Policy {
+  var lines = Map<Text, Line>()
+  for index, content in text.trim_prefix("\u{feff}").lines() {
+    if content.is_blank() or content.trim().starts_with("#") { continue }
+    line = parse_line(index + 1, content)
+    key = unicode.name_key(line.font)
+    if lines.has(key) {
+      fail BadLine { line_number: line.number, mistake: :listed_twice }
+    }
+
+    lines[key] = line
+  }
+
+  var rules = Map<Text, Rule>()
+  for key, line in lines {
+    if line.replacements.any(font => lines.has(unicode.name_key(font))) {
+      fail BadLine { line_number: line.number, mistake: :proposes_licensed }
+    }
+
+    proposals = line.replacements.map(font => Proposal { font, charset: charset_of(font) })
+    rules[key] = Rule { font: line.font, proposals }
+  }
+
+  Policy { rules }
+}
+
+// Returns none if the font isn't licensed. Office programs ignore the case of a font's name.
+pub fn Policy.rule_for(self, font: Str) -> read Rule? { @rules.get(unicode.name_key(font)) }
+
+pub fn Rule.allows(self, font: Str, text: [Char]) -> Bool {
+  claim result == any proposal in @proposals {
+    proposal.font == font and every char in text { proposal.charset.has(char) }
+  }
+
+  @proposals.any(proposal => proposal.font == font and proposal.charset.covers(text))
+}
+
+// The proposed fonts that have every character of the text, best first.
+pub fn Rule.fonts_for(self, text: [Char]) -> List<Text> {
+  claim every font in result { @allows(font, text) }
+  claim result.is_empty() == not @proposals.any(proposal => proposal.charset.covers(text))
+
+  @proposals.filter_map(proposal => if proposal.charset.covers(text) {
+    some(copy proposal.font)
+  } else {
+    none
+  })
+}
+
+// The characters that the closest proposal lacks. With no proposals, there are none to report.
+pub fn Rule.missing_from(self, text: [Char]) -> List<Char> {
+  distinct = Set.of(text).keys()
+  gaps = @proposals.map(proposal => distinct.filter(char => not proposal.charset.has(char)))
+  gaps.min_by(gap => gap.size) else []
+}
