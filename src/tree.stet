@@ -1,0 +1,76 @@
+// An XML document that can be edited. A node keeps its Id through every edit.
+import ./etree { Content, ElementTree, Item }
+
+pub type Id = index of Tree.nodes
+pub data Node { content: Content, children: List<Id> = [] }
+
+// `top` has the root element, and any comments around it.
+pub type Tree { nodes: List<Node>, top: List<Id> }
+
+pub fn Tree.parse(source: [u8]) -> Tree {
+  var tree = Tree { nodes: [], top: [] }, path = List<Id>()
+  items = ElementTree.parse(source)
+  for item in take items {
+    path.truncate(item.depth)
+    id = tree.add(Node { content: take item.content })
+    if path.last() is some(parent) {
+      tree.nodes[parent].children.push(id)
+    } else {
+      tree.top.push(id)
+    }
+
+    path.push(id)
+  }
+
+  tree
+}
+
+pub fn Tree.serialize(self) -> List<u8> {
+  var items = List<Item>()
+  for id in @top { @flatten(id, 0, edit items) }
+  ElementTree.serialize(items)
+}
+
+fn Tree.flatten(self, id: Id, depth: Size, edit items: List<Item>) {
+  items.push(Item { depth, content: @nodes[id].content })
+  for child in @children(id) { @flatten(child, depth + 1, edit items) }
+}
+
+pub fn Tree.root(self) -> Id {
+  @top.first_where(id => @is_element(id)) else panic("well-formed XML has a root")
+}
+
+pub fn Tree.is_element(self, id: Id) -> Bool { @nodes[id].content is :element(_, _) }
+
+// An element's name. Any other node's is empty.
+pub fn Tree.name(self, id: Id) -> Str {
+  if @nodes[id].content is :element(name, _) { name } else { "" }
+}
+
+// What a text node says.
+pub fn Tree.text(self, id: Id) -> Str? {
+  :text(text) = @nodes[id].content else return none
+  text
+}
+
+pub fn Tree.attribute(self, id: Id, name: Str) -> Str? {
+  from self
+
+  :element(_, attributes) = @nodes[id].content else return none
+  try attributes.get(name)
+}
+
+pub fn Tree.children(self, id: Id) -> [Id] { @nodes[id].children }
+
+pub fn Tree.child(self, id: Id, name: Str) -> Id? {
+  @children(id).first_where(child => @name(child) == name)
+}
+
+pub fn Tree.children_named(self, id: Id, name: Str) -> List<Id> {
+  @children(id).filter(child => @name(child) == name)
+}
+
+fn Tree.add(edit self, take node: Node) -> Id {
+  @nodes.push(node)
+  Id.at(@nodes, @nodes.size - 1)
+}
