@@ -21,3 +21,68 @@ pub table characters_of(font: Str) -> Str {
 pub fn parse_policy(text: Str = policy_text) -> Policy {
   Policy.parse(text, font => Charset.parse(characters_of(font)))
 }
+
+const namespaces = [
+  ("office", "office"),
+  ("style", "style"),
+  ("text", "text"),
+  ("table", "table"),
+  ("draw", "drawing"),
+  ("fo", "xsl-fo-compatible"),
+  ("svg", "svg-compatible"),
+  ("form", "form"),
+  ("chart", "chart"),
+  ("presentation", "presentation"),
+]
+
+// The parts of a flat OpenDocument file.
+pub data Sample {
+  kind: Text = "text",
+  faces: Text = "",
+  styles: Text = "",
+  automatic: Text = "",
+  master: Text = "",
+  body: Text = "",
+}
+
+pub fn Sample.xml(self) -> Text {
+  declared = namespaces.map(
+    ((prefix, name)) => "xmlns:{prefix}='urn:oasis:names:tc:opendocument:xmlns:{name}:1.0'"
+  )
+  """
+    <office:document {declared.join(" ")}>
+    <office:font-face-decls>{@faces}</office:font-face-decls>
+    <office:styles>{@styles}</office:styles>
+    <office:automatic-styles>{@automatic}</office:automatic-styles>
+    <office:master-styles>{@master}</office:master-styles>
+    <office:body><office:{@kind}>{@body}</office:{@kind}></office:body>
+    </office:document>
+    """
+}
+
+pub fn face(name: Str, family: Str) -> Text {
+  "<style:font-face style:name='{name}' svg:font-family=\"{family}\"/>"
+}
+
+// The text property that names a western font.
+pub fn in_font(name: Str) -> Text { "style:font-name='{name}' " }
+
+pub fn default_style(family: Str, properties: Str) -> Text {
+  "<style:default-style style:family='{family}'>{text_properties(properties)}</style:default-style>"
+}
+
+pub fn style(
+  family: Str,
+  name: Str,
+  properties: Str = "",
+  parent: Str = "",
+  inside: Str = "",
+) -> Text {
+  inherits = if parent.is_empty() { "" } else { "style:parent-style-name='{parent}'" }
+  content = inside + text_properties(properties)
+  "<style:style style:family='{family}' style:name='{name}' {inherits}>{content}</style:style>"
+}
+
+pub fn text_properties(properties: Str) -> Text {
+  if properties.is_empty() { "" } else { "<style:text-properties {properties}/>" }
+}

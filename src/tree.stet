@@ -60,6 +60,11 @@ pub fn Tree.attribute(self, id: Id, name: Str) -> Str? {
   try attributes.get(name)
 }
 
+pub fn Tree.attributes(self, element: Id) -> read Map<Text, Text> {
+  :element(_, attributes) = @nodes[element].content else panic("only an element has attributes")
+  attributes
+}
+
 pub fn Tree.children(self, id: Id) -> [Id] { @nodes[id].children }
 
 pub fn Tree.child(self, id: Id, name: Str) -> Id? {

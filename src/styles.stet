@@ -1,0 +1,146 @@
+// A document's styles, and what a stack of them makes of a piece of text.
+import ./script { Script }
+import ./tree { Id, Tree }
+
+// The styles that apply to some text. An earlier one overrides a later one.
+pub type Chain = List<Id>
+
+// An automatic style is how OpenDocument stores local formatting. The others are shared.
+pub data Layer { style: Id, is_automatic: Bool }
+
+pub data Format {
+  script: Script,
+  font: Text?,          // This is none if no style names one.
+  layers: List<Layer>,  // The chain, as far as the style that names the font.
+  look: Text,           // All the chain's other text properties, such as size and emphasis.
+}
+
+pub type BadStyle = inherits_from_itself(Text) | defined_twice(Text)
+
+data StyleName { family: Text, name: Text }
+
+pub type Styles {
+  pub readonly faces: Map<Text, Text> = Map(),  // The font that each declaration stands for.
+  common: Map<StyleName, List<Id>> = Map(),
+  automatic: Map<StyleName, List<Id>> = Map(),
+  automatic_ids: Set<Id> = Set(),
+  defaults: Map<Text, Id> = Map(),
+}
+
+// The entries in one section of a document, such as office:styles.
+pub fn section(tree: Tree, document: Id, name: Str) -> List<Id> {
+  tree.children_named(document, name).flat_map(id => copy tree.children(id))
+}
+
+fn name_of(tree: Tree, style: Id) -> StyleName? {
+  if tree.name(style) != "style:style" { return none }
+  family = try tree.attribute(style, "style:family")
+  StyleName { family, name: try tree.attribute(style, "style:name") }
+}
+
+pub fn Styles.of(tree: Tree, document: Id) -> Styles {
+  var styles = Styles {}
+  for face in section(tree, document, "office:font-face-decls") {
+    name = tree.attribute(face, "style:name") else continue
+    styles.faces[name] = first_family(tree.attribute(face, "svg:font-family") else name)
+  }
+
+  for style in section(tree, document, "office:styles") {
+    if name_of(tree, style) is some(name) { styles.common.get_or_insert(name, []).push(style) }
+    if tree.name(style) == "style:default-style"
+        and tree.attribute(style, "style:family") is some(family) {
+      styles.defaults[family] = style
+    }
+  }
+
+  for style in section(tree, document, "office:automatic-styles") {
+    name = name_of(tree, style) else continue
+    styles.automatic.get_or_insert(name, []).push(style)
+    _ = styles.automatic_ids.add(style)
+  }
+
+  styles
+}
+
+// The font that a list such as `'Times New Roman', serif` asks for. The rest are fallbacks.
+fn first_family(list: Str) -> Text {
+  trimmed = list.trim()
+  name = if trimmed.strip_prefix("'") is some(rest) {
+    rest.cut('\'').0
+  } else if trimmed.strip_prefix("\"") is some(rest) {
+    rest.cut('"').0
+  } else {
+    trimmed.cut(',').0
+  }
+
+  name.cut(';').0.trim()
+}
+
+// The named style and its ancestors. As in office programs, one that isn't defined does nothing.
+pub fn Styles.chain(self, tree: Tree, family: Str, name: Str?) -> Chain {
+  var chain = Chain()
+  var key = StyleName { family, name: name else return chain }
+  loop {
+    // Only a common style can be a parent.
+    defined = if chain.is_empty() and @automatic.has(key) {
+      @automatic.get(key)
+    } else {
+      @common.get(key)
+    }
+
+    [style] = (defined else return chain) else fail BadStyle.defined_twice(key.name)
+    if chain.has(style) { fail BadStyle.inherits_from_itself(key.name) }
+    chain.push(style)
+    key.name = tree.attribute(style, "style:parent-style-name") else return chain
+  }
+}
+
+pub fn Styles.default_for(self, family: Str) -> Chain {
+  if @defaults.get(family) is some(style) { [style] } else { [] }
+}
+
+// The font that an element such as style:text-properties names.
+pub fn Styles.font_in(self, tree: Tree, properties: Id, script: Script) -> Text? {
+  if tree.attribute(properties, script.name_attribute) is some(name) and not name.is_empty() {
+    return @faces.get(name) else first_family(name)
+  }
+
+  font = first_family(try tree.attribute(properties, script.family_attribute))
+  if font.is_empty() { none } else { font }
+}
+
+fn Styles.font_set_by(self, tree: Tree, style: Id, script: Script) -> Text? {
+  @font_in(tree, try tree.child(style, "style:text-properties"), script)
+}
+
+fn names_font(attribute: Str) -> Bool {
+  Script.all.any(
+    script => [script.name_attribute, script.family_attribute, script.encoding_attribute].has(
+      attribute
+    )
+  )
+}
+
+// Overridden values are listed too, since a size such as 120% depends on them.
+fn look_of(tree: Tree, chain: [Id]) -> Text {
+  var look = ""
+  for style in chain {
+    properties = tree.child(style, "style:text-properties") else continue
+    for name, value in tree.attributes(properties) {
+      if not names_font(name) and not name.starts_with("xmlns") { look.add("{name}={value};") }
+    }
+  }
+
+  look
+}
+
+pub fn Styles.resolve(self, tree: Tree, chain: [Id], script: Script) -> Format {
+  var format = Format { script, font: none, layers: [], look: look_of(tree, chain) }
+  for style in chain {
+    format.layers.push_unique(Layer { style, is_automatic: @automatic_ids.has(style) })
+    format.font = @font_set_by(tree, style, script)
+    if format.font is not none { break }
+  }
+
+  format
+}
