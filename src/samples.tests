@@ -86,3 +86,11 @@ pub fn style(
 pub fn text_properties(properties: Str) -> Text {
   if properties.is_empty() { "" } else { "<style:text-properties {properties}/>" }
 }
+
+pub fn paragraph(style_name: Str, content: Str) -> Text {
+  "<text:p text:style-name='{style_name}'>{content}</text:p>"
+}
+
+pub fn span(style_name: Str, content: Str) -> Text {
+  "<text:span text:style-name='{style_name}'>{content}</text:span>"
+}

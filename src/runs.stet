@@ -1,0 +1,215 @@
+// Finds all the text that a document shows, and the styles that decide its fonts.
+import ./script { Script }
+import ./styles { Chain, Format, Styles }
+import ./tree { Id, Tree }
+
+// Neighboring children of one element, which a new span could go around.
+pub data Stretch { parent: Id, start: Size, end: Size }
+
+// The characters of one script, in a stretch of text whose styles don't change. Text that can be
+// shown in several ways, as a link is before and after a visit, has a run for each.
+pub data Run {
+  text: List<Char>,
+  format: Frozen<Format>,
+  stretch: Stretch?,  // This is none if the text can't be given a span.
+}
+
+// The chains that text in some place may be shown with. Usually there's just one.
+type Alternatives = List<Chain>
+
+fn stacked(upper: [Chain], lower: [Chain]) -> Alternatives {
+  var chains = Alternatives()
+  for top in upper {
+    for bottom in lower { chains.push_unique(top + bottom) }
+  }
+
+  chains
+}
+
+// What surrounds a paragraph, or the text in one.
+data Context { chains: Alternatives }
+
+// The character styles around a place in a paragraph, before and after its link is visited.
+data Spans { unvisited: Chain = [], visited: Chain = [] }
+
+fn Spans.over(self, context: Context) -> Alternatives {
+  stacked([@unvisited, @visited], context.chains)
+}
+
+// What carries over from one character of a paragraph to the next.
+data Flow { script: Script = :western, skips_space: Bool = true }
+
+// The characters that a stretch shows.
+type Glyphs = Map<Script, List<Char>>
+
+fn Flow.show(edit self, char: Char, edit glyphs: Glyphs) {
+  @script = @script.followed_by(char)
+  @skips_space = false
+  glyphs.get_or_insert(@script, []).push(char)
+}
+
+// XML's white space shows as one space, or as nothing at the start of a paragraph.
+fn Flow.show_text(edit self, text: Str, edit glyphs: Glyphs) {
+  for char in text.chars {
+    if char is not ' ' | '\t' | '\n' | '\r' {
+      @show(char, edit glyphs)
+    } else if not @skips_space {
+      @show(' ', edit glyphs)
+      @skips_space = true
+    }
+  }
+}
+
+type Reader {
+  tree: read Tree,
+  styles: Styles,
+  formats: Map<(Chain, Script), Frozen<Format>> = Map(),
+  runs: List<Run> = [],
+}
+
+pub fn find(tree: Tree, document: Id) -> List<Run> {
+  var reader = Reader { tree, styles: Styles.of(tree, document) }
+  for part in tree.children(document) {
+    // Headers and footers are among the master styles.
+    if tree.name(part) is "office:master-styles" | "office:body" {
+      reader.read_block(part, reader.page())
+    }
+  }
+
+  take reader.runs
+}
+
+fn Reader.page(self) -> Context { Context { chains: [@styles.default_for("paragraph")] } }
+
+// The chain of the style that one of an element's attributes names.
+fn Reader.named(self, id: Id, attribute: Str, family: Str) -> Chain {
+  @styles.chain(@tree, family, @tree.attribute(id, attribute))
+}
+
+// An element's own style overrides its classes, and a later class overrides an earlier one.
+fn Reader.classes(self, id: Id, family: Str) -> Chain {
+  names = (@tree.attribute(id, "text:class-names") else return []).words().list()
+  names.reversed().flat_map(name => @styles.chain(@tree, family, name))
+}
+
+fn Reader.add_runs(edit self, glyphs: Glyphs, chains: [Chain], stretch: Stretch?) {
+  for script, text in glyphs {
+    formats = chains.map(chain => @format_of(chain, script))
+
+    // A span's font would hold in every alternative, so it can't be used where their fonts differ.
+    is_one_font = formats.all(format => format.font == formats[0].font)
+    for format in formats {
+      @runs.push(Run { text, format, stretch: if is_one_font { stretch } else { none } })
+    }
+  }
+}
+
+fn Reader.format_of(edit self, chain: Chain, script: Script) -> Frozen<Format> {
+  key = (copy chain, script)
+  if not @formats.has(key) {
+    @formats[key] = Frozen.of(@styles.resolve(@tree, chain, script))
+  }
+
+  @formats[key]
+}
+
+fn Reader.read_block(edit self, id: Id, context: Context) {
+  match @tree.name(id) {
+    "text:p" | "text:h" => @read_paragraph(id, context)
+    else => @read_blocks_in(id, context)
+  }
+}
+
+fn Reader.read_blocks_in(edit self, parent: Id, context: Context) {
+  for child in copy @tree.children(parent) { @read_block(child, context) }
+}
+
+fn Reader.read_paragraph(edit self, id: Id, around: Context) {
+  var own = [@named(id, "text:style-name", "paragraph")].list()
+  conditional = @named(id, "text:cond-style-name", "paragraph")
+  if not conditional.is_empty() { own.push(conditional) }
+
+  context = Context { chains: stacked(stacked(own, [@classes(id, "paragraph")]), around.chains) }
+  var flow = Flow {}
+  @read_inline(id, Spans {}, context, edit flow)
+}
+
+fn may_hold_spans(name: Str) -> Bool {
+  name is "text:p" | "text:h" | "text:span" | "text:a" | "text:meta" | "text:meta-field"
+    | "text:ruby-base"
+}
+
+// Whether a node is text or something that goes along with it, such as a field, a tab or a
+// bookmark.
+fn Reader.continues_stretch(self, id: Id) -> Bool {
+  name = @tree.name(id)
+  if may_hold_spans(name)
+      or name is "text:ruby" | "text:ruby-text" | "text:note"
+      or name.starts_with("draw:") {
+    return false
+  }
+
+  name.starts_with("text:") or not @tree.children(id).any(child => @tree.is_element(child))
+}
+
+fn Reader.read_inline(edit self, parent: Id, spans: Spans, context: Context, edit flow: Flow) {
+  children = copy @tree.children(parent)
+  takes_span = may_hold_spans(@tree.name(parent))
+  var start: Size = 0
+  while start < children.size {
+    var end = start, glyphs = Glyphs()
+    while end < children.size and @continues_stretch(children[end]) {
+      @show(children[end], edit flow, edit glyphs)
+      end += 1
+    }
+
+    stretch: Stretch? = if takes_span { Stretch { parent, start, end } } else { none }
+    @add_runs(glyphs, spans.over(context), stretch)
+    if children.get(end) is some(next) { @read_nested(next, spans, context, edit flow) }
+    start = end + 1
+  }
+}
+
+fn Reader.read_nested(edit self, id: Id, spans: Spans, context: Context, edit flow: Flow) {
+  name = @tree.name(id)
+  if name is "text:span" | "text:a" | "text:ruby-text" {
+    own = @named(id, "text:style-name", "text") + @classes(id, "text")
+    visited = @named(id, "text:visited-style-name", "text")
+    inner = Spans {
+      unvisited: own + spans.unvisited,
+      visited: if visited.is_empty() { own + spans.visited } else { visited + spans.visited },
+    }
+
+    @read_inline(id, inner, context, edit flow)
+  } else if name is "text:p" | "text:h" | "text:note" | "office:annotation"
+      or name.starts_with("draw:") {
+    // What's anchored in a paragraph doesn't inherit its styles.
+    @read_block(id, @page())
+  } else {
+    @read_inline(id, spans, context, edit flow)
+  }
+}
+
+// The attributes in which a field keeps the other texts that it can show.
+table other_values(field: Str) -> List<Text> {
+  "text:conditional-text" => ["text:string-value-if-true", "text:string-value-if-false"]
+  "text:hidden-text"      => ["text:string-value"]
+  "text:label"            => ["text:value"]  // This is one choice in a drop-down field.
+  else                    => []
+}
+
+fn Reader.show(self, id: Id, edit flow: Flow, edit glyphs: Glyphs) {
+  if @tree.text(id) is some(text) { return flow.show_text(text, edit glyphs) }
+  match @tree.name(id) {
+    "text:s" => flow.show(' ', edit glyphs)
+    "text:tab" | "text:line-break" => flow.skips_space = false
+    "text:script" | "text:number" | "office:event-listeners" => {}
+    else => {
+      for attribute in other_values(@tree.name(id)) {
+        if @tree.attribute(id, attribute) is some(text) { flow.show_text(text, edit glyphs) }
+      }
+
+      for child in @tree.children(id) { @show(child, edit flow, edit glyphs) }
+    }
+  }
+}

@@ -1,0 +1,63 @@
+import ./samples { Sample, default_style, in_font, paragraph, span, style }
+
+// Each run of a document, as FONT:text.
+fn runs_in(sample: Sample) -> List<Text> {
+  tree = Tree.parse(sample.xml())
+  find(tree, tree.root())
+    .map(run => "{run.format.font else "none"}:{run.text.map(char => "{char}").join("")}")
+}
+
+// A document in which the styles P, Q, S and T each name a font that's called the same.
+fn with_body(body: Str) -> Sample {
+  styles = default_style("paragraph", in_font("Default") + "style:font-name-asian='Asian'")
+    + ["P", "Q"].map(name => style("paragraph", name, in_font(name))).join("")
+    + ["S", "T"].map(name => style("text", name, in_font(name))).join("")
+    + style("text", "Bold", "fo:font-weight='bold'")
+  Sample { styles, body }
+}
+
+fn runs_of(content: Str) -> List<Text> { runs_in(with_body(paragraph("P", content))) }
+
+test "character styles override the paragraph's, which overrides the default" {
+  expect runs_in(with_body("<text:h>a</text:h>")) == ["Default:a"]
+  expect runs_of("a" + span("S", "b" + span("T", "c") + span("Bold", "d")) + span("Bold", "e"))
+    == ["P:a", "S:b", "T:c", "S:d", "P:e"]
+  expect runs_of("<text:span text:class-names='S T'>a</text:span>") == ["T:a"]
+}
+
+test "a style with no text of its own has no run" {
+  expect runs_of("<text:tab/><text:line-break/><text:bookmark/>").is_empty()
+  expect runs_of("\n   " + span("S", "a ") + "\n") == ["S:a "]
+}
+
+test "spaces that show are text" {
+  expect runs_of(span("S", "a") + " \n " + span("S", "b")) == ["S:a", "P: ", "S:b"]
+  expect runs_of("<text:s/>") == ["P: "]
+}
+
+test "a run goes on through fields, tabs and bookmarks" {
+  expect runs_of("a<text:tab/><text:date>b</text:date><!-- x --><text:bookmark/>c") == ["P:abc"]
+  expect runs_of("<text:drop-down><text:label text:value='x'/>y</text:drop-down>") == ["P:xy"]
+  expect runs_of("<text:conditional-text text:string-value-if-false='x'>y</text:conditional-text>")
+    == ["P:xy"]
+  expect runs_of("<text:script>code</text:script><text:toc-mark text:string-value='x'/>").is_empty()
+}
+
+test "each script has its own font, and a space follows the character before it" {
+  expect runs_of("a中 b文" + span("S", " c")) == ["P:ab", "Asian:中 文", "Asian: ", "S:c"]
+}
+
+test "text that can be shown in two styles has a run for each" {
+  expect runs_of("<text:a text:style-name='S' text:visited-style-name='T'>a</text:a>")
+    == ["S:a", "T:a"]
+  expect runs_in(with_body("<text:p text:style-name='P' text:cond-style-name='Q'>a</text:p>"))
+    == ["P:a", "Q:a"]
+}
+
+test "headers are read, and metadata isn't" {
+  comment = "<office:annotation><creator>Ann</creator><text:p>b</text:p></office:annotation>"
+  master =
+    "<style:master-page><style:header>{paragraph("Q", "top")}</style:header></style:master-page>"
+  expect runs_in(Sample { ..with_body(paragraph("P", "a{comment}c")), master })
+    == ["Q:top", "P:a", "Default:b", "P:c"]
+}
