@@ -1,0 +1,73 @@
+// What becomes of each run, once the styles have been given their new fonts. The claims here hold
+// however those fonts were chosen.
+import ./policy { Policy }
+import ./runs { Run }
+import ./script { Script }
+import ./tree { Id }
+
+// The place where a style names its font for one script.
+pub data Slot { style: Id, script: Script }
+pub type StyleFonts = Map<Slot, Text>
+
+// A licensed font that has to stay on some text, and what its closest proposal lacks for that text.
+pub data Blocker { font: Text, missing: List<Char> }
+
+pub type Fate = not_licensed | inherits(Text) | gets_span(Text) | blocked(Blocker)
+
+fn inherited_font(run: Run, fonts: StyleFonts) -> Text? {
+  for layer in run.format.layers {
+    if fonts.get(Slot { style: layer.style, script: run.format.script }) is some(font) {
+      return font
+    }
+  }
+
+  none
+}
+
+pub fn fate_of(run: Run, policy: Policy, fonts: StyleFonts) -> Fate {
+  claim if run.format.font is some(before) and policy.rule_for(before) is some(rule) {
+    match result {
+      :not_licensed => false
+      :inherits(font) => rule.allows(font, run.text)
+      :gets_span(font) => rule.allows(font, run.text) and run.stretch is not none
+      :blocked(blocker) => blocker.font == rule.font
+        and (run.stretch is none
+          or not rule.proposals.any(proposal => proposal.charset.covers(run.text)))
+    }
+  } else {
+    result is :not_licensed
+  }
+
+  before = run.format.font else return :not_licensed
+  rule = policy.rule_for(before) else return :not_licensed
+  if inherited_font(run, fonts) is some(font) and rule.allows(font, run.text) {
+    return :inherits(font)
+  }
+
+  fitting = rule.fonts_for(run.text)
+  if run.stretch is not none and fitting.first() is some(font) { return :gets_span(font) }
+  :blocked(Blocker { font: rule.font, missing: rule.missing_from(run.text) })
+}
+
+pub spec fn is_set_in(run: Run, policy: Policy, licensed_font: Str) -> Bool {
+  run.format.font is some(font)
+    and policy.rule_for(font) is some(rule)
+    and rule.font == licensed_font
+}
+
+// There's a blocker for each run that can't be converted.
+pub fn blockers(runs: [Run], policy: Policy, fonts: StyleFonts) -> List<Blocker> {
+  // Only a font that's on some text can block a template.
+  claim every blocker in result {
+    any run in runs { is_set_in(run, policy, blocker.font) }
+  }
+
+  claim result.is_empty() == every run in runs { fate_of(run, policy, fonts) is not :blocked(_) }
+
+  var found = List<Blocker>()
+  for run in runs {
+    if fate_of(run, policy, fonts) is :blocked(blocker) { found.push(blocker) }
+  }
+
+  found
+}
