@@ -1,6 +1,6 @@
 // What becomes of each run, once the styles have been given their new fonts. The claims here hold
 // however those fonts were chosen.
-import ./policy { Policy }
+import ./policy { Policy, Rule }
 import ./runs { Run }
 import ./script { Script }
 import ./tree { Id }
@@ -13,6 +13,13 @@ pub type StyleFonts = Map<Slot, Text>
 pub data Blocker { font: Text, missing: List<Char> }
 
 pub type Fate = not_licensed | inherits(Text) | gets_span(Text) | blocked(Blocker)
+
+// Returns none if the run isn't in a licensed font.
+pub fn rule_of(run: Run, policy: Policy) -> read Rule? {
+  from policy
+
+  policy.rule_for(try run.format.font)
+}
 
 fn inherited_font(run: Run, fonts: StyleFonts) -> Text? {
   for layer in run.format.layers {
@@ -38,8 +45,7 @@ pub fn fate_of(run: Run, policy: Policy, fonts: StyleFonts) -> Fate {
     result is :not_licensed
   }
 
-  before = run.format.font else return :not_licensed
-  rule = policy.rule_for(before) else return :not_licensed
+  rule = rule_of(run, policy) else return :not_licensed
   if inherited_font(run, fonts) is some(font) and rule.allows(font, run.text) {
     return :inherits(font)
   }

@@ -1,0 +1,212 @@
+// Chooses the styles' new fonts, so that few runs need a local override.
+//
+// Character styles cut across the tree of paragraph styles, so the true minimum is a set cover
+// problem. This search changes one style at a time for as long as that helps, and looks one step
+// further for the styles that named a licensed font.
+import ./plan { Slot, StyleFonts }
+import ./policy { Policy }
+import ./runs { Run }
+
+data Cost { blocked_runs: Int = 0, overrides: Int = 0, overridden_characters: Int = 0 }
+
+fn Cost.add(edit self, other: Cost) {
+  @blocked_runs += other.blocked_runs
+  @overrides += other.overrides
+  @overridden_characters += other.overridden_characters
+}
+
+// What it costs to give a slot one of its options.
+data Trial { option: Size, cost: Cost }
+
+fn Trial.beats(self, other: Trial) -> Bool {
+  if @cost.blocked_runs != other.cost.blocked_runs {
+    return @cost.blocked_runs < other.cost.blocked_runs
+  }
+
+  // A form may have more check boxes than sentences, but its body style shouldn't get a symbol
+  // font.
+  if @cost.overridden_characters > other.cost.overridden_characters { return false }
+  (@cost.overrides, @option) < (other.cost.overrides, other.option)
+}
+
+// Whether a slot named a licensed font, or inherited one, in a shared or an automatic style.
+type Role = owner | shared_heir | automatic_heir
+
+// A slot whose font may be changed. An heir's first option is none, which is to go on inheriting.
+data Choice {
+  slot: Slot,
+  role: Role,
+  depth: Int,  // How far it is from an owner.
+  options: List<Text?>,
+  groups: List<Size> = [],
+}
+
+// Runs that have the same choices, nearest first, and that the same fonts fit.
+data Group { choices: List<Size>, fonts: List<Text>, cost_if_unfit: Cost = Cost {} }
+
+type Search { choices: List<Choice> = [], groups: List<Group> = [] }
+
+// The option that's picked for each choice.
+type Picks = List<Size>
+
+fn slots_of(run: Run) -> List<Slot> {
+  run.format.layers.map(layer => Slot { style: layer.style, script: run.format.script })
+}
+
+fn Search.new(runs: [Run], policy: Policy) -> Search {
+  // A new font in one of these slots would change text that isn't in a licensed font.
+  var untouchable = Set<Slot>()
+  for run in runs {
+    if plan.rule_of(run, policy) is none { untouchable.extend(slots_of(run)) }
+  }
+
+  var search = Search {}
+  var choice_at = Map<Slot, Size>()
+  var group_at = Map<(List<Size>, List<Text>), Size>()
+  for run in runs {
+    rule = plan.rule_of(run, policy) else continue
+    fonts = rule.fonts_for(run.text)
+    if fonts.is_empty() { continue }
+
+    slots = slots_of(run)
+    var choices = List<Size>()
+    for at, slot in slots {
+      if untouchable.has(slot) { continue }
+      if not choice_at.has(slot) {
+        choice_at[slot] = search.choices.size
+        search.choices.push(
+          Choice.new(slot, slots.size - 1 - at, run.format.layers[at].is_automatic)
+        )
+      }
+
+      choices.push(choice_at[slot])
+    }
+
+    key = (copy choices, copy fonts)
+    if not group_at.has(key) {
+      group_at[key] = search.groups.size
+      search.add_group(Group { choices, fonts }, rule)
+    }
+
+    search.groups[group_at[key]].cost_if_unfit.add(cost_if_unfit(run))
+  }
+
+  search
+}
+
+fn Choice.new(slot: Slot, depth: Int, is_automatic: Bool) -> Choice {
+  if depth == 0 { return Choice { slot, role: :owner, depth, options: [] } }
+  Choice {
+    slot,
+    role: if is_automatic { :automatic_heir } else { :shared_heir },
+    depth,
+    options: [none],
+  }
+}
+
+fn cost_if_unfit(run: Run) -> Cost {
+  if run.stretch is none { return Cost { blocked_runs: 1 } }
+  Cost { overrides: 1, overridden_characters: run.text.size }
+}
+
+fn Search.add_group(edit self, take group: Group, rule: policy.Rule) {
+  for choice in group.choices {
+    @choices[choice].groups.push(@groups.size)
+    for proposal in rule.proposals { @choices[choice].options.push_unique(proposal.font) }
+  }
+
+  @groups.push(group)
+}
+
+fn Search.fits(self, group: Group, picks: [Size]) -> Bool {
+  for choice in group.choices {
+    if @choices[choice].options[picks[choice]] is some(font) { return group.fonts.has(font) }
+  }
+
+  panic("a group's last choice is its owner, which always has a font")
+}
+
+fn Search.cost_of(self, groups: [Size], picks: [Size]) -> Cost {
+  var cost = Cost {}
+  for group in groups {
+    if not @fits(@groups[group], picks) { cost.add(@groups[group].cost_if_unfit) }
+  }
+
+  cost
+}
+
+fn Search.trial(self, choice: Size, picks: [Size]) -> Trial {
+  var cost = @cost_of(@choices[choice].groups, picks)
+
+  // A font that's added to an automatic style is a local override too.
+  if @choices[choice].role == :automatic_heir and picks[choice] > 0 { cost.overrides += 1 }
+  Trial { option: picks[choice], cost }
+}
+
+// Changes these choices one at a time, until no such change helps.
+fn Search.settle(self, choices: [Size], edit picks: Picks) {
+  var has_changed = true
+  while has_changed {
+    has_changed = false
+    for choice in choices {
+      var best = @trial(choice, picks)
+      for option in 0..@choices[choice].options.size {
+        picks[choice] = option
+        trial = @trial(choice, picks)
+        if trial.beats(best) {
+          best = trial
+          has_changed = true
+        }
+      }
+
+      picks[choice] = best.option
+    }
+  }
+}
+
+// Those of the choices that have a role, with the most general first.
+fn Search.having(self, role: Role, choices: [Size]) -> List<Size> {
+  choices
+    .filter(choice => @choices[choice].role == role)
+    .sorted_by(choice => @choices[choice].depth)
+}
+
+// Tries each font for an owner, and lets the shared styles below it make up for what that lacks.
+fn Search.look_ahead(self, owner: Size, edit picks: Picks) {
+  owned = @choices[owner].groups
+  if @cost_of(owned, picks) == Cost {} { return }
+
+  heirs = @having(:shared_heir, Set.of(owned.flat_map(group => copy @groups[group].choices)).keys())
+  affected = Set.of(owned + heirs.flat_map(heir => copy @choices[heir].groups)).keys()
+  start = copy picks
+  var best = Trial { option: picks[owner], cost: @cost_of(affected, picks) }
+  for option in 0..@choices[owner].options.size {
+    var tried = copy start
+    tried[owner] = option
+    @settle(heirs, edit tried)
+    trial = Trial { option, cost: @cost_of(affected, tried) }
+    if trial.beats(best) {
+      best = trial
+      picks = tried
+    }
+  }
+}
+
+pub fn choose_fonts(runs: [Run], policy: Policy) -> StyleFonts {
+  search = Search.new(runs, policy)
+  all: List<Size> = List.filled_by(search.choices.size, choice => choice)
+  owners = search.having(:owner, all)
+  var picks: Picks = List.filled(all.size, 0)
+  for owner in owners { search.look_ahead(owner, edit picks) }
+  search.settle(search.having(:shared_heir, all) + owners, edit picks)
+
+  // These come last, so that they only do what no shared style could.
+  search.settle(search.having(:automatic_heir, all), edit picks)
+
+  var fonts = StyleFonts()
+  for at, choice in search.choices {
+    if choice.options[picks[at]] is some(font) { fonts[choice.slot] = font }
+  }
+
+  fonts
+}

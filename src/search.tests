@@ -1,0 +1,103 @@
+import ./samples { Sample, in_font, paragraph, parse_policy, span, style }
+import ./template { Template }
+
+// Body is in the given font. Quote and Note inherit from it, and Free's font isn't licensed.
+fn template_of(font: Str, body: Str) -> Template {
+  styles = style("paragraph", "Body", in_font(font))
+    + style("paragraph", "Quote", parent: "Body")
+    + style("paragraph", "Note", parent: "Quote")
+    + style("paragraph", "Title", in_font("Times"))
+    + style("paragraph", "Free", in_font("Carlito"))
+    + style("text", "Stress")
+  automatic = style("paragraph", "P1", parent: "Body") + style("text", "T1")
+  Template.parse(Sample { styles, automatic, body }.xml())
+}
+
+// The styles' new fonts, and then a word for each span that's still needed.
+fn chosen(body: Str, font: Str = "Arial") -> Text {
+  parsed = template_of(font, body)
+  rules = parse_policy()
+  fonts = choose_fonts(parsed.runs, rules)
+  edits =
+    fonts.map((slot, name) => "{parsed.tree.attribute(slot.style, "style:name") else ""}={name}")
+  spans = parsed.runs.count(run => plan.fate_of(run, rules, fonts) is :gets_span(_))
+  edits.sorted().join(" ") + " span".repeat(spans)
+}
+
+test "the first proposal is used where it fits" {
+  expect chosen(paragraph("Body", "a") + paragraph("Quote", "b")) == "Body=Latin"
+  expect chosen(paragraph("Body", "a") + paragraph("Quote", "Ω"), "Times")
+    == "Body=Latin Quote=Wide"
+}
+
+test "a later proposal is better than an override" {
+  expect chosen(paragraph("Body", "a") + paragraph("Body", "Ω"), "Times") == "Body=Wide"
+}
+
+test "a shared style in between takes the font that its text needs" {
+  expect chosen(paragraph("Body", "a" + span("Stress", "Ω"))) == "Body=Latin Stress=Greek"
+  expect chosen(paragraph("Body", "Ω") + paragraph("Quote", "a").repeat(2))
+    == "Body=Greek Quote=Latin"
+}
+
+test "a style that's also on text in another font is left alone" {
+  body = paragraph("Body", "a" + span("Stress", "Ω")) + paragraph("Free", span("Stress", "Ω"))
+  expect chosen(body) == "Body=Latin span"
+}
+
+test "the style follows most of the text, and the rest gets spans" {
+  expect chosen(paragraph("Body", "a") + paragraph("Body", "Ω").repeat(3)) == "Body=Greek span"
+  expect chosen(paragraph("Body", "Antrag") + paragraph("Body", "☐").repeat(2))
+    == "Body=Latin span span"
+}
+
+test "one font in an automatic style can stand in for several spans" {
+  expect chosen(paragraph("Body", "abc") + paragraph("P1", "Ω" + span("None", "Ω")))
+    == "Body=Latin P1=Greek"
+}
+
+table ParagraphStyle | text: Str {
+  body               | "Body"
+  quote              | "Quote"
+  note               | "Note"
+  title              | "Title"
+  free               | "Free"
+  local              | "P1"
+}
+
+table TextStyle | text: Str {
+  plain         | "None"
+  stress        | "Stress"
+  local         | "T1"
+}
+
+table Words | text: Str {
+  latin     | "abc"
+  greek     | "αβ"
+  sign      | "☐"
+}
+
+test "no safe edit of a shared style would spare an override" (
+  pieces: List<(ParagraphStyle, TextStyle, Words)>,
+) {
+  body = pieces.map(((outer, inner, words)) => paragraph(outer.text, span(inner.text, words.text)))
+  found = template_of("Arial", body.join("")).runs
+  rules = parse_policy()
+  layers = Set.of(found.flat_map(run => copy run.format.layers))
+  shared_slots = layers
+    .filter(layer => not layer.is_automatic)
+    .map(layer => Slot { style: layer.style, script: :western })
+  var fonts = choose_fonts(found, rules)
+  fonts.retain((slot, _) => shared_slots.has(slot))
+
+  for slot in shared_slots {
+    var marked = copy fonts
+    marked[slot] = "reached"
+    reached = found.filter(run => slots_of(run).first_where(each => marked.has(each)) == slot)
+    for font in ["Latin", "Greek", "Signs", "Wide"] {
+      marked[slot] = font
+      is_safe = reached.all(run => plan.fate_of(run, rules, marked) is :inherits(_))
+      expect not is_safe or reached.all(run => plan.fate_of(run, rules, fonts) is :inherits(_))
+    }
+  }
+}
