@@ -79,3 +79,35 @@ fn Tree.add(edit self, take node: Node) -> Id {
   @nodes.push(node)
   Id.at(@nodes, @nodes.size - 1)
 }
+
+// Inserts an element with no attributes among a parent's children.
+pub fn Tree.insert(edit self, parent: Id, at: Size, name: Str) -> Id {
+  id = @add(Node { content: :element(name, Map()) })
+  @nodes[parent].children.insert(at, id)
+  id
+}
+
+pub fn Tree.append(edit self, parent: Id, name: Str) -> Id {
+  @insert(parent, @children(parent).size, name)
+}
+
+// Moves the children from `start` up to `end` into a new element, which takes their place.
+pub fn Tree.wrap(edit self, parent: Id, start: Size, end: Size, name: Str) -> Id {
+  wrapped = copy @children(parent)[start..end]
+  @nodes[parent].children.remove_range(start, end)
+  id = @insert(parent, start, name)
+  @nodes[id].children = wrapped
+  id
+}
+
+pub fn Tree.set_attribute(edit self, element: Id, name: Str, value: Str) {
+  :element(_, attributes) =
+    edit @nodes[element].content else panic("only an element has attributes")
+  attributes[name] = value
+}
+
+pub fn Tree.remove_attribute(edit self, element: Id, name: Str) {
+  :element(_, attributes) =
+    edit @nodes[element].content else panic("only an element has attributes")
+  attributes.retain((key, _) => key != name)
+}

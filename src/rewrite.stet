@@ -1,0 +1,155 @@
+// Edits a document so that each run gets the font that was planned for it.
+import ./plan { Slot, StyleFonts }
+import ./policy { Policy }
+import ./runs { Run, Stretch }
+import ./script { Script }
+import ./styles { Styles }
+import ./tree { Id, Tree }
+
+// The sections that OpenDocument wants in this order.
+const sections = [
+  "office:font-face-decls", "office:styles", "office:automatic-styles", "office:master-styles",
+  "office:body",
+]
+
+// The fonts that one new span sets.
+type Override = List<(Script, Text)>
+
+type Editor {
+  tree: Tree,
+  document: Id,
+  faces: Map<Text, Text>,
+  style_names: Set<Text>,
+  span_styles: Map<Override, Text> = Map(),
+}
+
+pub fn apply(
+  take tree: Tree,
+  document: Id,
+  runs: [Run],
+  policy: Policy,
+  fonts: StyleFonts,
+) -> Tree {
+  before = Styles.of(tree, document)
+  definitions = styles.section(tree, document, "office:styles")
+    + styles.section(tree, document, "office:automatic-styles")
+  style_names = Set.of(
+    definitions.filter_map(style => tree.attribute(style, "style:name").map(name => "{name}"))
+  )
+  var editor = Editor { tree, document, faces: before.faces, style_names }
+
+  for style in definitions { editor.convert_unused(style, before, policy, fonts) }
+  for slot, font in fonts {
+    editor.set_font(editor.properties_of(slot.style), slot.script, font)
+  }
+
+  editor.add_spans(runs, policy, fonts)
+  take editor.tree
+}
+
+// A licensed font that's on no text becomes its first proposal, for the text that's typed later.
+fn Editor.convert_unused(
+  edit self,
+  style: Id,
+  before: Styles,
+  policy: Policy,
+  planned: StyleFonts,
+) {
+  for child in copy @tree.children(style) {
+    @convert_unused(child, before, policy, planned)
+    for script in Script.all {
+      font = before.font_in(@tree, child, script) else continue
+      rule = policy.rule_for(font) else continue
+      if not planned.has(Slot { style, script }) and rule.proposals.first() is some(proposal) {
+        @set_font(child, script, proposal.font)
+      }
+    }
+  }
+}
+
+fn Editor.properties_of(edit self, style: Id) -> Id {
+  @tree.child(style, "style:text-properties") else {
+    // The schema puts a style's conditions after its properties.
+    children = @tree.children(style)
+    at = children.find_where(child => @tree.name(child) == "style:map") else children.size
+    return @tree.insert(style, at, "style:text-properties")
+  }
+}
+
+fn Editor.set_font(edit self, properties: Id, script: Script, font: Str) {
+  face = @face_for(font)
+  @tree.set_attribute(properties, script.name_attribute, face)
+  if @tree.attribute(properties, script.family_attribute) is not none {
+    @tree.set_attribute(properties, script.family_attribute, quoted(font))
+  }
+
+  // A symbol font's encoding would make the new font show other characters.
+  @tree.remove_attribute(properties, script.encoding_attribute)
+}
+
+fn quoted(font: Str) -> Text {
+  if font.has('\'') { "\"{font}\"" } else { "'{font}'" }
+}
+
+fn unused_name(wanted: Str, is_taken: fn(Str) -> Bool) -> Text {
+  var name: Text = wanted, number = 1
+  while is_taken(name) {
+    number += 1
+    name = "{wanted}{number}"
+  }
+
+  name
+}
+
+// The name of a font's declaration, which is added if there's none.
+fn Editor.face_for(edit self, font: Str) -> Text {
+  for name, family in @faces {
+    if family == font { return name }
+  }
+
+  name = unused_name(font, each => @faces.has(each))
+  declarations = @section("office:font-face-decls")
+  face = @tree.append(declarations, "style:font-face")
+  @tree.set_attribute(face, "style:name", name)
+  @tree.set_attribute(face, "svg:font-family", quoted(font))
+  @faces[name] = font
+  name
+}
+
+// One of the document's sections, which is added if it's missing.
+fn Editor.section(edit self, name: Str) -> Id {
+  if @tree.child(@document, name) is some(found) { return found }
+  position = sections.find(name) else panic("only the listed sections are asked for")
+  children = @tree.children(@document)
+  at = children.find_where(child => sections[position..].has(@tree.name(child))) else children.size
+  @tree.insert(@document, at, name)
+}
+
+fn Editor.add_spans(edit self, runs: [Run], policy: Policy, fonts: StyleFonts) {
+  var overrides = Map<Stretch, Override>()
+  for run in runs {
+    :gets_span(font) = plan.fate_of(run, policy, fonts) else continue
+    stretch = run.stretch else panic("only a run with a stretch gets a span")
+    overrides.get_or_insert(stretch, []).push_unique((run.format.script, font))
+  }
+
+  // Going backward keeps the positions of the stretches that are still to come.
+  for stretch in reverse overrides.keys() {
+    name = @span_style_for(overrides[stretch])
+    span = @tree.wrap(stretch.parent, stretch.start, stretch.end, "text:span")
+    @tree.set_attribute(span, "text:style-name", name)
+  }
+}
+
+fn Editor.span_style_for(edit self, override: Override) -> Text {
+  if @span_styles.get(override) is some(known) { return known }
+  name = unused_name("Refont", each => @style_names.has(each))
+  automatic = @section("office:automatic-styles")
+  style = @tree.append(automatic, "style:style")
+  @tree.set_attribute(style, "style:name", name)
+  @tree.set_attribute(style, "style:family", "text")
+  for (script, font) in override { @set_font(@properties_of(style), script, font) }
+  _ = @style_names.add(name)
+  @span_styles[override] = name
+  name
+}

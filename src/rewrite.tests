@@ -1,0 +1,68 @@
+import ./samples { Sample, face, in_font, paragraph, parse_policy, span, style }
+import ./search
+import ./template { Template }
+
+fn rewritten(source: Str) -> Text {
+  parsed = Template.parse(source)
+  rules = parse_policy()
+  fonts = search.choose_fonts(parsed.runs, rules)
+  apply(parsed.tree, parsed.tree.root(), parsed.runs, rules, fonts).serialize().utf8_lossy()
+}
+
+fn in_arial(body: Str) -> Sample {
+  Sample { styles: style("paragraph", "P", in_font("Arial")), body }
+}
+
+test "a style gets its new font by both names, and keeps its size" {
+  properties =
+    in_font("Arial") + "fo:font-family='Arial' style:font-charset='x-symbol' fo:font-size='9pt'"
+  xml = rewritten(
+    Sample { styles: style("paragraph", "P", properties), body: paragraph("P", "a") }.xml()
+  )
+  expect xml.contains(
+    `<style:text-properties style:font-name="Latin" fo:font-family="'Latin'" fo:font-size="9pt" />`
+  )
+  expect xml.contains(`<style:font-face style:name="Latin" svg:font-family="'Latin'" />`)
+}
+
+test "a declaration is reused only if it stands for the new font" {
+  sample = in_arial(paragraph("P", "a"))
+  expect rewritten(Sample { ..sample, faces: face("F1", "Latin") }.xml())
+    .contains(`style:font-name="F1"`)
+  expect rewritten(Sample { ..sample, faces: face("Latin", "Other") }.xml())
+    .contains(`style:font-name="Latin2"`)
+}
+
+test "each stretch gets one span, and spans share a style whose name was free" {
+  body =
+    paragraph("P", "abc").repeat(3) + paragraph("P", "α<text:tab/>β" + span("Refont", "x") + "γ")
+  xml = rewritten(Sample { ..in_arial(body), automatic: style("text", "Refont") }.xml())
+  added = `<text:span text:style-name="Refont2">`
+  expect xml.contains(
+    "{added}α<text:tab />β</text:span><text:span text:style-name=\"Refont\">x</text:span>{added}γ</text:span>"
+  )
+  expect xml.count(`style:font-name="Greek"`) == 1
+}
+
+test "an unused style gets its first proposal, if there is one" {
+  xml = rewritten(
+    Sample {
+      styles: style("text", "A", in_font("Times")) + style("text", "B", in_font("Frutiger")),
+    }.xml()
+  )
+  expect xml.contains(`style:font-name="Latin"`)
+    and not xml.contains("Times")
+    and xml.contains("Frutiger")
+}
+
+test "missing sections and namespaces are added" {
+  source = in_arial(paragraph("P", "abc") + paragraph("P", "Ω"))
+    .xml()
+    .replace("<office:font-face-decls></office:font-face-decls>", "")
+    .replace("<office:automatic-styles></office:automatic-styles>", "")
+    .replace("svg-compatible", "something-else")
+  after = Template.parse(rewritten(source))
+  names = after.tree.children(after.tree.root()).map(child => after.tree.name(child))
+  expect names.filter(name => not name.is_empty()) == sections
+  expect after.fonts_in_use() == ["Greek", "Latin"]
+}
