@@ -1,13 +1,18 @@
 // What becomes of each run, once the styles have been given their new fonts. The claims here hold
 // however those fonts were chosen.
 import ./policy { Policy, Rule }
-import ./runs { Run }
+import ./runs { Run, Stretch }
 import ./script { Script }
+import ./styles { Layer }
 import ./tree { Id }
 
 // The place where a style names its font for one script.
 pub data Slot { style: Id, script: Script }
 pub type StyleFonts = Map<Slot, Text>
+
+pub fn slot_of(run: Run, layer: Layer) -> Slot {
+  Slot { style: layer.style, script: run.format.script }
+}
 
 // A licensed font that has to stay on some text, and what its closest proposal lacks for that text.
 pub data Blocker { font: Text, missing: List<Char> }
@@ -23,9 +28,7 @@ pub fn rule_of(run: Run, policy: Policy) -> read Rule? {
 
 fn inherited_font(run: Run, fonts: StyleFonts) -> Text? {
   for layer in run.format.layers {
-    if fonts.get(Slot { style: layer.style, script: run.format.script }) is some(font) {
-      return font
-    }
+    if fonts.get(slot_of(run, layer)) is some(font) { return font }
   }
 
   none
@@ -76,4 +79,20 @@ pub fn blockers(runs: [Run], policy: Policy, fonts: StyleFonts) -> List<Blocker>
   }
 
   found
+}
+
+// Counts the new spans, and the automatic styles that are given a font that they used to inherit.
+pub fn count_overrides(runs: [Run], policy: Policy, fonts: StyleFonts) -> Int {
+  var spans = Set<Stretch?>(), automatic_styles = Set<Id>()
+  for run in runs {
+    if fate_of(run, policy, fonts) is :gets_span(_) { _ = spans.add(run.stretch) }
+    for at, layer in run.format.layers {
+      has_inherited = at + 1 < run.format.layers.size
+      if layer.is_automatic and has_inherited and fonts.has(slot_of(run, layer)) {
+        _ = automatic_styles.add(layer.style)
+      }
+    }
+  }
+
+  spans.size + automatic_styles.size
 }

@@ -49,9 +49,7 @@ type Search { choices: List<Choice> = [], groups: List<Group> = [] }
 // The option that's picked for each choice.
 type Picks = List<Size>
 
-fn slots_of(run: Run) -> List<Slot> {
-  run.format.layers.map(layer => Slot { style: layer.style, script: run.format.script })
-}
+fn slots_of(run: Run) -> List<Slot> { run.format.layers.map(layer => plan.slot_of(run, layer)) }
 
 fn Search.new(runs: [Run], policy: Policy) -> Search {
   // A new font in one of these slots would change text that isn't in a licensed font.

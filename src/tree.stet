@@ -53,6 +53,11 @@ pub fn Tree.text(self, id: Id) -> Str? {
   text
 }
 
+// All the text in and below a node, in order.
+pub fn Tree.all_text(self, id: Id) -> Text {
+  @text(id) else @children(id).map(child => @all_text(child)).join("")
+}
+
 pub fn Tree.attribute(self, id: Id, name: Str) -> Str? {
   from self
 

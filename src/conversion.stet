@@ -1,0 +1,72 @@
+// Converts one template. Nothing is proved about the editing or about Python, so the new file is
+// read back and compared with the original before anyone can have it.
+import ./plan { Blocker }
+import ./policy { Policy }
+import ./rewrite
+import ./runs { Run }
+import ./search
+import ./template { Template, Unusable }
+
+// A file that has passed the comparison.
+pub type Conversion {
+  pub readonly contents: List<u8>,
+  pub readonly has_changed: Bool,
+  pub readonly overrides: Int,
+}
+
+pub type Outcome = ready(Conversion) | blocked(List<Blocker>)
+
+fn is_faithful(before: Run, after: Run, policy: Policy) -> Bool {
+  if after.text != before.text or after.format.look != before.format.look { return false }
+  rule = plan.rule_of(before, policy) else return after.format.font == before.format.font
+  after.format.font is some(font)
+    and rule.allows(font, after.text)
+    and policy.rule_for(font) is none
+}
+
+fn compare(before: Template, after: Template, policy: Policy) {
+  claim if succeeds {
+    after.runs.size == before.runs.size and every at, was in before.runs {
+      now = after.runs[at]
+      now.text == was.text
+        and now.format.look == was.format.look
+        and plan.rule_of(now, policy) is none
+        and if now.format.font != was.format.font {
+          plan.rule_of(was, policy) is some(rule)
+            and now.format.font is some(font)
+            and rule.allows(font, now.text)
+        }
+    }
+  }
+
+  is_same = after.tree.all_text(after.tree.root()) == before.tree.all_text(before.tree.root())
+    and after.runs.size == before.runs.size
+    and every at, run in before.runs { is_faithful(run, after.runs[at], policy) }
+  if not is_same {
+    fail Unusable { reason: "the converted file wouldn't match it, which is a bug in refont" }
+  }
+}
+
+pub fn convert(source: [u8], policy: Policy) -> Outcome {
+  claim if succeeds and result is :ready(conversion) {
+    any compare(before, after, _) returned _ {
+      Template.parse(source) returned before and Template.parse(conversion.contents) returned after
+    }
+  }
+
+  original = Template.parse(source)
+  fonts = search.choose_fonts(original.runs, policy)
+  blockers = plan.blockers(original.runs, policy, fonts)
+  if not blockers.is_empty() { return :blocked(blockers) }
+
+  edited = rewrite.apply(original.tree, original.tree.root(), original.runs, policy, fonts)
+  if edited == original.tree {
+    compare(original, original, policy)
+    return :ready(Conversion { contents: source, has_changed: false, overrides: 0 })
+  }
+
+  contents = edited.serialize()
+  compare(original, Template.parse(contents), policy)
+  overrides = plan.count_overrides(original.runs, policy, fonts)
+  :ready(Conversion { contents, has_changed: true, overrides })
+}

@@ -1,0 +1,126 @@
+import ./etree { ElementTree }
+import ./samples { Sample, default_style, face, in_font, paragraph, parse_policy, span, style }
+
+test "a template with nothing to replace keeps its bytes, whatever it declares" {
+  source = Sample {
+    faces: face("Arial", "Arial"),
+    styles: default_style("paragraph", in_font("Frutiger"))
+      + style("text", "S", in_font("Carlito")),
+    body: paragraph("P", span("S", "a")) + paragraph("P", ""),
+  }.xml()
+
+  expect convert(source, parse_policy())
+    == :ready(Conversion { contents: source.bytes, has_changed: false, overrides: 0 })
+}
+
+fn two_lines(first: Str, text: Str = "ab", size: Str = "9pt", second: Str = "Carlito") -> Text {
+  Sample {
+    styles: style("paragraph", "P", in_font(first) + "fo:font-size='{size}'")
+      + style("paragraph", "Q", in_font(second)),
+    body: paragraph("P", text) + paragraph("Q", "c"),
+  }.xml()
+}
+
+test "a new file that breaks a rule is refused" {
+  ElementTree.serialize.answer_next(two_lines("Latin").into_bytes())
+  expect convert(two_lines("Arial"), parse_policy()) is :ready(_)
+
+  wrong = each(
+    two_lines("Arial"),
+    two_lines("Greek"),
+    two_lines("Wide"),
+    two_lines("Latin", text: "ba"),
+    two_lines("Latin", text: ""),
+    two_lines("Latin", size: "8pt"),
+    two_lines("Latin", size: "9pt' fo:font-style='italic"),
+    two_lines("Latin", second: "Latin"),
+  )
+  ElementTree.serialize.answer_next(wrong.into_bytes())
+  expect convert(two_lines("Arial"), parse_policy()) fails Unusable { .. }
+}
+
+test "new spans and fonts in automatic styles both count as overrides" {
+  source = Sample {
+    styles: default_style("paragraph", in_font("Arial")),
+    automatic: style("paragraph", "P1") + style("paragraph", "P2", in_font("Times")),
+    body: paragraph("", "abc").repeat(4)
+      + paragraph("", "☐")
+      + paragraph("P1", "Ω").repeat(2)
+      + paragraph("P2", "a"),
+  }.xml()
+
+  expect convert(source, parse_policy()) is :ready(conversion) and conversion.overrides == 2
+}
+
+// What each font's proposals can show, written out by hand from the sample policy.
+table Font | title: Str {
+  arial    | "Arial"
+  times    | "Times"
+  frutiger | "Frutiger"
+  carlito  | "Carlito"
+}
+
+table Words | text: Str {
+  latin     | "abc"
+  greek     | "αβ"
+  mixed     | "aβ"
+  sign      | "☐"
+}
+
+table acceptable(font: Font, words: Words) -> List<Text> {
+  :carlito | _                => ["Carlito"]
+  :arial   | :latin           => ["Latin"]
+  :arial   | :greek           => ["Greek"]
+  :arial   | :sign            => ["Signs"]
+  :times   | :latin           => ["Latin", "Wide"]
+  :times   | :greek or :mixed => ["Wide"]
+  _        | _                => []
+}
+
+// Each family has a common style, its child, and an automatic style below that.
+type Level = Int where 0 <= it <= 2
+data Piece { outer: Level, inner: Level?, words: Words }
+
+fn style_at(family: Str, level: Int, font: Font?) -> Text {
+  properties = if font is some(named) { in_font(named.title) } else { "" }
+  style(family, "S{level}", properties + "fo:font-size='11{level}%'", parent: "S{level - 1}")
+}
+
+test "a template is converted just when every run has a font to go to" (
+  base: Font,
+  outer: [Font?; 3],
+  inner: [Font?; 3],
+  pieces: List<Piece>,
+) {
+  levels = [0, 1, 2].map(
+    level => style_at("paragraph", level, outer[level]) + style_at("text", level, inner[level])
+  )
+  var body = "", wanted = List<List<Text>>(), blocking = List<Text>()
+  for piece in pieces {
+    var font = base, content: Text = piece.words.text
+    for named in outer[..piece.outer + 1] { font = named else font }
+    if piece.inner is some(level) {
+      for named in inner[..level + 1] { font = named else font }
+      content = span("S{level}", content)
+    }
+
+    body += paragraph("S{piece.outer}", content)
+    wanted.push(acceptable(font, piece.words))
+    if acceptable(font, piece.words).is_empty() { blocking.push(font.title) }
+  }
+
+  styles = default_style("paragraph", in_font(base.title)) + levels[0] + levels[1]
+  match convert(Sample { styles, automatic: levels[2], body }.xml(), parse_policy()) {
+    :blocked(blockers) => {
+      expect not blocking.is_empty() and blockers.map(blocker => blocker.font) == blocking
+    }
+    :ready(conversion) => {
+      after = Template.parse(conversion.contents).runs
+      expect blocking.is_empty() and after.size == pieces.size
+      for at, run in after {
+        expect run.text == pieces[at].words.text.char_list()
+        expect run.format.font is some(font) and wanted[at].has(font)
+      }
+    }
+  }
+}
