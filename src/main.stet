@@ -3,14 +3,46 @@ import cli
 import io
 import printf
 import system
+import ./conversion
 import ./folders
+import ./ranking { Ranking }
 import ./template { Template }
+
+// No file is ever changed or removed: the only ways to write are to make a folder or a new file.
+claim never uses files except [
+  io.walk,
+  io.list_names,
+  io.is_within,
+  io.read,
+  io.read_text,
+  io.make_folders,
+  io.save_new,
+]
+
+claim never uses io.save_new except [folders.save]
 
 // Finds and replaces the licensed fonts in a folder of flat OpenDocument templates.
 type Command =
-  | fonts(templates: cli.File)  // list the fonts that each template's text uses
+  | fonts(templates: cli.File)                    // list the fonts that each template's text uses
+  | check(templates: cli.File, Inputs)            // say what convert would do, and write nothing
+  | convert(templates: cli.File, Inputs, Output)  // write each template that can be converted
+
+data Inputs {
+  policy: cli.File,      // the licensed fonts, and the replacements proposed for each
+  characters: cli.File,  // has FONT.txt, a list of supported characters, for each replacement
+}
+
+data Output {
+  out: cli.File,  // a new or empty folder for the converted templates
+}
 
 Command is cli.Cli
+
+Inputs is cli.Cli {
+  policy as "--policy FILE", characters as "--characters FOLDER"
+}
+
+Output is cli.Cli { out as "--out FOLDER" }
 
 const all_done: u8 = 0
 const some_remain: u8 = 1
@@ -34,15 +66,65 @@ fn list_fonts(templates: Path) -> u8 {
   exit_code
 }
 
+// Converts every template, and saves the results if there's a folder for them.
+fn migrate(templates: Path, inputs: Inputs, out: Path?) -> u8 {
+  claim if out is none {
+    folders.prepare_output never called and folders.save never called
+  }
+
+  policy = folders.read_policy(inputs.policy.path(), inputs.characters.path())
+  entries = folders.templates_in(templates)
+  if out is some(folder) { folders.prepare_output(folder, templates) }
+
+  var standings = Ranking.new(), converted = 0, unchanged = 0, blocked = 0, failed = 0
+  for entry in entries {
+    outcome = conversion.convert(folders.read_template(entry), policy) catch e {
+      print_line("{entry.name}: failed: {e.reason}")
+      failed += 1
+      continue
+    }
+
+    match outcome {
+      :ready(ready) => {
+        if out is some(folder) { folders.save(folder, entry.name, ready) }
+        if ready.has_changed {
+          print_line("{entry.name}: converted with {ready.overrides.with_noun("local override")}")
+          converted += 1
+        } else {
+          print_line("{entry.name}: unchanged")
+          unchanged += 1
+        }
+      }
+      :blocked(blockers) => {
+        print_line("{entry.name}: blocked by {ranking.describe(blockers)}")
+        standings.add_template(blockers)
+        blocked += 1
+      }
+    }
+  }
+
+  print_line("")
+  print_line("{converted} converted, {unchanged} unchanged, {blocked} blocked, {failed} failed")
+  for line in standings.lines() { print_line(line) }
+  if blocked == 0 and failed == 0 { all_done } else { some_remain }
+}
+
 fn run(command: Command) -> u8 {
   match command {
     :fonts(templates) => list_fonts(templates.path())
+    :check(templates, inputs) => migrate(templates.path(), inputs, none)
+    :convert(templates, inputs, output) => migrate(templates.path(), inputs, output.out.path())
   }
 }
 
 fn main() -> u8 {
   command = cli.read<Command>("refont") catch e { return cli.report(e) }
   run(command) catch e {
-    io.report(stopped, "refont: {system.unquoted_line("{e.unquoted()}")}")
+    message: Text = match e {
+      io.Error(error) => "{error.unquoted()}"
+      folders.BadSetup(setup) => setup.message
+    }
+
+    io.report(stopped, "refont: {system.unquoted_line(message)}")
   }
 }

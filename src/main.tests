@@ -1,5 +1,5 @@
 // These tests run the real main, and the real Python, on a simulated disk.
-import server/scenarios { CommandResult, run_command, write_file }
+import server/scenarios { CommandResult, read_file, run_command, start_command, write_file }
 import ./samples { Sample, face, in_font, paragraph, style }
 
 // A template whose one paragraph is in the given font. It also declares Frutiger, and doesn't use
@@ -13,8 +13,17 @@ fn letter(font: Str, text: Str) -> Text {
   }.xml()
 }
 
+const inputs = "in --policy policy.txt --characters lists"
+
 fn with_tool(scene: fn()) {
-  scenarios.run(main, autostart: false, files: [("in/notes.txt", "")], scene)
+  scenarios.run(main, autostart: false, files: [("in/notes.txt", "")], () => {
+    write_file("policy.txt", samples.policy_text)
+    for font in ["Latin", "Greek", "Signs", "Wide", "Han"] {
+      write_file("lists/{font}.txt", samples.characters_of(font))
+    }
+
+    scene()
+  })
 }
 
 test "fonts lists what's used, and goes on past a file that it can't read" with scenarios {
@@ -40,5 +49,77 @@ test "a missing folder stops the run" with scenarios {
   with_tool(() => {
     expect run_command("fonts gone")
       == CommandResult { exit_code: 2, stderr: "refont: gone: no such file or folder\n" }
+  })
+}
+
+test "convert writes what's ready and ranks what blocks the rest, and check only reports"
+    with scenarios {
+  with_tool(() => {
+    write_file("in/a.fodt", letter("Arial", "5 Ω"))
+    write_file("in/b.fodt", letter("Frutiger", "Moin"))
+    write_file("in/c.fodt", letter("frutiger", "Moin"))
+    write_file("in/d.fodt", letter("Carlito", "Moin"))
+    write_file("in/e.fodt", "<html/>")
+    write_file("in/forms/tax/f.fodt", letter("Arial", "Grüße"))
+    stdout = """
+      a.fodt: blocked by Arial (U+03A9)
+      b.fodt: blocked by Frutiger
+      c.fodt: blocked by Frutiger
+      d.fodt: unchanged
+      e.fodt: failed: it isn't a flat OpenDocument file
+      forms/tax/f.fodt: converted with 0 local overrides
+
+      1 converted, 1 unchanged, 3 blocked, 1 failed
+      Font      Blocks  Alone  Missing characters
+      Frutiger       2      2
+      Arial          1      1  U+03A9
+
+      """
+    expect run_command("check {inputs}") == CommandResult { exit_code: 1, stdout }
+    expect run_command("convert {inputs} --out new") == CommandResult { exit_code: 1, stdout }
+    expect run_command("fonts new")
+      == CommandResult { stdout: "d.fodt: Carlito\nforms/tax/f.fodt: Latin\n" }
+    expect read_file("new/d.fodt") == letter("Carlito", "Moin")
+    expect read_file("in/forms/tax/f.fodt") == letter("Arial", "Grüße")
+  })
+}
+
+test "the output can't go among the originals, or among older files" with scenarios {
+  with_tool(() => {
+    write_file("in/a.fodt", letter("Arial", "Moin"))
+    for out in ["in", "in/new", "./in/."] {
+      expect run_command("convert {inputs} --out {out}") == CommandResult {
+        exit_code: 2,
+        stderr: "refont: --out can't be inside the templates' folder\n",
+      }
+    }
+
+    expect run_command("convert {inputs} --out new").exit_code == 0
+    expect run_command("convert {inputs} --out new")
+      == CommandResult { exit_code: 2, stderr: "refont: --out has to be a new or empty folder\n" }
+  })
+}
+
+test "of two runs into one folder, only one succeeds" with scenarios {
+  with_tool(() => {
+    write_file("in/a.fodt", letter("Arial", "Moin"))
+    first = start_command("convert {inputs} --out new")
+    second = start_command("convert {inputs} --out new")
+    codes = (first.wait_for_exit(1m), second.wait_for_exit(1m))
+    expect codes == (0, 2) or codes == (2, 0)
+    expect run_command("fonts new").stdout == "a.fodt: Latin\n"
+  })
+}
+
+test "a mistake in the policy or in a list stops the run" with scenarios {
+  (file, text, message) = each(
+    ("policy.txt", "Arial =\nArial =", "the policy, line 2: this font already has a line"),
+    ("policy.txt", "Arial = Other", "lists/Other.txt: no such file or folder"),
+    ("lists/Han.txt", "20 zz", "Han.txt, line 1: zz isn't a code point or a range"),
+  )
+  with_tool(() => {
+    write_file(file, text)
+    expect run_command("check {inputs}")
+      == CommandResult { exit_code: 2, stderr: "refont: {message}\n" }
   })
 }
