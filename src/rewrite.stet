@@ -38,7 +38,7 @@ pub fn apply(
   )
   var editor = Editor { tree, document, faces: before.faces, style_names }
 
-  for style in definitions { editor.convert_unused(style, before, policy, fonts) }
+  for style in definitions { editor.replace_named(style, before, policy, fonts) }
   for slot, font in fonts {
     editor.set_font(editor.properties_of(slot.style), slot.script, font)
   }
@@ -47,22 +47,18 @@ pub fn apply(
   take editor.tree
 }
 
-// A licensed font that's on no text becomes its first proposal, for the text that's typed later.
-fn Editor.convert_unused(
-  edit self,
-  style: Id,
-  before: Styles,
-  policy: Policy,
-  planned: StyleFonts,
-) {
+// Replaces the licensed fonts that a style or its list levels name. One that's on no text gets its
+// first proposal, for the text that's typed later, or the first that has its bullet.
+fn Editor.replace_named(edit self, style: Id, before: Styles, policy: Policy, planned: StyleFonts) {
   for child in copy @tree.children(style) {
-    @convert_unused(child, before, policy, planned)
+    @replace_named(child, before, policy, planned)
     for script in Script.all {
       font = before.font_in(@tree, child, script) else continue
       rule = policy.rule_for(font) else continue
-      if not planned.has(Slot { style, script }) and rule.proposals.first() is some(proposal) {
-        @set_font(child, script, proposal.font)
-      }
+      bullet = (@tree.attribute(style, "text:bullet-char") else "").char_list()
+      fitting = rule.fonts_for(bullet)
+      replacement = planned.get(Slot { style, script }) else fitting.first() else continue
+      @set_font(child, script, replacement)
     }
   }
 }

@@ -1,4 +1,6 @@
 // Finds all the text that a document shows, and the styles that decide its fonts.
+part labels
+
 import ./script { Script }
 import ./styles { Chain, Format, Styles }
 import ./tree { Id, Tree }
@@ -27,7 +29,7 @@ fn stacked(upper: [Chain], lower: [Chain]) -> Alternatives {
 }
 
 // What surrounds a paragraph, or the text in one.
-data Context { chains: Alternatives }
+data Context { chains: Alternatives, list: ListPlace = ListPlace {} }
 
 // The character styles around a place in a paragraph, before and after its link is visited.
 data Spans { unvisited: Chain = [], visited: Chain = [] }
@@ -37,7 +39,7 @@ fn Spans.over(self, context: Context) -> Alternatives {
 }
 
 // What carries over from one character of a paragraph to the next.
-data Flow { script: Script = :western, skips_space: Bool = true }
+data Flow { script: Script = :western, skips_space: Bool = true, tab_leaders: Text = "" }
 
 // The characters that a stretch shows.
 type Glyphs = Map<Script, List<Char>>
@@ -76,6 +78,7 @@ pub fn find(tree: Tree, document: Id) -> List<Run> {
     }
   }
 
+  reader.add_line_numbers()
   take reader.runs
 }
 
@@ -116,6 +119,8 @@ fn Reader.format_of(edit self, chain: Chain, script: Script) -> Frozen<Format> {
 fn Reader.read_block(edit self, id: Id, context: Context) {
   match @tree.name(id) {
     "text:p" | "text:h" => @read_paragraph(id, context)
+    "text:list" | "text:numbered-paragraph" => @read_list(id, context)
+    "text:list-item" => @read_item(id, context)
     else => @read_blocks_in(id, context)
   }
 }
@@ -124,14 +129,20 @@ fn Reader.read_blocks_in(edit self, parent: Id, context: Context) {
   for child in copy @tree.children(parent) { @read_block(child, context) }
 }
 
-fn Reader.read_paragraph(edit self, id: Id, around: Context) {
-  var own = [@named(id, "text:style-name", "paragraph")].list()
+fn Reader.paragraph_chains(self, id: Id, around: Context) -> Alternatives {
+  var own: Alternatives = [@named(id, "text:style-name", "paragraph")]
   conditional = @named(id, "text:cond-style-name", "paragraph")
   if not conditional.is_empty() { own.push(conditional) }
+  stacked(stacked(own, [@classes(id, "paragraph")]), around.chains)
+}
 
-  context = Context { chains: stacked(stacked(own, [@classes(id, "paragraph")]), around.chains) }
-  var flow = Flow {}
-  @read_inline(id, Spans {}, context, edit flow)
+fn Reader.read_paragraph(edit self, id: Id, around: Context) {
+  chains = @paragraph_chains(id, around)
+  if @tree.name(id) == "text:h" and around.list.level == 0 { @add_heading_number(id, chains) }
+  @add_drop_cap(id, chains[0])
+
+  var flow = Flow { tab_leaders: @tab_leaders(chains[0]) }
+  @read_inline(id, Spans {}, Context { ..around, chains }, edit flow)
 }
 
 fn may_hold_spans(name: Str) -> Bool {
@@ -181,10 +192,13 @@ fn Reader.read_nested(edit self, id: Id, spans: Spans, context: Context, edit fl
     }
 
     @read_inline(id, inner, context, edit flow)
-  } else if name is "text:p" | "text:h" | "text:note" | "office:annotation"
-      or name.starts_with("draw:") {
+  } else if name == "text:note" {
+    @read_note(id, spans.over(context))
+    flow.skips_space = false
+  } else if name is "text:p" | "text:h" | "office:annotation" or name.starts_with("draw:") {
     // What's anchored in a paragraph doesn't inherit its styles.
     @read_block(id, @page())
+    if @tree.attribute(id, "text:anchor-type") == "as-char" { flow.skips_space = false }
   } else {
     @read_inline(id, spans, context, edit flow)
   }
@@ -202,7 +216,11 @@ fn Reader.show(self, id: Id, edit flow: Flow, edit glyphs: Glyphs) {
   if @tree.text(id) is some(text) { return flow.show_text(text, edit glyphs) }
   match @tree.name(id) {
     "text:s" => flow.show(' ', edit glyphs)
-    "text:tab" | "text:line-break" => flow.skips_space = false
+    "text:tab" => {
+      flow.show_text(copy flow.tab_leaders, edit glyphs)
+      flow.skips_space = false
+    }
+    "text:line-break" => flow.skips_space = false
     "text:script" | "text:number" | "office:event-listeners" => {}
     else => {
       for attribute in other_values(@tree.name(id)) {

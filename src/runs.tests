@@ -1,4 +1,7 @@
-import ./samples { Sample, default_style, in_font, paragraph, span, style }
+import ./samples {
+  Sample, bullet_level, default_style, in_font, list_of, list_style, paragraph, span, style,
+  text_properties,
+}
 
 // Each run of a document, as FONT:text.
 fn runs_in(sample: Sample) -> List<Text> {
@@ -60,4 +63,62 @@ test "headers are read, and metadata isn't" {
     "<style:master-page><style:header>{paragraph("Q", "top")}</style:header></style:master-page>"
   expect runs_in(Sample { ..with_body(paragraph("P", "a{comment}c")), master })
     == ["Q:top", "P:a", "Default:b", "P:c"]
+}
+
+fn runs_with(more_styles: Str, body: Str) -> List<Text> {
+  var sample = with_body(body)
+  sample.styles += more_styles
+  runs_in(sample)
+}
+
+test "a bullet is in its level's font, or else its paragraph's, and unused levels have no runs" {
+  levels = bullet_level(1, "•", text_properties(in_font("Symbol")))
+    + bullet_level(2, "-")
+    + bullet_level(3, "*", "<style:list-level-properties style:font-name='Old'/>")
+  styles = list_style("L", levels)
+    + "<style:style style:family='paragraph' style:name='Listed' style:list-style-name='L'/>"
+  item = paragraph("P", "a")
+  named = "text:style-name='L'"
+  expect runs_with(styles, list_of(item + item, named)) == ["Symbol:•", "P:a", "P:a"]
+  expect runs_with(styles, list_of(list_of(item), named)) == ["P:-", "P:a"]
+  expect runs_with(styles, list_of(list_of(list_of(list_of(item))), named)) == ["Old:*", "P:a"]
+  expect runs_with(styles, list_of(paragraph("Listed", ""))) == ["Symbol:•"]
+}
+
+test "a heading's number needs the digits of each level that it shows" {
+  outline = """
+    <text:outline-style>
+      <text:outline-level-style text:level='1' style:num-format='I'/>
+      <text:outline-level-style text:level='2' style:num-format='1' style:num-prefix='§'
+        text:display-levels='2' text:style-name='S'/>
+      <text:outline-level-style text:level='3' style:num-format=''/>
+    </text:outline-style>
+    """
+  expect runs_with(outline, "<text:h text:outline-level='2'/>") == ["S:§IVXLCDM.0123456789"]
+  expect runs_with(outline, "<text:h text:outline-level='3'/><text:h text:is-list-header='true'/>")
+    .is_empty()
+}
+
+test "a note's mark has two styles, and its body doesn't inherit from the text" {
+  settings = """
+    <text:notes-configuration text:note-class='footnote' style:num-suffix=')'
+      text:citation-body-style-name='Bold' text:citation-style-name='T'/>
+    """
+  note = "<text:note><text:note-citation>1</text:note-citation><text:note-body><text:p>b</text:p></text:note-body></text:note>"
+  expect runs_with(settings, paragraph("P", span("S", note))) == ["S:1", "T:1)", "Default:b"]
+}
+
+test "drop caps, tab leaders and line numbers are text" {
+  inside = """
+    <style:paragraph-properties>
+      <style:tab-stops><style:tab-stop style:leader-text='·'/></style:tab-stops>
+      <style:drop-cap style:lines='3' style:style-name='S'/>
+    </style:paragraph-properties>
+    """
+  expect runs_with(style("paragraph", "R", inside: inside), paragraph("R", "ab<text:tab/>"))
+    == ["S:a", "Default:ab·"]
+
+  numbering = "<text:linenumbering-configuration text:style-name='T' style:num-format='i'"
+  expect runs_with("{numbering}/>", "") == ["T:ivxlcdm"]
+  expect runs_with("{numbering} text:number-lines='false'/>", "").is_empty()
 }

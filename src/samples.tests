@@ -94,3 +94,17 @@ pub fn paragraph(style_name: Str, content: Str) -> Text {
 pub fn span(style_name: Str, content: Str) -> Text {
   "<text:span text:style-name='{style_name}'>{content}</text:span>"
 }
+
+pub fn bullet_level(level: Int, bullet: Str, inside: Str = "") -> Text {
+  tag = "text:list-level-style-bullet"
+  "<{tag} text:level='{level}' text:bullet-char='{bullet}'>{inside}</{tag}>"
+}
+
+pub fn list_style(name: Str, levels: Str) -> Text {
+  "<text:list-style style:name='{name}'>{levels}</text:list-style>"
+}
+
+// A list of one item.
+pub fn list_of(content: Str, attributes: Str = "") -> Text {
+  "<text:list {attributes}><text:list-item>{content}</text:list-item></text:list>"
+}

@@ -25,6 +25,10 @@ pub type Styles {
   automatic: Map<StyleName, List<Id>> = Map(),
   automatic_ids: Set<Id> = Set(),
   defaults: Map<Text, Id> = Map(),
+  pub readonly lists: Map<Text, Id> = Map(),
+  pub readonly outline: Id? = none,           // This is the list style that numbers the headings.
+  pub readonly notes: Map<Text, Id> = Map(),  // The settings for footnotes and for endnotes.
+  pub readonly line_numbering: Id? = none,
 }
 
 // The entries in one section of a document, such as office:styles.
@@ -47,19 +51,33 @@ pub fn Styles.of(tree: Tree, document: Id) -> Styles {
 
   for style in section(tree, document, "office:styles") {
     if name_of(tree, style) is some(name) { styles.common.get_or_insert(name, []).push(style) }
-    if tree.name(style) == "style:default-style"
-        and tree.attribute(style, "style:family") is some(family) {
-      styles.defaults[family] = style
-    }
+    styles.add_special(tree, style)
   }
 
   for style in section(tree, document, "office:automatic-styles") {
-    name = name_of(tree, style) else continue
-    styles.automatic.get_or_insert(name, []).push(style)
+    if name_of(tree, style) is some(name) { styles.automatic.get_or_insert(name, []).push(style) }
+    styles.add_special(tree, style)
     _ = styles.automatic_ids.add(style)
   }
 
   styles
+}
+
+fn Styles.add_special(edit self, tree: Tree, id: Id) {
+  match tree.name(id) {
+    "style:default-style" => if tree.attribute(id, "style:family") is some(family) {
+      @defaults[family] = id
+    }
+    "text:list-style" | "text:outline-style" => {
+      if tree.attribute(id, "style:name") is some(name) { @lists[name] = id }
+      if tree.name(id) == "text:outline-style" { @outline = id }
+    }
+    "text:notes-configuration" => if tree.attribute(id, "text:note-class") is some(class) {
+      @notes[class] = id
+    }
+    "text:linenumbering-configuration" => @line_numbering = id
+    else => {}
+  }
 }
 
 // The font that a list such as `'Times New Roman', serif` asks for. The rest are fallbacks.
@@ -110,7 +128,13 @@ pub fn Styles.font_in(self, tree: Tree, properties: Id, script: Script) -> Text?
 }
 
 fn Styles.font_set_by(self, tree: Tree, style: Id, script: Script) -> Text? {
-  @font_in(tree, try tree.child(style, "style:text-properties"), script)
+  if tree.child(style, "style:text-properties") is some(properties)
+      and @font_in(tree, properties, script) is some(font) {
+    return font
+  }
+
+  // Older files name a bullet's font here.
+  @font_in(tree, try tree.child(style, "style:list-level-properties"), script)
 }
 
 fn names_font(attribute: Str) -> Bool {

@@ -1,0 +1,182 @@
+// Text that the office program generates: bullets, numbers, note marks, drop caps and tab leaders.
+// It isn't in a paragraph's content, so only a style can change its font.
+part of runs
+
+// Where a paragraph is in a list. Outside of one, the level is 0.
+data ListPlace { style_name: Text? = none, level: Int = 0 }
+
+fn Reader.add_label(edit self, text: Str, chains: [Chain]) {
+  var flow = Flow {}, glyphs = Glyphs()
+  flow.show_text(text, edit glyphs)
+  @add_runs(glyphs, chains, none)
+}
+
+// A number changes as the template is filled in, so its font needs all of its format's digits.
+fn Reader.digits_of(self, id: Id) -> Text {
+  format = @tree.attribute(id, "style:num-format") else return ""
+  match format {
+    "1" => "0123456789"
+    "a" => "abcdefghijklmnopqrstuvwxyz"
+    "A" => "ABCDEFGHIJKLMNOPQRSTUVWXYZ"
+    "i" => "ivxlcdm"
+    "I" => "IVXLCDM"
+    else => format.replace("...", "").replace(", ", "")  // Any other is named by its first digits.
+  }
+}
+
+fn Reader.with_affixes(self, id: Id, number: Str) -> Text {
+  prefix = @tree.attribute(id, "style:num-prefix") else ""
+  suffix = @tree.attribute(id, "style:num-suffix") else ""
+  "{prefix}{number}{suffix}"
+}
+
+// An attribute that counts something. Office programs take a missing or invalid one as 1.
+fn Reader.count_in(self, id: Id, attribute: Str) -> Int {
+  if @tree.attribute(id, attribute)?.to_int() is some(count) and count >= 1 { count } else { 1 }
+}
+
+// A level that a list style leaves out is like the nearest one before it.
+fn Reader.level_style(self, list_style: Id, level: Int) -> Id? {
+  @tree.children(list_style)
+    .filter(child => @tree.is_element(child) and @count_in(child, "text:level") <= level)
+    .max_by(child => @count_in(child, "text:level"))
+}
+
+fn Reader.add_list_label(edit self, list_style: Id, level: Int, paragraph: [Chain]) {
+  style = @level_style(list_style, level) else return
+  character = @named(style, "text:style-name", "text")
+  with_level: Chain = [style].list() + character
+  if @tree.attribute(style, "text:bullet-char") is some(bullet) {
+    if bullet.is_empty() { return }
+
+    // A bullet has just one font, whatever its script.
+    var glyphs = Glyphs()
+    glyphs[:western] = bullet.char_list()
+    return @add_runs(glyphs, stacked([with_level], paragraph), none)
+  }
+
+  first_shown = level - @count_in(style, "text:display-levels") + 1
+  outer = @tree.children(list_style).filter(
+    child => @tree.is_element(child) and first_shown <= @count_in(child, "text:level") < level
+  )
+  digits = (outer + [style]).map(each => @digits_of(each)).filter(each => not each.is_empty())
+
+  // LibreOffice ignores a numbered level's own text properties, and other programs don't.
+  var upper: Alternatives = [character]
+  if @tree.child(style, "style:text-properties") is not none { upper.push(with_level) }
+  @add_label(@with_affixes(style, digits.join(".")), stacked(upper, paragraph))
+}
+
+fn Reader.read_list(edit self, id: Id, around: Context) {
+  var context = copy around
+  if @tree.attribute(id, "text:style-name") is some(name) { context.list.style_name = name }
+  if @tree.name(id) == "text:numbered-paragraph" {
+    context.list.level = @count_in(id, "text:level")
+    @read_item(id, context)
+  } else {
+    context.list.level += 1
+    @read_blocks_in(id, context)
+  }
+}
+
+// The paragraph that a list item or a note starts with, whose styles its label takes.
+fn Reader.first_paragraph(self, parent: Id) -> Id? {
+  first = try @tree.children(parent)
+    .first_where(child => @tree.name(child) is "text:p" | "text:h" | "text:list")
+  if @tree.name(first) == "text:list" { none } else { first }
+}
+
+fn Reader.list_name_in(self, chain: Chain) -> Text? {
+  for style in chain {
+    if @tree.attribute(style, "style:list-style-name") is some(name) { return name }
+  }
+
+  none
+}
+
+fn Reader.read_item(edit self, id: Id, around: Context) {
+  var context = copy around
+  if @tree.attribute(id, "text:style-override") is some(name) { context.list.style_name = name }
+  if @first_paragraph(id) is some(paragraph) {
+    chains = @paragraph_chains(paragraph, context)
+    name = context.list.style_name else @list_name_in(chains[0])
+    if name is some(known) and @styles.lists.get(known) is some(list_style) {
+      @add_list_label(list_style, context.list.level, chains)
+    }
+  }
+
+  @read_blocks_in(id, context)
+}
+
+fn Reader.add_heading_number(edit self, heading: Id, chains: [Chain]) {
+  if @tree.attribute(heading, "text:is-list-header") == "true" { return }
+  var list_style = @styles.outline
+  if @list_name_in(chains[0]) is some(name) { list_style = @styles.lists.get(name) }
+  if list_style is some(found) {
+    @add_list_label(found, @count_in(heading, "text:outline-level"), chains)
+  }
+}
+
+// A note's mark is shown twice: in the text, and before the note.
+fn Reader.read_note(edit self, id: Id, in_text: [Chain]) {
+  mark = @tree.children_named(id, "text:note-citation").map(each => @tree.all_text(each)).join("")
+  var text_style = Chain(), note_style = Chain(), note_mark = copy mark
+  if @styles.notes.get(@tree.attribute(id, "text:note-class") else "footnote") is some(settings) {
+    text_style = @named(settings, "text:citation-body-style-name", "text")
+    note_style = @named(settings, "text:citation-style-name", "text")
+    note_mark = @with_affixes(settings, mark)
+  }
+
+  @add_label(mark, stacked([text_style], in_text))
+  body = @tree.child(id, "text:note-body") else return
+  if @first_paragraph(body) is some(paragraph) {
+    @add_label(note_mark, stacked([note_style], @paragraph_chains(paragraph, @page())))
+  }
+
+  @read_blocks_in(body, @page())
+}
+
+fn Reader.add_line_numbers(edit self) {
+  settings = @styles.line_numbering else return
+  if @tree.attribute(settings, "text:number-lines") == "false" { return }
+  @add_label(
+    @digits_of(settings),
+    stacked([@named(settings, "text:style-name", "text")], @page().chains),
+  )
+}
+
+// The nearest setting of a paragraph property that's an element, such as style:tab-stops.
+fn Reader.paragraph_property(self, chain: Chain, name: Str) -> Id? {
+  for style in chain {
+    properties = @tree.child(style, "style:paragraph-properties") else continue
+    if @tree.child(properties, name) is some(found) { return found }
+  }
+
+  none
+}
+
+fn Reader.tab_leaders(self, chain: Chain) -> Text {
+  stops = @paragraph_property(chain, "style:tab-stops") else return ""
+  @tree.children(stops)
+    .filter_map(stop => @tree.attribute(stop, "style:leader-text")?.trim())
+    .join("")
+}
+
+// If the drop cap's style names no font, the paragraph's own runs already stand for these letters.
+fn Reader.add_drop_cap(edit self, paragraph: Id, chain: Chain) {
+  drop_cap = @paragraph_property(chain, "style:drop-cap") else return
+  if @count_in(drop_cap, "style:lines") == 1 { return }
+
+  text = @tree.all_text(paragraph)
+  letters: Text = if @tree.attribute(drop_cap, "style:length") == "word" {
+    text.words().first() else return
+  } else {
+    text.trim()
+      .char_list()
+      .first_items(@count_in(drop_cap, "style:length"))
+      .map(char => "{char}")
+      .join("")
+  }
+
+  @add_label(letters, [@named(drop_cap, "style:style-name", "text")])
+}
