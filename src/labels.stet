@@ -30,9 +30,14 @@ fn Reader.with_affixes(self, id: Id, number: Str) -> Text {
   "{prefix}{number}{suffix}"
 }
 
-// An attribute that counts something. Office programs take a missing or invalid one as 1.
+// An attribute that counts something. Office programs read it in 32 bits, and take a missing or
+// invalid one as 1.
 fn Reader.count_in(self, id: Id, attribute: Str) -> Int {
-  if @tree.attribute(id, attribute)?.to_int() is some(count) and count >= 1 { count } else { 1 }
+  if @tree.attribute(id, attribute)?.to_int() is some(count) and 1 <= count <= i32.max_value() {
+    count
+  } else {
+    1
+  }
 }
 
 // A level that a list style leaves out is like the nearest one before it.
@@ -75,6 +80,7 @@ fn Reader.read_list(edit self, id: Id, around: Context) {
     @read_item(id, context)
   } else {
     context.list.level += 1
+    if context.shape is some(shape) { context.chains = [@shape_chain(shape, context.list.level)] }
     @read_blocks_in(id, context)
   }
 }

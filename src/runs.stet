@@ -1,5 +1,5 @@
 // Finds all the text that a document shows, and the styles that decide its fonts.
-part labels
+part containers, labels
 
 import ./script { Script }
 import ./styles { Chain, Format, Styles }
@@ -28,8 +28,16 @@ fn stacked(upper: [Chain], lower: [Chain]) -> Alternatives {
   chains
 }
 
+// Where a new span would survive. LibreOffice Calc drops the text of one that's nested.
+type SpanSupport = anywhere | only_in_paragraph | nowhere
+
 // What surrounds a paragraph, or the text in one.
-data Context { chains: Alternatives, list: ListPlace = ListPlace {} }
+data Context {
+  chains: Alternatives,
+  list: ListPlace = ListPlace {},
+  shape: Id? = none,
+  spans: SpanSupport = :anywhere,
+}
 
 // The character styles around a place in a paragraph, before and after its link is visited.
 data Spans { unvisited: Chain = [], visited: Chain = [] }
@@ -62,15 +70,27 @@ fn Flow.show_text(edit self, text: Str, edit glyphs: Glyphs) {
   }
 }
 
+// A presentation counts as a drawing.
+type Kind = text | spreadsheet | drawing
+
+fn kind_of(tree: Tree, document: Id) -> Kind {
+  contents = styles.section(tree, document, "office:body").map(id => tree.name(id))
+  if contents.has("office:text") { return :text }
+  if contents.has("office:spreadsheet") { :spreadsheet } else { :drawing }
+}
+
 type Reader {
   tree: read Tree,
+  kind: Kind,
+  controls: Map<Text, Id> = Map(),
   styles: Styles,
   formats: Map<(Chain, Script), Frozen<Format>> = Map(),
   runs: List<Run> = [],
 }
 
 pub fn find(tree: Tree, document: Id) -> List<Run> {
-  var reader = Reader { tree, styles: Styles.of(tree, document) }
+  var reader = Reader { tree, kind: kind_of(tree, document), styles: Styles.of(tree, document) }
+  find_controls(tree, document, edit reader.controls)
   for part in tree.children(document) {
     // Headers and footers are among the master styles.
     if tree.name(part) is "office:master-styles" | "office:body" {
@@ -81,8 +101,6 @@ pub fn find(tree: Tree, document: Id) -> List<Run> {
   reader.add_line_numbers()
   take reader.runs
 }
-
-fn Reader.page(self) -> Context { Context { chains: [@styles.default_for("paragraph")] } }
 
 // The chain of the style that one of an element's attributes names.
 fn Reader.named(self, id: Id, attribute: Str, family: Str) -> Chain {
@@ -121,6 +139,16 @@ fn Reader.read_block(edit self, id: Id, context: Context) {
     "text:p" | "text:h" => @read_paragraph(id, context)
     "text:list" | "text:numbered-paragraph" => @read_list(id, context)
     "text:list-item" => @read_item(id, context)
+    "table:table" => {
+      var columns = List<Columns>()
+      @read_table(id, @table_context(id, context), edit columns)
+    }
+    "office:forms" => {}  // A control's text is read where its shape is.
+    "draw:control" => @read_control(id)
+    // These have their frame's styles.
+    "draw:text-box" | "draw:image" => @read_blocks_in(id, context)
+    name if name.starts_with("draw:") or name == "office:annotation" =>
+      @read_blocks_in(id, @shape_context(id))
     else => @read_blocks_in(id, context)
   }
 }
@@ -165,7 +193,12 @@ fn Reader.continues_stretch(self, id: Id) -> Bool {
 
 fn Reader.read_inline(edit self, parent: Id, spans: Spans, context: Context, edit flow: Flow) {
   children = copy @tree.children(parent)
-  takes_span = may_hold_spans(@tree.name(parent))
+  takes_span = match context.spans {
+    :anywhere => may_hold_spans(@tree.name(parent))
+    :only_in_paragraph => @tree.name(parent) == "text:p"
+    :nowhere => false
+  }
+
   var start: Size = 0
   while start < children.size {
     var end = start, glyphs = Glyphs()

@@ -122,3 +122,89 @@ test "drop caps, tab leaders and line numbers are text" {
   expect runs_with("{numbering}/>", "") == ["T:ivxlcdm"]
   expect runs_with("{numbering} text:number-lines='false'/>", "").is_empty()
 }
+
+test "a drawing's text takes its graphic style, and a text frame's doesn't" {
+  var sample = with_body("")
+  sample.styles += default_style("graphic", in_font("Drawn")) + style("graphic", "Frame")
+  sample.automatic = style("graphic", "fr1", parent: "Frame") + style("graphic", "gr1")
+  for (attributes, font) in [
+    ("'fr1'", "Default"),
+    ("'gr1'", "Drawn"),
+    ("'gr1' draw:text-style-name='Q'", "Q"),
+  ] {
+    text_box = "<draw:text-box><text:p>a</text:p></draw:text-box>"
+    sample.body = paragraph(
+      "P",
+      "<draw:frame draw:style-name={attributes}>{text_box}<svg:title>x</svg:title></draw:frame>",
+    )
+    expect runs_in(sample) == ["{font}:a"]
+  }
+}
+
+test "a form control's labels are in its shape's font" {
+  options = "<form:option form:label='Ja' form:value='1'/><form:option form:label='Nein'/>"
+  forms = "<office:forms><form:listbox xml:id='c'>{options}</form:listbox></office:forms>"
+  shape = "<draw:control draw:control='c' draw:text-style-name='Q'/>"
+  expect runs_with("", forms + paragraph("P", shape)) == ["Q:JaNein"]
+}
+
+fn cell(content: Str, attributes: Str = "") -> Text {
+  "<table:table-cell {attributes}><text:p>{content}</text:p></table:table-cell>"
+}
+
+fn one_row(cells: Str, attributes: Str = "") -> Text {
+  "<table:table {attributes}><table:table-row>{cells}</table:table-row></table:table>"
+}
+
+fn sheet(body: Str) -> Sample {
+  styles = ["Default", "Column", "Row", "Cell"]
+      .map(name => style("table-cell", name, in_font(name)))
+      .join("")
+    + style("table-cell", "If", parent: "Cell", inside: "<style:map style:apply-style-name='Row'/>")
+  Sample { kind: "spreadsheet", styles, body }
+}
+
+test "a sheet's cell takes its own style, its row's, its column's or the default" {
+  body = """
+    <table:table>
+      <table:table-column table:number-columns-repeated='3'/>
+      <table:table-columns><table:table-column table:default-cell-style-name='Column'/></table:table-columns>
+      <table:table-row>
+        {cell("a", "table:number-columns-repeated='2'")} {cell("b")} {cell("c")} <table:table-cell office:value='7'/>
+      </table:table-row>
+      <table:table-row table:default-cell-style-name='Row'>{cell("d")}{cell("e", "table:style-name='If'")}</table:table-row>
+    </table:table>
+    """
+  expect runs_in(sheet(body))
+    == ["Default:a", "Default:b", "Column:c", "Default:7", "Row:d", "Cell:e", "Row:e"]
+}
+
+test "in a sheet, only plain typed text can get a span" {
+  cells = cell("a" + span("S", "b"))
+    + cell("1", "office:value-type='float'")
+    + cell("c", "table:formula='of:=A1'")
+  tree = Tree.parse(sheet(one_row(cells)).xml())
+  expect find(tree, tree.root()).map(run => run.stretch is not none) == [true, false, false, false]
+}
+
+test "a cell's font in a text document may or may not apply" {
+  expect runs_with(
+    style("table-cell", "C", in_font("Cell")),
+    one_row(cell("a", "table:style-name='C'")),
+  ) == ["Default:a", "Cell:a"]
+}
+
+test "a slide's text takes the style of its outline level, or its table's design" {
+  styles = style("presentation", "M-outline1", in_font("One"))
+    + style("presentation", "M-outline2", in_font("Two"), parent: "M-outline1")
+    + style("table-cell", "Blue", in_font("Blue"))
+    + "<table:table-template table:name='D'><table:body table:style-name='Blue'/></table:table-template>"
+  outline = list_of("<text:p>a</text:p>" + list_of("<text:p>b</text:p>"))
+  body = """
+    <draw:page>
+      <draw:frame presentation:style-name='M-outline1'><draw:text-box>{outline}</draw:text-box></draw:frame>
+      <draw:frame>{one_row(cell("c"), "table:template-name='D'")}</draw:frame>
+    </draw:page>
+    """
+  expect runs_in(Sample { kind: "presentation", styles, body }) == ["One:a", "Two:b", "Blue:c"]
+}

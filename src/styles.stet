@@ -29,6 +29,7 @@ pub type Styles {
   pub readonly outline: Id? = none,           // This is the list style that numbers the headings.
   pub readonly notes: Map<Text, Id> = Map(),  // The settings for footnotes and for endnotes.
   pub readonly line_numbering: Id? = none,
+  pub readonly table_designs: Map<Text, Id> = Map(),
 }
 
 // The entries in one section of a document, such as office:styles.
@@ -75,6 +76,9 @@ fn Styles.add_special(edit self, tree: Tree, id: Id) {
     "text:notes-configuration" => if tree.attribute(id, "text:note-class") is some(class) {
       @notes[class] = id
     }
+    "table:table-template" => if tree.attribute(id, "table:name") is some(name) {
+      @table_designs[name] = id
+    }
     "text:linenumbering-configuration" => @line_numbering = id
     else => {}
   }
@@ -112,6 +116,8 @@ pub fn Styles.chain(self, tree: Tree, family: Str, name: Str?) -> Chain {
     key.name = tree.attribute(style, "style:parent-style-name") else return chain
   }
 }
+
+pub fn Styles.is_automatic(self, style: Id) -> Bool { @automatic_ids.has(style) }
 
 pub fn Styles.default_for(self, family: Str) -> Chain {
   if @defaults.get(family) is some(style) { [style] } else { [] }
@@ -161,7 +167,7 @@ fn look_of(tree: Tree, chain: [Id]) -> Text {
 pub fn Styles.resolve(self, tree: Tree, chain: [Id], script: Script) -> Format {
   var format = Format { script, font: none, layers: [], look: look_of(tree, chain) }
   for style in chain {
-    format.layers.push_unique(Layer { style, is_automatic: @automatic_ids.has(style) })
+    format.layers.push_unique(Layer { style, is_automatic: @is_automatic(style) })
     format.font = @font_set_by(tree, style, script)
     if format.font is not none { break }
   }

@@ -1,0 +1,168 @@
+// Shapes, table cells and form controls, whose styles lie under those of the paragraphs in them.
+part of runs
+
+// What lies under text that's in no container.
+fn Reader.page(self) -> Context {
+  default = @styles.default_for("paragraph")
+  if @kind != :spreadsheet { return Context { chains: [default] } }
+  Context { chains: [@sheet_chain("Default")], spans: :only_in_paragraph }
+}
+
+// By the standard, a text document's frames and cells pass their fonts on, but LibreOffice ignores
+// them. So the text has to suit both readings.
+fn Reader.with_and_without(self, container: Chain) -> Context {
+  var context = @page()
+  if container.any(style => @tree.child(style, "style:text-properties") is not none) {
+    context.chains = stacked([Chain(), container], context.chains)
+  }
+
+  context
+}
+
+fn Reader.shape_context(self, shape: Id) -> Context {
+  if @kind == :text {
+    // A text frame is told from a drawing by having a common style.
+    graphic = @named(shape, "draw:style-name", "graphic")
+    is_frame = graphic.any(style => not @styles.is_automatic(style))
+      or (graphic.is_empty() and @tree.name(shape) is "draw:frame" | "office:annotation")
+    if is_frame { return @with_and_without(graphic) }
+  }
+
+  Context { chains: [@shape_chain(shape, 1)], shape }
+}
+
+fn Reader.shape_chain(self, shape: Id, list_level: Int) -> Chain {
+  @named(shape, "draw:text-style-name", "paragraph")
+    + @named(shape, "draw:style-name", "graphic")
+    + @presentation_chain(shape, list_level)
+    + @styles.default_for("graphic")
+    + @styles.default_for("paragraph")
+}
+
+// A slide's outline names only the style of its first level. The others are found by their names.
+fn Reader.presentation_chain(self, shape: Id, list_level: Int) -> Chain {
+  chain = @named(shape, "presentation:style-name", "presentation")
+  for at, style in chain {
+    master = @tree.attribute(style, "style:name")?.strip_suffix("-outline1") else continue
+    deeper = @styles.chain(@tree, "presentation", "{master}-outline{list_level}")
+    if not deeper.is_empty() { return chain[..at] + deeper }
+  }
+
+  chain
+}
+
+// A control's shape refers to it by an id.
+fn find_controls(tree: Tree, parent: Id, edit controls: Map<Text, Id>) {
+  for child in tree.children(parent) {
+    if tree.name(child).starts_with("form:") {
+      if (tree.attribute(child, "xml:id") else tree.attribute(child, "form:id")) is some(id) {
+        controls[id] = child
+      }
+    }
+
+    if tree.name(child) != "office:document" { find_controls(tree, child, edit controls) }
+  }
+}
+
+fn Reader.control_text(self, id: Id) -> Text {
+  own = @tree.text(id)
+    else @tree.attribute(id, "form:label")
+    else (@tree.attribute(id, "form:value") else "")
+      + (@tree.attribute(id, "form:current-value") else "")
+  own + @tree.children(id).map(child => @control_text(child)).join("")
+}
+
+fn Reader.read_control(edit self, shape: Id) {
+  control = @controls.get(@tree.attribute(shape, "draw:control") else return) else return
+  @add_label(@control_text(control), [@shape_chain(shape, 1)])
+}
+
+// Neighboring columns, which stop before the position `end`.
+data Columns { end: Int, element: Id }
+
+// Reads a table, or a group of its rows or columns.
+fn Reader.read_table(edit self, parent: Id, context: Context, edit columns: List<Columns>) {
+  for child in copy @tree.children(parent) {
+    name = @tree.name(child)
+    if name == "table:table-column" {
+      start = columns.last()?.end else 0
+      columns.push(Columns {
+        end: start + @count_in(child, "table:number-columns-repeated"),
+        element: child,
+      })
+    } else if name == "table:table-row" {
+      @read_row(child, context, columns)
+    } else if name.starts_with("table:table-") {
+      @read_table(child, context, edit columns)
+    } else {
+      @read_block(child, context)
+    }
+  }
+}
+
+// On a slide, a table's design has a cell style for each part of it. Any of them may apply.
+fn Reader.table_context(self, table: Id, around: Context) -> Context {
+  name = @tree.attribute(table, "table:template-name") else return around
+  design = @styles.table_designs.get(name) else return around
+  parts = @tree.children(design).filter(part => @tree.is_element(part))
+  if parts.is_empty() { return around }
+  Context {
+    ..around,
+    chains: stacked(
+      parts.map(part => @named(part, "table:style-name", "table-cell")),
+      around.chains,
+    ),
+  }
+}
+
+fn Reader.read_row(edit self, row: Id, around: Context, columns: [Columns]) {
+  var position = 0
+  for cell in @tree.children(row).filter(child => @tree.is_element(child)) {
+    var name: Text? = @tree.attribute(cell, "table:style-name")
+      else @tree.attribute(row, "table:default-cell-style-name")
+    if name is none
+        and columns.get(columns.partition_point(each => each.end <= position)) is some(column) {
+      name = @tree.attribute(column.element, "table:default-cell-style-name")
+    }
+
+    @read_cell(cell, name, around)
+    position += @count_in(cell, "table:number-columns-repeated")
+  }
+}
+
+fn Reader.read_cell(edit self, cell: Id, style_name: Str?, around: Context) {
+  own = @styles.chain(@tree, "table-cell", style_name)
+  context = match @kind {
+    :text => @with_and_without(own)
+    :spreadsheet => @sheet_cell_context(cell, style_name else "Default")
+    :drawing => Context { chains: stacked([own], around.chains) }
+  }
+
+  // A cell with no paragraph shows its value.
+  value = @tree.attribute(cell, "office:string-value") else @tree.attribute(cell, "office:value")
+  if @tree.child(cell, "text:p") is none and value is some(shown) {
+    @add_label(shown, context.chains)
+  }
+
+  @read_blocks_in(cell, context)
+}
+
+fn Reader.sheet_chain(self, style_name: Str) -> Chain {
+  @styles.chain(@tree, "table-cell", style_name)
+    + @styles.default_for("table-cell")
+    + @styles.default_for("paragraph")
+}
+
+fn Reader.sheet_cell_context(self, cell: Id, style_name: Str) -> Context {
+  usual = @sheet_chain(style_name)
+  conditions = usual.flat_map(style => @tree.children_named(style, "style:map"))
+  var chains: Alternatives = [usual]
+  for condition in conditions {
+    chains.push_unique(@named(condition, "style:apply-style-name", "table-cell") + usual)
+  }
+
+  // A number's or a formula's text is made again on loading, which would lose a span.
+  is_computed = @tree.attribute(cell, "table:formula") is not none
+    or (@tree.attribute(cell, "office:value-type") else "string") != "string"
+  Context { chains, spans: if is_computed { :nowhere } else { :only_in_paragraph } }
+}
