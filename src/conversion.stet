@@ -59,7 +59,7 @@ pub fn convert(source: [u8], policy: Policy) -> Outcome {
   blockers = plan.blockers(original.runs, policy, fonts)
   if not blockers.is_empty() { return :blocked(blockers) }
 
-  edited = rewrite.apply(original.tree, original.tree.root(), original.runs, policy, fonts)
+  edited = rewrite.apply(original.tree, original.runs, policy, fonts)
   if edited == original.tree {
     compare(original, original, policy)
     return :ready(Conversion { contents: source, has_changed: false, overrides: 0 })

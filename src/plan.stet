@@ -10,9 +10,11 @@ import ./tree { Id }
 pub data Slot { style: Id, script: Script }
 pub type StyleFonts = Map<Slot, Text>
 
-pub fn slot_of(run: Run, layer: Layer) -> Slot {
+fn slot_of(run: Run, layer: Layer) -> Slot {
   Slot { style: layer.style, script: run.format.script }
 }
+
+pub fn slots_of(run: Run) -> List<Slot> { run.format.layers.map(layer => slot_of(run, layer)) }
 
 // A licensed font that has to stay on some text, and what its closest proposal lacks for that text.
 pub data Blocker { font: Text, missing: List<Char> }

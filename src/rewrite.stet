@@ -23,7 +23,23 @@ type Editor {
   span_styles: Map<Override, Text> = Map(),
 }
 
-pub fn apply(
+pub fn apply(take tree: Tree, runs: [Run], policy: Policy, fonts: StyleFonts) -> Tree {
+  for document in documents_in(tree, tree.root()) {
+    own_runs = runs.filter(run => run.format.document == document)
+    tree = apply_to_document(tree, document, own_runs, policy, fonts)
+  }
+
+  tree
+}
+
+// The file's own document, and the objects that are embedded in it.
+fn documents_in(tree: Tree, id: Id) -> List<Id> {
+  var found = tree.children(id).flat_map(child => documents_in(tree, child))
+  if tree.name(id) == "office:document" { found.push(id) }
+  found
+}
+
+fn apply_to_document(
   take tree: Tree,
   document: Id,
   runs: [Run],
@@ -39,7 +55,8 @@ pub fn apply(
   var editor = Editor { tree, document, faces: before.faces, style_names }
 
   for style in definitions { editor.replace_named(style, before, policy, fonts) }
-  for slot, font in fonts {
+  for slot in Set.of(runs.flat_map(plan.slots_of)) {
+    font = fonts.get(slot) else continue
     editor.set_font(editor.properties_of(slot.style), slot.script, font)
   }
 

@@ -8,7 +8,7 @@ fn rewritten(source: Str) -> Text {
   parsed = Template.parse(source)
   rules = parse_policy()
   fonts = search.choose_fonts(parsed.runs, rules)
-  apply(parsed.tree, parsed.tree.root(), parsed.runs, rules, fonts).serialize().utf8_lossy()
+  apply(parsed.tree, parsed.runs, rules, fonts).serialize().utf8_lossy()
 }
 
 fn in_arial(body: Str) -> Sample {
@@ -83,4 +83,12 @@ test "a bullet gets a font that has it, even on a level that isn't used yet" {
   }
 
   expect Template.parse(xml).fonts_in_use() == ["Latin", "Signs"] and not xml.contains("text:span")
+}
+
+test "an embedded object gets its own declarations and span styles" {
+  body = paragraph("P", "abc") + paragraph("P", "Ω")
+  xml = rewritten(in_arial(samples.embedded(in_arial(body)) + body).xml())
+  expect Template.parse(xml).runs.map(run => run.format.font else "")
+    == ["Latin", "Greek", "Latin", "Greek"]
+  expect xml.count(`<style:font-face style:name="Greek"`) == 2
 }

@@ -1,5 +1,5 @@
 // Finds all the text that a document shows, and the styles that decide its fonts.
-part containers, labels
+part charts, containers, labels
 
 import ./script { Script }
 import ./styles { Chain, Format, Styles }
@@ -143,6 +143,8 @@ fn Reader.read_block(edit self, id: Id, context: Context) {
       var columns = List<Columns>()
       @read_table(id, @table_context(id, context), edit columns)
     }
+    "chart:chart" => @read_chart(id)
+    "office:document" => @runs.append(find(@tree, id))  // An embedded object has its own styles.
     "office:forms" => {}  // A control's text is read where its shape is.
     "draw:control" => @read_control(id)
     // These have their frame's styles.

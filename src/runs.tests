@@ -208,3 +208,21 @@ test "a slide's text takes the style of its outline level, or its table's design
     """
   expect runs_in(Sample { kind: "presentation", styles, body }) == ["One:a", "Two:b", "Blue:c"]
 }
+
+test "an embedded chart's titles and labels are text, in its own styles" {
+  labeled = "<style:chart-properties chart:data-label-number='value'/>"
+  automatic = style("chart", "P", in_font("Title"))
+    + style("chart", "Series", in_font("Series"))
+    + style("chart", "Quiet", in_font("Unused"))
+    + style("chart", "Point", inside: labeled)
+  body = """
+    <chart:chart>
+      <chart:title chart:style-name='P'><text:p>a</text:p></chart:title>
+      <chart:series chart:style-name='Quiet'/>
+      <chart:series chart:style-name='Series'><chart:data-point chart:style-name='Point'/></chart:series>
+      {one_row(cell("März"))}
+    </chart:chart>
+    """
+  expect runs_of(samples.embedded(Sample { kind: "chart", automatic, body }))
+    == ["Title:a", "Series:0123456789.,-März"]
+}

@@ -108,3 +108,7 @@ pub fn list_style(name: Str, levels: Str) -> Text {
 pub fn list_of(content: Str, attributes: Str = "") -> Text {
   "<text:list {attributes}><text:list-item>{content}</text:list-item></text:list>"
 }
+
+pub fn embedded(object: Sample) -> Text {
+  "<draw:frame><draw:object>{object.xml()}</draw:object></draw:frame>"
+}

@@ -49,13 +49,11 @@ type Search { choices: List<Choice> = [], groups: List<Group> = [] }
 // The option that's picked for each choice.
 type Picks = List<Size>
 
-fn slots_of(run: Run) -> List<Slot> { run.format.layers.map(layer => plan.slot_of(run, layer)) }
-
 fn Search.new(runs: [Run], policy: Policy) -> Search {
   // A new font in one of these slots would change text that isn't in a licensed font.
   var untouchable = Set<Slot>()
   for run in runs {
-    if plan.rule_of(run, policy) is none { untouchable.extend(slots_of(run)) }
+    if plan.rule_of(run, policy) is none { untouchable.extend(plan.slots_of(run)) }
   }
 
   var search = Search {}
@@ -66,7 +64,7 @@ fn Search.new(runs: [Run], policy: Policy) -> Search {
     fonts = rule.fonts_for(run.text)
     if fonts.is_empty() { continue }
 
-    slots = slots_of(run)
+    slots = plan.slots_of(run)
     var choices = List<Size>()
     for at, slot in slots {
       if untouchable.has(slot) { continue }

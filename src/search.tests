@@ -93,7 +93,7 @@ test "no safe edit of a shared style would spare an override" (
   for slot in shared_slots {
     var marked = copy fonts
     marked[slot] = "reached"
-    reached = found.filter(run => slots_of(run).first_where(each => marked.has(each)) == slot)
+    reached = found.filter(run => plan.slots_of(run).first_where(each => marked.has(each)) == slot)
     for font in ["Latin", "Greek", "Signs", "Wide"] {
       marked[slot] = font
       is_safe = reached.all(run => plan.fate_of(run, rules, marked) is :inherits(_))

@@ -9,6 +9,7 @@ pub type Chain = List<Id>
 pub data Layer { style: Id, is_automatic: Bool }
 
 pub data Format {
+  document: Id,  // The file's root, or an object that's embedded in it.
   script: Script,
   font: Text?,          // This is none if no style names one.
   layers: List<Layer>,  // The chain, as far as the style that names the font.
@@ -20,6 +21,7 @@ pub type BadStyle = inherits_from_itself(Text) | defined_twice(Text)
 data StyleName { family: Text, name: Text }
 
 pub type Styles {
+  document: Id,
   pub readonly faces: Map<Text, Text> = Map(),  // The font that each declaration stands for.
   common: Map<StyleName, List<Id>> = Map(),
   automatic: Map<StyleName, List<Id>> = Map(),
@@ -44,7 +46,7 @@ fn name_of(tree: Tree, style: Id) -> StyleName? {
 }
 
 pub fn Styles.of(tree: Tree, document: Id) -> Styles {
-  var styles = Styles {}
+  var styles = Styles { document }
   for face in section(tree, document, "office:font-face-decls") {
     name = tree.attribute(face, "style:name") else continue
     styles.faces[name] = first_family(tree.attribute(face, "svg:font-family") else name)
@@ -165,7 +167,14 @@ fn look_of(tree: Tree, chain: [Id]) -> Text {
 }
 
 pub fn Styles.resolve(self, tree: Tree, chain: [Id], script: Script) -> Format {
-  var format = Format { script, font: none, layers: [], look: look_of(tree, chain) }
+  var format = Format {
+    document: @document,
+    script,
+    font: none,
+    layers: [],
+    look: look_of(tree, chain),
+  }
+
   for style in chain {
     format.layers.push_unique(Layer { style, is_automatic: @is_automatic(style) })
     format.font = @font_set_by(tree, style, script)

@@ -1,0 +1,49 @@
+// Charts, which make their labels from a table of data.
+part of runs
+
+// Any label may show any of the chart's data, or a number on a scale.
+fn Reader.read_chart(edit self, chart: Id) {
+  data_text = @tree.children_named(chart, "table:table").map(id => @tree.all_text(id)).join("")
+  distinct = Set.of("0123456789.,-{data_text}".char_list()).map(char => "{char}").join("")
+  @read_chart_parts(chart, [], distinct)
+}
+
+// `series` is the style of the series that the parts are in, if they're in one.
+fn Reader.read_chart_parts(edit self, parent: Id, series: Chain, labels: Str) {
+  for part in @tree.children(parent).filter(child => @tree.name(child).starts_with("chart:")) {
+    chain = @named(part, "chart:style-name", "chart") + series
+    context = Context { chains: [chain + @styles.default_for("chart")], spans: :nowhere }
+    for title in @tree.children_named(part, "text:p") { @read_paragraph(title, context) }
+    if @shows_labels(part, chain) { @add_label(labels, context.chains) }
+    @read_chart_parts(
+      part,
+      if @tree.name(part) == "chart:series" { chain } else { copy series },
+      labels,
+    )
+  }
+
+  for shape in @tree.children(parent).filter(child => @tree.name(child).starts_with("draw:")) {
+    @read_block(shape, @page())
+  }
+}
+
+fn Reader.shows_labels(self, part: Id, chain: Chain) -> Bool {
+  match @tree.name(part) {
+    "chart:legend" | "chart:equation" => true
+    "chart:axis" => @chart_property(chain, "chart:display-label") != "false"
+    "chart:series" | "chart:data-point" => (@chart_property(chain, "chart:data-label-number")
+          else "none")
+        != "none"
+      or @chart_property(chain, "chart:data-label-text") == "true"
+    else => false
+  }
+}
+
+fn Reader.chart_property(self, chain: Chain, name: Str) -> Text? {
+  for style in chain {
+    properties = @tree.child(style, "style:chart-properties") else continue
+    if @tree.attribute(properties, name) is some(value) { return value }
+  }
+
+  none
+}
