@@ -11,7 +11,7 @@ fn Reader.read_chart(edit self, chart: Id) {
 // `series` is the style of the series that the parts are in, if they're in one.
 fn Reader.read_chart_parts(edit self, parent: Id, series: Chain, labels: Str) {
   for part in @tree.children(parent).filter(child => @tree.name(child).starts_with("chart:")) {
-    chain = @named(part, "chart:style-name", "chart") + series
+    chain = @named(part, "chart:style-name", "chart") + copy series
     context = Context { chains: [chain + @styles.default_for("chart")], spans: :nowhere }
     for title in @tree.children_named(part, "text:p") { @read_paragraph(title, context) }
     if @shows_labels(part, chain) { @add_label(labels, context.chains) }
