@@ -2,7 +2,7 @@
 //
 // Character styles cut across the tree of paragraph styles, so the true minimum is a set cover
 // problem. This search changes one style at a time for as long as that helps, and looks one step
-// further for the styles that named a licensed font.
+// further for the shared styles that named a licensed font.
 import ./plan { Slot, StyleFonts }
 import ./policy { Policy }
 import ./runs { Run }
@@ -30,7 +30,7 @@ fn Trial.beats(self, other: Trial) -> Bool {
 }
 
 // Whether a slot named a licensed font, or inherited one, in a shared or an automatic style.
-type Role = owner | shared_heir | automatic_heir
+type Role = shared_owner | automatic_owner | shared_heir | automatic_heir
 
 // A slot whose font may be changed. An heir's first option is none, which is to go on inheriting.
 data Choice {
@@ -90,14 +90,16 @@ fn Search.new(runs: [Run], policy: Policy) -> Search {
   search
 }
 
+table role_of(depth: Int, is_automatic: Bool) -> Role {
+  0 | false => :shared_owner
+  0 | true  => :automatic_owner
+  _ | false => :shared_heir
+  _ | true  => :automatic_heir
+}
+
 fn Choice.new(slot: Slot, depth: Int, is_automatic: Bool) -> Choice {
-  if depth == 0 { return Choice { slot, role: :owner, depth, options: [] } }
-  Choice {
-    slot,
-    role: if is_automatic { :automatic_heir } else { :shared_heir },
-    depth,
-    options: [none],
-  }
+  options: List<Text?> = if depth == 0 { [] } else { [none] }
+  Choice { slot, role: role_of(depth, is_automatic), depth, options }
 }
 
 fn cost_if_unfit(run: Run) -> Cost {
@@ -191,9 +193,14 @@ fn Search.look_ahead(self, owner: Size, edit picks: Picks) {
 pub fn choose_fonts(runs: [Run], policy: Policy) -> StyleFonts {
   search = Search.new(runs, policy)
   all: List<Size> = List.filled_by(search.choices.size, choice => choice)
-  owners = search.having(:owner, all)
   var picks: Picks = List.filled(all.size, 0)
-  for owner in owners { search.look_ahead(owner, edit picks) }
+
+  // A long document has thousands of automatic owners, so looking ahead for those would be
+  // quadratic.
+  shared_owners = search.having(:shared_owner, all)
+  for owner in shared_owners { search.look_ahead(owner, edit picks) }
+
+  owners = shared_owners + search.having(:automatic_owner, all)
   search.settle(search.having(:shared_heir, all) + owners, edit picks)
 
   // These come last, so that they only do what no shared style could.
