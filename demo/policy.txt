@@ -1,0 +1,3 @@
+# LICENSED FONT = proposed replacements, best first
+Arial = Liberation Sans, OpenSymbol
+Frutiger =
