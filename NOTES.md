@@ -2,8 +2,9 @@
 
 ## Open questions
 - **May a run be split between two fonts?** The spec speaks of whole runs, so it isn't: no word ends up in two typefaces. "☐ Ja" therefore blocks its template unless one proposal has both the box and the letters.
-- **Should a style that no text uses be converted?** It is, to its font's first proposal, since people will type into a template. With no proposal it's left as it is, and blocks nothing.
+- **Should a style that no text uses be converted?** It is, to its font's first proposal, since people will type into a template. An unused bullet gets the first proposal that has it. With no such proposal it's left as it is, and blocks nothing.
 - **Should a blocked template be written with what could be replaced?** It isn't, so that everything in the output folder is finished.
+- **Should a licensed font's declaration be removed?** It stays, along with any font data that's embedded in it. If the license forbids passing that on, it has to be stripped.
 
 ## Rules that must always hold
 1. A converted template has the same text as before, in the same sizes and with the same emphasis.
@@ -12,3 +13,25 @@
 4. No text in a converted template is still in a licensed font, and text in any other font keeps it.
 5. Text gets no local override where editing a shared style would safely do.
 6. My originals are never changed, and no file is overwritten.
+
+## Other rules
+### What counts as text
+- A run is the characters of one script (western, Asian or complex) between two changes of style. It goes on through tabs, line breaks, fields and bookmarks.
+- A space or a symbol has the script of the character before it, and is western at the start of a paragraph.
+- Spaces are text. Tabs, line breaks, empty paragraphs and white space that XML collapses aren't.
+- Headers, notes, comments, tracked deletions, hidden text, shapes, form controls and embedded objects are text. So are bullets, list and line numbers, note marks, drop caps and tab leaders.
+- A list's number needs all the digits of its format, and a chart's label needs the digits and all of the chart's data. A field, a note's mark or a computed cell needs only the values that are saved in the file.
+- Text that can be shown in several styles has to suit them all: a link and a visited link, a conditional style, the parts of a slide table's design, and a text document's frame or cell with and without its own font.
+- A style that isn't defined does nothing. A template fails if it uses one that's defined twice or inherits from itself.
+
+### Choosing fonts
+- Font names match whole, in any case. In a list such as `Arial, sans-serif`, only the first counts, and the replacement takes the place of the whole list.
+- Fewer local overrides come first, and then the policy's order. So a later proposal that fits all of a style's text beats an earlier one that needs an override.
+- A style isn't moved to a font that would put more characters under overrides, even to save some overrides. That keeps a form's body style out of the font of its check boxes.
+- A local override is a new span, or a font that's added to an automatic style. Local formatting that already named a font is edited in place, and isn't counted or removed.
+- Generated text, a computed cell and already formatted text in a spreadsheet can't be given a span. If no edit of a style that the search finds serves them, their font blocks the template, with no missing characters.
+
+### Files
+- Subfolders are searched, but not links to folders. The output has the same layout. A template that needs no change is copied byte for byte.
+- A zipped file, such as .odt or .ott, is reported as failed. So is one with a DOCTYPE, or with elements more than 500 deep, which is about as deep as ElementTree safely writes. Files of other kinds are ignored.
+- A failure to write stops the run. The files that were already written are whole.
