@@ -8,7 +8,7 @@
 
 ## Rules that must always hold
 1. A converted template has the same text as before, in the same sizes and with the same emphasis.
-2. No text is given a font that lacks one of its characters.
+2. No text is given a font that lacks one of its characters, whether as saved or as shown.
 3. A font that's declared but isn't on any text never blocks a template.
 4. No text in a converted template is still in a licensed font, and text in any other font keeps it.
 5. Text gets no local override where editing a shared style would safely do.
@@ -22,6 +22,7 @@
 - Headers, notes, comments, tracked deletions, hidden text, shapes, form controls and embedded objects are text. So are bullets, list and line numbers, note marks, drop caps and tab leaders.
 - A list's number needs all the digits of its format, and a chart's label needs the digits and all of the chart's data. A field, a note's mark or a computed cell needs only the values that are saved in the file.
 - Text that can be shown in several styles has to suit them all: a link and a visited link, a conditional style, the parts of a slide table's design, and a text document's frame or cell with and without its own font.
+- Text that a style shows in capitals, small capitals or lowercase needs its letters in that case too, with İ and ı if it's marked as Turkish or Azeri. With capital initials, a word starts after anything but a letter, and at each span or field. A drop cap needs every case that's used in its paragraph.
 - A style that isn't defined does nothing. A template fails if it uses one that's defined twice or inherits from itself.
 
 ### Choosing fonts

@@ -20,7 +20,7 @@ fn is_faithful(before: Run, after: Run, policy: Policy) -> Bool {
   if after.text != before.text or after.format.look != before.format.look { return false }
   rule = plan.rule_of(before, policy) else return after.format.font == before.format.font
   after.format.font is some(font)
-    and rule.allows(font, after.text)
+    and rule.allows(font, after.needs())
     and policy.rule_for(font) is none
 }
 
@@ -34,7 +34,7 @@ fn compare(before: Template, after: Template, policy: Policy) {
         and if now.format.font != was.format.font {
           plan.rule_of(was, policy) is some(rule)
             and now.format.font is some(font)
-            and rule.allows(font, now.text)
+            and rule.allows(font, now.needs())
         }
     }
   }

@@ -1,3 +1,4 @@
+import ./charset { Charset }
 import ./etree { ElementTree }
 import ./samples { Sample, default_style, face, in_font, paragraph, parse_policy, span, style }
 
@@ -123,4 +124,41 @@ test "a template is converted just when every run has a font to go to" (
       }
     }
   }
+}
+
+fn in_capitals(font: Str, text: Str, property: Str = "fo:text-transform='uppercase'") -> Text {
+  Sample {
+    styles: style("paragraph", "P", in_font(font) + property),
+    body: paragraph("P", text),
+  }.xml()
+}
+
+// Small has ş but not Ş, and Full has both.
+fn turkish_policy(text: Str) -> Policy {
+  Policy.parse(text, font => Charset.parse(if font == "Full" { "20-17f" } else { "20-7e 15f" }))
+}
+
+test "a font that lacks a capital isn't given to text that's shown in capitals" {
+  source = in_capitals(
+    "Arial",
+    "Ayşe",
+    each("fo:text-transform='uppercase'", "fo:font-variant='small-caps'"),
+  )
+  expect convert(source, turkish_policy("Arial = Small"))
+    == :blocked([Blocker { font: "Arial", missing: ['Ş'] }])
+  expect convert(source, turkish_policy("Arial = Small, Full")) is :ready(conversion)
+    and Template.parse(conversion.contents).fonts_in_use() == ["Full"]
+}
+
+test "a capital that's never shown isn't needed" {
+  source = in_capitals("Arial", "Ayşe", each("", "fo:text-transform='capitalize'"))
+  expect convert(source, turkish_policy("Arial = Small")) is :ready(_)
+}
+
+test "a new file whose font lacks a capital that it shows is refused" {
+  ElementTree.serialize.answer_next(in_capitals("Small", "Ayşe").into_bytes())
+  expect convert(
+    in_capitals("Arial", "Ayşe"),
+    turkish_policy("Arial = Small, Full"),
+  ) fails Unusable { .. }
 }

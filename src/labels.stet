@@ -8,6 +8,9 @@ data ListPlace { style_name: Text? = none, level: Int = 0 }
 fn Reader.add_label(edit self, text: Str, chains: [Chain]) {
   var flow = Flow {}, glyphs = Glyphs()
   flow.show_text(text, edit glyphs)
+
+  // A label may stand for many, as the alphabet does for a list's numbers.
+  for _, edit characters in glyphs { characters.initials = characters.text }
   @add_runs(glyphs, chains, none)
 }
 
@@ -56,7 +59,7 @@ fn Reader.add_list_label(edit self, list_style: Id, level: Int, paragraph: [Chai
 
     // A bullet has just one font, whatever its script.
     var glyphs = Glyphs()
-    glyphs[:western] = bullet.char_list()
+    glyphs[:western] = Characters { text: bullet.char_list(), initials: bullet.char_list() }
     return @add_runs(glyphs, stacked([with_level], paragraph), none)
   }
 
@@ -168,14 +171,15 @@ fn Reader.tab_leaders(self, chain: Chain) -> Text {
     .join("")
 }
 
-// If the drop cap's style names no font, the paragraph's own runs already stand for these letters.
-fn Reader.add_drop_cap(edit self, paragraph: Id, chain: Chain) {
-  drop_cap = @paragraph_property(chain, "style:drop-cap") else return
-  if @count_in(drop_cap, "style:lines") == 1 { return }
+// Returns the drop cap's letters. If its style names no font, the paragraph's own runs already
+// stand for them.
+fn Reader.add_drop_cap(edit self, paragraph: Id, chain: Chain) -> Text? {
+  drop_cap = try @paragraph_property(chain, "style:drop-cap")
+  if @count_in(drop_cap, "style:lines") == 1 { return none }
 
   text = @tree.all_text(paragraph)
   letters: Text = if @tree.attribute(drop_cap, "style:length") == "word" {
-    text.words().first() else return
+    try text.words().first()
   } else {
     text.trim()
       .char_list()
@@ -185,4 +189,16 @@ fn Reader.add_drop_cap(edit self, paragraph: Id, chain: Chain) {
   }
 
   @add_label(letters, [@named(drop_cap, "style:style-name", "text")])
+  letters
+}
+
+// A drop cap can take its font from its own style and its case from the paragraph's runs, or the
+// other way around.
+fn recase_drop_cap(letters: [Char], edit paragraph: [Run]) {
+  var casing = Casing {}
+  for run in paragraph { casing = casing.joined(run.format.casing) }
+  for edit run in paragraph {
+    dropped = letters.filter(letter => run.text.has(letter))
+    run.recased.append(casing.recase(dropped, dropped))
+  }
 }

@@ -40,24 +40,25 @@ pub fn fate_of(run: Run, policy: Policy, fonts: StyleFonts) -> Fate {
   claim if run.format.font is some(before) and policy.rule_for(before) is some(rule) {
     match result {
       :not_licensed => false
-      :inherits(font) => rule.allows(font, run.text)
-      :gets_span(font) => rule.allows(font, run.text) and run.stretch is not none
+      :inherits(font) => rule.allows(font, run.needs())
+      :gets_span(font) => rule.allows(font, run.needs()) and run.stretch is not none
       :blocked(blocker) => blocker.font == rule.font
         and (run.stretch is none
-          or not rule.proposals.any(proposal => proposal.charset.covers(run.text)))
+          or not rule.proposals.any(proposal => proposal.charset.covers(run.needs())))
     }
   } else {
     result is :not_licensed
   }
 
   rule = rule_of(run, policy) else return :not_licensed
-  if inherited_font(run, fonts) is some(font) and rule.allows(font, run.text) {
+  needs = run.needs()
+  if inherited_font(run, fonts) is some(font) and rule.allows(font, needs) {
     return :inherits(font)
   }
 
-  fitting = rule.fonts_for(run.text)
+  fitting = rule.fonts_for(needs)
   if run.stretch is not none and fitting.first() is some(font) { return :gets_span(font) }
-  :blocked(Blocker { font: rule.font, missing: rule.missing_from(run.text) })
+  :blocked(Blocker { font: rule.font, missing: rule.missing_from(needs) })
 }
 
 pub spec fn is_set_in(run: Run, policy: Policy, licensed_font: Str) -> Bool {

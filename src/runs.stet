@@ -1,6 +1,8 @@
 // Finds all the text that a document shows, and the styles that decide its fonts.
 part charts, containers, labels
 
+import unicode
+import ./casing { Casing }
 import ./script { Script }
 import ./styles { Chain, Format, Styles }
 import ./tree { Id, Tree }
@@ -12,8 +14,16 @@ pub data Stretch { parent: Id, start: Size, end: Size }
 // shown in several ways, as a link is before and after a visit, has a run for each.
 pub data Run {
   text: List<Char>,
+  recased: List<Char>,  // What its styles show in place of those, such as capitals.
   format: Frozen<Format>,
   stretch: Stretch?,  // This is none if the text can't be given a span.
+}
+
+// The characters that its font has to have.
+pub fn Run.needs(self) -> List<Char> {
+  claim result == @text + @recased
+
+  @text + @recased
 }
 
 // The chains that text in some place may be shown with. Usually there's just one.
@@ -47,19 +57,33 @@ fn Spans.over(self, context: Context) -> Alternatives {
 }
 
 // What carries over from one character of a paragraph to the next.
-data Flow { script: Script = :western, skips_space: Bool = true, tab_leaders: Text = "" }
+data Flow {
+  script: Script = :western,
+  skips_space: Bool = true,
+  is_in_word: Bool = false,
+  tab_leaders: Text = "",
+}
+
+// `initials` are the letters that may start a word.
+data Characters { text: List<Char> = [], initials: List<Char> = [] }
 
 // The characters that a stretch shows.
-type Glyphs = Map<Script, List<Char>>
+type Glyphs = Map<Script, Characters>
 
 fn Flow.show(edit self, char: Char, edit glyphs: Glyphs) {
-  @script = @script.followed_by(char)
+  script = @script.followed_by(char)
+  is_letter = unicode.is_letter(char)
+  edit characters = glyphs.get_or_insert(script, Characters {})
+  characters.text.push(char)
+  if is_letter and not (@is_in_word and script == @script) { characters.initials.push(char) }
+  @script = script
   @skips_space = false
-  glyphs.get_or_insert(@script, []).push(char)
+  @is_in_word = is_letter
 }
 
 // XML's white space shows as one space, or as nothing at the start of a paragraph.
 fn Flow.show_text(edit self, text: Str, edit glyphs: Glyphs) {
+  @is_in_word = false  // Programs differ on whether a word goes on past a span or a field.
   for char in text.chars {
     if char is not ' ' | '\t' | '\n' | '\r' {
       @show(char, edit glyphs)
@@ -114,13 +138,23 @@ fn Reader.classes(self, id: Id, family: Str) -> Chain {
 }
 
 fn Reader.add_runs(edit self, glyphs: Glyphs, chains: [Chain], stretch: Stretch?) {
-  for script, text in glyphs {
+  for script, characters in glyphs {
     formats = chains.map(chain => @format_of(chain, script))
+
+    // The alternatives may share a span, so each needs the characters that any of them shows.
+    var casing = Casing {}
+    for format in formats { casing = casing.joined(format.casing) }
+    recased = casing.recase(characters.text, characters.initials)
 
     // A span's font would hold in every alternative, so it can't be used where their fonts differ.
     is_one_font = formats.all(format => format.font == formats[0].font)
     for format in formats {
-      @runs.push(Run { text, format, stretch: if is_one_font { stretch } else { none } })
+      @runs.push(Run {
+        text: characters.text,
+        recased,
+        format,
+        stretch: if is_one_font { stretch } else { none },
+      })
     }
   }
 }
@@ -169,10 +203,14 @@ fn Reader.paragraph_chains(self, id: Id, around: Context) -> Alternatives {
 fn Reader.read_paragraph(edit self, id: Id, around: Context) {
   chains = @paragraph_chains(id, around)
   if @tree.name(id) == "text:h" and around.list.level == 0 { @add_heading_number(id, chains) }
-  @add_drop_cap(id, chains[0])
+  first_run = @runs.size
+  drop_cap = @add_drop_cap(id, chains[0])
 
   var flow = Flow { tab_leaders: @tab_leaders(chains[0]) }
   @read_inline(id, Spans {}, Context { ..around, chains }, edit flow)
+  if drop_cap is some(letters) {
+    recase_drop_cap(letters.char_list(), edit @runs[first_run..])
+  }
 }
 
 fn may_hold_spans(name: Str) -> Bool {

@@ -226,3 +226,57 @@ test "an embedded chart's titles and labels are text, in its own styles" {
   expect runs_of(samples.embedded(Sample { kind: "chart", automatic, body }))
     == ["Title:a", "Series:0123456789.,-März"]
 }
+
+// What each run shows besides its saved characters. The styles Up, Small, Title, Low and Plain set
+// the case, in both families.
+fn recased_in(body: Str, more_styles: Str = "") -> List<Text> {
+  var sample = with_body(body)
+  sample.styles += more_styles
+  for (name, properties) in [
+    ("Up", "fo:text-transform='uppercase'"),
+    ("Small", "fo:font-variant='small-caps'"),
+    ("Title", "fo:text-transform='capitalize'"),
+    ("Low", "fo:text-transform='lowercase'"),
+    ("Plain", "fo:text-transform='none' fo:font-variant='normal'"),
+    ("Turkish", "fo:language='tr'"),
+  ] {
+    sample.styles += style("paragraph", name, properties) + style("text", name, properties)
+  }
+
+  tree = Tree.parse(sample.xml())
+  find(tree, tree.root()).map(run => {
+    Set.of(run.recased).filter(char => not run.text.has(char)).map(char => "{char}").join("")
+  })
+}
+
+test "the nearest style that sets the case decides which letters are shown" {
+  content = "a" + span("Bold", "b") + span("Plain", "c") + span("Turkish", "i")
+  expect recased_in(paragraph(each("Up", "Small"), content)) == ["A", "B", "", "Iİ"]
+  expect recased_in(paragraph("Up", span("Low", "aB"))) == ["b"]
+}
+
+test "capital initials are needed wherever a word may start" {
+  expect recased_in(paragraph("Title", "ab cd<text:tab/>ef-gh中ij")) == ["ACEGI", ""]
+}
+
+test "a link needs the capitals of both its styles" {
+  link = "<text:a text:style-name='Bold' text:visited-style-name='Up'>a</text:a>"
+  expect recased_in(paragraph("P", link)) == ["A", "A"]
+}
+
+test "a list's number is shown in its paragraph's case" {
+  level = "<text:list-level-style-number text:level='1' style:num-format='i'/>"
+  list = list_of(paragraph(each("Up", "Title"), ""), "text:style-name='L'")
+  expect recased_in(list, list_style("L", level)) == ["IVXLCDM"]
+}
+
+test "a drop cap's case may come from its own style or from its paragraph" {
+  (own, parent) = each(("Up", "P"), ("S", "Up"))
+  inside = """
+    <style:paragraph-properties>
+      <style:drop-cap style:lines='3' style:style-name='{own}'/>
+    </style:paragraph-properties>
+    """
+  expect recased_in(paragraph("R", "a"), style("paragraph", "R", parent: parent, inside: inside))
+    == ["A", "A"]
+}

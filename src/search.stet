@@ -61,7 +61,7 @@ fn Search.new(runs: [Run], policy: Policy) -> Search {
   var group_at = Map<(List<Size>, List<Text>), Size>()
   for run in runs {
     rule = plan.rule_of(run, policy) else continue
-    fonts = rule.fonts_for(run.text)
+    fonts = rule.fonts_for(run.needs())
     if fonts.is_empty() { continue }
 
     slots = plan.slots_of(run)

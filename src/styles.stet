@@ -1,4 +1,5 @@
 // A document's styles, and what a stack of them makes of a piece of text.
+import ./casing { Casing }
 import ./script { Script }
 import ./tree { Id, Tree }
 
@@ -14,6 +15,7 @@ pub data Format {
   font: Text?,          // This is none if no style names one.
   layers: List<Layer>,  // The chain, as far as the style that names the font.
   look: Text,           // All the chain's other text properties, such as size and emphasis.
+  casing: Casing,
 }
 
 pub type BadStyle = inherits_from_itself(Text) | defined_twice(Text)
@@ -166,6 +168,26 @@ fn look_of(tree: Tree, chain: [Id]) -> Text {
   look
 }
 
+fn nearest_property(tree: Tree, chain: [Id], name: Str) -> Text? {
+  for style in chain {
+    properties = tree.child(style, "style:text-properties") else continue
+    if tree.attribute(properties, name) is some(value) { return value }
+  }
+
+  none
+}
+
+fn casing_of(tree: Tree, chain: [Id]) -> Casing {
+  transform = nearest_property(tree, chain, "fo:text-transform")
+  Casing {
+    has_capitals: transform == "uppercase"
+      or nearest_property(tree, chain, "fo:font-variant") == "small-caps",
+    has_capital_initials: transform == "capitalize",
+    has_lowercase: transform == "lowercase",
+    is_turkic: nearest_property(tree, chain, "fo:language") is some("tr" | "az"),
+  }
+}
+
 pub fn Styles.resolve(self, tree: Tree, chain: [Id], script: Script) -> Format {
   var format = Format {
     document: @document,
@@ -173,6 +195,7 @@ pub fn Styles.resolve(self, tree: Tree, chain: [Id], script: Script) -> Format {
     font: none,
     layers: [],
     look: look_of(tree, chain),
+    casing: casing_of(tree, chain),
   }
 
   for style in chain {
