@@ -7,7 +7,7 @@
 - **Should a licensed font's declaration be removed?** It stays, along with any font data that's embedded in it. If the license forbids passing that on, it has to be stripped.
 
 ## Rules that must always hold
-1. A converted template has the same text as before, in the same sizes and with the same emphasis.
+1. A converted template has the same text as before, in the same sizes and with the same emphasis. Nothing else in it changes either, apart from fonts and the spans that set them.
 2. No text is given a font that lacks one of its characters, whether as saved or as shown.
 3. A font that's declared but isn't on any text never blocks a template.
 4. No text in a converted template is still in a licensed font, and text in any other font keeps it.

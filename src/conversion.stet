@@ -1,5 +1,6 @@
 // Converts one template. Nothing is proved about the editing or about Python, so the new file is
 // read back and compared with the original before anyone can have it.
+import ./changes
 import ./plan { Blocker }
 import ./policy { Policy }
 import ./rewrite
@@ -39,7 +40,9 @@ fn compare(before: Template, after: Template, policy: Policy) {
     }
   }
 
-  is_same = after.tree.all_text(after.tree.root()) == before.tree.all_text(before.tree.root())
+  claim if succeeds { changes.differ_only_in_fonts(before.tree, after.tree) }
+
+  is_same = changes.differ_only_in_fonts(before.tree, after.tree)
     and after.runs.size == before.runs.size
     and every at, run in before.runs { is_faithful(run, after.runs[at], policy) }
   if not is_same {

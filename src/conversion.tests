@@ -32,6 +32,8 @@ test "a new file that breaks a rule is refused" {
     two_lines("Wide"),
     two_lines("Latin", text: "ba"),
     two_lines("Latin", text: ""),
+    two_lines("Latin", text: "a<text:tab/>b"),
+    two_lines("Latin", text: "ab<text:line-break/>"),
     two_lines("Latin", size: "8pt"),
     two_lines("Latin", size: "9pt' fo:font-style='italic"),
     two_lines("Latin", second: "Latin"),

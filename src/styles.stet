@@ -147,7 +147,7 @@ fn Styles.font_set_by(self, tree: Tree, style: Id, script: Script) -> Text? {
   @font_in(tree, try tree.child(style, "style:list-level-properties"), script)
 }
 
-fn names_font(attribute: Str) -> Bool {
+pub fn names_font(attribute: Str) -> Bool {
   Script.all.any(
     script => [script.name_attribute, script.family_attribute, script.encoding_attribute].has(
       attribute

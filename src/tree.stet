@@ -5,7 +5,7 @@ pub type Id = index of Tree.nodes
 pub data Node { content: Content, children: List<Id> = [] }
 
 // `top` has the root element, and any comments around it.
-pub type Tree { nodes: List<Node>, top: List<Id> }
+pub type Tree { nodes: List<Node>, pub readonly top: List<Id> }
 
 pub fn Tree.parse(source: [u8]) -> Tree {
   var tree = Tree { nodes: [], top: [] }, path = List<Id>()
@@ -39,6 +39,8 @@ fn Tree.flatten(self, id: Id, depth: Size, edit items: List<Item>) {
 pub fn Tree.root(self) -> Id {
   @top.first_where(id => @is_element(id)) else panic("well-formed XML has a root")
 }
+
+pub fn Tree.content(self, id: Id) -> read Content { @nodes[id].content }
 
 pub fn Tree.is_element(self, id: Id) -> Bool { @nodes[id].content is :element(_, _) }
 

@@ -1,0 +1,121 @@
+// Compares a new file's XML with its original's, node by node. This knows nothing about runs, so it
+// also covers tabs, fields, pictures and any text that the conversion overlooks.
+import ./styles
+import ./tree { Id, Tree }
+
+// What a conversion may add to a document, or to an object that's embedded in it.
+data Additions { nodes: Set<Id> = Set(), span_styles: Set<Text> = Set() }
+
+type Versions { before: read Tree, after: read Tree }
+
+// Whether the two are the same, apart from the fonts that styles name, new font declarations, and
+// new spans whose styles do nothing but name fonts.
+pub fn differ_only_in_fonts(before: Tree, after: Tree) -> Bool {
+  Versions { before, after }.all_match(before.top, after.top, Additions {}, in_styles: false)
+}
+
+fn Versions.all_match(self, was: [Id], now: [Id], added: Additions, in_styles: Bool) -> Bool {
+  was.size == now.size and every at, id in was { @matches(id, now[at], added, in_styles) }
+}
+
+fn Versions.matches(self, was: Id, now: Id, added: Additions, in_styles: Bool) -> Bool {
+  if not @before.is_element(was) { return @after.content(now) == @before.content(was) }
+  name = @before.name(was)
+  if @after.name(now) != name or not @keeps_attributes(was, now, in_styles) { return false }
+  if name == "office:document" {
+    return @children_match(was, now, @additions(was, now), false)
+  }
+
+  @children_match(was, now, added, in_styles or name is "office:styles" | "office:automatic-styles")
+}
+
+fn Versions.keeps_attributes(self, was: Id, now: Id, in_styles: Bool) -> Bool {
+  old_ones = @before.attributes(was)
+  new_ones = @after.attributes(now)
+  old_ones.all(
+    (name, value) => new_ones.get(name) == value or (in_styles and styles.names_font(name))
+  ) and new_ones.all((name, _) => old_ones.has(name) or (in_styles and is_for_font(name)))
+}
+
+fn Versions.children_match(self, was: Id, now: Id, added: Additions, in_styles: Bool) -> Bool {
+  may_gain_properties = in_styles and @before.child(was, "style:text-properties") is none
+  var kept = List<Id>()
+  for child in @after.children(now) {
+    if is_new_span(@after, child, added) {
+      kept.extend(@after.children(child))
+    } else if not (added.nodes.has(child)
+        or (may_gain_properties and sets_only_fonts(@after, child))) {
+      kept.push(child)
+    }
+  }
+
+  @all_match(@before.children(was), kept, added, in_styles)
+}
+
+fn Versions.additions(self, was: Id, now: Id) -> Additions {
+  var added = Additions {}
+  old_faces = names_in(@before, was, ["office:font-face-decls"])
+  for face in styles.section(@after, now, "office:font-face-decls") {
+    name = @after.attribute(face, "style:name") else continue
+    if not old_faces.has(name) and is_plain_face(@after, face) { _ = added.nodes.add(face) }
+  }
+
+  old_styles = names_in(@before, was, ["office:styles", "office:automatic-styles"])
+  for style in styles.section(@after, now, "office:automatic-styles") {
+    name = @after.attribute(style, "style:name") else continue
+    if not old_styles.has(name) and is_span_style(@after, style) {
+      _ = added.nodes.add(style)
+      _ = added.span_styles.add(name)
+    }
+  }
+
+  for name in ["office:font-face-decls", "office:automatic-styles"] {
+    section = @after.child(now, name) else continue
+    if @before.child(was, name) is none
+        and @after.children(section).all(child => added.nodes.has(child)) {
+      _ = added.nodes.add(section)
+    }
+  }
+
+  added
+}
+
+fn names_in(tree: Tree, document: Id, sections: [Text]) -> Set<Text> {
+  entries = sections.flat_map(section => styles.section(tree, document, section))
+  Set.of(entries.filter_map(id => tree.attribute(id, "style:name").map(name => "{name}")))
+}
+
+// Python declares a namespace where a new name needs one.
+fn is_declaration(attribute: Str) -> Bool { attribute.starts_with("xmlns:") }
+
+fn is_for_font(attribute: Str) -> Bool { styles.names_font(attribute) or is_declaration(attribute) }
+
+fn has_only(tree: Tree, id: Id, attributes: [Text]) -> Bool {
+  tree.attributes(id).all((name, _) => attributes.has(name) or is_declaration(name))
+}
+
+fn sets_only_fonts(tree: Tree, id: Id) -> Bool {
+  tree.name(id) == "style:text-properties"
+    and tree.children(id).is_empty()
+    and tree.attributes(id).all((name, _) => is_for_font(name))
+}
+
+fn is_plain_face(tree: Tree, id: Id) -> Bool {
+  tree.name(id) == "style:font-face"
+    and tree.children(id).is_empty()
+    and has_only(tree, id, ["style:name", "svg:font-family"])
+}
+
+fn is_span_style(tree: Tree, id: Id) -> Bool {
+  tree.name(id) == "style:style"
+    and tree.attribute(id, "style:family") == "text"
+    and has_only(tree, id, ["style:name", "style:family"])
+    and tree.children(id).all(child => sets_only_fonts(tree, child))
+}
+
+fn is_new_span(tree: Tree, id: Id, added: Additions) -> Bool {
+  tree.name(id) == "text:span"
+    and tree.attribute(id, "text:style-name") is some(name)
+    and added.span_styles.has(name)
+    and has_only(tree, id, ["text:style-name"])
+}
