@@ -2,7 +2,7 @@
 
 ## Open questions
 - **May a run be split between two fonts?** The spec speaks of whole runs, so it isn't: no word ends up in two typefaces. "☐ Ja" therefore blocks its template unless one proposal has both the box and the letters.
-- **Should a style that no text uses be converted?** It is, to its font's first proposal, since people will type into a template. An unused bullet gets the first proposal that has it. With no such proposal it's left as it is, and blocks nothing.
+- **Should a style that no text uses be converted?** It is, to its font's first proposal, since people will type into a template. It's given that font by name if it would otherwise follow its parent or the default into another one. An unused character style that had no font then gets the first proposal for its parent's text. An unused bullet gets the first proposal that has it. With no such proposal it's left as it is, and blocks nothing.
 - **Should a blocked template be written with what could be replaced?** It isn't, so that everything in the output folder is finished.
 - **Should a licensed font's declaration be removed?** It stays, along with any font data that's embedded in it. If the license forbids passing that on, it has to be stripped.
 

@@ -5,6 +5,7 @@ import ./runs { Run, Stretch }
 import ./script { Script }
 import ./styles { Styles }
 import ./tree { Id, Tree }
+import ./unused
 
 // The sections that OpenDocument wants in this order.
 const sections = [
@@ -52,11 +53,16 @@ fn apply_to_document(
   style_names = Set.of(
     definitions.filter_map(style => tree.attribute(style, "style:name").map(name => "{name}"))
   )
+  for_unused = unused.fonts_to_add(tree, before, runs, policy, fonts)
   var editor = Editor { tree, document, faces: before.faces, style_names }
 
   for style in definitions { editor.replace_named(style, before, policy, fonts) }
   for slot in Set.of(runs.flat_map(plan.slots_of)) {
     font = fonts.get(slot) else continue
+    editor.set_font(editor.properties_of(slot.style), slot.script, font)
+  }
+
+  for slot, font in for_unused {
     editor.set_font(editor.properties_of(slot.style), slot.script, font)
   }
 

@@ -95,9 +95,9 @@ fn Flow.show_text(edit self, text: Str, edit glyphs: Glyphs) {
 }
 
 // A presentation counts as a drawing.
-type Kind = text | spreadsheet | drawing
+pub type Kind = text | spreadsheet | drawing
 
-fn kind_of(tree: Tree, document: Id) -> Kind {
+pub fn kind_of(tree: Tree, document: Id) -> Kind {
   contents = styles.section(tree, document, "office:body").map(id => tree.name(id))
   if contents.has("office:text") { return :text }
   if contents.has("office:spreadsheet") { :spreadsheet } else { :drawing }

@@ -23,7 +23,7 @@ pub type BadStyle = inherits_from_itself(Text) | defined_twice(Text)
 data StyleName { family: Text, name: Text }
 
 pub type Styles {
-  document: Id,
+  pub readonly document: Id,
   pub readonly faces: Map<Text, Text> = Map(),  // The font that each declaration stands for.
   common: Map<StyleName, List<Id>> = Map(),
   automatic: Map<StyleName, List<Id>> = Map(),
@@ -104,11 +104,24 @@ fn first_family(list: Str) -> Text {
 
 // The named style and its ancestors. As in office programs, one that isn't defined does nothing.
 pub fn Styles.chain(self, tree: Tree, family: Str, name: Str?) -> Chain {
-  var chain = Chain()
-  var key = StyleName { family, name: name else return chain }
+  @chain_from(tree, StyleName { family, name: name else return [] }, may_be_automatic: true)
+}
+
+// The chain of each shared style. One that has no single meaning is left out.
+pub fn Styles.shared_chains(self, tree: Tree) -> List<Chain> {
+  var chains = List<Chain>()
+  for name, _ in @common {
+    chains.push(@chain_from(tree, name, may_be_automatic: false) catch _ { continue })
+  }
+
+  chains
+}
+
+fn Styles.chain_from(self, tree: Tree, first: StyleName, may_be_automatic: Bool) -> Chain {
+  var chain = Chain(), key = copy first
   loop {
     // Only a common style can be a parent.
-    defined = if chain.is_empty() and @automatic.has(key) {
+    defined = if may_be_automatic and chain.is_empty() and @automatic.has(key) {
       @automatic.get(key)
     } else {
       @common.get(key)
