@@ -37,6 +37,7 @@ data Choice {
   slot: Slot,
   role: Role,
   depth: Int,  // How far it is from an owner.
+  has_own_text: Bool,
   options: List<Text?>,
   groups: List<Size> = [],
 }
@@ -52,8 +53,13 @@ type Picks = List<Size>
 fn Search.new(runs: [Run], policy: Policy) -> Search {
   // A new font in one of these slots would change text that isn't in a licensed font.
   var untouchable = Set<Slot>()
+  var with_own_text = Set<Slot>()
   for run in runs {
-    if plan.rule_of(run, policy) is none { untouchable.extend(plan.slots_of(run)) }
+    is_licensed = plan.rule_of(run, policy) is not none
+    for at, slot in plan.slots_of(run) {
+      if not is_licensed { _ = untouchable.add(slot) }
+      if not run.format.layers[at].is_ancestor { _ = with_own_text.add(slot) }
+    }
   }
 
   var search = Search {}
@@ -71,7 +77,12 @@ fn Search.new(runs: [Run], policy: Policy) -> Search {
       if not choice_at.has(slot) {
         choice_at[slot] = search.choices.size
         search.choices.push(
-          Choice.new(slot, slots.size - 1 - at, run.format.layers[at].is_automatic)
+          Choice.new(
+            slot,
+            slots.size - 1 - at,
+            run.format.layers[at].is_automatic,
+            with_own_text.has(slot),
+          )
         )
       }
 
@@ -97,9 +108,9 @@ table role_of(depth: Int, is_automatic: Bool) -> Role {
   _ | true  => :automatic_heir
 }
 
-fn Choice.new(slot: Slot, depth: Int, is_automatic: Bool) -> Choice {
+fn Choice.new(slot: Slot, depth: Int, is_automatic: Bool, has_own_text: Bool) -> Choice {
   options: List<Text?> = if depth == 0 { [] } else { [none] }
-  Choice { slot, role: role_of(depth, is_automatic), depth, options }
+  Choice { slot, role: role_of(depth, is_automatic), depth, has_own_text, options }
 }
 
 fn cost_if_unfit(run: Run) -> Cost {
@@ -110,7 +121,15 @@ fn cost_if_unfit(run: Run) -> Cost {
 fn Search.add_group(edit self, take group: Group, rule: policy.Rule) {
   for choice in group.choices {
     @choices[choice].groups.push(@groups.size)
-    for proposal in rule.proposals { @choices[choice].options.push_unique(proposal.font) }
+
+    // A style with no text of its own stays fit for typing in, and its heirs take what they need.
+    proposals = if @choices[choice].has_own_text {
+      rule.proposals[..]
+    } else {
+      rule.proposals.first_items(1)
+    }
+
+    for proposal in proposals { @choices[choice].options.push_unique(proposal.font) }
   }
 
   @groups.push(group)

@@ -40,6 +40,12 @@ test "a shared style in between takes the font that its text needs" {
     == "Body=Greek Quote=Latin"
 }
 
+test "a style with no text of its own leaves a symbol font to its heir" {
+  expect chosen(paragraph("Body", "a") + paragraph("Note", "☐")) == "Body=Latin Note=Signs"
+  expect chosen(paragraph("Note", "☐")) == "Body=Latin Note=Signs"
+  expect chosen(paragraph("P1", "☐")) == "Body=Signs"  // Local formatting doesn't count as an heir.
+}
+
 test "a style that's also on text in another font is left alone" {
   body = paragraph("Body", "a" + span("Stress", "Ω")) + paragraph("Free", span("Stress", "Ω"))
   expect chosen(body) == "Body=Latin span"

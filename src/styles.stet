@@ -7,7 +7,12 @@ import ./tree { Id, Tree }
 pub type Chain = List<Id>
 
 // An automatic style is how OpenDocument stores local formatting. The others are shared.
-pub data Layer { style: Id, is_automatic: Bool }
+pub data Layer {
+  style: Id,
+  is_automatic: Bool,
+  // The text isn't in this style itself, but in a shared one that inherits from it.
+  is_ancestor: Bool,
+}
 
 pub data Format {
   document: Id,  // The file's root, or an object that's embedded in it.
@@ -201,6 +206,13 @@ fn casing_of(tree: Tree, chain: [Id]) -> Casing {
   }
 }
 
+fn Styles.is_shared_child(self, tree: Tree, child: Id, parent: Id) -> Bool {
+  name = name_of(tree, parent) else return false
+  not @is_automatic(child)
+    and tree.attribute(child, "style:family") == name.family
+    and tree.attribute(child, "style:parent-style-name") == name.name
+}
+
 pub fn Styles.resolve(self, tree: Tree, chain: [Id], script: Script) -> Format {
   var format = Format {
     document: @document,
@@ -211,8 +223,10 @@ pub fn Styles.resolve(self, tree: Tree, chain: [Id], script: Script) -> Format {
     casing: casing_of(tree, chain),
   }
 
-  for style in chain {
-    format.layers.push_unique(Layer { style, is_automatic: @is_automatic(style) })
+  for at, style in chain {
+    if format.layers.any(layer => layer.style == style) { continue }
+    is_ancestor = at > 0 and @is_shared_child(tree, chain[at - 1], style)
+    format.layers.push(Layer { style, is_automatic: @is_automatic(style), is_ancestor })
     format.font = @font_set_by(tree, style, script)
     if format.font is not none { break }
   }
