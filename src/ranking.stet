@@ -9,12 +9,43 @@ pub data Standing {
   missing: Set<Char> = Set(),
 }
 
-pub type Ranking { standings: Map<Text, Standing> }
+spec fn is_blocked_by(template: [Blocker], font: Str) -> Bool {
+  any blocker in template { blocker.font == font }
+}
 
-pub fn Ranking.new() -> Ranking { Ranking { standings: Map() } }
+spec fn is_blocked_only_by(template: [Blocker], font: Str) -> Bool {
+  is_blocked_by(template, font) and every blocker in template { blocker.font == font }
+}
+
+// Each template counts once, however many of its runs the font blocks.
+spec fn counts_right(standing: Standing, templates: [List<Blocker>]) -> Bool {
+  standing.blocks > 0
+    and standing.blocks == templates.count(each => is_blocked_by(each, standing.font))
+    and standing.blocks_alone == templates.count(each => is_blocked_only_by(each, standing.font))
+}
+
+pub type Ranking {
+  standings: Map<Text, Standing> = Map(),
+  templates: ProofOnly<List<List<Blocker>>> = proof_only([]),  // Each one's blockers.
+}
+  claim every font, standing in @standings {
+    standing.font == font and counts_right(standing, @templates)
+  }
+
+  claim every template in @templates {
+    every blocker in template { @standings.has(blocker.font) }
+  }
+
+pub fn Ranking.new() -> Ranking {
+  claim result.templates.is_empty()
+
+  Ranking {}
+}
 
 // Joins the blockers of one template's runs, so that each font counts once.
 fn missing_by_font(blockers: [Blocker]) -> Map<Text, Set<Char>> {
+  claim every font: Text { result.has(font) == is_blocked_by(blockers, font) }
+
   var missing = Map<Text, Set<Char>>()
   for blocker in blockers {
     missing.get_or_insert(blocker.font, Set()).extend(blocker.missing)
@@ -24,18 +55,46 @@ fn missing_by_font(blockers: [Blocker]) -> Map<Text, Set<Char>> {
 }
 
 pub fn Ranking.add_template(edit self, blockers: [Blocker]) {
+  claim @templates == old @templates + [blockers]
+
+  spec with_this = @templates + [blockers]
   fonts = missing_by_font(blockers)
   for font, missing in fonts {
+    invariant every each: Text {
+      @standings.has(each)
+        == ((old @standings).has(each) or (fonts.has(each) and not _rest.has(each)))
+    }
+
+    invariant every each, standing in @standings {
+      standing.font == each
+        and counts_right(standing, if _rest.has(each) { old @templates } else { with_this })
+    }
+
     edit standing = @standings.get_or_insert(font, Standing { font })
     standing.blocks += 1
-    if fonts.size == 1 { standing.blocks_alone += 1 }
+    if blockers.all(blocker => blocker.font == font) { standing.blocks_alone += 1 }
     standing.missing.add_all(missing)
   }
+
+  @templates = proof_only(@templates + [blockers])
 }
 
 fn Ranking.worst_first(self) -> List<Standing> {
   claim result.size == @standings.size
+  claim every standing in result { counts_right(standing, @templates) }
+
+  // No font that blocks a template is left out.
+  claim every template in @templates {
+    every blocker in template {
+      any standing in result { standing.font == blocker.font }
+    }
+  }
+
   claim every at in 1..result.size { result[at - 1].blocks >= result[at].blocks }
+  claim every at in 1..result.size {
+    result[at - 1].blocks > result[at].blocks
+      or result[at - 1].blocks_alone >= result[at].blocks_alone
+  }
 
   by_name = @standings.values().sorted_by(standing => standing.font[..])
   by_name.sorted_by(standing => (-standing.blocks, -standing.blocks_alone))
