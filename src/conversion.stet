@@ -57,6 +57,13 @@ pub fn convert(source: [u8], policy: Policy) -> Outcome {
     }
   }
 
+  claim if succeeds and result is :blocked(found) {
+    not found.is_empty()
+      and any Template.parse(given) returned parsed {
+        given == source and plan.blames_right(found, parsed.runs, policy)
+      }
+  }
+
   original = Template.parse(source)
   fonts = search.choose_fonts(original.runs, policy)
   blockers = plan.blockers(original.runs, policy, fonts)

@@ -72,6 +72,23 @@ fn migrate(templates: Path, inputs: Inputs, out: Path?) -> u8 {
     folders.prepare_output never called and folders.save never called
   }
 
+  // The ranking is of just the templates that were blocked, each with its own blockers.
+  claim before Ranking.lines(ranked) {
+    ranked.templates
+      == conversion.convert.calls.filter_map(call => if call.result is some(:blocked(blockers)) {
+        some(blockers)
+      } else {
+        none
+      })
+  }
+
+  // What's saved under a template's name is the conversion of that template.
+  claim before folders.save(_, name, ready) {
+    last folders.read_template(entry) returned source
+      and entry.name == name
+      and last conversion.convert(source, _) returned :ready(ready)
+  }
+
   policy = folders.read_policy(inputs.policy.path(), inputs.characters.path())
   entries = folders.templates_in(templates)
   if out is some(folder) { folders.prepare_output(folder, templates) }

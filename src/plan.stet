@@ -67,6 +67,28 @@ pub spec fn is_set_in(run: Run, policy: Policy, licensed_font: Str) -> Bool {
     and rule.font == licensed_font
 }
 
+pub spec fn no_proposal_fits(run: Run, policy: Policy) -> Bool {
+  rule_of(run, policy) is some(rule) and every proposal in rule.proposals {
+    any char in run.text + run.recased { not proposal.charset.has(char) }
+  }
+}
+
+// A font is blamed only for text that's in it, and that no proposal fits or that can't get a span.
+// It's always blamed for text that no proposal fits.
+pub spec fn blames_right(found: [Blocker], runs: [Run], policy: Policy) -> Bool {
+  (every blocker in found {
+    any run in runs {
+      is_set_in(run, policy, blocker.font)
+        and (no_proposal_fits(run, policy) or run.stretch is none)
+    }
+  })
+    and every run in runs {
+      if no_proposal_fits(run, policy) {
+        any blocker in found { is_set_in(run, policy, blocker.font) }
+      }
+    }
+}
+
 // There's a blocker for each run that can't be converted.
 pub fn blockers(runs: [Run], policy: Policy, fonts: StyleFonts) -> List<Blocker> {
   // Only a font that's on some text can block a template.
@@ -74,6 +96,7 @@ pub fn blockers(runs: [Run], policy: Policy, fonts: StyleFonts) -> List<Blocker>
     any run in runs { is_set_in(run, policy, blocker.font) }
   }
 
+  claim blames_right(result, runs, policy)
   claim result.is_empty() == every run in runs { fate_of(run, policy, fonts) is not :blocked(_) }
 
   var found = List<Blocker>()

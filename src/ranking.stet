@@ -26,7 +26,7 @@ spec fn counts_right(standing: Standing, templates: [List<Blocker>]) -> Bool {
 
 pub type Ranking {
   standings: Map<Text, Standing> = Map(),
-  templates: ProofOnly<List<List<Blocker>>> = proof_only([]),  // Each one's blockers.
+  pub readonly templates: ProofOnly<List<List<Blocker>>> = proof_only([]),  // Each one's blockers.
 }
   claim every font, standing in @standings {
     standing.font == font and counts_right(standing, @templates)
