@@ -8,13 +8,13 @@ pub data Casing {
   is_turkic: Bool = false,  // In Turkish and Azeri, i pairs with İ, and ı with I.
 }
 
-// For text that can be shown in either way.
-pub fn Casing.joined(self, other: Casing) -> Casing {
+// For text that can be shown in any of these ways.
+pub fn Casing.any_of(ways: [Casing]) -> Casing {
   Casing {
-    has_capitals: @has_capitals or other.has_capitals,
-    has_capital_initials: @has_capital_initials or other.has_capital_initials,
-    has_lowercase: @has_lowercase or other.has_lowercase,
-    is_turkic: @is_turkic or other.is_turkic,
+    has_capitals: ways.any(way => way.has_capitals),
+    has_capital_initials: ways.any(way => way.has_capital_initials),
+    has_lowercase: ways.any(way => way.has_lowercase),
+    is_turkic: ways.any(way => way.is_turkic),
   }
 }
 

@@ -1,6 +1,8 @@
 // Converts one template. Nothing is proved about the editing or about Python, so the new file is
 // read back and compared with the original before anyone can have it.
+import unicode
 import ./changes
+import ./charset { Charset }
 import ./plan { Blocker }
 import ./policy { Policy }
 import ./rewrite
@@ -25,6 +27,15 @@ fn is_faithful(before: Run, after: Run, policy: Policy) -> Bool {
     and policy.rule_for(font) is none
 }
 
+// No reader sees a box in place of one of the run's letters.
+spec fn can_show(charset: Charset, run: Run) -> Bool {
+  every char in run.text {
+    charset.has(char)
+      and (not run.format.casing.has_capitals or charset.has(unicode.upper_char(char)))
+      and (not run.format.casing.has_lowercase or charset.has(unicode.lower_char(char)))
+  }
+}
+
 fn compare(before: Template, after: Template, policy: Policy) {
   claim if succeeds {
     after.runs.size == before.runs.size and every at, was in before.runs {
@@ -37,6 +48,16 @@ fn compare(before: Template, after: Template, policy: Policy) {
             and now.format.font is some(font)
             and rule.allows(font, now.needs())
         }
+    }
+  }
+
+  claim if succeeds {
+    every at, was in before.runs {
+      now = after.runs[at]
+      now.format.font == was.format.font
+        or (plan.rule_of(was, policy) is some(rule) and any proposal in rule.proposals {
+          now.format.font == proposal.font and can_show(proposal.charset, now)
+        })
     }
   }
 

@@ -1,4 +1,3 @@
-import ./charset { Charset }
 import ./etree { ElementTree }
 import ./samples { Sample, default_style, face, in_font, paragraph, parse_policy, span, style }
 

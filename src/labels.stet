@@ -195,8 +195,7 @@ fn Reader.add_drop_cap(edit self, paragraph: Id, chain: Chain) -> Text? {
 // A drop cap can take its font from its own style and its case from the paragraph's runs, or the
 // other way around.
 fn recase_drop_cap(letters: [Char], edit paragraph: [Run]) {
-  var casing = Casing {}
-  for run in paragraph { casing = casing.joined(run.format.casing) }
+  casing = Casing.any_of(paragraph.map(run => run.format.casing))
   for edit run in paragraph {
     dropped = letters.filter(letter => run.text.has(letter))
     run.recased.append(casing.recase(dropped, dropped))

@@ -12,19 +12,22 @@ pub data Stretch { parent: Id, start: Size, end: Size }
 
 // The characters of one script, in a stretch of text whose styles don't change. Text that can be
 // shown in several ways, as a link is before and after a visit, has a run for each.
-pub data Run {
-  text: List<Char>,
-  recased: List<Char>,  // What its styles show in place of those, such as capitals.
-  format: Frozen<Format>,
-  stretch: Stretch?,  // This is none if the text can't be given a span.
+pub type Run {
+  pub readonly text: List<Char>,
+  pub readonly recased: List<Char>,  // What its styles show in place of those, such as capitals.
+  pub readonly format: Frozen<Format>,
+  pub stretch: Stretch?,  // This is none if the text can't be given a span.
 }
+  claim if @format.casing.has_capitals {
+    every char in @text { @recased.has(unicode.upper_char(char)) }
+  }
+
+  claim if @format.casing.has_lowercase {
+    every char in @text { @recased.has(unicode.lower_char(char)) }
+  }
 
 // The characters that its font has to have.
-pub fn Run.needs(self) -> List<Char> {
-  claim result == @text + @recased
-
-  @text + @recased
-}
+pub fn Run.needs(self) -> List<Char> { @text + @recased }
 
 // The chains that text in some place may be shown with. Usually there's just one.
 type Alternatives = List<Chain>
@@ -142,8 +145,7 @@ fn Reader.add_runs(edit self, glyphs: Glyphs, chains: [Chain], stretch: Stretch?
     formats = chains.map(chain => @format_of(chain, script))
 
     // The alternatives may share a span, so each needs the characters that any of them shows.
-    var casing = Casing {}
-    for format in formats { casing = casing.joined(format.casing) }
+    casing = Casing.any_of(formats.map(format => format.casing))
     recased = casing.recase(characters.text, characters.initials)
 
     // A span's font would hold in every alternative, so it can't be used where their fonts differ.
