@@ -7,78 +7,80 @@ import collections
 import os
 import pathlib
 import random
+import re
 import subprocess
-import xml.etree.ElementTree as ET
+import sys
 
-NAMESPACES = {
-    prefix: f"urn:oasis:names:tc:opendocument:xmlns:{name}:1.0"
-    for prefix, name in dict(office="office", style="style", text="text", fo="xsl-fo-compatible", svg="svg-compatible").items()
-}
-STYLE, TEXT, FO, SVG = ("{" + NAMESPACES[prefix] + "}" for prefix in ["style", "text", "fo", "svg"])
-
-SUPPORTED = {"Latin": "abcäß<", "Greek": "αβ", "Signs": "☐", "Wide": "abcäß<αβ", "Han": "中文☐"}
-POLICY = {"Arial": ["Latin", "Greek", "Signs"], "Times": ["Latin", "Wide", "Signs"], "SimSun": ["Han"], "Frutiger": []}
-WORDS = ["abc", "abc", "abc", "äß&lt;", "αβ", "☐", "a中文"]
-LOOKS = ["", "", 'fo:font-size="120%"', 'fo:font-size="9pt"', 'fo:font-weight="bold"', 'fo:font-style="italic"']
+sys.dont_write_bytecode = True
+from generator import POLICY, SUPPORTED, Generator
+from resolver import FONT_ATTRIBUTES, OFFICE, STYLE, TEXT, Document, apart_from_fonts
 
 
-def make_template(rng, paragraph_count, style_count, fonts, words):
-    def style(family, number):
-        parent = f'style:parent-style-name="S{rng.randrange(min(number, 4))}"' if number else ""
-        font = f'style:font-name="{rng.choice(fonts)}1"' if rng.random() < 0.3 else ""
-        properties = f"<style:text-properties {font} {rng.choice(LOOKS)}/>"
-        return f'<style:style style:family="{family}" style:name="S{number}" {parent}>{properties}</style:style>'
+def blockers_of(document):
+    """Returns the fonts that have to block it, and those that may if the search finds no way out."""
+    needs, runs = collections.defaultdict(set), set()
+    for glyph in document.glyphs:
+        needs[glyph.run] |= glyph.needs
+        runs.update((glyph.run, font, glyph.takes_span) for font, _ in glyph.ways if font in POLICY)
 
-    def styles(numbers):
-        return "".join(style(family, number) for family in ["paragraph", "text"] for number in numbers)
-
-    def styled(tag):
-        rest = styled("span") + rng.choice(["", *words]) if rng.random() < 0.4 else ""
-        return f'<text:{tag} text:style-name="S{rng.randrange(style_count)}">{rng.choice(words)}{rest}</text:{tag}>'
-
-    declared = " ".join(f'xmlns:{prefix}="{uri}"' for prefix, uri in NAMESPACES.items())
-    faces = "".join(f'<style:font-face style:name="{font}1" svg:font-family="{font}"/>' for font in [*POLICY, "Carlito"])
-    return f"""<office:document {declared}><office:font-face-decls>{faces}</office:font-face-decls>
-        <office:styles><style:default-style style:family="paragraph">
-          <style:text-properties style:font-name="Arial1" style:font-name-asian="SimSun1"/>
-        </style:default-style>{styles(range(4))}</office:styles>
-        <office:automatic-styles>{styles(range(4, style_count))}</office:automatic-styles>
-        <office:body><office:text>{"".join(styled("p") for _ in range(paragraph_count))}</office:text></office:body>
-        </office:document>"""
+    certain, spanless, needs_search = set(), set(), False
+    for run, font, takes_span in runs:
+        fits = [needs[run] <= set(SUPPORTED[proposal]) for proposal in POLICY[font]]
+        if not any(fits):
+            certain.add(font)
+        elif not takes_span:
+            spanless.add(font)
+            needs_search |= not fits[0]
+    return certain, certain | spanless if needs_search else certain
 
 
-def characters(path):
-    """Yields each character with its font, and with the sizes and emphasis that apply to it."""
-    root = ET.parse(path).getroot()
-    faces = {face.get(STYLE + "name"): face.get(SVG + "font-family").strip("'") for face in root.iter(STYLE + "font-face")}
-    styles = {(style.get(STYLE + "family"), style.get(STYLE + "name")): style for style in root.iter(STYLE + "style")}
+def judge_text(before, after):
+    for old, new in zip(before.glyphs, after.glyphs, strict=True):
+        assert new.char == old.char
+        for (font, look), (new_font, new_look) in zip(old.ways, new.ways, strict=True):
+            assert new_look == look
+            if font in POLICY:
+                assert new_font in POLICY[font] and new.needs <= set(SUPPORTED[new_font]), (old, new)
+            else:
+                assert new_font == font, (old, new)
 
-    def layers(family, name):
-        if name is None:
-            return []
-        style = styles[family, name]
-        return list(style) + layers(family, style.get(STYLE + "parent-style-name"))
 
-    def resolve(text, stack):
-        nonlocal is_asian
-        look = [item for layer in stack for item in layer.items() if item[0].startswith(FO)]
-        for char in text or "":
-            is_asian = char in "中文" or (char == "☐" and is_asian)  # A symbol follows the script before it.
-            key = STYLE + ("font-name-asian" if is_asian else "font-name")
-            yield char, faces[next(layer.get(key) for layer in stack if key in layer.attrib)], look
+def judge_unused_styles(before, after):
+    for style in set(before.root.find(OFFICE + "styles").iter(STYLE + "style")) - before.used:
+        family, name = style.get(STYLE + "family"), style.get(STYLE + "name")
+        old, new = (
+            each.font(each.stack(family, name) + (each.default if family == "paragraph" else []), "western")
+            for each in [before, after]
+        )
+        wanted = [None, "Latin"] if old is None else POLICY.get(old, [])[:1] or [old]
+        assert new in wanted, (family, name, old, new)
 
-    def walk(element, family, outer):
-        stack = layers(family, element.get(TEXT + "style-name")) + outer
-        yield from resolve(element.text, stack)
-        for child in element:
-            yield from walk(child, "text", stack)
-            yield from resolve(child.tail, stack)
 
-    default = list(next(root.iter(STYLE + "default-style")))
-    for paragraph in root.iter(TEXT + "p"):
-        is_asian = False
-        yield from walk(paragraph, "paragraph", default)
-        yield "\n", None, []
+def count_overrides(before, after):
+    spans = [len(list(each.root.iter(TEXT + "span"))) for each in [before, after]]
+    automatic = set(before.root.find(OFFICE + "automatic-styles"))
+    return spans[1] - spans[0] + sum(
+        any(after.font([after.styles[key]], script) and not before.font([style], script) for script in FONT_ATTRIBUTES)
+        for key, style in before.styles.items()
+        if style in automatic
+    )
+
+
+def judge(name, source, verdict):
+    """Returns the fonts that block the template."""
+    assert pathlib.Path("in", name).read_text(encoding="utf-8") == source
+    before = Document(f"in/{name}")
+    blamed = set(re.findall("|".join([*POLICY, "Carlito"]), verdict)) if verdict.startswith("blocked by") else set()
+    certain, possible = blockers_of(before)
+    assert certain <= blamed <= possible, (certain, possible)
+    assert os.path.exists(f"new/{name}") == (not blamed)
+    if not blamed:
+        after = Document(f"new/{name}")
+        judge_text(before, after)
+        assert apart_from_fonts(after, before) == apart_from_fonts(before, before)
+        judge_unused_styles(before, after)
+        assert re.fullmatch(f"converted with {count_overrides(before, after):,} local overrides?", verdict)
+    return blamed
 
 
 def write(name, text):
@@ -92,35 +94,36 @@ def main():
     for font, supported in SUPPORTED.items():
         write(f"lists/{font}.txt", " ".join(f"{ord(char):x}" for char in supported))
 
-    rng = random.Random(1)
-    fonts = ["Arial", "Times", "Carlito"]
-    sources = {f"{n % 10}/{n}.fodt": make_template(rng, 8, 6, fonts * 3 + ["Frutiger"], WORDS * 9 + ["ж"]) for n in range(2000)}
-    sources["large.fodt"] = make_template(rng, 20_000, 1000, fonts, WORDS)
+    rng = random.Random(int(os.environ.get("SEED", 1)))
+    small = Generator(rng, style_count=8, risk=0.02)
+    sources = {f"{n % 10}/{n}.fodt": small.text_document(1 + n % 10) for n in range(2000)}
+    sources["large.fodt"] = Generator(rng, style_count=1000, risk=0).text_document(20_000)
     for name, source in sources.items():
         write(f"in/{name}", source)
 
     arguments = "convert in --policy policy.txt --characters lists --out new".split()
     run = subprocess.run([os.environ["PROGRAM"], *arguments], capture_output=True, encoding="utf-8")
     assert (run.returncode, run.stderr) == (1, ""), run.stderr
+    listing, summary = run.stdout.split("\n\n")
+    verdicts = dict(line.split(": ", 1) for line in listing.splitlines())
+    assert verdicts.keys() == sources.keys()
 
-    blocked = collections.Counter()
+    blocked = {}
     for name, source in sources.items():
-        assert pathlib.Path("in", name).read_text(encoding="utf-8") == source, name
-        before = list(characters(f"in/{name}"))
-        blockers = {font for char, font, _ in before if font == "Frutiger" or (font in POLICY and char == "ж")}
-        blocked.update(blockers)
-        assert os.path.exists(f"new/{name}") == (not blockers), name
-        if blockers:
-            continue
-        for (char, font, look), (new_char, new_font, new_look) in zip(before, characters(f"new/{name}"), strict=True):
-            assert (new_char, new_look) == (char, look), name
-            if font in POLICY:
-                assert new_font in POLICY[font] and char in SUPPORTED[new_font], name
-            else:
-                assert new_font == font, name
+        try:
+            if fonts := judge(name, source, verdicts[name]):
+                blocked[name] = fonts
+        except Exception as error:
+            raise AssertionError(f"{name}: {verdicts[name]}\n{source[:20_000]}") from error
 
-    rows = [line.split() for line in run.stdout.partition("Missing characters\n")[2].splitlines()]
-    assert [(row[0], int(row[1])) for row in rows] == blocked.most_common(), rows
+    assert "large.fodt" not in blocked and len(blocked) < len(sources) / 2, "too few were converted to judge"
+    totals, _, *rows = summary.splitlines()
+    assert totals == f"{len(sources) - len(blocked)} converted, 0 unchanged, {len(blocked)} blocked, 0 failed"
+    blocks = collections.Counter(font for fonts in blocked.values() for font in fonts)
+    ranking = [(font, count, list(blocked.values()).count({font})) for font, count in sorted(blocks.items())]
+    ranking.sort(key=lambda row: (-row[1], -row[2]))
+    assert [row.split()[:3] for row in rows] == [[str(cell) for cell in row] for row in ranking], rows
+    print(summary)
 
 
 if __name__ == "__main__":

@@ -1,0 +1,102 @@
+"""Makes random templates for archive.py."""
+
+NAMESPACES = {
+    prefix: f"urn:oasis:names:tc:opendocument:xmlns:{name}:1.0"
+    for prefix, name in dict(
+        office="office", style="style", text="text", draw="drawing", fo="xsl-fo-compatible", svg="svg-compatible"
+    ).items()
+}
+
+LATIN = "abcäßş< ABCÄS"
+SUPPORTED = {"Latin": LATIN, "Greek": "αβ ΑΒ", "Signs": "☐", "Wide": LATIN + "ŞαβΑΒ", "Han": "中文☐ "}
+POLICY = {"Arial": ["Latin", "Greek", "Signs"], "Times": ["Latin", "Wide", "Signs"], "SimSun": ["Han"], "Frutiger": []}
+
+WORDS = ["abc", "abc", "ABC", "äß&lt;", "αβ", "☐", "a中文"]
+RISKY_WORDS = ["ж", "aş", "şa", "aβ", "☐ "]
+LOOKS = ["", "", 'fo:font-size="120%"', 'fo:font-size="9pt"', 'fo:font-weight="bold"', 'fo:font-style="italic"']
+CASES = [f'fo:text-transform="{case}"' for case in ["uppercase", "lowercase", "capitalize", "none"]] + [
+    f'fo:font-variant="{variant}"' for variant in ["small-caps", "normal"]
+]
+BREAKS = ["<text:tab/>", "<text:line-break/>", '<text:bookmark text:name="b"/>']
+SPACES = [" ", " \n  ", "<text:s/>", '<text:s text:c="3"/>']
+PICTURE = """<draw:frame svg:width="2cm"><draw:image><office:binary-data>QUJD
+    REVG</office:binary-data></draw:image></draw:frame>"""
+
+# Each family's first styles are shared, and the rest are automatic. No text is in the very first two.
+UNUSED, SHARED = 2, 6
+
+
+class Generator:
+    """`risk` is how often it makes a choice that may block the template."""
+
+    def __init__(self, rng, style_count, risk):
+        self.rng, self.style_count, self.risk = rng, style_count, risk
+
+    def sometimes(self, chance):
+        return self.rng.random() < chance
+
+    def font(self):
+        font = "Frutiger" if self.sometimes(self.risk) else self.rng.choice(["Arial", "Times", "Carlito"])
+        return self.rng.choice([f'style:font-name="{font}1"', f"fo:font-family=\"'{font}', serif\""])
+
+    def style(self, family, number):
+        parents = range(UNUSED, min(number, SHARED)) if number >= UNUSED else [*range(number), *range(UNUSED, SHARED)]
+        parent = f'style:parent-style-name="S{self.rng.choice(parents)}"' if parents else ""
+        font = self.font() if self.sometimes(0.3) else ""
+        case = self.rng.choice(CASES) if self.sometimes(0.2) else ""
+        properties = f"{font} {case} {self.rng.choice(LOOKS)}".strip()
+        inside = f'<style:paragraph-properties fo:margin="{number}mm"/>' if family == "paragraph" else ""
+        inside += f"<style:text-properties {properties}/>" if properties else ""
+        return f'<style:style style:family="{family}" style:name="S{number}" {parent}>{inside}</style:style>'
+
+    def styles(self, numbers):
+        return "".join(self.style(family, number) for family in ["paragraph", "text"] for number in numbers)
+
+    def named(self, attribute):
+        return f'{attribute}="S{self.rng.randrange(UNUSED, self.style_count)}"'
+
+    def stretch(self, words):
+        """Text in one style. It repeats one word, since a run that mixes alphabets usually blocks."""
+        word = self.rng.choice(words)
+        gaps = BREAKS if word == "☐" else BREAKS + SPACES
+        text = self.rng.choice(gaps) + word if self.sometimes(0.2) else word
+        while self.sometimes(0.3):
+            more = self.rng.choice(RISKY_WORDS) if self.sometimes(self.risk * 2) else word
+            field = f'<text:user-field-get text:name="f">{more}</text:user-field-get>'
+            text += self.rng.choice(gaps) + self.rng.choice([more, more, field, ""])
+        return self.rng.choice(RISKY_WORDS) if self.sometimes(self.risk) else text
+
+    def inline(self, words, may_link=True):
+        text = self.stretch(words)
+        if self.sometimes(0.4):
+            text += f"<text:span {self.named('text:style-name')}>{self.inline(words, may_link)}</text:span>"
+        elif may_link and self.sometimes(0.1):
+            visited = self.named("text:visited-style-name") if self.sometimes(self.risk * 20) else ""
+            text += f"<text:a {self.named('text:style-name')} {visited}>{self.inline(words, False)}</text:a>"
+        elif self.sometimes(0.05):
+            text += PICTURE
+        else:
+            return text
+        return text + self.rng.choice(["", self.stretch(words)])
+
+    def paragraph(self, words=WORDS):
+        tag = self.rng.choice(["text:p", "text:p", "text:h"])
+        content = self.inline(words) if self.sometimes(0.95) else ""
+        return f"<{tag} {self.named('text:style-name')}>{content}</{tag}>"
+
+    def document(self, kind, shared, body):
+        declared = " ".join(f'xmlns:{prefix}="{uri}"' for prefix, uri in NAMESPACES.items())
+        faces = "".join(f'<style:font-face style:name="{font}1" svg:font-family="{font}"/>' for font in [*POLICY, "Carlito"])
+        return f"""<office:document {declared}><office:font-face-decls>{faces}</office:font-face-decls>
+            <office:styles><style:default-style style:family="paragraph">
+              <style:text-properties style:font-name="Arial1" style:font-name-asian="SimSun1"/>
+            </style:default-style>{self.styles(range(SHARED))}{shared}</office:styles>
+            <office:automatic-styles>{self.styles(range(SHARED, self.style_count))}</office:automatic-styles>
+            <office:master-styles><style:master-page style:name="Page">
+              <style:header>{self.paragraph()}</style:header>
+            </style:master-page></office:master-styles>
+            <office:body><office:{kind}>{body}</office:{kind}></office:body>
+            </office:document>"""
+
+    def text_document(self, block_count):
+        return self.document("text", "", "\n".join(self.paragraph() for _ in range(block_count)))

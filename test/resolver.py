@@ -1,0 +1,133 @@
+"""Works out what a template shows, for archive.py. It follows NOTES.md, and shares no code with refont."""
+import collections
+import re
+import xml.etree.ElementTree as ET
+
+from generator import NAMESPACES
+
+OFFICE, STYLE, TEXT, DRAW, FO, SVG = (
+    "{" + NAMESPACES[prefix] + "}" for prefix in ["office", "style", "text", "draw", "fo", "svg"]
+)
+FONT_ATTRIBUTES = {"western": [STYLE + "font-name", FO + "font-family"], "asian": [STYLE + "font-name-asian"]}
+
+# A stack is the styles that apply to some text, nearest first. `ways` has the font and the look
+# that each of its possible stacks gives a character.
+Glyph = collections.namedtuple("Glyph", "char needs ways run takes_span")
+
+
+def properties(style):
+    found = style.find(STYLE + "text-properties")
+    return {} if found is None else found.attrib
+
+
+def nearest(stack, name):
+    return next((properties(style)[name] for style in stack if name in properties(style)), None)
+
+
+def shown_as(char, stack, starts_word):
+    transform = nearest(stack, FO + "text-transform")
+    is_capital = transform == "uppercase" or (transform == "capitalize" and starts_word)
+    is_capital |= nearest(stack, FO + "font-variant") == "small-caps"
+    return char + (char.upper() if is_capital else "") + (char.lower() if transform == "lowercase" else "")
+
+
+class Document:
+    def __init__(self, path):
+        self.root = ET.parse(path).getroot()
+        self.faces = {face.get(STYLE + "name"): face.get(SVG + "font-family") for face in self.root.iter(STYLE + "font-face")}
+        self.styles = {(style.get(STYLE + "family"), style.get(STYLE + "name")): style for style in self.root.iter(STYLE + "style")}
+        self.default = list(self.root.iter(STYLE + "default-style"))
+        self.glyphs, self.used, self.stretch = [], set(), 0
+        self.read_block(self.root, [self.default])
+
+    def stack(self, family, name):
+        if name is None:
+            return []
+        style = self.styles[family, name]
+        return [style] + self.stack(family, style.get(STYLE + "parent-style-name"))
+
+    def font(self, stack, script):
+        for style in stack:
+            for attribute in FONT_ATTRIBUTES[script]:
+                if value := properties(style).get(attribute):
+                    return self.faces.get(value, value).split(",")[0].strip("'")
+
+    def add(self, text, stacks, takes_span):
+        self.used.update(*stacks)
+        looks = [
+            [item for style in stack for item in properties(style).items() if item[0].startswith(FO) and item[0] != FO + "font-family"]
+            for stack in stacks
+        ]
+        in_word = False
+        for char in text:
+            script = "asian" if char in "中文" else self.script if char in "☐ " else "western"
+            needs = {each for stack in stacks for each in shown_as(char, stack, not in_word or script != self.script)}
+            ways = [(self.font(stack, script), look) for stack, look in zip(stacks, looks)]
+            is_one_font = len({font for font, _ in ways}) == 1
+            self.glyphs.append(Glyph(char, needs, ways, (self.stretch, script), takes_span and is_one_font))
+            self.script, self.skips_space, in_word = script, False, char.isalpha()
+
+    def add_control(self, char):
+        self.glyphs.append(Glyph(char, set(), [], None, False))
+        self.skips_space = False
+
+    def add_xml_text(self, text, stacks, takes_span):
+        text = re.sub(r"\s+", " ", text or "")
+        if text := text.lstrip(" ") if self.skips_space else text:
+            self.add(text, stacks, takes_span)
+            self.skips_space = text.endswith(" ")
+
+    def read_inline(self, element, unvisited, visited, paragraph, takes_span):
+        stacks = [spans + stack for spans in [unvisited, visited] for stack in paragraph]
+        self.add_xml_text(element.text, stacks, takes_span)
+        for child in element:
+            if child.tag in [TEXT + "span", TEXT + "a"]:
+                own = self.stack("text", child.get(TEXT + "style-name"))
+                own_visited = self.stack("text", child.get(TEXT + "visited-style-name")) or own
+                self.stretch += 1
+                self.read_inline(child, own + unvisited, own_visited + visited, paragraph, takes_span)
+                self.stretch += 1
+            elif child.tag == DRAW + "frame":
+                self.stretch += 1
+            elif child.tag == TEXT + "s":
+                self.add(" " * int(child.get(TEXT + "c", 1)), stacks, takes_span)
+            elif child.tag in [TEXT + "tab", TEXT + "line-break"]:
+                self.add_control(child.tag)
+            else:
+                self.add_xml_text(child.text, stacks, takes_span)
+            self.add_xml_text(child.tail, stacks, takes_span)
+
+    def read_block(self, element, around):
+        if element.tag in [TEXT + "p", TEXT + "h"]:
+            stacks = [self.stack("paragraph", element.get(TEXT + "style-name")) + stack for stack in around]
+            self.add_control(element.tag)
+            self.script, self.skips_space, self.stretch = "western", True, self.stretch + 1
+            self.read_inline(element, [], [], stacks, True)
+        else:
+            for child in element:
+                self.read_block(child, around)
+
+
+def apart_from_fonts(document, original):
+    """The XML as a list of tags and characters, without fonts, or the styles and spans that are new."""
+    font_attributes = sum(FONT_ATTRIBUTES.values(), [])
+    tokens = []
+
+    def walk(element):
+        attributes = {name: value for name, value in element.items() if name not in font_attributes}
+        name = element.get(STYLE + "name")
+        is_left_out = {
+            STYLE + "font-face": name not in original.faces,
+            STYLE + "style": (element.get(STYLE + "family"), name) not in original.styles,
+            STYLE + "text-properties": not attributes,
+            TEXT + "span": ("text", element.get(TEXT + "style-name")) not in original.styles,
+        }.get(element.tag, False)
+        tokens.extend([] if is_left_out else [(element.tag, attributes)])
+        tokens.extend(element.text or "")
+        for child in element:
+            walk(child)
+            tokens.extend(child.tail or "")
+        tokens.extend([] if is_left_out else [None])
+
+    walk(document.root)
+    return tokens
