@@ -12,8 +12,12 @@ fn Reader.page(self) -> Context {
 // them. So the text has to suit both readings.
 fn Reader.with_and_without(self, container: Chain) -> Context {
   var context = @page()
-  if container.any(style => @tree.child(style, "style:text-properties") is not none) {
-    context.chains = stacked([Chain(), container], context.chains)
+
+  // Ancestors that say nothing about text are left out. If one were given a font, its other
+  // containers would gain a second reading.
+  last = container.find_last_where(style => @tree.child(style, "style:text-properties") is not none)
+  if last is some(at) {
+    context.chains = stacked([Chain(), copy container[..at + 1]], context.chains)
   }
 
   context

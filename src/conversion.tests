@@ -163,3 +163,17 @@ test "a new file whose font lacks a capital that it shows is refused" {
     turkish_policy("Arial = Small, Full"),
   ) fails Unusable { .. }
 }
+
+test "a cell style that says nothing about text isn't given a font in a text document" {
+  cells = ["Sized", "Base"].map(
+    name => "<table:table-cell table:style-name='{name}'><text:p>a</text:p></table:table-cell>"
+  )
+  source = Sample {
+    styles: default_style("paragraph", in_font("Arial")) + style("table-cell", "Base"),
+    automatic: style("table-cell", "Sized", "fo:font-size='9pt'", parent: "Base"),
+    body: paragraph("", "αβ").repeat(4)
+      + "<table:table><table:table-row>{cells.join("")}</table:table-row></table:table>",
+  }.xml()
+
+  expect convert(source, parse_policy()) is :ready(_)
+}
