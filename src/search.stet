@@ -188,6 +188,25 @@ fn Search.having(self, role: Role, choices: [Size]) -> List<Size> {
     .sorted_by(choice => @choices[choice].depth)
 }
 
+// Serves text that can't get a span, such as a bullet, from its nearest style that no other text
+// suffers by. Otherwise a general style would be moved for it, and could never move back.
+fn Search.unblock(self, heirs: [Size], edit picks: Picks) {
+  for choice in reverse heirs {
+    var best = @trial(choice, picks)
+    if best.cost.blocked_runs == 0 { continue }
+    for option in 0..@choices[choice].options.size {
+      picks[choice] = option
+      trial = @trial(choice, picks)
+      if trial.cost.blocked_runs < best.cost.blocked_runs
+          and trial.cost.overridden_characters <= best.cost.overridden_characters {
+        best = trial
+      }
+    }
+
+    picks[choice] = best.option
+  }
+}
+
 // Tries each font for an owner, and lets the shared styles below it make up for what that lacks.
 fn Search.look_ahead(self, owner: Size, edit picks: Picks) {
   owned = @choices[owner].groups
@@ -214,13 +233,16 @@ pub fn choose_fonts(runs: [Run], policy: Policy) -> StyleFonts {
   all: List<Size> = List.filled_by(search.choices.size, choice => choice)
   var picks: Picks = List.filled(all.size, 0)
 
+  shared_heirs = search.having(:shared_heir, all)
+  search.unblock(shared_heirs, edit picks)
+
   // A long document has thousands of automatic owners, so looking ahead for those would be
   // quadratic.
   shared_owners = search.having(:shared_owner, all)
   for owner in shared_owners { search.look_ahead(owner, edit picks) }
 
   owners = shared_owners + search.having(:automatic_owner, all)
-  search.settle(search.having(:shared_heir, all) + owners, edit picks)
+  search.settle(shared_heirs + owners, edit picks)
 
   // These come last, so that they only do what no shared style could.
   search.settle(search.having(:automatic_heir, all), edit picks)

@@ -9,11 +9,13 @@ fn template_of(font: Str, body: Str) -> Template {
     + style("paragraph", "Title", in_font("Times"))
     + style("paragraph", "Free", in_font("Carlito"))
     + style("text", "Stress")
+    + samples.list_style("L", samples.bullet_level(1, "•"))
   automatic = style("paragraph", "P1", parent: "Body") + style("text", "T1")
   Template.parse(Sample { styles, automatic, body }.xml())
 }
 
-// The styles' new fonts, and then a word for each span that's still needed.
+// The styles' new fonts, and then a word for each span that's still needed. A list's level has no
+// name.
 fn chosen(body: Str, font: Str = "Arial") -> Text {
   parsed = template_of(font, body)
   rules = parse_policy()
@@ -44,6 +46,11 @@ test "a style with no text of its own leaves a symbol font to its heir" {
   expect chosen(paragraph("Body", "a") + paragraph("Note", "☐")) == "Body=Latin Note=Signs"
   expect chosen(paragraph("Note", "☐")) == "Body=Latin Note=Signs"
   expect chosen(paragraph("P1", "☐")) == "Body=Signs"  // Local formatting doesn't count as an heir.
+}
+
+test "a bullet takes its own font, and doesn't move the paragraph's style to it" {
+  item = samples.list_of(paragraph("Quote", "abc"), "text:style-name='L'")
+  expect chosen(paragraph("Body", "abc") + item) == "=Signs Body=Latin"
 }
 
 test "a style that's also on text in another font is left alone" {
@@ -106,4 +113,22 @@ test "no safe edit of a shared style would spare an override" (
       expect not is_safe or reached.all(run => plan.fate_of(run, rules, fonts) is :inherits(_))
     }
   }
+}
+
+test "bullets cost the text beside them no override" (pieces: List<(ParagraphStyle, Bool)>) {
+  body = pieces.map(((outer, is_listed)) => {
+    // Only Arial has a proposal with the bullet.
+    text = paragraph(outer.text, "abc")
+    if is_listed and outer != :free and outer != :title {
+      samples.list_of(text, "text:style-name='L'")
+    } else {
+      text
+    }
+  })
+
+  found = template_of("Arial", body.join("")).runs
+  rules = parse_policy()
+  fonts = choose_fonts(found, rules)
+  expect plan.blockers(found, rules, fonts).is_empty()
+  expect plan.count_overrides(found, rules, fonts) == 0
 }
