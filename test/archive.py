@@ -1,7 +1,8 @@
 #!/usr/bin/env python3
 """Converts a generated archive with the built program, and judges the files with a resolver of its own.
 
-The archive has thousands of small templates, and one with 20,000 paragraphs and 2,000 styles.
+The archive has thousands of small templates, and a text document with over 20,000 paragraphs and
+3,000 styles. Set SEED to try other ones.
 """
 import collections
 import os
@@ -46,10 +47,11 @@ def judge_text(before, after):
 
 
 def judge_unused_styles(before, after):
+    typed_in = "table-cell" if before.is_sheet else "paragraph"
     for style in set(before.root.find(OFFICE + "styles").iter(STYLE + "style")) - before.used:
         family, name = style.get(STYLE + "family"), style.get(STYLE + "name")
         old, new = (
-            each.font(each.stack(family, name) + (each.default if family == "paragraph" else []), "western")
+            each.font(each.stack(family, name) + (each.default if family == typed_in else []), "western")
             for each in [before, after]
         )
         wanted = [None, "Latin"] if old is None else POLICY.get(old, [])[:1] or [old]
@@ -97,7 +99,9 @@ def main():
     rng = random.Random(int(os.environ.get("SEED", 1)))
     small = Generator(rng, style_count=8, risk=0.02)
     sources = {f"{n % 10}/{n}.fodt": small.text_document(1 + n % 10) for n in range(2000)}
-    sources["large.fodt"] = Generator(rng, style_count=1000, risk=0).text_document(20_000)
+    sources |= {f"sheets/{n}.fods": small.spreadsheet(1 + n % 4) for n in range(500)}
+    large = Generator(rng, style_count=1000, risk=0)
+    sources |= {"large.fodt": large.text_document(20_000), "large.fods": large.spreadsheet(2000)}
     for name, source in sources.items():
         write(f"in/{name}", source)
 
@@ -116,7 +120,8 @@ def main():
         except Exception as error:
             raise AssertionError(f"{name}: {verdicts[name]}\n{source[:20_000]}") from error
 
-    assert "large.fodt" not in blocked and len(blocked) < len(sources) / 2, "too few were converted to judge"
+    assert not blocked.keys() & {"large.fodt", "large.fods"}
+    assert len(blocked) < len(sources) / 2, "too few were converted to judge"
     totals, _, *rows = summary.splitlines()
     assert totals == f"{len(sources) - len(blocked)} converted, 0 unchanged, {len(blocked)} blocked, 0 failed"
     blocks = collections.Counter(font for fonts in blocked.values() for font in fonts)

@@ -3,15 +3,16 @@
 NAMESPACES = {
     prefix: f"urn:oasis:names:tc:opendocument:xmlns:{name}:1.0"
     for prefix, name in dict(
-        office="office", style="style", text="text", draw="drawing", fo="xsl-fo-compatible", svg="svg-compatible"
+        office="office", style="style", text="text", table="table", draw="drawing", fo="xsl-fo-compatible", svg="svg-compatible"
     ).items()
 }
 
-LATIN = "abcäßş< ABCÄS"
-SUPPORTED = {"Latin": LATIN, "Greek": "αβ ΑΒ", "Signs": "☐", "Wide": LATIN + "ŞαβΑΒ", "Han": "中文☐ "}
+LATIN = "abcäßş< ABCÄS0123456789.-"
+SUPPORTED = {"Latin": LATIN, "Greek": "αβ ΑΒ", "Signs": "☐•", "Wide": LATIN + "ŞαβΑΒ", "Han": "中文☐ "}
 POLICY = {"Arial": ["Latin", "Greek", "Signs"], "Times": ["Latin", "Wide", "Signs"], "SimSun": ["Han"], "Frutiger": []}
 
 WORDS = ["abc", "abc", "ABC", "äß&lt;", "αβ", "☐", "a中文"]
+LATIN_WORDS = WORDS[:4]
 RISKY_WORDS = ["ж", "aş", "şa", "aβ", "☐ "]
 LOOKS = ["", "", 'fo:font-size="120%"', 'fo:font-size="9pt"', 'fo:font-weight="bold"', 'fo:font-style="italic"']
 CASES = [f'fo:text-transform="{case}"' for case in ["uppercase", "lowercase", "capitalize", "none"]] + [
@@ -50,7 +51,7 @@ class Generator:
         return f'<style:style style:family="{family}" style:name="S{number}" {parent}>{inside}</style:style>'
 
     def styles(self, numbers):
-        return "".join(self.style(family, number) for family in ["paragraph", "text"] for number in numbers)
+        return "".join(self.style(family, number) for family in ["paragraph", "text", "table-cell"] for number in numbers)
 
     def named(self, attribute):
         return f'{attribute}="S{self.rng.randrange(UNUSED, self.style_count)}"'
@@ -84,6 +85,56 @@ class Generator:
         content = self.inline(words) if self.sometimes(0.95) else ""
         return f"<{tag} {self.named('text:style-name')}>{content}</{tag}>"
 
+    def list_style(self, name):
+        own = f"<style:text-properties {self.font()}/>" if self.sometimes(0.7) else ""
+        bullet = self.rng.choice("•-") if self.risk else "-"
+        character = self.named("text:style-name") if self.sometimes(0.3) else ""
+        return f"""<text:list-style style:name="{name}">
+            <text:list-level-style-bullet text:level="1" text:bullet-char="{bullet}">{own}</text:list-level-style-bullet>
+            <text:list-level-style-number text:level="2" style:num-format="1" style:num-suffix="." {character}/>
+            </text:list-style>"""
+
+    def list(self, is_nested=False):
+        inner = self.list(True) if not is_nested and self.sometimes(0.5) else ""
+        name = "" if is_nested else f'text:style-name="L{self.rng.randrange(2)}"'
+        return f"<text:list {name}><text:list-item>{self.paragraph()}{inner}</text:list-item></text:list>"
+
+    def words_without_span(self):
+        """Text that can't get a span may block unless the first proposal fits it."""
+        return WORDS if self.sometimes(self.risk * 10) else LATIN_WORDS
+
+    def table(self, row_count, make_cell):
+        def maybe(attribute):
+            return self.named(attribute) if self.sometimes(0.4) else ""
+
+        def repeated():
+            return f'table:number-columns-repeated="{self.rng.choice([1, 1, 2])}"'
+
+        default = "table:default-cell-style-name"
+        content = "".join(f"<table:table-column {maybe(default)} {repeated()}/>" for _ in range(2))
+        for _ in range(row_count):
+            cells = "".join(make_cell(f"{maybe('table:style-name')} {repeated()}") for _ in range(2))
+            content += f"<table:table-row {maybe(default)}>{cells}</table:table-row>"
+        return f"<table:table>{content}</table:table>"
+
+    def text_cell(self, attributes):
+        return f"<table:table-cell {attributes}>{self.paragraph(self.words_without_span())}</table:table-cell>"
+
+    def sheet_cell(self, attributes):
+        value, content = self.rng.choice([
+            ('office:value-type="string"', f"<text:p>{self.stretch(WORDS)}</text:p>"),
+            ("", f"<text:p>{self.inline(self.words_without_span())}</text:p>"),
+            ('table:formula="of:=[.A1]"', f"<text:p>{self.stretch(self.words_without_span())}</text:p>"),
+            ('office:value-type="float" office:value="1.5"', self.rng.choice(["", "<text:p>1.50</text:p>"])),
+            ("", ""),
+        ])
+        return f"<table:table-cell {attributes} {value}>{content}</table:table-cell>"
+
+    def block(self):
+        if self.sometimes(0.1):
+            return self.table(1, self.text_cell)
+        return self.list() if self.sometimes(0.15) else self.paragraph()
+
     def document(self, kind, shared, body):
         declared = " ".join(f'xmlns:{prefix}="{uri}"' for prefix, uri in NAMESPACES.items())
         faces = "".join(f'<style:font-face style:name="{font}1" svg:font-family="{font}"/>' for font in [*POLICY, "Carlito"])
@@ -93,10 +144,16 @@ class Generator:
             </style:default-style>{self.styles(range(SHARED))}{shared}</office:styles>
             <office:automatic-styles>{self.styles(range(SHARED, self.style_count))}</office:automatic-styles>
             <office:master-styles><style:master-page style:name="Page">
-              <style:header>{self.paragraph()}</style:header>
+              <style:header>{self.paragraph(WORDS if kind == "text" else self.words_without_span())}</style:header>
             </style:master-page></office:master-styles>
             <office:body><office:{kind}>{body}</office:{kind}></office:body>
             </office:document>"""
 
     def text_document(self, block_count):
-        return self.document("text", "", "\n".join(self.paragraph() for _ in range(block_count)))
+        lists = self.list_style("L0") + self.list_style("L1")
+        return self.document("text", lists, "\n".join(self.block() for _ in range(block_count)))
+
+    def spreadsheet(self, row_count):
+        font = self.font() if self.sometimes(0.5) else ""
+        default = f'<style:style style:family="table-cell" style:name="Default"><style:text-properties {font}/></style:style>'
+        return self.document("spreadsheet", default, self.table(row_count, self.sheet_cell))

@@ -5,8 +5,8 @@ import xml.etree.ElementTree as ET
 
 from generator import NAMESPACES
 
-OFFICE, STYLE, TEXT, DRAW, FO, SVG = (
-    "{" + NAMESPACES[prefix] + "}" for prefix in ["office", "style", "text", "draw", "fo", "svg"]
+OFFICE, STYLE, TEXT, TABLE, DRAW, FO, SVG = (
+    "{" + NAMESPACES[prefix] + "}" for prefix in ["office", "style", "text", "table", "draw", "fo", "svg"]
 )
 FONT_ATTRIBUTES = {"western": [STYLE + "font-name", FO + "font-family"], "asian": [STYLE + "font-name-asian"]}
 
@@ -38,7 +38,9 @@ class Document:
         self.styles = {(style.get(STYLE + "family"), style.get(STYLE + "name")): style for style in self.root.iter(STYLE + "style")}
         self.default = list(self.root.iter(STYLE + "default-style"))
         self.glyphs, self.used, self.stretch = [], set(), 0
-        self.read_block(self.root, [self.default])
+        self.lists = {style.get(STYLE + "name"): style for style in self.root.iter(TEXT + "list-style")}
+        self.is_sheet = self.root.find(f"{OFFICE}body/{OFFICE}spreadsheet") is not None
+        self.read_block(self.root, [self.stack("table-cell", "Default" if self.is_sheet else None) + self.default])
 
     def stack(self, family, name):
         if name is None:
@@ -53,14 +55,14 @@ class Document:
                     return self.faces.get(value, value).split(",")[0].strip("'")
 
     def add(self, text, stacks, takes_span):
-        self.used.update(*stacks)
+        self.used.update(*stacks if text else [])
         looks = [
             [item for style in stack for item in properties(style).items() if item[0].startswith(FO) and item[0] != FO + "font-family"]
             for stack in stacks
         ]
         in_word = False
         for char in text:
-            script = "asian" if char in "中文" else self.script if char in "☐ " else "western"
+            script = "asian" if char in "中文" else self.script if char in "☐• " else "western"
             needs = {each for stack in stacks for each in shown_as(char, stack, not in_word or script != self.script)}
             ways = [(self.font(stack, script), look) for stack, look in zip(stacks, looks)]
             is_one_font = len({font for font, _ in ways}) == 1
@@ -85,7 +87,7 @@ class Document:
                 own = self.stack("text", child.get(TEXT + "style-name"))
                 own_visited = self.stack("text", child.get(TEXT + "visited-style-name")) or own
                 self.stretch += 1
-                self.read_inline(child, own + unvisited, own_visited + visited, paragraph, takes_span)
+                self.read_inline(child, own + unvisited, own_visited + visited, paragraph, takes_span and not self.is_sheet)
                 self.stretch += 1
             elif child.tag == DRAW + "frame":
                 self.stretch += 1
@@ -97,12 +99,57 @@ class Document:
                 self.add_xml_text(child.text, stacks, takes_span)
             self.add_xml_text(child.tail, stacks, takes_span)
 
-    def read_block(self, element, around):
+    def start_line(self):
+        self.add_control("\n")
+        self.script, self.skips_space, self.stretch = "western", True, self.stretch + 1
+
+    def add_label(self, text, stacks):
+        self.start_line()
+        self.add(text, stacks, takes_span=False)
+
+    def paragraph_stacks(self, element, around):
+        return [self.stack("paragraph", element.get(TEXT + "style-name")) + stack for stack in around]
+
+    def read_list(self, element, around, levels):
+        level, *deeper = levels
+        for paragraph, *nested in element:
+            own = [level] + self.stack("text", level.get(TEXT + "style-name"))
+            label = level.get(TEXT + "bullet-char") or "0123456789" + level.get(STYLE + "num-suffix")
+            self.add_label(label, [own + stack for stack in self.paragraph_stacks(paragraph, around)])
+            self.read_block(paragraph, around)
+            for inner in nested:
+                self.read_list(inner, around, deeper)
+
+    def read_table(self, table):
+        default, repeated = TABLE + "default-cell-style-name", TABLE + "number-columns-repeated"
+        columns = [each.get(default) for each in table.iter(TABLE + "table-column") for _ in range(int(each.get(repeated)))]
+        for row in table.iter(TABLE + "table-row"):
+            rest = columns
+            for cell in row:
+                name = cell.get(TABLE + "style-name") or row.get(default) or next(iter(rest), None)
+                self.read_cell(cell, name)
+                rest = rest[int(cell.get(repeated)):]
+
+    def read_cell(self, cell, style_name):
+        if self.is_sheet:
+            stacks = [self.stack("table-cell", style_name or "Default") + self.default]
+        else:
+            stacks = [self.default, self.stack("table-cell", style_name) + self.default]
+        if len(cell) == 0:
+            self.add_label(cell.get(OFFICE + "value", ""), stacks)
+        is_computed = TABLE + "formula" in cell.attrib or cell.get(OFFICE + "value-type") == "float"
+        for child in cell:
+            self.read_block(child, stacks, takes_span=not is_computed)
+
+    def read_block(self, element, around, takes_span=True):
         if element.tag in [TEXT + "p", TEXT + "h"]:
-            stacks = [self.stack("paragraph", element.get(TEXT + "style-name")) + stack for stack in around]
-            self.add_control(element.tag)
-            self.script, self.skips_space, self.stretch = "western", True, self.stretch + 1
-            self.read_inline(element, [], [], stacks, True)
+            self.start_line()
+            takes_span &= not self.is_sheet or element.tag == TEXT + "p"
+            self.read_inline(element, [], [], self.paragraph_stacks(element, around), takes_span)
+        elif element.tag == TEXT + "list":
+            self.read_list(element, around, self.lists[element.get(TEXT + "style-name")])
+        elif element.tag == TABLE + "table":
+            self.read_table(element)
         else:
             for child in element:
                 self.read_block(child, around)
