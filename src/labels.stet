@@ -171,13 +171,20 @@ fn Reader.tab_leaders(self, chain: Chain) -> Text {
     .join("")
 }
 
+// A paragraph's text, without the frames, comments and notes that are anchored in it.
+fn Reader.text_in_line(self, id: Id) -> Text {
+  name = @tree.name(id)
+  if name is "office:annotation" | "text:note" or name.starts_with("draw:") { return "" }
+  @tree.text(id) else @tree.children(id).map(child => @text_in_line(child)).join("")
+}
+
 // Returns the drop cap's letters. If its style names no font, the paragraph's own runs already
 // stand for them.
 fn Reader.add_drop_cap(edit self, paragraph: Id, chain: Chain) -> Text? {
   drop_cap = try @paragraph_property(chain, "style:drop-cap")
   if @count_in(drop_cap, "style:lines") == 1 { return none }
 
-  text = @tree.all_text(paragraph)
+  text = @text_in_line(paragraph)
   letters: Text = if @tree.attribute(drop_cap, "style:length") == "word" {
     try text.words().first()
   } else {

@@ -280,3 +280,17 @@ test "a drop cap's case may come from its own style or from its paragraph" {
   expect recased_in(paragraph("R", "a"), style("paragraph", "R", parent: parent, inside: inside))
     == ["A", "A"]
 }
+
+test "a drop cap is the paragraph's own first letter, whatever is anchored before it" {
+  inside = """
+    <style:paragraph-properties>
+      <style:drop-cap style:lines='3' style:style-name='S'/>
+    </style:paragraph-properties>
+    """
+  anchored = each(
+    "<draw:frame><draw:image><office:binary-data>QUJD</office:binary-data></draw:image></draw:frame>",
+    "<office:annotation><creator>Ann</creator><text:p/></office:annotation>",
+  )
+  expect runs_with(style("paragraph", "R", inside: inside), paragraph("R", "{anchored}Şu"))
+    == ["S:Ş", "Default:Şu"]
+}
