@@ -123,3 +123,19 @@ test "a mistake in the policy or in a list stops the run" with scenarios {
       == CommandResult { exit_code: 2, stderr: "refont: {message}\n" }
   })
 }
+
+test "a failure to write stops the run, and leaves only whole files" with scenarios {
+  with_tool(() => {
+    for name in ["a", "b", "c"] { write_file("in/{name}.fodt", letter("Arial", "Moin")) }
+    expect run_command("convert {inputs} --out whole").exit_code == 0
+    whole = read_file("whole/a.fodt") else panic("it was just converted")
+
+    // There's room for one file and a half.
+    scenarios.main_host().edit_disk(disk => { disk.free_bytes = whole.size * 3 / 2 })
+    result = run_command("convert {inputs} --out new")
+    expect result.exit_code == 2 and result.stdout == "a.fodt: converted with 0 local overrides\n"
+    expect read_file("new/a.fodt") == whole
+    expect read_file("new/b.fodt") is none and read_file("new/c.fodt") is none
+    expect read_file("in/b.fodt") == letter("Arial", "Moin")
+  })
+}
