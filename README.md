@@ -30,13 +30,23 @@ Building needs Python 3.11 or later and a C compiler. Keep the folder refont.for
 
 ## How sure you can be
 **Proved,** of the runs of text that were found, and the policy and lists as they were read:
-- The font that's planned for a run is a proposed one whose list has all of the run's characters.
-- Only a licensed font that's on a run can block a template.
-- A conversion's bytes have been read back and have passed the check below, and only such bytes are saved.
-- Files are only read or newly created, never changed or removed.
+- The font that's planned for a run is a proposed one whose list has all of the run's characters. If the run was found to be in capitals or lowercase, the list has each letter's usual form in that case too.
+- Only a licensed font that's on a run can block a template, and only if no proposal fits that run or it can't be given a span. A font is always named if no proposal fits one of its runs.
+- The ranking has one row for each font that blocks a template. Blocks counts the templates in which it was named, and Alone those in which no other font was. The rows are in order of Blocks, and then of Alone. The proof stops before the table is printed.
+- A conversion's bytes have been read back and have passed the check below. Only such bytes are saved, under the name of the template that they came from.
+- Files are only read or newly created, never changed or removed, and `check` creates none.
 
-**Checked on every template,** before it's written: each run has the same text, size and emphasis, none is still in a licensed font, each new font has its run's characters, and other fonts are unchanged. The check finds runs in the same way as the conversion, so it can't notice text that both miss.
+**Checked on every template,** before it's written:
+- Each run has the same text, size and emphasis, and none is still in a licensed font. Each new font has the characters that its run saves and shows, and text in other fonts keeps them. This part finds runs in the same way as the conversion, so it can't notice the font of text that both miss.
+- The XML is the same node for node, including tabs, line breaks, counts of spaces, attributes and pictures. Only the fonts that styles name may differ, and only font declarations and spans that just set a font may be added. This part doesn't depend on finding runs, but both files are read by the same Python code.
 
-**Only tested:** finding the runs and their fonts, reading the policy and the lists, the XML, the ranking, and that no safe edit of one shared style would spare an override. The number of overrides isn't always the lowest possible. test/archive.py judges 2,001 generated text documents with a resolver of its own.
+**Only tested:**
+- Finding the runs, their fonts and their case. That includes capital initials, drop caps, and special forms such as SS for ß and the Turkish İ.
+- Reading the policy and the lists, matching font names, reading and writing XML, and the two checks' notions of the same look and the same XML.
+- That a template which isn't blocked passes the check, and that an unused style gets its first proposal.
+- That no safe edit of one shared style would spare an override. The number of overrides isn't always the lowest possible, and text that can't be given a span may block a template that some choice of fonts would have served.
+- The printed report, with its counts of overrides, its missing characters and its order for ties, and that a full disk leaves only whole files.
+
+test/archive.py judges 2,502 generated text documents and spreadsheets with a resolver of its own. They have spaces, tabs, fields, links, headers, lists, tables, pictures and every case. Notes, shapes, slides, charts and form controls only have example tests.
 
 **Not tested:** no file from an office program has been converted, and no result has been opened in one. Line and page breaks move if a replacement has other widths.
