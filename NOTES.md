@@ -28,7 +28,7 @@
 ### Choosing fonts
 - Font names match whole, in any case. In a list such as `Arial, sans-serif`, only the first counts, and the replacement takes the place of the whole list.
 - Fewer local overrides come first, and then the policy's order. So a later proposal that fits all of a style's text beats an earlier one that needs an override.
-- A style isn't moved to a font that would put more characters under overrides, even to save some overrides. That keeps a form's body style out of the font of its check boxes.
+- A style isn't moved to a font that would put more characters under overrides, even to save some overrides. That keeps a form's body style out of the font of its check boxes. The exception is for text that can't be given a span and would otherwise block, where no shared style serves it harmlessly.
 - A style that text uses only through its shared heirs is never given a later proposal than the first. The heirs take what their text needs. It can still inherit one from a style that has text.
 - A local override is a new span, or a font that's added to an automatic style. Local formatting that already named a font is edited in place, and isn't counted or removed.
 - Generated text, a computed cell and already formatted text in a spreadsheet can't be given a span. If no edit of a style that the search finds serves them, their font blocks the template, with no missing characters.

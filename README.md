@@ -33,8 +33,8 @@ Building needs Python 3.11 or later and a C compiler. Keep the folder refont.for
 - The font that's planned for a run is a proposed one whose list has all of the run's characters. If the run was found to be in capitals or lowercase, the list has each letter's usual form in that case too.
 - Only a licensed font that's on a run can block a template, and only if no proposal fits that run or it can't be given a span. A font is always named if no proposal fits one of its runs.
 - The ranking has one row for each font that blocks a template. Blocks counts the templates in which it was named, and Alone those in which no other font was. The rows are in order of Blocks, and then of Alone. The proof stops before the table is printed.
-- A conversion's bytes have been read back and have passed the check below. Only such bytes are saved, under the name of the template that they came from.
-- Files are only read or newly created, never changed or removed, and `check` creates none.
+- A conversion's bytes have been read back and have passed the check below. Only such bytes are saved, and they're passed on for saving with their own template's name.
+- Files are only read or newly created, never changed or removed.
 
 **Checked on every template,** before it's written:
 - Each run has the same text, size and emphasis, and none is still in a licensed font. Each new font has the characters that its run saves and shows, and text in other fonts keeps them. This part finds runs in the same way as the conversion, so it can't notice the font of text that both miss.
@@ -45,7 +45,7 @@ Building needs Python 3.11 or later and a C compiler. Keep the folder refont.for
 - Reading the policy and the lists, matching font names, reading and writing XML, and the two checks' notions of the same look and the same XML.
 - That a template which isn't blocked passes the check, and that an unused style gets its first proposal.
 - That no safe edit of one shared style would spare an override. The number of overrides isn't always the lowest possible, and text that can't be given a span may block a template that some choice of fonts would have served.
-- The printed report, with its counts of overrides, its missing characters and its order for ties, and that a full disk leaves only whole files.
+- The printed report, with its counts of overrides, its missing characters and its order for ties, the output's paths, and that a full disk leaves only whole files.
 
 test/archive.py judges 2,502 generated text documents and spreadsheets with a resolver of its own. They have spaces, tabs, fields, links, headers, lists, tables, pictures and every case. Notes, shapes, slides, charts and form controls only have example tests.
 
