@@ -177,3 +177,22 @@ test "a cell style that says nothing about text isn't given a font in a text doc
 
   expect convert(source, parse_policy()) is :ready(_)
 }
+
+test "a cell that's repeated into a column with another style has that style's font too" {
+  columns = ["A", "B"].map(name => "<table:table-column table:default-cell-style-name='{name}'/>")
+  cell = "<table:table-cell table:number-columns-repeated='2'><text:p>Ω</text:p></table:table-cell>"
+  second = each("Frutiger", "Times")
+  source = Sample {
+    kind: "spreadsheet",
+    styles: style("table-cell", "A", in_font("Carlito"))
+      + style("table-cell", "B", in_font(second)),
+    body: "<table:table>{columns.join("")}<table:table-row>{cell}</table:table-row></table:table>",
+  }.xml()
+
+  match convert(source, parse_policy()) {
+    :blocked(blockers) => expect blockers == [Blocker { font: "Frutiger", missing: [] }]
+    :ready(conversion) => {
+      expect Template.parse(conversion.contents).fonts_in_use() == ["Carlito", "Wide"]
+    }
+  }
+}
