@@ -294,3 +294,45 @@ test "a drop cap is the paragraph's own first letter, whatever is anchored befor
   expect runs_with(style("paragraph", "R", inside: inside), paragraph("R", "{anchored}Şu"))
     == ["S:Ş", "Default:Şu"]
 }
+
+table CellStyle | text: Str {
+  column        | "Column"
+  row           | "Row"
+  cell          | "Cell"
+}
+
+type Copies = Int where 1 <= it <= 3
+data Repeated { style: CellStyle?, copies: Copies }
+
+fn style_attribute(attribute: Str, named: CellStyle?) -> Text {
+  if named is some(known) { "{attribute}='{known.text}'" } else { "" }
+}
+
+test "repeated cells and columns show what their copies would if they were written out" (
+  columns: List<Repeated>,
+  cells: List<Repeated>,
+  row_style: CellStyle?,
+) {
+  kind = each("spreadsheet", "text", "presentation")
+  default = "table:default-cell-style-name"
+  shown = [true, false].map(is_short => {
+    var content = "", row = ""
+    for column in columns {
+      (count, times) = if is_short { (Int(column.copies), 1) } else { (1, Int(column.copies)) }
+      attributes =
+        "table:number-columns-repeated='{count}' {style_attribute(default, column.style)}"
+      content += "<table:table-column {attributes}/>".repeat(times)
+    }
+
+    for at, one in cells {
+      (count, times) = if is_short { (Int(one.copies), 1) } else { (1, Int(one.copies)) }
+      own = style_attribute("table:style-name", one.style)
+      row += cell("{at}", "table:number-columns-repeated='{count}' {own}").repeat(times)
+    }
+
+    content += "<table:table-row {style_attribute(default, row_style)}>{row}</table:table-row>"
+    Set.of(runs_in(Sample { ..sheet("<table:table>{content}</table:table>"), kind }))
+  })
+
+  expect shown[0] == shown[1]
+}

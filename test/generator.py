@@ -121,8 +121,10 @@ class Generator:
         return f"<table:table-cell {attributes}>{self.paragraph(self.words_without_span())}</table:table-cell>"
 
     def sheet_cell(self, attributes):
+        may_differ_by_column = 'repeated="2"' in attributes and "style-name" not in attributes
+        typed = self.words_without_span() if may_differ_by_column else WORDS
         value, content = self.rng.choice([
-            ('office:value-type="string"', f"<text:p>{self.stretch(WORDS)}</text:p>"),
+            ('office:value-type="string"', f"<text:p>{self.stretch(typed)}</text:p>"),
             ("", f"<text:p>{self.inline(self.words_without_span())}</text:p>"),
             ('table:formula="of:=[.A1]"', f"<text:p>{self.stretch(self.words_without_span())}</text:p>"),
             ('office:value-type="float" office:value="1.5"', self.rng.choice(["", "<text:p>1.50</text:p>"])),

@@ -126,15 +126,16 @@ class Document:
         for row in table.iter(TABLE + "table-row"):
             rest = columns
             for cell in row:
-                name = cell.get(TABLE + "style-name") or row.get(default) or next(iter(rest), None)
-                self.read_cell(cell, name)
-                rest = rest[int(cell.get(repeated)):]
+                copies = int(cell.get(repeated))
+                under = (rest + [None] * copies)[:copies]
+                self.read_cell(cell, [cell.get(TABLE + "style-name") or row.get(default) or name for name in under])
+                rest = rest[copies:]
 
-    def read_cell(self, cell, style_name):
+    def read_cell(self, cell, style_names):
         if self.is_sheet:
-            stacks = [self.stack("table-cell", style_name or "Default") + self.default]
+            stacks = [self.stack("table-cell", name or "Default") + self.default for name in style_names]
         else:
-            stacks = [self.default, self.stack("table-cell", style_name) + self.default]
+            stacks = [self.default] + [self.stack("table-cell", name) + self.default for name in style_names]
         if len(cell) == 0:
             self.add_label(cell.get(OFFICE + "value", ""), stacks)
         is_computed = TABLE + "formula" in cell.attrib or cell.get(OFFICE + "value-type") == "float"
