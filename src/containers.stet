@@ -120,31 +120,53 @@ fn Reader.table_context(self, table: Id, around: Context) -> Context {
 }
 
 fn Reader.read_row(edit self, row: Id, around: Context, columns: [Columns]) {
-  var position = 0
+  var end = 0
   for cell in @tree.children(row).filter(child => @tree.is_element(child)) {
-    var name: Text? = @tree.attribute(cell, "table:style-name")
-      else @tree.attribute(row, "table:default-cell-style-name")
-    if name is none
-        and columns.get(columns.partition_point(each => each.end <= position)) is some(column) {
-      name = @tree.attribute(column.element, "table:default-cell-style-name")
-    }
+    start = end
+    end += @count_in(cell, "table:number-columns-repeated")
+    if @tree.children(cell).is_empty() and @value_of(cell) is none { continue }
 
-    @read_cell(cell, name, around)
-    position += @count_in(cell, "table:number-columns-repeated")
+    own: Text? = @tree.attribute(cell, "table:style-name")
+      else @tree.attribute(row, "table:default-cell-style-name")
+    names: List<Text?> = if own is none { @column_styles(columns, start, end) } else { [own] }
+    @read_cell(cell, names, around)
   }
 }
 
-fn Reader.read_cell(edit self, cell: Id, style_name: Str?, around: Context) {
+// The cell styles of the columns from `start` up to `end`. A column that isn't declared has none.
+fn Reader.column_styles(self, columns: [Columns], start: Int, end: Int) -> List<Text?> {
+  var names = List<Text?>()
+  for column in columns[columns.partition_point(each => each.end <= start)..] {
+    names.push_unique(@tree.attribute(column.element, "table:default-cell-style-name"))
+    if column.end >= end { return names }
+  }
+
+  names.push_unique(none)
+  names
+}
+
+fn Reader.cell_context(self, cell: Id, style_name: Str?, around: Context) -> Context {
   own = @styles.chain(@tree, "table-cell", style_name)
-  context = match @kind {
+  match @kind {
     :text => @with_and_without(own)
     :spreadsheet => @sheet_cell_context(cell, style_name else "Default")
     :drawing => Context { chains: stacked([own], around.chains) }
   }
+}
+
+fn Reader.value_of(self, cell: Id) -> Text? {
+  @tree.attribute(cell, "office:string-value") else @tree.attribute(cell, "office:value")
+}
+
+// Each copy of a repeated cell may take another column's style, and the text has to suit them all.
+fn Reader.read_cell(edit self, cell: Id, style_names: [Text?], around: Context) {
+  var context = @cell_context(cell, style_names[0], around)
+  for name in style_names[1..] {
+    for chain in @cell_context(cell, name, around).chains { context.chains.push_unique(chain) }
+  }
 
   // A cell with no paragraph shows its value.
-  value = @tree.attribute(cell, "office:string-value") else @tree.attribute(cell, "office:value")
-  if @tree.child(cell, "text:p") is none and value is some(shown) {
+  if @tree.child(cell, "text:p") is none and @value_of(cell) is some(shown) {
     @add_label(shown, context.chains)
   }
 
