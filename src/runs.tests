@@ -336,3 +336,35 @@ test "repeated cells and columns show what their copies would if they were writt
 
   expect shown[0] == shown[1]
 }
+
+test "a slide's footer shows the text that's declared for it" {
+  frame = "<draw:frame draw:text-style-name='P'><draw:text-box><text:p><presentation:footer/></text:p></draw:text-box></draw:frame>"
+  body = """
+    <presentation:header-decl presentation:name='h'>Kiel</presentation:header-decl>
+    <presentation:footer-decl presentation:name='f'>Ayşe</presentation:footer-decl>
+    <draw:page presentation:use-footer-name='f'/>
+    """
+  master = "<style:master-page>{frame}</style:master-page>"
+  expect runs_in(Sample { ..with_body(body), kind: "presentation", master }) == ["P:Ayşe"]
+}
+
+test "a list with no style takes its bullets from its shape's style" {
+  bullets = list_style("L", bullet_level(1, "•", text_properties(in_font("Symbol"))))
+  inside = "<style:graphic-properties>{bullets}</style:graphic-properties>"
+  body = "<draw:rect draw:style-name='G'>{list_of("<text:p>a</text:p>")}</draw:rect>"
+  styles = style("graphic", "G", in_font("Drawn"), inside: inside)
+  expect runs_in(Sample { kind: "drawing", styles, body }) == ["Symbol:•", "Drawn:a"]
+}
+
+test "a drop-down that came from Word shows its entries" {
+  params = samples.field_param("Dropdown_ListEntry", "Ayşe")
+    + samples.field_param("Dropdown_Selected", "0")
+  expect runs_of("a" + samples.field("fieldmark", params)) == ["P:aAyşe"]
+}
+
+test "a page number, a date or a time shows digits even if none are saved" {
+  expect runs_of("<text:{each("page-number", "page-count", "date", "time")}/>") == ["P:0123456789"]
+  expect runs_of("<text:page-number style:num-format='i'/>") == ["P:ivxlcdm"]
+  expect runs_in(sheet(one_row("<table:table-cell office:date-value='2027-01-07'/>")))
+    == ["Default:2027-01-07"]
+}

@@ -112,3 +112,13 @@ pub fn list_of(content: Str, attributes: Str = "") -> Text {
 pub fn embedded(object: Sample) -> Text {
   "<draw:frame><draw:object>{object.xml()}</draw:object></draw:frame>"
 }
+
+// LibreOffice keeps Word's form fields in a namespace of its own.
+pub fn field(name: Str, params: Str) -> Text {
+  uri = "urn:openoffice:names:experimental:ooo-ms-interop:xmlns:field:1.0"
+  "<field:{name} xmlns:field='{uri}'>{params}</field:{name}>"
+}
+
+pub fn field_param(name: Str, value: Str) -> Text {
+  "<field:param field:name='{name}' field:value='{value}'/>"
+}
