@@ -196,3 +196,114 @@ test "a cell that's repeated into a column with another style has that style's f
     }
   }
 }
+
+// Where a template can keep text that it shows, other than as a paragraph's own characters.
+type Place =
+  | slide_header
+  | slide_footer
+  | slide_date
+  | drop_down
+  | word_drop_down
+  | conditional_text
+  | hidden_text
+  | control_label
+  | cell_value
+  | bullet
+  | shape_bullet
+  | number_suffix
+  | page_number
+  | page_count
+  | date
+  | time
+  | slide_current_date
+  | number_cell
+  | date_cell
+  | time_cell
+  | boolean_cell
+
+// The office program makes the text of these itself, in digits or Latin letters.
+fn Place.is_computed(self) -> Bool { Int(self) >= Int(Place.page_number) }
+
+fn on_slide(field: Str, declaration: Str) -> Sample {
+  shape = "<draw:rect>{paragraph("", "<presentation:{field}/>")}</draw:rect>"
+  Sample {
+    kind: "presentation",
+    master: "<style:master-page>{shape}</style:master-page>",
+    body: "<presentation:{field}-decl>{declaration}</presentation:{field}-decl><draw:page/>",
+  }
+}
+
+fn in_line(content: Str) -> Sample { Sample { body: paragraph("", content) } }
+
+fn in_cell(attribute: Str, value: Str) -> Sample {
+  cell = "<table:table-cell office:{attribute}='{value}'/>"
+  Sample {
+    kind: "spreadsheet",
+    body: "<table:table><table:table-row>{cell}</table:table-row></table:table>",
+  }
+}
+
+// A template with no other text.
+fn Place.showing(self, text: Str) -> Sample {
+  bullets = samples.list_style("L", samples.bullet_level(1, text))
+  listed = samples.list_of("<text:p/>", "text:style-name='L'")
+  match self {
+    :slide_header => on_slide("header", text)
+    :slide_footer => on_slide("footer", text)
+    :slide_date => on_slide("date-time", text)
+    :drop_down => in_line("<text:drop-down><text:label text:value='{text}'/></text:drop-down>")
+    :word_drop_down =>
+      in_line(samples.field("fieldmark", samples.field_param("Dropdown_ListEntry", text)))
+    :conditional_text => in_line("<text:conditional-text text:string-value-if-true='{text}'/>")
+    :hidden_text => in_line("<text:hidden-text text:string-value='{text}'/>")
+    :control_label => Sample {
+      body: "<office:forms><form:button xml:id='c' form:label='{text}'/></office:forms>"
+        + paragraph("", "<draw:control draw:control='c'/>"),
+    }
+    :cell_value => in_cell("string-value", text)
+    :bullet => Sample { automatic: bullets, body: listed }
+    :shape_bullet => Sample {
+      kind: "drawing",
+      automatic: style(
+        "graphic",
+        "G",
+        inside: "<style:graphic-properties>{bullets}</style:graphic-properties>",
+      ),
+      body: "<draw:rect draw:style-name='G'>{samples.list_of("<text:p/>")}</draw:rect>",
+    }
+    :number_suffix => Sample {
+      automatic: samples.list_style(
+        "L",
+        "<text:list-level-style-number style:num-suffix='{text}'/>",
+      ),
+      body: listed,
+    }
+    :page_number => in_line("<text:page-number/>")
+    :page_count => in_line("<text:page-count/>")
+    :date => in_line("<text:date/>")
+    :time => in_line("<text:time/>")
+    :slide_current_date => on_slide("date-time", "")
+    :number_cell => in_cell("value", "7")
+    :date_cell => in_cell("date-value", "2027-01-07")
+    :time_cell => in_cell("time-value", "PT9H")
+    :boolean_cell => in_cell("boolean-value", "true")
+  }
+}
+
+test "wherever text is kept, it gets a font that has it, or it blocks the template" {
+  place = each(Place.all)
+  font = each(Font.all)
+  words = if place.is_computed() { Words.latin } else { each(Words.all) }
+  sample = Sample {
+    ..place.showing(words.text),
+    styles: default_style("paragraph", in_font(font.title)),
+  }
+
+  wanted = acceptable(font, words)
+  match convert(sample.xml(), parse_policy()) {
+    :blocked(blockers) => expect wanted.is_empty() and blockers[0].font == font.title
+    :ready(conversion) => {
+      expect Template.parse(conversion.contents).fonts_in_use() is [found] and wanted.has(found)
+    }
+  }
+}
