@@ -4,7 +4,7 @@ part of runs
 // Any label may show any of the chart's data, or a number on a scale.
 fn Reader.read_chart(edit self, chart: Id) {
   data_text = @tree.children_named(chart, "table:table").map(id => @tree.all_text(id)).join("")
-  distinct = Set.of("0123456789.,-{data_text}".char_list()).map(char => "{char}").join("")
+  distinct = Set.of("{decimal_digits}.,-{data_text}".char_list()).map(char => "{char}").join("")
   @read_chart_parts(chart, [], distinct)
 }
 

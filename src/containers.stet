@@ -154,8 +154,17 @@ fn Reader.cell_context(self, cell: Id, style_name: Str?, around: Context) -> Con
   }
 }
 
+const value_attributes = [
+  "office:string-value", "office:value", "office:date-value", "office:time-value",
+  "office:boolean-value",
+]
+
 fn Reader.value_of(self, cell: Id) -> Text? {
-  @tree.attribute(cell, "office:string-value") else @tree.attribute(cell, "office:value")
+  for attribute in value_attributes {
+    if @tree.attribute(cell, attribute) is some(value) { return value }
+  }
+
+  none
 }
 
 // Each copy of a repeated cell may take another column's style, and the text has to suit them all.

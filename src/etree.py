@@ -8,6 +8,7 @@ ODF = "urn:oasis:names:tc:opendocument:xmlns:"
 URI_OF = {
     "chart": ODF + "chart:1.0",
     "draw": ODF + "drawing:1.0",
+    "field": "urn:openoffice:names:experimental:ooo-ms-interop:xmlns:field:1.0",
     "fo": ODF + "xsl-fo-compatible:1.0",
     "form": ODF + "form:1.0",
     "office": ODF + "office:1.0",

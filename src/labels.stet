@@ -14,11 +14,13 @@ fn Reader.add_label(edit self, text: Str, chains: [Chain]) {
   @add_runs(glyphs, chains, none)
 }
 
+const decimal_digits = "0123456789"
+
 // A number changes as the template is filled in, so its font needs all of its format's digits.
 fn Reader.digits_of(self, id: Id) -> Text {
   format = @tree.attribute(id, "style:num-format") else return ""
   match format {
-    "1" => "0123456789"
+    "1" => decimal_digits
     "a" => "abcdefghijklmnopqrstuvwxyz"
     "A" => "ABCDEFGHIJKLMNOPQRSTUVWXYZ"
     "i" => "ivxlcdm"
@@ -95,12 +97,19 @@ fn Reader.first_paragraph(self, parent: Id) -> Id? {
   if @tree.name(first) == "text:list" { none } else { first }
 }
 
-fn Reader.list_name_in(self, chain: Chain) -> Text? {
+// The list style of the nearest style that has one. An empty name turns lists off.
+fn Reader.list_style_in(self, chain: Chain, otherwise: Id? = none) -> Id? {
   for style in chain {
-    if @tree.attribute(style, "style:list-style-name") is some(name) { return name }
+    if @tree.attribute(style, "style:list-style-name") is some(name) {
+      return @styles.lists.get(name)
+    }
+
+    // A shape's style can hold a list style of its own.
+    properties = @tree.child(style, "style:graphic-properties") else continue
+    if @tree.child(properties, "text:list-style") is some(own) { return own }
   }
 
-  none
+  otherwise
 }
 
 fn Reader.read_item(edit self, id: Id, around: Context) {
@@ -108,10 +117,13 @@ fn Reader.read_item(edit self, id: Id, around: Context) {
   if @tree.attribute(id, "text:style-override") is some(name) { context.list.style_name = name }
   if @first_paragraph(id) is some(paragraph) {
     chains = @paragraph_chains(paragraph, context)
-    name = context.list.style_name else @list_name_in(chains[0])
-    if name is some(known) and @styles.lists.get(known) is some(list_style) {
-      @add_list_label(list_style, context.list.level, chains)
+    list_style: Id? = if context.list.style_name is some(name) {
+      @styles.lists.get(name)
+    } else {
+      @list_style_in(chains[0])
     }
+
+    if list_style is some(found) { @add_list_label(found, context.list.level, chains) }
   }
 
   @read_blocks_in(id, context)
@@ -119,9 +131,7 @@ fn Reader.read_item(edit self, id: Id, around: Context) {
 
 fn Reader.add_heading_number(edit self, heading: Id, chains: [Chain]) {
   if @tree.attribute(heading, "text:is-list-header") == "true" { return }
-  var list_style = @styles.outline
-  if @list_name_in(chains[0]) is some(name) { list_style = @styles.lists.get(name) }
-  if list_style is some(found) {
+  if @list_style_in(chains[0], otherwise: @styles.outline) is some(found) {
     @add_list_label(found, @count_in(heading, "text:outline-level"), chains)
   }
 }

@@ -1,5 +1,5 @@
 // Finds all the text that a document shows, and the styles that decide its fonts.
-part charts, containers, labels
+part charts, containers, fields, labels
 
 import unicode
 import ./casing { Casing }
@@ -230,7 +230,9 @@ fn Reader.continues_stretch(self, id: Id) -> Bool {
     return false
   }
 
-  name.starts_with("text:") or not @tree.children(id).any(child => @tree.is_element(child))
+  name.starts_with("text:")
+    or name == "field:fieldmark"
+    or not @tree.children(id).any(child => @tree.is_element(child))
 }
 
 fn Reader.read_inline(edit self, parent: Id, spans: Spans, context: Context, edit flow: Flow) {
@@ -279,14 +281,6 @@ fn Reader.read_nested(edit self, id: Id, spans: Spans, context: Context, edit fl
   }
 }
 
-// The attributes in which a field keeps the other texts that it can show.
-table other_values(field: Str) -> List<Text> {
-  "text:conditional-text" => ["text:string-value-if-true", "text:string-value-if-false"]
-  "text:hidden-text"      => ["text:string-value"]
-  "text:label"            => ["text:value"]  // This is one choice in a drop-down field.
-  else                    => []
-}
-
 fn Reader.show(self, id: Id, edit flow: Flow, edit glyphs: Glyphs) {
   if @tree.text(id) is some(text) { return flow.show_text(text, edit glyphs) }
   match @tree.name(id) {
@@ -298,10 +292,7 @@ fn Reader.show(self, id: Id, edit flow: Flow, edit glyphs: Glyphs) {
     "text:line-break" => flow.skips_space = false
     "text:script" | "text:number" | "office:event-listeners" => {}
     else => {
-      for attribute in other_values(@tree.name(id)) {
-        if @tree.attribute(id, attribute) is some(text) { flow.show_text(text, edit glyphs) }
-      }
-
+      for text in @texts_of_field(id) { flow.show_text(text, edit glyphs) }
       for child in @tree.children(id) { @show(child, edit flow, edit glyphs) }
     }
   }
