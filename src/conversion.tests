@@ -307,3 +307,24 @@ test "wherever text is kept, it gets a font that has it, or it blocks the templa
     }
   }
 }
+
+test "a cell's help message doesn't block its sheet" {
+  help = "<table:help-message><text:p>≤ 5</text:p></table:help-message>"
+  source = Sample {
+    kind: "spreadsheet",
+    styles: style("table-cell", "Default", in_font("Arial")),
+    body: "<table:content-validations><table:content-validation>{help}</table:content-validation></table:content-validations>",
+  }.xml()
+
+  expect convert(source, parse_policy()) is :ready(_)
+}
+
+test "the indentation of a ruby isn't text in its paragraph's font" {
+  ruby = "<text:ruby>\n<text:ruby-base>{span("S", "b")}</text:ruby-base>\n</text:ruby>"
+  source = Sample {
+    styles: style("paragraph", "P", in_font("Frutiger")) + style("text", "S", in_font("Arial")),
+    body: paragraph("P", span("S", "a") + ruby),
+  }.xml()
+
+  expect convert(source, parse_policy()) is :ready(_)
+}
