@@ -328,3 +328,76 @@ test "the indentation of a ruby isn't text in its paragraph's font" {
 
   expect convert(source, parse_policy()) is :ready(_)
 }
+
+// What a template holds, and doesn't draw in any of its fonts.
+type Unshown =
+  | help_message
+  | error_message
+  | reason_for_change
+  | picture_title
+  | macro_source
+  | index_mark
+  | control_value(Control)
+  | indentation(Holder)
+
+// Controls that show a label or no text, and never their value.
+table Control | tag: Str {
+  checkbox    | "form:checkbox"
+  radio       | "form:radio"
+  button      | "form:button"
+  image       | "form:image"
+  scroll_bar  | "form:value-range"
+}
+
+// Elements within a paragraph that hold only other elements.
+type Holder = ruby | link_events | word_field | word_field_start
+
+fn Holder.indented(self) -> Text {
+  param = samples.field_param("Name", "x")
+  match self {
+    :ruby => "<text:ruby>\n <text:ruby-base/>\n <text:ruby-text/>\n</text:ruby>"
+    :link_events =>
+      "<text:a><office:event-listeners>\n <listener/>\n</office:event-listeners></text:a>"
+    :word_field => samples.field("fieldmark", "\n {param}\n")
+    :word_field_start => samples.field("fieldmark-start", "\n {param}\n")
+  }
+}
+
+// It follows some text, where a space would show.
+fn Unshown.holding(self, text: Str) -> Text {
+  start = span("Free", "a")
+  match self {
+    :help_message | :error_message => {
+      tag = if self is :help_message { "table:help-message" } else { "table:error-message" }
+      rule =
+        "<table:content-validation><{tag}>{paragraph("", text)}</{tag}></table:content-validation>"
+      "<table:content-validations>{rule}</table:content-validations>"
+    }
+    :reason_for_change => {
+      info = "<office:change-info>{paragraph("", text)}</office:change-info>"
+      "<text:tracked-changes><text:insertion>{info}</text:insertion></text:tracked-changes>"
+    }
+    :picture_title => paragraph("", "{start}<draw:frame><svg:title>{text}</svg:title></draw:frame>")
+    :macro_source => paragraph("", "{start}<text:script>{text}</text:script>")
+    :index_mark => paragraph("", "{start}<text:toc-mark text:string-value='{text}'/>")
+    :control_value(control) =>
+      "<office:forms><{control.tag} xml:id='c' form:value='{text}'/></office:forms>"
+        + paragraph("", "{start}<draw:control draw:control='c'/>")
+    :indentation(holder) => paragraph("", start + holder.indented())
+  }
+}
+
+test "what's never drawn in a font doesn't use it, block by it or get an override" (
+  font: Font,
+  parts: List<(Unshown, Words)>,
+) {
+  source = Sample {
+    kind: each("text", "spreadsheet"),
+    styles: default_style("paragraph", in_font(font.title))
+      + style("text", "Free", in_font("Carlito")),
+    body: parts.map(((part, words)) => part.holding(words.text)).join(""),
+  }.xml()
+
+  expect Template.parse(source).fonts_in_use().all(used => used == "Carlito")
+  expect convert(source, parse_policy()) is :ready(conversion) and conversion.overrides == 0
+}
