@@ -19,7 +19,7 @@
 - A run is the characters of one script (western, Asian or complex) between two changes of style. It goes on through tabs, line breaks, fields and bookmarks.
 - A space or a symbol has the script of the character before it, and is western at the start of a paragraph.
 - Spaces are text. Tabs, line breaks, empty paragraphs and white space that XML collapses aren't.
-- Headers, notes, comments, tracked deletions, hidden text, shapes, form controls and embedded objects are text. So are bullets, list and line numbers, note marks, drop caps and tab leaders.
+- Headers, notes, comments, tracked deletions, hidden text, shapes, form controls and embedded objects are text. So are bullets, list and line numbers, note marks, drop caps and tab leaders. A cell's help and error messages, the reason for a tracked change, and the value behind a button or a check box aren't.
 - A list's number needs all the digits of its format, and a chart's label needs the digits and all of the chart's data. A field, a note's mark or a computed cell needs only the values that are saved in the file. A page number, a date or a time that has none needs the digits, and a master slide's header, footer or date needs that of every slide.
 - Text that can be shown in several styles has to suit them all: a link and a visited link, a conditional style, a cell that's repeated across columns, the parts of a slide table's design, and a text document's frame or cell with and without its own font.
 - Text that a style shows in capitals, small capitals or lowercase needs its letters in that case too, with İ and ı if it's marked as Turkish or Azeri. With capital initials, a word starts after anything but a letter, and at each span or field. A drop cap needs every case that's used in its paragraph.

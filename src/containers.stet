@@ -68,11 +68,17 @@ fn find_controls(tree: Tree, parent: Id, edit controls: Map<Text, Id>) {
   }
 }
 
+fn Reader.shown_value(self, control: Id) -> Text {
+  if @tree.name(control) is "form:checkbox" | "form:radio" | "form:button" | "form:image"
+      | "form:value-range" {
+    return ""
+  }
+
+  ["form:value", "form:current-value"].filter_map(name => @tree.attribute(control, name)).join("")
+}
+
 fn Reader.control_text(self, id: Id) -> Text {
-  own = @tree.text(id)
-    else @tree.attribute(id, "form:label")
-    else (@tree.attribute(id, "form:value") else "")
-      + (@tree.attribute(id, "form:current-value") else "")
+  own = @tree.text(id) else @tree.attribute(id, "form:label") else @shown_value(id)
   own + @tree.children(id).map(child => @control_text(child)).join("")
 }
 

@@ -182,6 +182,7 @@ fn Reader.read_block(edit self, id: Id, context: Context) {
     "chart:chart" => @read_chart(id)
     "office:document" => @runs.append(find(@tree, id))  // An embedded object has its own styles.
     "office:forms" => {}  // A control's text is read where its shape is.
+    "table:content-validations" | "office:change-info" => {}  // These appear in dialogs and tips.
     "draw:control" => @read_control(id)
     // These have their frame's styles.
     "draw:text-box" | "draw:image" => @read_blocks_in(id, context)
@@ -235,8 +236,16 @@ fn Reader.continues_stretch(self, id: Id) -> Bool {
     or not @tree.children(id).any(child => @tree.is_element(child))
 }
 
+// Leaves out the indentation in an element that holds no text. None of those may hold a span, so a
+// stretch's positions aren't affected.
+fn Reader.inline_children(self, parent: Id) -> List<Id> {
+  name = @tree.name(parent)
+  holds_text = name is not "text:ruby" | "office:event-listeners" and not name.starts_with("field:")
+  @tree.children(parent).filter(child => holds_text or @tree.text(child)?.is_blank() != true)
+}
+
 fn Reader.read_inline(edit self, parent: Id, spans: Spans, context: Context, edit flow: Flow) {
-  children = copy @tree.children(parent)
+  children = @inline_children(parent)
   takes_span = match context.spans {
     :anywhere => may_hold_spans(@tree.name(parent))
     :only_in_paragraph => @tree.name(parent) == "text:p"
@@ -293,7 +302,7 @@ fn Reader.show(self, id: Id, edit flow: Flow, edit glyphs: Glyphs) {
     "text:script" | "text:number" | "office:event-listeners" => {}
     else => {
       for text in @texts_of_field(id) { flow.show_text(text, edit glyphs) }
-      for child in @tree.children(id) { @show(child, edit flow, edit glyphs) }
+      for child in @inline_children(id) { @show(child, edit flow, edit glyphs) }
     }
   }
 }
