@@ -35,6 +35,12 @@ test "a declaration is reused only if it stands for the new font" {
     .contains(`style:font-name="Latin2"`)
 }
 
+test "plain text isn't given the declaration of a bold face" {
+  faces = "<style:font-face style:name='F1' svg:font-family='Latin' style:font-adornments='Bold'/>"
+  expect rewritten(Sample { ..in_arial(paragraph("P", "a")), faces }.xml())
+    .contains(`style:font-name="Latin"`)
+}
+
 test "each stretch gets one span, and spans share a style whose name was free" {
   body =
     paragraph("P", "abc").repeat(3) + paragraph("P", "α<text:tab/>β" + span("Refont", "x") + "γ")
