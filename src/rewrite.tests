@@ -41,6 +41,41 @@ test "plain text isn't given the declaration of a bold face" {
     .contains(`style:font-name="Latin"`)
 }
 
+// What a declaration can say besides its font, all of which changes how its text is drawn.
+table Extra | attribute: Str                  | others: Str | inside: Str {
+  bold      | "style:font-adornments='Bold'"  | ""          | ""
+  weight    | "svg:font-weight='700'"         | ""          | ""
+  slant     | "svg:font-style='italic'"       | ""          | ""
+  capitals  | "svg:font-variant='small-caps'" | ""          | ""
+  narrow    | "svg:font-stretch='condensed'"  | ""          | ""
+  size      | "svg:font-size='8pt'"           | ""          | ""
+  symbols   | "style:font-charset='x-symbol'" | ""          | ""
+  subset    | "svg:unicode-range='U+30-39'"   | ""          | ""
+  fallback  | ""                              | ", Arial"   | ""
+  second    | ""                              | ";Arial"    | ""
+  embedded  | ""                              | ""          | "<svg:font-face-src/>"
+}
+
+test "a new font brings nothing along from the template's declarations" (
+  declared: List<(Bool, Extra?)>,
+) {
+  var faces = "", plain = Set<Text>()
+  for at, (is_greek, extra) in declared {
+    family = (if is_greek { "Greek" } else { "Latin" }) + (extra?.others else "")
+    attributes = "style:name='F{at}' svg:font-family='{family}' style:font-pitch='variable'"
+    faces += "<style:font-face {attributes} {extra?.attribute else ""}>"
+      + "{extra?.inside else ""}</style:font-face>"
+    if extra is none { _ = plain.add("F{at}") }
+  }
+
+  // The style takes one font, and a span takes the other.
+  xml = rewritten(Sample { ..in_arial(paragraph("P", "abc") + paragraph("P", "Ω")), faces }.xml())
+  expect Template.parse(xml).fonts_in_use() == ["Greek", "Latin"]
+  for at in 0..declared.size {
+    expect plain.has("F{at}") or not xml.contains("style:font-name=\"F{at}\"")
+  }
+}
+
 test "each stretch gets one span, and spans share a style whose name was free" {
   body =
     paragraph("P", "abc").repeat(3) + paragraph("P", "α<text:tab/>β" + span("Refont", "x") + "γ")
