@@ -19,7 +19,8 @@ type Override = List<(Script, Text)>
 type Editor {
   tree: Tree,
   document: Id,
-  faces: Map<Text, Text>,
+  faces: Map<Text, Text>,  // The declarations that text may be given, and their fonts.
+  face_names: Set<Text>,
   style_names: Set<Text>,
   span_styles: Map<Override, Text> = Map(),
 }
@@ -54,7 +55,14 @@ fn apply_to_document(
     definitions.filter_map(style => tree.attribute(style, "style:name").map(name => "{name}"))
   )
   for_unused = unused.fonts_to_add(tree, before, runs, policy, fonts)
-  var editor = Editor { tree, document, faces: before.faces, style_names }
+  faces = plain_faces(tree, before)
+  var editor = Editor {
+    tree,
+    document,
+    faces,
+    face_names: Set.of(before.faces.keys()),
+    style_names,
+  }
 
   for style in definitions { editor.replace_named(style, before, policy, fonts) }
   for slot in Set.of(runs.flat_map(plan.slots_of)) {
@@ -120,17 +128,38 @@ fn unused_name(wanted: Str, is_taken: fn(Str) -> Bool) -> Text {
   name
 }
 
-// The name of a font's declaration, which is added if there's none.
+// The last two only help to find a stand-in for a font that isn't installed.
+const plain_face_attributes: List<Text> = [
+  "style:name", "svg:font-family", "style:font-family-generic", "style:font-pitch",
+]
+
+// Any other declaration could bring a weight, an encoding or a licensed fallback with it.
+fn plain_faces(tree: Tree, before: Styles) -> Map<Text, Text> {
+  var faces = before.faces
+  for face in styles.section(tree, before.document, "office:font-face-decls") {
+    name = tree.attribute(face, "style:name") else continue
+    family = tree.attribute(face, "svg:font-family") else name
+    is_plain = tree.children(face).is_empty()
+      and tree.attributes(face).all((attribute, _) => plain_face_attributes.has(attribute))
+      and not (family.has(',') or family.has(';'))
+    if not is_plain { _ = faces.swap_remove(name) }
+  }
+
+  faces
+}
+
+// The name of a font's declaration, which is added if there's no plain one.
 fn Editor.face_for(edit self, font: Str) -> Text {
   for name, family in @faces {
     if family == font { return name }
   }
 
-  name = unused_name(font, each => @faces.has(each))
+  name = unused_name(font, each => @face_names.has(each))
   declarations = @section("office:font-face-decls")
   face = @tree.append(declarations, "style:font-face")
   @tree.set_attribute(face, "style:name", name)
   @tree.set_attribute(face, "svg:font-family", quoted(font))
+  _ = @face_names.add(name)
   @faces[name] = font
   name
 }
