@@ -401,3 +401,12 @@ test "what's never drawn in a font doesn't use it, block by it or get an overrid
   expect Template.parse(source).fonts_in_use().all(used => used == "Carlito")
   expect convert(source, parse_policy()) is :ready(conversion) and conversion.overrides == 0
 }
+
+test "a template is converted though it names a missing style that a new span would get" {
+  source = Sample {
+    styles: style("paragraph", "P", in_font("Arial")),
+    body: paragraph("P", "abc" + span("Refont", "def")) + paragraph("P", "Ω"),
+  }.xml()
+
+  expect convert(source, parse_policy()) is :ready(_)
+}
