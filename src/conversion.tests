@@ -410,3 +410,39 @@ test "a template is converted though it names a missing style that a new span wo
 
   expect convert(source, parse_policy()) is :ready(_)
 }
+
+// How a template can name a style or a declaration that it doesn't have.
+type Mention = span_style | class | visited_style | declaration
+
+// The names that a conversion would like for what it adds, where Latin stands for another font.
+table Missing | text: Str {
+  span        | "Refont"
+  second_span | "Refont2"
+  latin       | "Latin2"
+  greek       | "Greek"
+  signs       | "Signs"
+}
+
+test "a name that stands for nothing still does after the conversion" (
+  mentions: List<(Mention, Missing)>,
+) {
+  var styles = style("paragraph", "P", in_font("Arial"))
+  var content = "abc", wanted: List<Text> = ["Latin"]
+  for at, (mention, name) in mentions {
+    styles += style("text", "S{at}", in_font(name.text))
+    content += match mention {
+      :span_style => span(name.text, "abc")
+      :class => "<text:span text:class-names='Other {name.text}'>abc</text:span>"
+      :visited_style => "<text:a text:visited-style-name='{name.text}'>abc</text:a>"
+      :declaration => span("S{at}", "abc")
+    }
+
+    wanted.push(if mention == :declaration { name.text } else { "Latin" })
+  }
+
+  body = paragraph("P", content) + paragraph("P", "Ω") + paragraph("P", "☐")
+  source = Sample { faces: face("Latin", "Other"), styles, body }.xml()
+  wanted.append(["Greek", "Signs"])
+  expect convert(source, parse_policy()) is :ready(conversion)
+    and Template.parse(conversion.contents).runs.filter_map(run => copy run.format.font) == wanted
+}
