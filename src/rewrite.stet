@@ -20,8 +20,7 @@ type Editor {
   tree: Tree,
   document: Id,
   faces: Map<Text, Text>,  // The declarations that text may be given, and their fonts.
-  face_names: Set<Text>,
-  style_names: Set<Text>,
+  taken_names: Set<Text>,
   span_styles: Map<Override, Text> = Map(),
 }
 
@@ -51,18 +50,11 @@ fn apply_to_document(
   before = Styles.of(tree, document)
   definitions = styles.section(tree, document, "office:styles")
     + styles.section(tree, document, "office:automatic-styles")
-  style_names = Set.of(
-    definitions.filter_map(style => tree.attribute(style, "style:name").map(name => "{name}"))
-  )
   for_unused = unused.fonts_to_add(tree, before, runs, policy, fonts)
   faces = plain_faces(tree, before)
-  var editor = Editor {
-    tree,
-    document,
-    faces,
-    face_names: Set.of(before.faces.keys()),
-    style_names,
-  }
+  var taken_names = Set<Text>()
+  find_names(tree, document, edit taken_names)
+  var editor = Editor { tree, document, faces, taken_names }
 
   for style in definitions { editor.replace_named(style, before, policy, fonts) }
   for slot in Set.of(runs.flat_map(plan.slots_of)) {
@@ -118,9 +110,25 @@ fn quoted(font: Str) -> Text {
   if font.has('\'') { "\"{font}\"" } else { "'{font}'" }
 }
 
-fn unused_name(wanted: Str, is_taken: fn(Str) -> Bool) -> Text {
+// Every name that a document defines or refers to. One that it never defines has to stay that way.
+fn find_names(tree: Tree, parent: Id, edit names: Set<Text>) {
+  for child in tree.children(parent) {
+    if not tree.is_element(child) or tree.name(child) == "office:document" { continue }
+    for attribute, value in tree.attributes(child) {
+      if attribute.ends_with("-names") {
+        for name in value.words() { _ = names.add(name) }
+      } else if attribute.contains("name") {
+        _ = names.add(value)
+      }
+    }
+
+    find_names(tree, child, edit names)
+  }
+}
+
+fn Editor.new_name(edit self, wanted: Str) -> Text {
   var name: Text = wanted, number = 1
-  while is_taken(name) {
+  while not @taken_names.add(name) {
     number += 1
     name = "{wanted}{number}"
   }
@@ -154,12 +162,11 @@ fn Editor.face_for(edit self, font: Str) -> Text {
     if family == font { return name }
   }
 
-  name = unused_name(font, each => @face_names.has(each))
+  name = @new_name(font)
   declarations = @section("office:font-face-decls")
   face = @tree.append(declarations, "style:font-face")
   @tree.set_attribute(face, "style:name", name)
   @tree.set_attribute(face, "svg:font-family", quoted(font))
-  _ = @face_names.add(name)
   @faces[name] = font
   name
 }
@@ -191,13 +198,12 @@ fn Editor.add_spans(edit self, runs: [Run], policy: Policy, fonts: StyleFonts) {
 
 fn Editor.span_style_for(edit self, override: Override) -> Text {
   if @span_styles.get(override) is some(known) { return known }
-  name = unused_name("Refont", each => @style_names.has(each))
+  name = @new_name("Refont")
   automatic = @section("office:automatic-styles")
   style = @tree.append(automatic, "style:style")
   @tree.set_attribute(style, "style:name", name)
   @tree.set_attribute(style, "style:family", "text")
   for (script, font) in override { @set_font(@properties_of(style), script, font) }
-  _ = @style_names.add(name)
   @span_styles[override] = name
   name
 }
