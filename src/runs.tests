@@ -368,3 +368,25 @@ test "a page number, a date or a time shows digits even if none are saved" {
   expect runs_in(sheet(one_row("<table:table-cell office:date-value='2027-01-07'/>")))
     == ["Default:2027-01-07"]
 }
+
+// The design D has two parts, whose styles are A and B.
+fn with_design(kind: Str, body: Str) -> Sample {
+  parts = "<table:body table:style-name='A'/><table:first-row table:style-name='B'/>"
+  styles = ["A", "B"].map(name => style("table-cell", name, in_font(name))).join("")
+    + "<table:table-template table:name='D'>{parts}</table:table-template>"
+  Sample { kind, styles, body }
+}
+
+// A template may be refused, but one letter can't cost more than a few runs.
+fn is_cheap_to_read(sample: Sample) -> Bool {
+  (runs_in(sample) catch styles.BadStyle(_) { return true }).size <= 8
+}
+
+test "tables with a design don't multiply the work when they're nested" {
+  var body = "<text:p>a</text:p>"
+  for _ in 0..8 {
+    body = one_row("<table:table-cell>{body}</table:table-cell>", "table:template-name='D'")
+  }
+
+  expect is_cheap_to_read(with_design("presentation", body))
+}
