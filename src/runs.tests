@@ -390,3 +390,30 @@ test "tables with a design don't multiply the work when they're nested" {
 
   expect is_cheap_to_read(with_design("presentation", body))
 }
+
+type Wrapper = designed_table | repeated_cell | styled_cell | frame | shape | list | link | note
+
+fn Wrapper.around(self, inner: Str) -> Text {
+  match self {
+    :designed_table =>
+      one_row("<table:table-cell>{inner}</table:table-cell>", "table:template-name='D'")
+    :repeated_cell => {
+      columns =
+        ["A", "B"].map(name => "<table:table-column table:default-cell-style-name='{name}'/>")
+      repeated = "<table:table-cell table:number-columns-repeated='2'>{inner}</table:table-cell>"
+      "<table:table>{columns.join("")}<table:table-row>{repeated}</table:table-row></table:table>"
+    }
+    :styled_cell => one_row("<table:table-cell table:style-name='A'>{inner}</table:table-cell>")
+    :frame => "<draw:frame><draw:text-box>{inner}</draw:text-box></draw:frame>"
+    :shape => "<draw:rect>{inner}</draw:rect>"
+    :list => list_of(inner)
+    :link => "<text:p><text:a text:visited-style-name='A'>{inner}</text:a></text:p>"
+    :note => "<text:p><text:note><text:note-body>{inner}</text:note-body></text:note></text:p>"
+  }
+}
+
+test "no nesting of containers multiplies the work" (pattern: [Wrapper; 3]) {
+  var body = "<text:p>a</text:p>"
+  for level in 0..12 { body = pattern[level % 3].around(body) }
+  expect is_cheap_to_read(with_design(each("text", "spreadsheet", "presentation"), body))
+}
