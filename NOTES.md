@@ -23,7 +23,7 @@
 - A list's number needs all the digits of its format, and a chart's label needs the digits and all of the chart's data. A field, a note's mark or a computed cell needs only the values that are saved in the file. A page number, a date or a time that has none needs the digits, and a master slide's header, footer or date needs that of every slide.
 - Text that can be shown in several styles has to suit them all: a link and a visited link, a conditional style, a cell that's repeated across columns, the parts of a slide table's design, and a text document's frame or cell with and without its own font.
 - Text that a style shows in capitals, small capitals or lowercase needs its letters in that case too, with İ and ı if it's marked as Turkish or Azeri. With capital initials, a word starts after anything but a letter, and at each span or field. A drop cap needs every case that's used in its paragraph.
-- A style that isn't defined does nothing. A template fails if it uses one that's defined twice or inherits from itself.
+- A style that isn't defined does nothing. A template fails if it uses one that's defined twice or inherits from itself. So does a slide or a drawing with a table inside a cell that can be shown in several styles.
 
 ### Choosing fonts
 - Font names match whole, in any case. In a list such as `Arial, sans-serif`, only the first counts, and the replacement takes the place of the whole list.

@@ -112,6 +112,10 @@ fn Reader.read_table(edit self, parent: Id, context: Context, edit columns: List
 
 // On a slide, a table's design has a cell style for each part of it. Any of them may apply.
 fn Reader.table_context(self, table: Id, around: Context) -> Context {
+  if @kind != :drawing { return around }
+
+  // Each level of nesting would multiply the alternatives. Office programs don't nest these tables.
+  if around.chains.size > 1 { fail styles.BadStyle.nested_table }
   name = @tree.attribute(table, "table:template-name") else return around
   design = @styles.table_designs.get(name) else return around
   parts = @tree.children(design).filter(part => @tree.is_element(part))

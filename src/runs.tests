@@ -388,7 +388,8 @@ test "tables with a design don't multiply the work when they're nested" {
     body = one_row("<table:table-cell>{body}</table:table-cell>", "table:template-name='D'")
   }
 
-  expect is_cheap_to_read(with_design("presentation", body))
+  expect runs_in(with_design("presentation", body)) fails styles.BadStyle.nested_table
+  expect runs_in(with_design("text", body)) == ["none:a"]
 }
 
 type Wrapper = designed_table | repeated_cell | styled_cell | frame | shape | list | link | note

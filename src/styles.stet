@@ -23,7 +23,7 @@ pub data Format {
   casing: Casing,
 }
 
-pub type BadStyle = inherits_from_itself(Text) | defined_twice(Text)
+pub type BadStyle = inherits_from_itself(Text) | defined_twice(Text) | nested_table
 
 data StyleName { family: Text, name: Text }
 

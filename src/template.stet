@@ -22,6 +22,7 @@ pub fn Template.parse(source: [u8]) -> Template {
       reason: match e {
         :inherits_from_itself(name) => "the style {name} inherits from itself"
         :defined_twice(name) => "the style {name} is defined twice"
+        :nested_table => "a slide's table is inside a cell that can have several styles"
       },
     }
   }
