@@ -132,3 +132,30 @@ test "bullets cost the text beside them no override" (pieces: List<(ParagraphSty
   expect plan.blockers(found, rules, fonts).is_empty()
   expect plan.count_overrides(found, rules, fonts) == 0
 }
+
+// Box inherits from Default, which is in Arial. The automatic styles ce1 and ce2 lie on those two.
+fn sheet_of(cells: Str) -> Template {
+  styles = style("table-cell", "Default", in_font("Arial"))
+    + style("table-cell", "Box", parent: "Default")
+    + style("text", "Stress")
+  automatic = style("table-cell", "ce1", parent: "Default")
+    + style("table-cell", "ce2", parent: "Box")
+    + style("text", "T1")
+  body = "<table:table><table:table-row>{cells}</table:table-row></table:table>"
+  Template.parse(Sample { kind: "spreadsheet", styles, automatic, body }.xml())
+}
+
+fn cell(style_name: Str, content: Str, is_computed: Bool = true) -> Text {
+  formula = if is_computed { "table:formula='of:=A1'" } else { "" }
+  "<table:table-cell table:style-name='{style_name}' {formula}><text:p>{content}</text:p></table:table-cell>"
+}
+
+fn is_blocked(parsed: Template) -> Bool {
+  rules = parse_policy()
+  not plan.blockers(parsed.runs, rules, choose_fonts(parsed.runs, rules)).is_empty()
+}
+
+test "a sheet isn't blocked where it takes two edits at once to serve its cells" {
+  cells = cell("Default", "1") + cell("ce1", "☐") + cell("ce1", span("T1", "abc"))
+  expect not is_blocked(sheet_of(cells))
+}
