@@ -159,3 +159,30 @@ test "a sheet isn't blocked where it takes two edits at once to serve its cells"
   cells = cell("Default", "1") + cell("ce1", "☐") + cell("ce1", span("T1", "abc"))
   expect not is_blocked(sheet_of(cells))
 }
+
+// The positions of a style and its ancestors among the drawn ones.
+table CellStyle | text: Str | chain: List<Size> {
+  default       | "Default" | []
+  box           | "Box"     | [0]
+  local         | "ce1"     | [1]
+  local_box     | "ce2"     | [2, 0]
+}
+
+// The text is written to suit some choice of fonts, which the search isn't told.
+test "a sheet isn't blocked if any choice of its styles' fonts serves it" (
+  base: Words,
+  in_cells: [Words?; 3],
+  in_spans: [Words?; 2],
+  computed: List<(CellStyle, TextStyle)>,
+  typed: List<(CellStyle, Words)>,
+) {
+  var cells = ""
+  for (outer, inner) in computed {
+    own = if inner == :plain { none } else { in_spans[Int(inner) - 1] }
+    words = own else outer.chain.filter_map(at => in_cells[at]).first() else base
+    cells += cell(outer.text, span(inner.text, words.text))
+  }
+
+  for (outer, words) in typed { cells += cell(outer.text, words.text, is_computed: false) }
+  expect not is_blocked(sheet_of(cells))
+}
