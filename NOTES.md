@@ -32,7 +32,7 @@
 - A style isn't moved to a font that would put more characters under overrides, even to save some overrides. That keeps a form's body style out of the font of its check boxes. The exception is for text that can't be given a span and would otherwise block, where no shared style serves it harmlessly.
 - A style that text uses only through its shared heirs is never given a later proposal than the first. The heirs take what their text needs. It can still inherit one from a style that has text.
 - A local override is a new span, or a font that's added to an automatic style. Local formatting that already named a font is edited in place, and isn't counted or removed.
-- Generated text, a computed cell and already formatted text in a spreadsheet can't be given a span. If no edit of a style that the search finds serves them, their font blocks the template, with no missing characters.
+- Generated text, a computed cell and already formatted text in a spreadsheet can't be given a span. If no choice of the styles' fonts serves them all, their font blocks the template, with no missing characters.
 
 ### Files
 - Subfolders are searched, but not links to folders. The output has the same layout. A template that needs no change is copied byte for byte.

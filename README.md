@@ -44,7 +44,8 @@ Building needs Python 3.11 or later and a C compiler. Keep the folder refont.for
 - Finding the runs, their fonts and their case. That includes capital initials, drop caps, and special forms such as SS for ß and the Turkish İ.
 - Reading the policy and the lists, matching font names, reading and writing XML, and the two checks' notions of the same look and the same XML.
 - That a template which isn't blocked passes the check, and that an unused style gets its first proposal.
-- That no safe edit of one shared style would spare an override. The number of overrides isn't always the lowest possible, and text that can't be given a span may block a template that some choice of fonts would have served.
+- That no safe edit of one shared style would spare an override. The number of overrides isn't always the lowest possible.
+- That text which can't be given a span blocks a template only if no choice of the styles' fonts serves it.
 - The printed report, with its counts of overrides, its missing characters and its order for ties, the output's paths, and that a full disk leaves only whole files.
 
 test/archive.py judges 2,502 generated text documents and spreadsheets with a resolver of its own. They have spaces, tabs, fields, links, headers, lists, tables, pictures and every case. Notes, shapes, slides, charts and form controls only have example tests.

@@ -45,6 +45,8 @@ data Choice {
 // Runs that have the same choices, nearest first, and that the same fonts fit.
 data Group { choices: List<Size>, fonts: List<Text>, cost_if_unfit: Cost = Cost {} }
 
+fn Group.must_fit(self) -> Bool { @cost_if_unfit.blocked_runs > 0 }
+
 type Search { choices: List<Choice> = [], groups: List<Group> = [] }
 
 // The option that's picked for each choice.
@@ -135,12 +137,36 @@ fn Search.add_group(edit self, take group: Group, rule: policy.Rule) {
   @groups.push(group)
 }
 
-fn Search.fits(self, group: Group, picks: [Size]) -> Bool {
-  for choice in group.choices {
-    if @choices[choice].options[picks[choice]] is some(font) { return group.fonts.has(font) }
-  }
+// The choice that gives a group its font.
+fn Search.decider(self, group: Group, picks: [Size]) -> Size {
+  group.choices.first_where(choice => @choices[choice].options[picks[choice]] is not none)
+    else panic("a group's last choice is its owner, which always has a font")
+}
 
-  panic("a group's last choice is its owner, which always has a font")
+fn Search.fits(self, group: Group, picks: [Size]) -> Bool {
+  choice = @decider(group, picks)
+  @choices[choice].options[picks[choice]] is some(font) and group.fonts.has(font)
+}
+
+// Picks that fit all the groups that count, if any do. Each style takes its first font that fits
+// the groups that reach it. An heir with no such font has to inherit in any solution, so its groups
+// go on to the next style, and no pick is ever regretted.
+fn Search.solve(self, counts: fn(Group) -> Bool) -> Picks {
+  var picks: Picks = @choices.map(choice => choice.options.size - 1)
+  loop {
+    before = copy picks
+    for at, choice in @choices {
+      if choice.options[picks[at]] is none { continue }
+      reached = choice.groups.filter(
+        group => counts(@groups[group]) and @decider(@groups[group], picks) == at
+      )
+      picks[at] = choice.options.find_where(
+        option => option is some(font) and reached.all(group => @groups[group].fonts.has(font))
+      ) else 0
+    }
+
+    if picks == before { return picks }
+  }
 }
 
 fn Search.cost_of(self, groups: [Size], picks: [Size]) -> Cost {
@@ -188,22 +214,21 @@ fn Search.having(self, role: Role, choices: [Size]) -> List<Size> {
     .sorted_by(choice => @choices[choice].depth)
 }
 
-// Serves text that can't get a span, such as a bullet, from its nearest style that no other text
-// suffers by. Otherwise a general style would be moved for it, and could never move back.
-fn Search.unblock(self, heirs: [Size], edit picks: Picks) {
-  for choice in reverse heirs {
-    var best = @trial(choice, picks)
-    if best.cost.blocked_runs == 0 { continue }
-    for option in 0..@choices[choice].options.size {
-      picks[choice] = option
-      trial = @trial(choice, picks)
-      if trial.cost.blocked_runs < best.cost.blocked_runs
-          and trial.cost.overridden_characters <= best.cost.overridden_characters {
-        best = trial
+// Serves the text that can't get a span, such as a bullet, from its nearest style that can.
+// Otherwise a general style would be moved for it, and could never move back.
+fn Search.unblock(self, edit picks: Picks) {
+  solution = @solve(group => group.must_fit())
+  loop {
+    before = copy picks
+    for group in @groups {
+      if not group.must_fit() or @fits(group, picks) { continue }
+      for choice in group.choices {
+        picks[choice] = solution[choice]
+        if @choices[choice].options[picks[choice]] is not none { break }
       }
     }
 
-    picks[choice] = best.option
+    if picks == before { return }
   }
 }
 
@@ -234,7 +259,7 @@ pub fn choose_fonts(runs: [Run], policy: Policy) -> StyleFonts {
   var picks: Picks = List.filled(all.size, 0)
 
   shared_heirs = search.having(:shared_heir, all)
-  search.unblock(shared_heirs, edit picks)
+  search.unblock(edit picks)
 
   // A long document has thousands of automatic owners, so looking ahead for those would be
   // quadratic.
