@@ -186,3 +186,26 @@ test "a sheet isn't blocked if any choice of its styles' fonts serves it" (
   for (outer, words) in typed { cells += cell(outer.text, words.text, is_computed: false) }
   expect not is_blocked(sheet_of(cells))
 }
+
+// The default style is in Arial, as in most real templates, and the others inherit from it.
+fn form_of(body: Str) -> Template {
+  styles = samples.default_style("paragraph", in_font("Arial"))
+    + style("paragraph", "Body")
+    + style("paragraph", "Quote", parent: "Body")
+    + style("paragraph", "Note", parent: "Quote")
+    + style("paragraph", "Title")
+    + style("text", "Stress")
+  automatic = style("paragraph", "P1", parent: "Body") + style("paragraph", "P2", parent: "Quote")
+  Template.parse(Sample { styles, automatic, body }.xml())
+}
+
+fn overrides_in(parsed: Template) -> Int {
+  rules = parse_policy()
+  plan.count_overrides(parsed.runs, rules, choose_fonts(parsed.runs, rules))
+}
+
+test "check boxes in a style of their own don't cost the body's text any overrides" {
+  names = paragraph("Body", "Name").repeat(3)
+  expect overrides_in(form_of(names + paragraph("Quote", "☐").repeat(20))) == 0
+  expect overrides_in(form_of(names + paragraph("P1", "☐").repeat(20))) == 1
+}
