@@ -209,3 +209,48 @@ test "check boxes in a style of their own don't cost the body's text any overrid
   expect overrides_in(form_of(names + paragraph("Quote", "☐").repeat(20))) == 0
   expect overrides_in(form_of(names + paragraph("P1", "☐").repeat(20))) == 1
 }
+
+// The positions of a style and its ancestors among the drawn ones.
+table FormStyle | text: Str | chain: List<Size> {
+  body          | "Body"    | [0]
+  quote         | "Quote"   | [1, 0]
+  note          | "Note"    | [2, 1, 0]
+  title         | "Title"   | [3]
+  local         | "P1"      | [0]
+  local_quote   | "P2"      | [1, 0]
+}
+
+type Repeats = Int where 1 <= it <= 4
+
+test "there's no override if any choice of the shared styles' fonts serves the text" (
+  base: Words,
+  in_styles: [Words?; 4],
+  in_stress: Words?,
+  pieces: List<(FormStyle, Bool, Repeats)>,
+) {
+  var body = ""
+  for (outer, is_stressed, repeats) in pieces {
+    own = if is_stressed { in_stress } else { none }
+    words = own else outer.chain.filter_map(at => in_styles[at]).first() else base
+    content = span(if is_stressed { "Stress" } else { "None" }, words.text)
+    body += paragraph(outer.text, content).repeat(repeats)
+  }
+
+  expect overrides_in(form_of(body)) == 0
+}
+
+test "text that has an automatic style to itself costs at most one override" (
+  in_styles: [Words; 4],
+  in_local: [Words; 2],
+  pieces: List<(FormStyle, Repeats)>,
+) {
+  var body = "", local = Set<FormStyle>()
+  for (outer, repeats) in pieces {
+    is_local = outer is :local | :local_quote
+    if is_local { _ = local.add(outer) }
+    words = if is_local { in_local[outer.chain[0]] } else { in_styles[outer.chain[0]] }
+    body += paragraph(outer.text, words.text).repeat(repeats)
+  }
+
+  expect overrides_in(form_of(body)) <= local.size
+}
