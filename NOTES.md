@@ -29,9 +29,9 @@
 - Font names match whole, in any case. In a list such as `Arial, sans-serif`, only the first counts, and the replacement takes the place of the whole list.
 - A template's own declaration of a new font is used only if it says nothing more, such as a weight, an encoding or a fallback. Otherwise another one is added.
 - Fewer local overrides come first, and then the policy's order. So a later proposal that fits all of a style's text beats an earlier one that needs an override.
-- A style isn't moved to a font that would put more characters under overrides, even to save some overrides. That keeps a form's body style out of the font of its check boxes. The exception is for text that can't be given a span and would otherwise block, where no shared style serves it harmlessly.
+- A style isn't moved to a font that would put more characters under overrides, even to save some overrides. That keeps a form's body style out of the font of its check boxes. The exception is for text that can't be given a span and would otherwise block: its nearest style that can serve it is moved.
 - A style that text uses only through its shared heirs is never given a later proposal than the first. The heirs take what their text needs. It can still inherit one from a style that has text.
-- A local override is a new span, or a font that's added to an automatic style. Local formatting that already named a font is edited in place, and isn't counted or removed.
+- A local override is a new span, or a font that's added to an automatic style, other than a list's. Local formatting that already named a font is edited in place, and isn't counted or removed.
 - Generated text, a computed cell and already formatted text in a spreadsheet can't be given a span. If no choice of the styles' fonts serves them all, their font blocks the template, with no missing characters.
 
 ### Files

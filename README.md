@@ -44,7 +44,7 @@ Building needs Python 3.11 or later and a C compiler. Keep the folder refont.for
 - Finding the runs, their fonts and their case. That includes capital initials, drop caps, and special forms such as SS for ß and the Turkish İ.
 - Reading the policy and the lists, matching font names, reading and writing XML, and the two checks' notions of the same look and the same XML.
 - That a template which isn't blocked passes the check, and that an unused style gets its first proposal.
-- That no safe edit of one shared style would spare an override. The number of overrides isn't always the lowest possible.
+- That there's no override where some choice of the shared styles' fonts serves all the text, and that no safe edit of one shared style would spare one. Where overrides are needed, their number isn't always the lowest possible.
 - That text which can't be given a span blocks a template only if no choice of the styles' fonts serves it.
 - The printed report, with its counts of overrides, its missing characters and its order for ties, the output's paths, and that a full disk leaves only whole files.
 

@@ -1,8 +1,8 @@
 // Chooses the styles' new fonts, so that few runs need a local override.
 //
-// Character styles cut across the tree of paragraph styles, so the true minimum is a set cover
-// problem. This search changes one style at a time for as long as that helps, and looks one step
-// further for the shared styles that named a licensed font.
+// Whether some choice serves all the text can be worked out exactly. Where none does, the true
+// minimum is a set cover problem, since character styles cut across the tree of paragraph styles.
+// So the search then changes one style at a time for as long as that helps.
 import ./plan { Slot, StyleFonts }
 import ./policy { Policy }
 import ./runs { Run }
@@ -29,8 +29,8 @@ fn Trial.beats(self, other: Trial) -> Bool {
   (@cost.overrides, @option) < (other.cost.overrides, other.option)
 }
 
-// Whether a slot named a licensed font, or inherited one, in a shared or an automatic style.
-type Role = shared_owner | automatic_owner | shared_heir | automatic_heir
+// Whether a slot named a licensed font, or inherited one in a shared or an automatic style.
+type Role = owner | shared_heir | automatic_heir
 
 // A slot whose font may be changed. An heir's first option is none, which is to go on inheriting.
 data Choice {
@@ -104,8 +104,7 @@ fn Search.new(runs: [Run], policy: Policy) -> Search {
 }
 
 table role_of(depth: Int, is_automatic: Bool) -> Role {
-  0 | false => :shared_owner
-  0 | true  => :automatic_owner
+  0 | _     => :owner
   _ | false => :shared_heir
   _ | true  => :automatic_heir
 }
@@ -116,8 +115,8 @@ fn Choice.new(slot: Slot, depth: Int, is_automatic: Bool, has_own_text: Bool) ->
 }
 
 fn cost_if_unfit(run: Run) -> Cost {
-  if run.stretch is none { return Cost { blocked_runs: 1 } }
-  Cost { overrides: 1, overridden_characters: run.text.size }
+  blocked_runs = if run.stretch is none { 1 } else { 0 }
+  Cost { blocked_runs, overrides: 1, overridden_characters: run.text.size }
 }
 
 fn Search.add_group(edit self, take group: Group, rule: policy.Rule) {
@@ -207,13 +206,6 @@ fn Search.settle(self, choices: [Size], edit picks: Picks) {
   }
 }
 
-// Those of the choices that have a role, with the most general first.
-fn Search.having(self, role: Role, choices: [Size]) -> List<Size> {
-  choices
-    .filter(choice => @choices[choice].role == role)
-    .sorted_by(choice => @choices[choice].depth)
-}
-
 // Serves the text that can't get a span, such as a bullet, from its nearest style that can.
 // Otherwise a general style would be moved for it, and could never move back.
 fn Search.unblock(self, edit picks: Picks) {
@@ -232,45 +224,70 @@ fn Search.unblock(self, edit picks: Picks) {
   }
 }
 
-// Tries each font for an owner, and lets the shared styles below it make up for what that lacks.
-fn Search.look_ahead(self, owner: Size, edit picks: Picks) {
-  owned = @choices[owner].groups
-  if @cost_of(owned, picks) == Cost {} { return }
+// The search as the shared styles and the owners see it. Text that an automatic heir could serve
+// afterward costs them one override, however many runs it has, and doesn't block.
+fn Search.without_automatic_heirs(self) -> Search {
+  for_all = @solve(_ => true)
+  for_spanless = @solve(group => group.must_fit())
+  var shared = copy self
+  for edit group in shared.groups {
+    decider = if group.must_fit() {
+      @decider(group, for_spanless)
+    } else {
+      @decider(group, for_all)
+    }
 
-  heirs = @having(:shared_heir, Set.of(owned.flat_map(group => copy @groups[group].choices)).keys())
-  affected = Set.of(owned + heirs.flat_map(heir => copy @choices[heir].groups)).keys()
-  start = copy picks
-  var best = Trial { option: picks[owner], cost: @cost_of(affected, picks) }
-  for option in 0..@choices[owner].options.size {
-    var tried = copy start
-    tried[owner] = option
-    @settle(heirs, edit tried)
-    trial = Trial { option, cost: @cost_of(affected, tried) }
-    if trial.beats(best) {
-      best = trial
-      picks = tried
+    if @choices[decider].role == :automatic_heir {
+      group.cost_if_unfit = Cost { ..group.cost_if_unfit, blocked_runs: 0, overrides: 1 }
     }
   }
+
+  for edit choice in shared.choices {
+    if choice.role == :automatic_heir { choice.options = [none] }
+  }
+
+  shared
+}
+
+// Gives an heir a font that does as well as inheriting, if there is one.
+fn Search.name_inherited_font(self, choice: Size, edit picks: Picks) {
+  if @choices[choice].options[picks[choice]] is not none { return }
+  inherited = @trial(choice, picks)
+  for option in 1..@choices[choice].options.size {
+    picks[choice] = option
+    if @trial(choice, picks).cost == inherited.cost { return }
+  }
+
+  picks[choice] = 0
+}
+
+// Serves all the text if that can be done, and otherwise leaves little for overrides.
+fn Search.best_picks(self, specific_first: [Size]) -> Picks {
+  var picks = @solve(_ => true)
+  @unblock(edit picks)
+
+  // Heirs hold on to their fonts for now, so that a style is only moved for its own text.
+  unsolved = specific_first.filter(choice => picks[choice] == 0 or @choices[choice].role == :owner)
+  for choice in unsolved {
+    @settle([choice], edit picks)
+    @name_inherited_font(choice, edit picks)
+  }
+
+  // This also takes back the fonts that heirs may as well inherit.
+  @settle(specific_first, edit picks)
+  picks
 }
 
 pub fn choose_fonts(runs: [Run], policy: Policy) -> StyleFonts {
   search = Search.new(runs, policy)
   all: List<Size> = List.filled_by(search.choices.size, choice => choice)
-  var picks: Picks = List.filled(all.size, 0)
-
-  shared_heirs = search.having(:shared_heir, all)
-  search.unblock(edit picks)
-
-  // A long document has thousands of automatic owners, so looking ahead for those would be
-  // quadratic.
-  shared_owners = search.having(:shared_owner, all)
-  for owner in shared_owners { search.look_ahead(owner, edit picks) }
-
-  owners = shared_owners + search.having(:automatic_owner, all)
-  search.settle(shared_heirs + owners, edit picks)
+  specific_first = all.sorted_by(choice => -search.choices[choice].depth)
+  var picks = search.without_automatic_heirs().best_picks(specific_first)
 
   // These come last, so that they only do what no shared style could.
-  search.settle(search.having(:automatic_heir, all), edit picks)
+  search.unblock(edit picks)
+  automatic = specific_first.filter(choice => search.choices[choice].role == :automatic_heir)
+  search.settle(automatic.reversed(), edit picks)
 
   var fonts = StyleFonts()
   for at, choice in search.choices {

@@ -64,6 +64,11 @@ test "the style follows most of the text, and the rest gets spans" {
     == "Body=Latin span span"
 }
 
+test "a style isn't given its check boxes' font because its sentences have local formatting" {
+  expect chosen(paragraph("P1", "Antrag") + paragraph("Body", "☐").repeat(3))
+    == "Body=Latin span span span"
+}
+
 test "one font in an automatic style can stand in for several spans" {
   expect chosen(paragraph("Body", "abc") + paragraph("P1", "Ω" + span("None", "Ω")))
     == "Body=Latin P1=Greek"
@@ -252,5 +257,9 @@ test "text that has an automatic style to itself costs at most one override" (
     body += paragraph(outer.text, words.text).repeat(repeats)
   }
 
+  // A style isn't moved away from most of its characters, so those are in the shared styles.
+  most = body.size + 1
+  body += paragraph("Body", in_styles[0].text.repeat(most))
+    + paragraph("Quote", in_styles[1].text.repeat(most))
   expect overrides_in(form_of(body)) <= local.size
 }
