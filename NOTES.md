@@ -5,6 +5,13 @@
 - **Should a style that no text uses be converted?** It is, to its font's first proposal, since people will type into a template. It's given that font by name if it would otherwise follow its parent or the default into another one. An unused character style that had no font then gets the first proposal for its parent's text. An unused bullet gets the first proposal that has it. With no such proposal it's left as it is, and blocks nothing.
 - **Should a blocked template be written with what could be replaced?** It isn't, so that everything in the output folder is finished.
 - **Should a licensed font's declaration be removed?** It stays, along with any font data that's embedded in it. If the license forbids passing that on, it has to be stripped.
+- **Should a policy line that matches no font be reported?** It isn't. With a typo, quotes as in `"Arial" =`, or two fonts before the `=`, the templates come out as unchanged and the exit code is 0. A warning for each such line would show that. Until then, run `fonts` on the output.
+- **Does a font's name count as emphasis?** It doesn't. Text that's bold only by being in "Frutiger 65 Bold", or by that font's declaration, gets just the proposed font. So the policy needs a line with a bold proposal for such a name. The alternative is to block it.
+- **What about symbol fonts that keep their signs on letters?** The saved character counts, so Wingdings' check mark, which is saved as ü, becomes a ü in any proposal that has one. Such a font should be listed with no proposal. The alternative is a table that translates the characters.
+- **Should a font that's only on spaces block a template?** It does if it has no proposal, since a space has its font's width. The alternative is to give spaces the font beside them.
+- **May a style with no text of its own inherit a symbol font?** It may, if its parent's text and its heirs' text both need that font. Naming the first proposal in it would suit typing better, but would edit its heirs as well.
+- **Which style has a paragraph that names none?** It has the default paragraph style, as the standard says, and a default style for the family `text` is ignored. LibreOffice may use "Standard" for it. That needs trying with real files.
+- **Is there text in other places?** An OLE object, the choices of a LibreOffice content control, and an empty field other than a page number, a date or a time aren't read. If real templates have these, their characters aren't checked.
 
 ## Rules that must always hold
 1. A converted template has the same text as before, in the same sizes and with the same emphasis. Nothing else in it changes either, apart from fonts and the spans that set them.

@@ -19,7 +19,7 @@ Building needs Python 3.11 or later and a C compiler. Keep the folder refont.for
 
 *Alone* counts the templates that no other font blocks. The missing characters are those that the closest proposal lacks.
 
-`--out` has to be a new or empty folder. `check` is `convert` without `--out`: it prints the same report and writes nothing. The exit code is 1 if a template was blocked or couldn't be read, and 2 if the run couldn't start or couldn't write.
+`--out` has to be a new or empty folder. `check` is `convert` without `--out`: it prints the same report and writes nothing. The exit code is 1 if a template was blocked or couldn't be read, and 2 if the run couldn't start or couldn't write a file. It's never 0 if the report couldn't be printed, and a closed pipe stops the run partway.
 
 **The policy** has a line for each licensed font, with its proposed replacements, best first. Other fonts are left alone.
 
@@ -48,6 +48,6 @@ Building needs Python 3.11 or later and a C compiler. Keep the folder refont.for
 - That text which can't be given a span blocks a template only if no choice of the styles' fonts serves it.
 - The printed report, with its counts of overrides, its missing characters and its order for ties, the output's paths, and that a full disk leaves only whole files.
 
-test/archive.py judges 2,502 generated text documents and spreadsheets with a resolver of its own. They have spaces, tabs, fields, links, headers, lists, tables, pictures and every case. Notes, shapes, slides, charts and form controls only have example tests.
+test/archive.py judges 2,502 generated text documents and spreadsheets with a resolver of its own. They have spaces, tabs, fields, links, headers, lists, tables, pictures and every case. Notes, shapes, slides, charts and form controls only have tests with small samples, as does the list of places that can hold text.
 
 **Not tested:** no file from an office program has been converted, and no result has been opened in one. Line and page breaks move if a replacement has other widths.
