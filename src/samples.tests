@@ -1,6 +1,9 @@
 // The policy and the documents that the tests share.
 import ./charset { Charset }
+import ./conversion
 import ./policy { Policy }
+import ./ranking
+import ./template { Template }
 
 pub const policy_text = """
   Arial = Latin, Greek, Signs
@@ -15,6 +18,7 @@ pub table characters_of(font: Str) -> Str {
   "Signs" => "20 2022 2610"
   "Wide"  => "20-7e a0-ff 370-3ff"
   "Han"   => "20 4e00-9fff"
+  "Marks" => "20 2610-2612 f0fc"
   else    => ""
 }
 
@@ -62,6 +66,10 @@ pub fn Sample.xml(self) -> Text {
 
 pub fn face(name: Str, family: Str) -> Text {
   "<style:font-face style:name='{name}' svg:font-family=\"{family}\"/>"
+}
+
+pub fn symbol_face(font: Str) -> Text {
+  "<style:font-face style:name='{font}' svg:font-family='{font}' style:font-charset='x-symbol'/>"
 }
 
 // The text property that names a western font.
@@ -121,4 +129,12 @@ pub fn field(name: Str, params: Str) -> Text {
 
 pub fn field_param(name: Str, value: Str) -> Text {
   "<field:param field:name='{name}' field:value='{value}'/>"
+}
+
+// The report's words for what blocks a template, or else the fonts that its text gets.
+pub fn Sample.fonts_by(self, policy: Policy) -> Text {
+  match conversion.convert(@xml(), policy) {
+    :blocked(blockers) => "blocked by {ranking.describe(blockers)}"
+    :ready(ready) => Template.parse(ready.contents).fonts_in_use().join(", ")
+  }
 }
