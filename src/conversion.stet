@@ -36,6 +36,11 @@ spec fn can_show(charset: Charset, run: Run) -> Bool {
   }
 }
 
+// In any other font, a reader would see a letter in place of one of the run's signs.
+spec fn has_sign(run: Run) -> Bool {
+  run.format.is_symbol_font and any char in run.text { 0x21 <= Int(char) <= 0xff }
+}
+
 fn compare(before: Template, after: Template, policy: Policy) {
   claim if succeeds {
     after.runs.size == before.runs.size and every at, was in before.runs {
@@ -58,6 +63,12 @@ fn compare(before: Template, after: Template, policy: Policy) {
         or (plan.rule_of(was, policy) is some(rule) and any proposal in rule.proposals {
           now.format.font == proposal.font and can_show(proposal.charset, now)
         })
+    }
+  }
+
+  claim if succeeds {
+    every at, was in before.runs {
+      if has_sign(was) { after.runs[at].format.font == was.format.font }
     }
   }
 

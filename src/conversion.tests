@@ -308,6 +308,26 @@ test "wherever text is kept, it gets a font that has it, or it blocks the templa
   }
 }
 
+test "wherever a sign is kept, it blocks the template" {
+  place = each(Place.all)
+  sample = Sample {
+    ..place.showing("ü"),
+    faces: samples.symbol_face("Times"),
+    styles: default_style("paragraph", in_font("Times")),
+  }
+
+  expect convert(sample.xml(), parse_policy()) is :blocked([blocker])
+    and blocker.font == "Times"
+    and (place.is_computed() or blocker.missing == ['ü'])
+}
+
+test "a new file in which a sign has become a letter is refused" {
+  marked = "style:font-charset='x-symbol'"
+  before = Template.parse(in_capitals("Arial", "ü", marked))
+  after = Template.parse(in_capitals("Latin", "ü", each("", marked)))
+  expect compare(before, after, parse_policy()) fails Unusable { .. }
+}
+
 test "a cell's help message doesn't block its sheet" {
   help = "<table:help-message><text:p>≤ 5</text:p></table:help-message>"
   source = Sample {

@@ -1,8 +1,12 @@
 // A symbol font keeps its signs on the codes of letters, as Wingdings has its check mark on ü.
+import ./charset { Charset }
+import ./conversion
+import ./policy { Policy }
 import ./samples {
   Sample, bullet_level, default_style, in_font, list_of, list_style, paragraph, parse_policy, span,
   style, symbol_face, text_properties,
 }
+import ./template { Template }
 
 const policy_text = "Arial = Latin\nWingdings = Latin, Marks"
 const marked_family = "fo:font-family='Wingdings' style:font-charset='x-symbol'"
@@ -34,4 +38,101 @@ test "spaces, higher characters, free symbol fonts and unused bullets block noth
   expect fonts_for(in_font("Free Signs"), paragraph("", span("W", "ü") + " geprüft"))
     == "Free Signs, Latin"
   expect fonts_for(in_font("Wingdings"), paragraph("", "geprüft")) == "Latin"
+}
+
+// How a style can name a font, and mark it. Only the declaration Wingdings is marked.
+table Naming     | properties: Str                 | is_symbol: Bool? {
+  nothing        | ""                              | none
+  only_marked    | "style:font-charset='x-symbol'" | none
+  by_declaration | "style:font-name='Wingdings'"   | true
+  by_name        | "style:font-name='Plain' style:font-charset='x-symbol'" | true
+  by_family      | "fo:font-family='Wingdings' style:font-charset='x-symbol'" | true
+  plain_name     | "style:font-name='Plain'"       | false
+  plain_family   | "fo:font-family='Wingdings'"    | false
+  other_encoding | "style:font-name='Plain' style:font-charset='utf-8'" | false
+  other_script   | "style:font-name='Plain' style:font-charset-asian='x-symbol'" | false
+}
+
+// The ends of the range of signs, and what lies beside them.
+table Saved      | xml: Str    | code_point: Str? {
+  space          | "<text:s/>" | none
+  first          | "!"         | "U+0021"
+  no_break_space | "&#xa0;"    | "U+00A0"
+  last           | "ÿ"         | "U+00FF"
+  above          | "Ā"         | none
+  private_use    | "&#xf0fc;"  | none
+}
+
+fn with_wingdings(styles: Str, body: Str) -> Sample {
+  Sample { faces: symbol_face("Wingdings") + samples.face("Plain", "Wingdings"), styles, body }
+}
+
+// Its one proposal has every character.
+fn generous_policy() -> Policy {
+  Policy.parse("Wingdings = All", _ => Charset.parse("0-10ffff"))
+}
+
+test "just the signs of a marked font are missing, through any layers of styles" (
+  layers: [Naming; 3],
+  text: [Saved; 2],
+) {
+  styles = style("text", "S", layers[0].properties)
+    + style("paragraph", "P", layers[1].properties, parent: "Base")
+    + style("paragraph", "Base", layers[2].properties)
+    + default_style("paragraph", in_font("Plain"))
+  body = paragraph("P", span("S", text[0].xml + text[1].xml))
+  signs = Set.of(text.filter_map(saved => saved.code_point)).keys().sorted()
+  is_symbol = layers.filter_map(naming => naming.is_symbol).first() else false
+  expect with_wingdings(styles, body).fonts_by(generous_policy())
+    == if is_symbol and not signs.is_empty() {
+      "blocked by Wingdings ({signs.join(" ")})"
+    } else {
+      "All"
+    }
+}
+
+test "a font is marked for the script that it's named for" {
+  (properties, is_symbol) = each(
+    ("style:font-name-asian='Wingdings'", true),
+    ("style:font-name-asian='Plain' style:font-charset-asian='x-symbol'", true),
+    ("style:font-name-asian='Plain' style:font-charset='x-symbol'", false),
+  )
+
+  // Of the signs, only this one can be in another script than the western one.
+  sample = with_wingdings(style("paragraph", "P", properties), paragraph("P", "中&#xa0;"))
+  expect sample.fonts_by(generous_policy())
+    == if is_symbol { "blocked by Wingdings (U+00A0)" } else { "All" }
+}
+
+// Where a list's level gets its font.
+type Source = own_properties | level_properties | character_style | its_parent
+
+// The list L, whose bullet is in Wingdings, and the character style W.
+fn Source.styles(self, bullet: Str, properties: Str) -> Text {
+  inside = match self {
+    :own_properties => text_properties(properties)
+    :level_properties => "<style:list-level-properties {properties}/>"
+    else => text_properties(each("", "fo:font-size='9pt'"))
+  }
+
+  level = bullet_level(1, bullet, inside).replace("text:level=", "text:style-name='W' text:level=")
+  list_style("L", level)
+    + style("text", "W", if self == :character_style { properties } else { "" }, parent: "Base")
+    + style("text", "Base", if self == :its_parent { properties } else { "" })
+}
+
+test "an unused bullet that's a sign is still that sign when its list is first used" {
+  naming = each(Naming.all.filter(each => each.is_symbol is not none))
+  bullet = each("§", "\u{f0fc}")
+  other_text = each("", paragraph("", span("W", "\u{f0fc}")))
+  styles = default_style("paragraph", in_font("Plain"))
+    + each(Source.all).styles(bullet, naming.properties)
+  source = with_wingdings(styles, "<!--here-->{other_text}").xml()
+  :ready(ready) = conversion.convert(source, generous_policy()) else panic("it's blocked")
+
+  used = ready.contents.replace("<!--here-->", list_of("<text:p/>", "text:style-name='L'"))
+  format = Template.parse(used).runs[0].format
+  is_sign = naming.is_symbol == true and bullet == "§"
+  expect format.font == if is_sign { "Wingdings" } else { "All" }
+  expect format.is_symbol_font == is_sign
 }

@@ -17,19 +17,23 @@ pub data Layer {
 pub data Format {
   document: Id,  // The file's root, or an object that's embedded in it.
   script: Script,
-  font: Text?,          // This is none if no style names one.
-  layers: List<Layer>,  // The chain, as far as the style that names the font.
-  look: Text,           // All the chain's other text properties, such as size and emphasis.
+  font: Text?,           // This is none if no style names one.
+  is_symbol_font: Bool,  // The style that names the font, or its declaration, marks it as one.
+  layers: List<Layer>,   // The chain, as far as the style that names the font.
+  look: Text,            // All the chain's other text properties, such as size and emphasis.
   casing: Casing,
 }
 
 pub type BadStyle = inherits_from_itself(Text) | defined_twice(Text) | nested_table
+
+const symbol_encoding = "x-symbol"
 
 data StyleName { family: Text, name: Text }
 
 pub type Styles {
   pub readonly document: Id,
   pub readonly faces: Map<Text, Text> = Map(),  // The font that each declaration stands for.
+  symbol_faces: Set<Text> = Set(),
   common: Map<StyleName, List<Id>> = Map(),
   automatic: Map<StyleName, List<Id>> = Map(),
   automatic_ids: Set<Id> = Set(),
@@ -57,6 +61,9 @@ pub fn Styles.of(tree: Tree, document: Id) -> Styles {
   for face in section(tree, document, "office:font-face-decls") {
     name = tree.attribute(face, "style:name") else continue
     styles.faces[name] = first_family(tree.attribute(face, "svg:font-family") else name)
+    if tree.attribute(face, "style:font-charset") == symbol_encoding {
+      _ = styles.symbol_faces.add(name)
+    }
   }
 
   for style in section(tree, document, "office:styles") {
@@ -155,14 +162,28 @@ pub fn Styles.font_in(self, tree: Tree, properties: Id, script: Script) -> Text?
   if font.is_empty() { none } else { font }
 }
 
-fn Styles.font_set_by(self, tree: Tree, style: Id, script: Script) -> Text? {
-  if tree.child(style, "style:text-properties") is some(properties)
-      and @font_in(tree, properties, script) is some(font) {
-    return font
+// Whether the font that a style names in these properties is marked as a symbol font.
+pub fn Styles.names_symbol_font(
+  self,
+  tree: Tree,
+  style: Id,
+  properties: Id,
+  script: Script,
+) -> Bool {
+  (tree.attribute(properties, script.name_attribute) is some(name) and @symbol_faces.has(name))
+    or tree.children(style)
+      .any(child => tree.attribute(child, script.encoding_attribute) == symbol_encoding)
+}
+
+// The properties in which a style names its font, if it does. Older files have a bullet's font in
+// the second kind.
+fn Styles.font_properties(self, tree: Tree, style: Id, script: Script) -> Id? {
+  for name in ["style:text-properties", "style:list-level-properties"] {
+    properties = tree.child(style, name) else continue
+    if @font_in(tree, properties, script) is not none { return properties }
   }
 
-  // Older files name a bullet's font here.
-  @font_in(tree, try tree.child(style, "style:list-level-properties"), script)
+  none
 }
 
 pub fn names_font(attribute: Str) -> Bool {
@@ -218,6 +239,7 @@ pub fn Styles.resolve(self, tree: Tree, chain: [Id], script: Script) -> Format {
     document: @document,
     script,
     font: none,
+    is_symbol_font: false,
     layers: [],
     look: look_of(tree, chain),
     casing: casing_of(tree, chain),
@@ -227,8 +249,10 @@ pub fn Styles.resolve(self, tree: Tree, chain: [Id], script: Script) -> Format {
     if format.layers.any(layer => layer.style == style) { continue }
     is_ancestor = at > 0 and @is_shared_child(tree, chain[at - 1], style)
     format.layers.push(Layer { style, is_automatic: @is_automatic(style), is_ancestor })
-    format.font = @font_set_by(tree, style, script)
-    if format.font is not none { break }
+    properties = @font_properties(tree, style, script) else continue
+    format.font = @font_in(tree, properties, script)
+    format.is_symbol_font = @names_symbol_font(tree, style, properties, script)
+    break
   }
 
   format
