@@ -24,6 +24,7 @@ fn is_faithful(before: Run, after: Run, policy: Policy) -> Bool {
   rule = plan.rule_of(before, policy) else return after.format.font == before.format.font
   after.format.font is some(font)
     and rule.allows(font, after.needs())
+    and not before.needs().has_sign()
     and policy.rule_for(font) is none
 }
 

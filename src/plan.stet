@@ -43,8 +43,7 @@ pub fn fate_of(run: Run, policy: Policy, fonts: StyleFonts) -> Fate {
       :inherits(font) => rule.allows(font, run.needs())
       :gets_span(font) => rule.allows(font, run.needs()) and run.stretch is not none
       :blocked(blocker) => blocker.font == rule.font
-        and (run.stretch is none
-          or not rule.proposals.any(proposal => proposal.charset.covers(run.needs())))
+        and (run.stretch is none or not rule.proposals.any(proposal => proposal.fits(run.needs())))
     }
   } else {
     result is :not_licensed
@@ -69,7 +68,9 @@ pub spec fn is_set_in(run: Run, policy: Policy, licensed_font: Str) -> Bool {
 
 pub spec fn no_proposal_fits(run: Run, policy: Policy) -> Bool {
   rule_of(run, policy) is some(rule) and every proposal in rule.proposals {
-    any char in run.text + run.recased { not proposal.charset.has(char) }
+    any char in run.text + run.recased {
+      not proposal.charset.has(char) or (run.format.is_symbol_font and 0x21 <= Int(char) <= 0xff)
+    }
   }
 }
 

@@ -66,20 +66,34 @@ pub fn Policy.parse<E>(text: Str, charset_of: fn(Str) -> Charset fails E) -> Pol
 // Returns none if the font isn't licensed. Office programs ignore the case of a font's name.
 pub fn Policy.rule_for(self, font: Str) -> read Rule? { @rules.get(unicode.name_key(font)) }
 
-pub fn Rule.allows(self, font: Str, text: [Char]) -> Bool {
+// The characters that some text shows, and so needs from a new font.
+pub data Needs { chars: List<Char>, is_in_symbol_font: Bool }
+
+// A symbol font keeps signs of its own on these codes, as Wingdings has a check mark on ü. Another
+// font's list means the letters.
+fn Needs.is_sign(self, char: Char) -> Bool { @is_in_symbol_font and 0x21 <= Int(char) <= 0xff }
+
+pub fn Needs.has_sign(self) -> Bool { @chars.any(char => @is_sign(char)) }
+
+pub fn Proposal.fits(self, needs: Needs) -> Bool {
+  @charset.covers(needs.chars) and not needs.has_sign()
+}
+
+pub fn Rule.allows(self, font: Str, needs: Needs) -> Bool {
   claim result == any proposal in @proposals {
-    proposal.font == font and every char in text { proposal.charset.has(char) }
+    proposal.font == font
+      and every char in needs.chars { proposal.charset.has(char) and not needs.is_sign(char) }
   }
 
-  @proposals.any(proposal => proposal.font == font and proposal.charset.covers(text))
+  @proposals.any(proposal => proposal.font == font and proposal.fits(needs))
 }
 
 // The proposed fonts that have every character of the text, best first.
-pub fn Rule.fonts_for(self, text: [Char]) -> List<Text> {
-  claim every font in result { @allows(font, text) }
-  claim result.is_empty() == not @proposals.any(proposal => proposal.charset.covers(text))
+pub fn Rule.fonts_for(self, needs: Needs) -> List<Text> {
+  claim every font in result { @allows(font, needs) }
+  claim result.is_empty() == not @proposals.any(proposal => proposal.fits(needs))
 
-  @proposals.filter_map(proposal => if proposal.charset.covers(text) {
+  @proposals.filter_map(proposal => if proposal.fits(needs) {
     some(copy proposal.font)
   } else {
     none
@@ -87,8 +101,10 @@ pub fn Rule.fonts_for(self, text: [Char]) -> List<Text> {
 }
 
 // The characters that the closest proposal lacks. With no proposals, there are none to report.
-pub fn Rule.missing_from(self, text: [Char]) -> List<Char> {
-  distinct = Set.of(text).keys()
-  gaps = @proposals.map(proposal => distinct.filter(char => not proposal.charset.has(char)))
+pub fn Rule.missing_from(self, needs: Needs) -> List<Char> {
+  distinct = Set.of(needs.chars).keys()
+  gaps = @proposals.map(
+    proposal => distinct.filter(char => needs.is_sign(char) or not proposal.charset.has(char))
+  )
   gaps.min_by(gap => gap.size) else []
 }

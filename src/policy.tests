@@ -5,16 +5,25 @@ fn rule(font: Str) -> Rule {
   policy.rule_for(font) else panic("the sample policy has this font")
 }
 
+fn letters(text: Str) -> Needs { Needs { chars: text.char_list(), is_in_symbol_font: false } }
+
 test "only the proposals that have every character fit, in the policy's order" {
-  expect rule("Times").fonts_for("Grüße".char_list()) == ["Latin", "Wide"]
-  expect rule("Times").fonts_for("5 Ω".char_list()) == ["Wide"]
-  expect rule("Arial").fonts_for("5 Ω".char_list()).is_empty()
-  expect rule("Frutiger").fonts_for("a".char_list()).is_empty()
+  expect rule("Times").fonts_for(letters("Grüße")) == ["Latin", "Wide"]
+  expect rule("Times").fonts_for(letters("5 Ω")) == ["Wide"]
+  expect rule("Arial").fonts_for(letters("5 Ω")).is_empty()
+  expect rule("Frutiger").fonts_for(letters("a")).is_empty()
 }
 
 test "the missing characters are those of the closest proposal" {
-  expect rule("Arial").missing_from("αβγ xxxx".char_list()) == ['x']
-  expect rule("Frutiger").missing_from("a".char_list()).is_empty()
+  expect rule("Arial").missing_from(letters("αβγ xxxx")) == ['x']
+  expect rule("Frutiger").missing_from(letters("a")).is_empty()
+}
+
+test "every proposal lacks a sign, and the closest one is found as usual" {
+  needs = Needs { chars: "ü α".char_list(), is_in_symbol_font: true }
+  expect rule("Times").fonts_for(needs).is_empty()
+  expect rule("Times").missing_from(needs) == ['ü']
+  expect rule("Frutiger").missing_from(needs).is_empty()
 }
 
 test "a font is known by its whole name, in any case" {

@@ -1,6 +1,6 @@
 // Edits a document so that each run gets the font that was planned for it.
 import ./plan { Slot, StyleFonts }
-import ./policy { Policy }
+import ./policy { Needs, Policy }
 import ./runs { Run, Stretch }
 import ./script { Script }
 import ./styles { Styles }
@@ -78,8 +78,11 @@ fn Editor.replace_named(edit self, style: Id, before: Styles, policy: Policy, pl
     for script in Script.all {
       font = before.font_in(@tree, child, script) else continue
       rule = policy.rule_for(font) else continue
-      bullet = (@tree.attribute(style, "text:bullet-char") else "").char_list()
-      fitting = rule.fonts_for(bullet)
+      fitting = rule.fonts_for(Needs {
+        chars: (@tree.attribute(style, "text:bullet-char") else "").char_list(),
+        is_in_symbol_font: before.names_symbol_font(@tree, style, child, script),
+      })
+
       replacement = planned.get(Slot { style, script }) else fitting.first() else continue
       @set_font(child, script, replacement)
     }

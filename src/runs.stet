@@ -3,6 +3,7 @@ part charts, containers, fields, labels
 
 import unicode
 import ./casing { Casing }
+import ./policy { Needs }
 import ./script { Script }
 import ./styles { Chain, Format, Styles }
 import ./tree { Id, Tree }
@@ -27,7 +28,9 @@ pub type Run {
   }
 
 // The characters that its font has to have.
-pub fn Run.needs(self) -> List<Char> { @text + @recased }
+pub fn Run.needs(self) -> Needs {
+  Needs { chars: @text + @recased, is_in_symbol_font: @format.is_symbol_font }
+}
 
 // The chains that text in some place may be shown with. Usually there's just one.
 type Alternatives = List<Chain>
