@@ -51,6 +51,7 @@ fn apply_to_document(
   definitions = styles.section(tree, document, "office:styles")
     + styles.section(tree, document, "office:automatic-styles")
   for_unused = unused.fonts_to_add(tree, before, runs, policy, fonts)
+  bullets = definitions.flat_map(style => unused.sign_bullets(tree, before, style))
   faces = plain_faces(tree, before)
   var taken_names = Set<Text>()
   find_names(tree, document, edit taken_names)
@@ -66,6 +67,7 @@ fn apply_to_document(
     editor.set_font(editor.properties_of(slot.style), slot.script, font)
   }
 
+  for bullet in bullets { editor.keep_sign(bullet, before) }
   editor.add_spans(runs, policy, fonts)
   take editor.tree
 }
@@ -87,6 +89,15 @@ fn Editor.replace_named(edit self, style: Id, before: Styles, policy: Policy, pl
       @set_font(child, script, replacement)
     }
   }
+}
+
+// An unused bullet may have had its symbol font from a character style that now has another. The
+// level then names that font itself.
+fn Editor.keep_sign(edit self, bullet: unused.SignBullet, before: Styles) {
+  if before.resolve(@tree, bullet.chain, :western).font == bullet.font { return }
+  properties = @properties_of(bullet.level)
+  @tree.set_attribute(properties, Script.western.family_attribute, quoted(bullet.font))
+  @tree.set_attribute(properties, Script.western.encoding_attribute, styles.symbol_encoding)
 }
 
 fn Editor.properties_of(edit self, style: Id) -> Id {

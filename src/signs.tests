@@ -136,3 +136,19 @@ test "an unused bullet that's a sign is still that sign when its list is first u
   expect format.font == if is_sign { "Wingdings" } else { "All" }
   expect format.is_symbol_font == is_sign
 }
+
+test "a template whose only licensed font is on an unused sign is copied as it is" {
+  (source, policy) = each(
+    (Source.own_properties, "Wingdings = Latin"),
+    (Source.level_properties, "Wingdings = Latin"),
+    (Source.character_style, "Wingdings ="),
+  )
+  sample = with_wingdings(source.styles("§", in_font("Wingdings")), "")
+  expect conversion.convert(sample.xml(), parse_policy(policy)) is :ready(ready)
+    and not ready.has_changed
+}
+
+test "a broken style on an unused bullet doesn't fail the template" {
+  styles = Source.character_style.styles("§", in_font("Wingdings")) + style("text", "W")
+  expect with_wingdings(styles, "").fonts_by(generous_policy()) == ""
+}

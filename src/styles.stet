@@ -26,7 +26,7 @@ pub data Format {
 
 pub type BadStyle = inherits_from_itself(Text) | defined_twice(Text) | nested_table
 
-const symbol_encoding = "x-symbol"
+pub const symbol_encoding = "x-symbol"
 
 data StyleName { family: Text, name: Text }
 

@@ -1,7 +1,7 @@
 // Keeps the styles that no text uses fit for typing in. The search picks a style's font for the
 // text that's in it, so it may pick a symbol font, which the style's unused heirs mustn't follow.
 import ./plan { Slot, StyleFonts }
-import ./policy { Policy }
+import ./policy { Needs, Policy }
 import ./runs { Run }
 import ./script { Script }
 import ./styles { Chain, Styles }
@@ -60,4 +60,24 @@ fn defaults_under(tree: Tree, styles: Styles, style: Id) -> Chain {
       styles.default_for("graphic") + styles.default_for("paragraph")
     else => []
   }
+}
+
+// A list's level whose bullet is a sign, with the styles that give it its symbol font.
+pub data SignBullet { level: Id, chain: Chain, font: Text }
+
+// Those in and below an element.
+pub fn sign_bullets(tree: Tree, styles: Styles, id: Id) -> List<SignBullet> {
+  bullet = tree.attribute(id, "text:bullet-char")
+    else return tree.children(id).flat_map(child => sign_bullets(tree, styles, child))
+
+  // A broken style gives no font.
+  character = styles.chain(tree, "text", tree.attribute(id, "text:style-name")) catch _ {
+    return []
+  }
+
+  chain: Chain = [id].list() + character
+  format = styles.resolve(tree, chain, :western)
+  needs = Needs { chars: bullet.char_list(), is_in_symbol_font: format.is_symbol_font }
+  if not needs.has_sign() { return [] }
+  [SignBullet { level: id, chain, font: format.font else panic("a symbol font has a name") }]
 }
