@@ -131,6 +131,16 @@ pub fn field_param(name: Str, value: Str) -> Text {
   "<field:param field:name='{name}' field:value='{value}'/>"
 }
 
+// A LibreOffice content control, such as a drop-down or a check box.
+pub fn content_control(content: Str, attributes: Str = "") -> Text {
+  uri = "urn:org:documentfoundation:names:experimental:office:xmlns:loext:1.0"
+  "<loext:content-control xmlns:loext='{uri}' {attributes}>{content}</loext:content-control>"
+}
+
+pub fn list_item(shown: Str, value: Str = "1") -> Text {
+  "<loext:list-item loext:display-text='{shown}' loext:value='{value}'/>"
+}
+
 // The report's words for what blocks a template, or else the fonts that its text gets.
 pub fn Sample.fonts_by(self, policy: Policy) -> Text {
   match conversion.convert(@xml(), policy) {
