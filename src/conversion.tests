@@ -204,6 +204,10 @@ type Place =
   | slide_date
   | drop_down
   | word_drop_down
+  | control_choice
+  | control_choice_value
+  | checked_state
+  | unchecked_state
   | conditional_text
   | hidden_text
   | control_label
@@ -254,6 +258,10 @@ fn Place.showing(self, text: Str) -> Sample {
     :drop_down => in_line("<text:drop-down><text:label text:value='{text}'/></text:drop-down>")
     :word_drop_down =>
       in_line(samples.field("fieldmark", samples.field_param("Dropdown_ListEntry", text)))
+    :control_choice => in_line(samples.content_control(samples.list_item(text, value: "ж")))
+    :control_choice_value => in_line(samples.content_control(samples.list_item("", value: text)))
+    :checked_state => in_line(samples.content_control("", "loext:checked-state='{text}'"))
+    :unchecked_state => in_line(samples.content_control("", "loext:unchecked-state='{text}'"))
     :conditional_text => in_line("<text:conditional-text text:string-value-if-true='{text}'/>")
     :hidden_text => in_line("<text:hidden-text text:string-value='{text}'/>")
     :control_label => Sample {
