@@ -11,6 +11,7 @@ URI_OF = {
     "field": "urn:openoffice:names:experimental:ooo-ms-interop:xmlns:field:1.0",
     "fo": ODF + "xsl-fo-compatible:1.0",
     "form": ODF + "form:1.0",
+    "loext": "urn:org:documentfoundation:names:experimental:office:xmlns:loext:1.0",
     "office": ODF + "office:1.0",
     "presentation": ODF + "presentation:1.0",
     "style": ODF + "style:1.0",

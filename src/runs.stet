@@ -1,5 +1,5 @@
 // Finds all the text that a document shows, and the styles that decide its fonts.
-part charts, containers, fields, labels
+part charts, containers, content_controls, fields, labels
 
 import unicode
 import ./casing { Casing }
@@ -53,6 +53,7 @@ data Context {
   list: ListPlace = ListPlace {},
   shape: Id? = none,
   spans: SpanSupport = :anywhere,
+  choices: Glyphs = Map(),  // Those of the content controls that the text is in.
 }
 
 // The character styles around a place in a paragraph, before and after its link is visited.
@@ -67,6 +68,7 @@ data Flow {
   script: Script = :western,
   skips_space: Bool = true,
   is_in_word: Bool = false,
+  shown_count: Int = 0,
   tab_leaders: Text = "",
 }
 
@@ -85,6 +87,7 @@ fn Flow.show(edit self, char: Char, edit glyphs: Glyphs) {
   @script = script
   @skips_space = false
   @is_in_word = is_letter
+  @shown_count += 1
 }
 
 // XML's white space shows as one space, or as nothing at the start of a paragraph.
@@ -263,6 +266,7 @@ fn Reader.read_inline(edit self, parent: Id, spans: Spans, context: Context, edi
       end += 1
     }
 
+    if not glyphs.is_empty() { add_choices(context.choices, edit glyphs) }
     stretch: Stretch? = if takes_span { Stretch { parent, start, end } } else { none }
     @add_runs(glyphs, spans.over(context), stretch)
     if children.get(end) is some(next) { @read_nested(next, spans, context, edit flow) }
@@ -281,6 +285,8 @@ fn Reader.read_nested(edit self, id: Id, spans: Spans, context: Context, edit fl
     }
 
     @read_inline(id, inner, context, edit flow)
+  } else if name == control_tag {
+    @read_content_control(id, spans, context, edit flow)
   } else if name == "text:note" {
     @read_note(id, spans.over(context))
     flow.skips_space = false
@@ -304,6 +310,7 @@ fn Reader.show(self, id: Id, edit flow: Flow, edit glyphs: Glyphs) {
     "text:line-break" => flow.skips_space = false
     "text:script" | "text:number" | "office:event-listeners" => {}
     else => {
+      @show_choices(id, flow, edit glyphs)
       for text in @texts_of_field(id) { flow.show_text(text, edit glyphs) }
       for child in @inline_children(id) { @show(child, edit flow, edit glyphs) }
     }

@@ -1,6 +1,6 @@
 import ./samples {
-  Sample, bullet_level, default_style, in_font, list_of, list_style, paragraph, span, style,
-  text_properties,
+  Sample, bullet_level, content_control, default_style, in_font, list_item, list_of, list_style,
+  paragraph, span, style, text_properties,
 }
 
 // Each run of a document, as FONT:text.
@@ -360,6 +360,36 @@ test "a drop-down that came from Word shows its entries" {
   params = samples.field_param("Dropdown_ListEntry", "Ayşe")
     + samples.field_param("Dropdown_Selected", "0")
   expect runs_of("a" + samples.field("fieldmark", params)) == ["P:aAyşe"]
+}
+
+test "a control's choices go with each text in it, or else with the style around it" {
+  items = list_item("x") + list_item("", value: "y")
+  expect runs_of("a" + content_control(items + "b" + span("S", "c")) + "d")
+    == ["P:a", "P:bxy", "S:cxy", "P:d"]
+  expect runs_of(content_control(items + span("S", "c"))) == ["S:cxy"]
+  expect runs_of(span("T", content_control(items + span("S", "")))) == ["T:xy"]
+  expect runs_of(content_control(items + span("S", content_control(list_item("z") + "c"))))
+    == ["S:cxyz"]
+  expect runs_of(content_control(list_item(" "))) == ["P: "]
+}
+
+test "a run goes on through a control that holds just plain text" {
+  expect runs_of("a" + content_control("☐", "loext:checked-state='☒'") + "b") == ["P:a☒☐b"]
+}
+
+test "each choice has its own scripts, and changes no other text's" {
+  items = list_item("中") + list_item("☒") + list_item("文")
+  expect runs_of(content_control(items + "☐") + "☐") == ["P:☐☒", "Asian:中文", "P:☐"]
+}
+
+test "what's anchored in a control isn't the control's text" {
+  comment = "<office:annotation><text:p>b</text:p></office:annotation>"
+  expect runs_of(content_control(list_item("x") + comment)) == ["Default:b", "P:x"]
+}
+
+test "a long list of choices doesn't lengthen every run in its control" {
+  expect runs_of(content_control(list_item("xy").repeat(100) + span("S", "a").repeat(2)))
+    == ["S:axy", "S:axy"]
 }
 
 test "a page number, a date or a time shows digits even if none are saved" {
