@@ -106,7 +106,7 @@ fn Form.xml(self) -> Text {
       + style("paragraph", "P", inside: if @has_drop_cap { drop_cap } else { "" })
       + style("text", "Plain")
       + style("text", "Times", in_font("Times"))
-      + style("text", "Initial", in_font("Times"))
+      + style("text", "Initial", in_font("Times") + "style:font-name-asian='SimSun'")
       + style("text", "Up", "fo:text-transform='uppercase'"),
     body: paragraph("P", (@before?.text else "") + @outside.around(control)),
   }.xml()

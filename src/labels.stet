@@ -182,31 +182,41 @@ fn Reader.tab_leaders(self, chain: Chain) -> Text {
 }
 
 // A paragraph's text, without the frames, comments and notes that are anchored in it.
-fn Reader.text_in_line(self, id: Id) -> Text {
+// `with_choices` has how it would start with each choice of its content controls.
+data Line { text: Text = "", with_choices: List<Text> = [] }
+
+fn Reader.read_line(self, id: Id, edit line: Line) {
   name = @tree.name(id)
-  if name is "office:annotation" | "text:note" or name.starts_with("draw:") { return "" }
-  @tree.text(id) else @tree.children(id).map(child => @text_in_line(child)).join("")
+  if name is "office:annotation" | "text:note" or name.starts_with("draw:") { return }
+  if @tree.text(id) is some(text) { line.text.add(text) }
+  for choice in @choices_of(id) { line.with_choices.push(line.text + choice) }
+  for child in @tree.children(id) { @read_line(child, edit line) }
 }
 
-// Returns the drop cap's letters. If its style names no font, the paragraph's own runs already
-// stand for them.
+fn Reader.dropped_letters(self, drop_cap: Id, text: Str) -> Text {
+  if @tree.attribute(drop_cap, "style:length") == "word" { return text.words().first() else "" }
+  text.trim()
+    .char_list()
+    .first_items(@count_in(drop_cap, "style:length"))
+    .map(char => "{char}")
+    .join("")
+}
+
+// Returns the letters that the drop cap may have. If its style names no font, the paragraph's own
+// runs already stand for them.
 fn Reader.add_drop_cap(edit self, paragraph: Id, chain: Chain) -> Text? {
   drop_cap = try @paragraph_property(chain, "style:drop-cap")
   if @count_in(drop_cap, "style:lines") == 1 { return none }
 
-  text = @text_in_line(paragraph)
-  letters: Text = if @tree.attribute(drop_cap, "style:length") == "word" {
-    try text.words().first()
-  } else {
-    text.trim()
-      .char_list()
-      .first_items(@count_in(drop_cap, "style:length"))
-      .map(char => "{char}")
-      .join("")
+  var line = Line {}
+  @read_line(paragraph, edit line)
+  starts =
+    Set.of(([line.text].list() + line.with_choices).map(text => @dropped_letters(drop_cap, text)))
+  for letters in starts {
+    @add_label(letters, [@named(drop_cap, "style:style-name", "text")])
   }
 
-  @add_label(letters, [@named(drop_cap, "style:style-name", "text")])
-  letters
+  starts.keys().join("")
 }
 
 // A drop cap can take its font from its own style and its case from the paragraph's runs, or the

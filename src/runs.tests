@@ -382,6 +382,22 @@ test "each choice has its own scripts, and changes no other text's" {
   expect runs_of(content_control(items + "☐") + "☐") == ["P:☐☒", "Asian:中文", "P:☐"]
 }
 
+test "a drop cap needs the start of each choice that can be in it" {
+  inside = """
+    <style:paragraph-properties>
+      <style:drop-cap style:lines='3' style:length='2' style:style-name='S'/>
+    </style:paragraph-properties>
+    """
+  control = content_control(list_item("xyz") + "c")
+  dropped = ["", "a", "ab"].map(before => {
+    runs_with(style("paragraph", "R", inside: inside), paragraph("R", before + control))
+      .filter(run => run.starts_with("S:"))
+      .join(" ")
+  })
+
+  expect dropped == ["S:c S:xy", "S:ac S:ax", "S:ab"]
+}
+
 test "what's anchored in a control isn't the control's text" {
   comment = "<office:annotation><text:p>b</text:p></office:annotation>"
   expect runs_of(content_control(list_item("x") + comment)) == ["Default:b", "P:x"]
