@@ -139,3 +139,26 @@ test "a failure to write stops the run, and leaves only whole files" with scenar
     expect read_file("in/b.fodt") == letter("Arial", "Moin")
   })
 }
+
+test "a policy line whose font is on no text gets a warning" with scenarios {
+  name = each("Airal", "\"Arial\"", "Arial, Times")
+  with_tool(() => {
+    write_file("policy.txt", "# licensed fonts\n{name} = Latin\n")
+    write_file("in/a.fodt", letter("Arial", "Antrag"))
+    expect run_command("check {inputs}") == CommandResult {
+      stdout: "a.fodt: unchanged\n\n0 converted, 1 unchanged, 0 blocked, 0 failed\n",
+      stderr: "refont: policy line 2: no template has text in {name}\n",
+    }
+  })
+}
+
+test "a font that's only declared, or in an unused style, gets a warning" with scenarios {
+  with_tool(() => {
+    write_file("policy.txt", "ARIAL = Latin\nFrutiger =\n")
+    write_file("in/a.fodt", letter("Arial", "Antrag"))
+    expect run_command("convert {inputs} --out new") == CommandResult {
+      stdout: "a.fodt: converted with 0 local overrides\n\n1 converted, 0 unchanged, 0 blocked, 0 failed\n",
+      stderr: "refont: policy line 2: no template has text in Frutiger\n",
+    }
+  })
+}
