@@ -162,3 +162,73 @@ test "a font that's only declared, or in an unused style, gets a warning" with s
     }
   })
 }
+
+table Font | title: Str | in_policy: Str {
+  arial    | "Arial"    | "ARIAL"
+  times    | "Times"    | "times"
+  frutiger | "Frutiger" | "Frutiger"
+  slip     | "Carlito"  | "Calrito"
+}
+
+// What becomes of a template if its font is licensed. It's a second font that blocks one.
+type Fate = converted | blocked(second: Font) | failed | only_declared
+
+fn Fate.template(self, font: Font) -> Text {
+  styles = style("paragraph", "A", in_font(font.title))
+  body = paragraph("A", "Moin")
+  match self {
+    :converted => Sample { styles, body }.xml()
+    :only_declared => Sample { faces: face(font.title, font.title) }.xml()
+    :failed => Sample {
+      styles: styles + style("paragraph", "B", parent: "B"),
+      body: body + paragraph("B", "Moin"),
+    }.xml()
+    :blocked(second) => Sample {
+      styles: styles + style("paragraph", "B", in_font(second.title)),
+      body: body + paragraph("B", "ж"),
+    }.xml()
+  }
+}
+
+// A line that's none is a comment.
+test "just the lines whose fonts are on no text get warnings, and they change nothing else" (
+  lines: [Font?; 4],
+  templates: [(Font, Fate)?; 3],
+) with scenarios {
+  var on_text = Set<Text>()
+  for (font, fate) in templates.filter_map(each => each) {
+    if fate is :converted | :blocked(_) { _ = on_text.add(font.title.lower_ascii()) }
+    if fate is :blocked(second) { _ = on_text.add(second.title.lower_ascii()) }
+  }
+
+  var policy = "", matching = "", stderr = ""
+  for at, line in lines {
+    if line is some(font) and not lines[..at].has(font) {
+      policy += "{font.in_policy} = Latin\n"
+      if on_text.has(font.in_policy.lower_ascii()) {
+        matching += "{font.in_policy} = Latin\n"
+      } else {
+        stderr += "refont: policy line {at + 1}: no template has text in {font.in_policy}\n"
+      }
+    } else {
+      policy += "# Arial = Latin\n"
+    }
+  }
+
+  with_tool(() => {
+    for at, template in templates {
+      if template is some((font, fate)) { write_file("in/{at}.fodt", fate.template(font)) }
+    }
+
+    write_file("policy.txt", policy)
+    warned = run_command("convert {inputs} --out warned")
+    expect warned.stderr == stderr
+    expect run_command("check {inputs}") == warned
+
+    write_file("policy.txt", matching)
+    expect run_command("convert {inputs} --out quiet") == CommandResult { ..warned, stderr: "" }
+    for at in 0..templates.size {
+      expect read_file("quiet/{at}.fodt") == read_file("warned/{at}.fodt")
+    }
+  })
+}
