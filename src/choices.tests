@@ -116,7 +116,7 @@ fn Form.xml(self) -> Text {
 // to read.
 test "whichever choice is picked in a converted form, its font has the characters" (form: Form) {
   policy = policy_of("Arial = Sans, Wide, Marks, Full\nTimes = Sans, Full\nSimSun = Han, Full")
-  :ready(ready) = conversion.convert(form.xml(), policy) else panic("Full fits all text")
+  :ready(ready) = conversion.convert(form.xml(), policy).verdict else panic("Full fits all text")
   plain = ready.contents.replace("content-control", "no-control")
   places = ["#1", "#2"].filter(shown => plain.contains(shown))
   for place in if places.is_empty() { ["<!--end-->"].list() } else { places } {

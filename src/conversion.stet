@@ -17,7 +17,10 @@ pub type Conversion {
   pub readonly overrides: Int,
 }
 
-pub type Outcome = ready(Conversion) | blocked(List<Blocker>)
+pub type Verdict = ready(Conversion) | blocked(List<Blocker>)
+
+// `old_fonts` are those that the original's text is in.
+pub data Outcome { verdict: Verdict, old_fonts: List<Text> }
 
 fn is_faithful(before: Run, after: Run, policy: Policy) -> Bool {
   if after.text != before.text or after.format.look != before.format.look { return false }
@@ -84,13 +87,13 @@ fn compare(before: Template, after: Template, policy: Policy) {
 }
 
 pub fn convert(source: [u8], policy: Policy) -> Outcome {
-  claim if succeeds and result is :ready(conversion) {
+  claim if succeeds and result.verdict is :ready(conversion) {
     any compare(before, after, _) returned _ {
       Template.parse(source) returned before and Template.parse(conversion.contents) returned after
     }
   }
 
-  claim if succeeds and result is :blocked(found) {
+  claim if succeeds and result.verdict is :blocked(found) {
     not found.is_empty()
       and any Template.parse(given) returned parsed {
         given == source and plan.blames_right(found, parsed.runs, policy)
@@ -98,18 +101,20 @@ pub fn convert(source: [u8], policy: Policy) -> Outcome {
   }
 
   original = Template.parse(source)
+  old_fonts = original.fonts_in_use()
   fonts = search.choose_fonts(original.runs, policy)
   blockers = plan.blockers(original.runs, policy, fonts)
-  if not blockers.is_empty() { return :blocked(blockers) }
+  if not blockers.is_empty() { return Outcome { verdict: :blocked(blockers), old_fonts } }
 
   edited = rewrite.apply(original.tree, original.runs, policy, fonts)
   if edited == original.tree {
     compare(original, original, policy)
-    return :ready(Conversion { contents: source, has_changed: false, overrides: 0 })
+    unchanged = Conversion { contents: source, has_changed: false, overrides: 0 }
+    return Outcome { verdict: :ready(unchanged), old_fonts }
   }
 
   contents = edited.serialize()
   compare(original, Template.parse(contents), policy)
   overrides = plan.count_overrides(original.runs, policy, fonts)
-  :ready(Conversion { contents, has_changed: true, overrides })
+  Outcome { verdict: :ready(Conversion { contents, has_changed: true, overrides }), old_fonts }
 }

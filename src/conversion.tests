@@ -9,7 +9,7 @@ test "a template with nothing to replace keeps its bytes, whatever it declares" 
     body: paragraph("P", span("S", "a")) + paragraph("P", ""),
   }.xml()
 
-  expect convert(source, parse_policy())
+  expect convert(source, parse_policy()).verdict
     == :ready(Conversion { contents: source.bytes, has_changed: false, overrides: 0 })
 }
 
@@ -23,7 +23,7 @@ fn two_lines(first: Str, text: Str = "ab", size: Str = "9pt", second: Str = "Car
 
 test "a new file that breaks a rule is refused" {
   ElementTree.serialize.answer_next(two_lines("Latin").into_bytes())
-  expect convert(two_lines("Arial"), parse_policy()) is :ready(_)
+  expect convert(two_lines("Arial"), parse_policy()).verdict is :ready(_)
 
   wrong = each(
     two_lines("Arial"),
@@ -51,7 +51,7 @@ test "new spans and fonts in automatic styles both count as overrides" {
       + paragraph("P2", "a"),
   }.xml()
 
-  expect convert(source, parse_policy()) is :ready(conversion) and conversion.overrides == 2
+  expect convert(source, parse_policy()).verdict is :ready(conversion) and conversion.overrides == 2
 }
 
 // What each font's proposals can show, written out by hand from the sample policy.
@@ -112,7 +112,7 @@ test "a template is converted just when every run has a font to go to" (
   }
 
   styles = default_style("paragraph", in_font(base.title)) + levels[0] + levels[1]
-  match convert(Sample { styles, automatic: levels[2], body }.xml(), parse_policy()) {
+  match convert(Sample { styles, automatic: levels[2], body }.xml(), parse_policy()).verdict {
     :blocked(blockers) => {
       expect not blocking.is_empty() and blockers.map(blocker => blocker.font) == blocking
     }
@@ -145,15 +145,15 @@ test "a font that lacks a capital isn't given to text that's shown in capitals" 
     "Ayşe",
     each("fo:text-transform='uppercase'", "fo:font-variant='small-caps'"),
   )
-  expect convert(source, turkish_policy("Arial = Small"))
+  expect convert(source, turkish_policy("Arial = Small")).verdict
     == :blocked([Blocker { font: "Arial", missing: ['Ş'] }])
-  expect convert(source, turkish_policy("Arial = Small, Full")) is :ready(conversion)
+  expect convert(source, turkish_policy("Arial = Small, Full")).verdict is :ready(conversion)
     and Template.parse(conversion.contents).fonts_in_use() == ["Full"]
 }
 
 test "a capital that's never shown isn't needed" {
   source = in_capitals("Arial", "Ayşe", each("", "fo:text-transform='capitalize'"))
-  expect convert(source, turkish_policy("Arial = Small")) is :ready(_)
+  expect convert(source, turkish_policy("Arial = Small")).verdict is :ready(_)
 }
 
 test "a new file whose font lacks a capital that it shows is refused" {
@@ -175,7 +175,7 @@ test "a cell style that says nothing about text isn't given a font in a text doc
       + "<table:table><table:table-row>{cells.join("")}</table:table-row></table:table>",
   }.xml()
 
-  expect convert(source, parse_policy()) is :ready(_)
+  expect convert(source, parse_policy()).verdict is :ready(_)
 }
 
 test "a cell that's repeated into a column with another style has that style's font too" {
@@ -189,7 +189,7 @@ test "a cell that's repeated into a column with another style has that style's f
     body: "<table:table>{columns.join("")}<table:table-row>{cell}</table:table-row></table:table>",
   }.xml()
 
-  match convert(source, parse_policy()) {
+  match convert(source, parse_policy()).verdict {
     :blocked(blockers) => expect blockers == [Blocker { font: "Frutiger", missing: [] }]
     :ready(conversion) => {
       expect Template.parse(conversion.contents).fonts_in_use() == ["Carlito", "Wide"]
@@ -308,7 +308,7 @@ test "wherever text is kept, it gets a font that has it, or it blocks the templa
   }
 
   wanted = acceptable(font, words)
-  match convert(sample.xml(), parse_policy()) {
+  match convert(sample.xml(), parse_policy()).verdict {
     :blocked(blockers) => expect wanted.is_empty() and blockers[0].font == font.title
     :ready(conversion) => {
       expect Template.parse(conversion.contents).fonts_in_use() is [found] and wanted.has(found)
@@ -324,7 +324,7 @@ test "wherever a sign is kept, it blocks the template" {
     styles: default_style("paragraph", in_font("Times")),
   }
 
-  expect convert(sample.xml(), parse_policy()) is :blocked([blocker])
+  expect convert(sample.xml(), parse_policy()).verdict is :blocked([blocker])
     and blocker.font == "Times"
     and (place.is_computed() or blocker.missing == ['ü'])
 }
@@ -344,7 +344,7 @@ test "a cell's help message doesn't block its sheet" {
     body: "<table:content-validations><table:content-validation>{help}</table:content-validation></table:content-validations>",
   }.xml()
 
-  expect convert(source, parse_policy()) is :ready(_)
+  expect convert(source, parse_policy()).verdict is :ready(_)
 }
 
 test "the indentation of a ruby isn't text in its paragraph's font" {
@@ -354,7 +354,7 @@ test "the indentation of a ruby isn't text in its paragraph's font" {
     body: paragraph("P", span("S", "a") + ruby),
   }.xml()
 
-  expect convert(source, parse_policy()) is :ready(_)
+  expect convert(source, parse_policy()).verdict is :ready(_)
 }
 
 // What a template holds, and doesn't draw in any of its fonts.
@@ -427,7 +427,7 @@ test "what's never drawn in a font doesn't use it, block by it or get an overrid
   }.xml()
 
   expect Template.parse(source).fonts_in_use().all(used => used == "Carlito")
-  expect convert(source, parse_policy()) is :ready(conversion) and conversion.overrides == 0
+  expect convert(source, parse_policy()).verdict is :ready(conversion) and conversion.overrides == 0
 }
 
 test "a template is converted though it names a missing style that a new span would get" {
@@ -436,7 +436,7 @@ test "a template is converted though it names a missing style that a new span wo
     body: paragraph("P", "abc" + span("Refont", "def")) + paragraph("P", "Ω"),
   }.xml()
 
-  expect convert(source, parse_policy()) is :ready(_)
+  expect convert(source, parse_policy()).verdict is :ready(_)
 }
 
 // How a template can name a style or a declaration that it doesn't have.
@@ -471,6 +471,6 @@ test "a name that stands for nothing still does after the conversion" (
   body = paragraph("P", content) + paragraph("P", "Ω") + paragraph("P", "☐")
   source = Sample { faces: face("Latin", "Other"), styles, body }.xml()
   wanted.append(["Greek", "Signs"])
-  expect convert(source, parse_policy()) is :ready(conversion)
+  expect convert(source, parse_policy()).verdict is :ready(conversion)
     and Template.parse(conversion.contents).runs.filter_map(run => copy run.format.font) == wanted
 }

@@ -75,18 +75,21 @@ fn migrate(templates: Path, inputs: Inputs, out: Path?) -> u8 {
   // The ranking is of just the templates that were blocked, each with its own blockers.
   claim before Ranking.lines(ranked) {
     ranked.templates
-      == conversion.convert.calls.filter_map(call => if call.result is some(:blocked(blockers)) {
-        some(blockers)
-      } else {
-        none
-      })
+      == conversion.convert.calls.filter_map(
+        call => if call.result is some(outcome) and outcome.verdict is :blocked(blockers) {
+          some(blockers)
+        } else {
+          none
+        }
+      )
   }
 
   // What's saved under a template's name is the conversion of that template.
   claim before folders.save(_, name, ready) {
     last folders.read_template(entry) returned source
       and entry.name == name
-      and last conversion.convert(source, _) returned :ready(ready)
+      and last conversion.convert(source, _) returned outcome
+      and outcome.verdict == :ready(ready)
   }
 
   policy = folders.read_policy(inputs.policy.path(), inputs.characters.path())
@@ -94,6 +97,7 @@ fn migrate(templates: Path, inputs: Inputs, out: Path?) -> u8 {
   if out is some(folder) { folders.prepare_output(folder, templates) }
 
   var standings = Ranking.new(), converted = 0, unchanged = 0, blocked = 0, failed = 0
+  var on_text = Set<Text>()
   for entry in entries {
     outcome = conversion.convert(folders.read_template(entry), policy) catch e {
       print_line("{entry.name}: failed: {e.reason}")
@@ -101,7 +105,8 @@ fn migrate(templates: Path, inputs: Inputs, out: Path?) -> u8 {
       continue
     }
 
-    match outcome {
+    on_text.extend(outcome.old_fonts)
+    match outcome.verdict {
       :ready(ready) => {
         if out is some(folder) { folders.save(folder, entry.name, ready) }
         if ready.has_changed {
@@ -123,6 +128,10 @@ fn migrate(templates: Path, inputs: Inputs, out: Path?) -> u8 {
   print_line("")
   print_line("{converted} converted, {unchanged} unchanged, {blocked} blocked, {failed} failed")
   for line in standings.lines() { print_line(line) }
+  for rule in policy.rules_for_none_of(on_text) {
+    io.print_error("refont: policy line {rule.line_number}: no template has text in {rule.font}")
+  }
+
   if blocked == 0 and failed == 0 { all_done } else { some_remain }
 }
 

@@ -75,8 +75,14 @@ test "convert writes what's ready and ranks what blocks the rest, and check only
       Arial          1      1  U+03A9
 
       """
-    expect run_command("check {inputs}") == CommandResult { exit_code: 1, stdout }
-    expect run_command("convert {inputs} --out new") == CommandResult { exit_code: 1, stdout }
+    stderr = """
+      refont: policy line 2: no template has text in Times
+      refont: policy line 3: no template has text in SimSun
+
+      """
+    expect run_command("check {inputs}") == CommandResult { exit_code: 1, stdout, stderr }
+    expect run_command("convert {inputs} --out new")
+      == CommandResult { exit_code: 1, stdout, stderr }
     expect run_command("fonts new")
       == CommandResult { stdout: "d.fodt: Carlito\nforms/tax/f.fodt: Latin\n" }
     expect read_file("new/d.fodt") == letter("Carlito", "Moin")
@@ -134,6 +140,7 @@ test "a failure to write stops the run, and leaves only whole files" with scenar
     scenarios.main_host().edit_disk(disk => { disk.free_bytes = whole.size * 3 / 2 })
     result = run_command("convert {inputs} --out new")
     expect result.exit_code == 2 and result.stdout == "a.fodt: converted with 0 local overrides\n"
+    expect not result.stderr.contains("policy line")  // The other templates weren't read.
     expect read_file("new/a.fodt") == whole
     expect read_file("new/b.fodt") is none and read_file("new/c.fodt") is none
     expect read_file("in/b.fodt") == letter("Arial", "Moin")

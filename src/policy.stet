@@ -5,7 +5,7 @@ import ./charset { Charset }
 pub data Proposal { font: Text, charset: Charset }
 
 // A licensed font, and the replacements that are proposed for it, best first.
-pub data Rule { font: Text, proposals: List<Proposal> }
+pub data Rule { line_number: Int, font: Text, proposals: List<Proposal> }
 
 pub type Policy { rules: Map<Text, Rule> }
 
@@ -57,7 +57,7 @@ pub fn Policy.parse<E>(text: Str, charset_of: fn(Str) -> Charset fails E) -> Pol
     }
 
     proposals = line.replacements.map(font => Proposal { font, charset: charset_of(font) })
-    rules[key] = Rule { font: line.font, proposals }
+    rules[key] = Rule { line_number: line.number, font: line.font, proposals }
   }
 
   Policy { rules }
@@ -65,6 +65,12 @@ pub fn Policy.parse<E>(text: Str, charset_of: fn(Str) -> Charset fails E) -> Pol
 
 // Returns none if the font isn't licensed. Office programs ignore the case of a font's name.
 pub fn Policy.rule_for(self, font: Str) -> read Rule? { @rules.get(unicode.name_key(font)) }
+
+// The rules that are for none of these fonts, in the policy's order.
+pub fn Policy.rules_for_none_of(self, fonts: Set<Text>) -> List<Rule> {
+  keys = Set.of(fonts.map(font => unicode.name_key(font)))
+  @rules.filter_map((key, rule) => if keys.has(key) { none } else { some(copy rule) })
+}
 
 // The characters that some text shows, and so needs from a new font.
 pub data Needs { chars: List<Char>, is_in_symbol_font: Bool }

@@ -143,7 +143,7 @@ pub fn list_item(shown: Str, value: Str = "1") -> Text {
 
 // The report's words for what blocks a template, or else the fonts that its text gets.
 pub fn Sample.fonts_by(self, policy: Policy) -> Text {
-  match conversion.convert(@xml(), policy) {
+  match conversion.convert(@xml(), policy).verdict {
     :blocked(blockers) => "blocked by {ranking.describe(blockers)}"
     :ready(ready) => Template.parse(ready.contents).fonts_in_use().join(", ")
   }

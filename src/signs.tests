@@ -128,7 +128,7 @@ test "an unused bullet that's a sign is still that sign when its list is first u
   styles = default_style("paragraph", in_font("Plain"))
     + each(Source.all).styles(bullet, naming.properties)
   source = with_wingdings(styles, "<!--here-->{other_text}").xml()
-  :ready(ready) = conversion.convert(source, generous_policy()) else panic("it's blocked")
+  :ready(ready) = conversion.convert(source, generous_policy()).verdict else panic("it's blocked")
 
   used = ready.contents.replace("<!--here-->", list_of("<text:p/>", "text:style-name='L'"))
   format = Template.parse(used).runs[0].format
@@ -144,7 +144,7 @@ test "a template whose only licensed font is on an unused sign is copied as it i
     (Source.character_style, "Wingdings ="),
   )
   sample = with_wingdings(source.styles("§", in_font("Wingdings")), "")
-  expect conversion.convert(sample.xml(), parse_policy(policy)) is :ready(ready)
+  expect conversion.convert(sample.xml(), parse_policy(policy)).verdict is :ready(ready)
     and not ready.has_changed
 }
 

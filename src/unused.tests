@@ -5,7 +5,8 @@ import ./template { Template }
 
 // The font that each of these styles names or inherits after the conversion, leaving out defaults.
 fn fonts_after(sample: Sample, family: Str, names: Str) -> List<Text> {
-  :ready(ready) = conversion.convert(sample.xml(), parse_policy()) else panic("it's blocked")
+  :ready(ready) =
+    conversion.convert(sample.xml(), parse_policy()).verdict else panic("it's blocked")
   tree = Template.parse(ready.contents).tree
   after = Styles.of(tree, tree.root())
   names.words()
