@@ -19,15 +19,16 @@ from resolver import FONT_ATTRIBUTES, OFFICE, STYLE, TEXT, Document, apart_from_
 
 def blockers_of(document):
     """Returns the fonts that have to block it, and those that may if the search finds no way out."""
-    needs, runs = collections.defaultdict(set), set()
+    needs, runs, with_sign = collections.defaultdict(set), set(), set()
     for glyph in document.glyphs:
         needs[glyph.run] |= glyph.needs
-        runs.update((glyph.run, font, glyph.takes_span) for font, _ in glyph.ways if font in POLICY)
+        runs.update((glyph.run, font, glyph.takes_span) for font, _, _ in glyph.ways if font in POLICY)
+        with_sign.update((glyph.run, font) for font, _, is_sign in glyph.ways if is_sign)
 
     certain, spanless, needs_search = set(), set(), False
     for run, font, takes_span in runs:
         fits = [needs[run] <= set(SUPPORTED[proposal]) for proposal in POLICY[font]]
-        if not any(fits):
+        if not any(fits) or (run, font) in with_sign:
             certain.add(font)
         elif not takes_span:
             spanless.add(font)
@@ -38,9 +39,10 @@ def blockers_of(document):
 def judge_text(before, after):
     for old, new in zip(before.glyphs, after.glyphs, strict=True):
         assert new.char == old.char
-        for (font, look), (new_font, new_look) in zip(old.ways, new.ways, strict=True):
+        for (font, look, is_sign), (new_font, new_look, _) in zip(old.ways, new.ways, strict=True):
             assert new_look == look
             if font in POLICY:
+                assert not is_sign, (old, new)
                 assert new_font in POLICY[font] and new.needs <= set(SUPPORTED[new_font]), (old, new)
             else:
                 assert new_font == font, (old, new)

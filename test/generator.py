@@ -5,11 +5,12 @@ NAMESPACES = {
     for prefix, name in dict(
         office="office", style="style", text="text", table="table", draw="drawing", fo="xsl-fo-compatible", svg="svg-compatible"
     ).items()
-}
+} | {"loext": "urn:org:documentfoundation:names:experimental:office:xmlns:loext:1.0"}
 
 LATIN = "abcäßş< ABCÄS0123456789.-"
 SUPPORTED = {"Latin": LATIN, "Greek": "αβ ΑΒ", "Signs": "☐•", "Wide": LATIN + "ŞαβΑΒ", "Han": "中文☐ "}
 POLICY = {"Arial": ["Latin", "Greek", "Signs"], "Times": ["Latin", "Wide", "Signs"], "SimSun": ["Han"], "Frutiger": []}
+POLICY["Wingdings"] = ["Latin", "Wide", "Signs"]
 
 WORDS = ["abc", "abc", "ABC", "äß&lt;", "αβ", "☐", "a中文"]
 LATIN_WORDS = WORDS[:4]
@@ -37,6 +38,9 @@ class Generator:
         return self.rng.random() < chance
 
     def font(self):
+        if self.sometimes(self.risk * 2):
+            marked = 'style:font-charset="x-symbol"'
+            return self.rng.choice(['style:font-name="Marked"', f'style:font-name="Wingdings1" {marked}', 'fo:font-family="Wingdings"'])
         font = "Frutiger" if self.sometimes(self.risk) else self.rng.choice(["Arial", "Times", "Carlito"])
         return self.rng.choice([f'style:font-name="{font}1"', f"fo:font-family=\"'{font}', serif\""])
 
@@ -67,6 +71,18 @@ class Generator:
             text += self.rng.choice(gaps) + self.rng.choice([more, more, field, ""])
         return self.rng.choice(RISKY_WORDS) if self.sometimes(self.risk) else text
 
+    def control(self, words, may_link):
+        """A drop-down or a check box. Its own text can't get a span, and all of it has to suit the choices."""
+        word = self.rng.choice(words if self.sometimes(self.risk * 20) else LATIN_WORDS)
+        first, second = word, self.rng.choice(RISKY_WORDS + WORDS) if self.sometimes(self.risk * 10) else word
+        shown = self.rng.choice(["", word, self.inline([word], may_link)])
+        if self.sometimes(0.5):
+            states = f'loext:checked-state="{first}" loext:unchecked-state="{second}"'
+            # With no span around it, it would be in one run with the text beside it.
+            return f"<text:span><loext:content-control {states}>{shown}</loext:content-control></text:span>"
+        items = f'<loext:list-item loext:display-text="{first}" loext:value="ж"/><loext:list-item loext:value="{second}"/>'
+        return f"<loext:content-control>{items}{shown}</loext:content-control>"
+
     def inline(self, words, may_link=True):
         text = self.stretch(words)
         if self.sometimes(0.4):
@@ -76,6 +92,8 @@ class Generator:
             text += f"<text:a {self.named('text:style-name')} {visited}>{self.inline(words, False)}</text:a>"
         elif self.sometimes(0.05):
             text += PICTURE
+        elif self.sometimes(0.05):
+            text += self.control(words, may_link)
         else:
             return text
         return text + self.rng.choice(["", self.stretch(words)])
@@ -140,6 +158,7 @@ class Generator:
     def document(self, kind, shared, body):
         declared = " ".join(f'xmlns:{prefix}="{uri}"' for prefix, uri in NAMESPACES.items())
         faces = "".join(f'<style:font-face style:name="{font}1" svg:font-family="{font}"/>' for font in [*POLICY, "Carlito"])
+        faces += '<style:font-face style:name="Marked" svg:font-family="Wingdings" style:font-charset="x-symbol"/>'
         return f"""<office:document {declared}><office:font-face-decls>{faces}</office:font-face-decls>
             <office:styles><style:default-style style:family="paragraph">
               <style:text-properties style:font-name="Arial1" style:font-name-asian="SimSun1"/>

@@ -5,13 +5,14 @@ import xml.etree.ElementTree as ET
 
 from generator import NAMESPACES
 
-OFFICE, STYLE, TEXT, TABLE, DRAW, FO, SVG = (
-    "{" + NAMESPACES[prefix] + "}" for prefix in ["office", "style", "text", "table", "draw", "fo", "svg"]
+OFFICE, STYLE, TEXT, TABLE, DRAW, FO, SVG, LOEXT = (
+    "{" + NAMESPACES[prefix] + "}" for prefix in ["office", "style", "text", "table", "draw", "fo", "svg", "loext"]
 )
 FONT_ATTRIBUTES = {"western": [STYLE + "font-name", FO + "font-family"], "asian": [STYLE + "font-name-asian"]}
+CHARSET_ATTRIBUTES = {"western": STYLE + "font-charset", "asian": STYLE + "font-charset-asian"}
 
 # A stack is the styles that apply to some text, nearest first. `ways` has the font and the look
-# that each of its possible stacks gives a character.
+# that each of its possible stacks gives a character, and whether it's a sign there.
 Glyph = collections.namedtuple("Glyph", "char needs ways run takes_span")
 
 
@@ -31,13 +32,20 @@ def shown_as(char, stack, starts_word):
     return char + (char.upper() if is_capital else "") + (char.lower() if transform == "lowercase" else "")
 
 
+def choices_of(control):
+    items = [item.get(LOEXT + "display-text") or item.get(LOEXT + "value") for item in control.findall(LOEXT + "list-item")]
+    return [choice for choice in items + [control.get(LOEXT + "checked-state"), control.get(LOEXT + "unchecked-state")] if choice]
+
+
 class Document:
     def __init__(self, path):
         self.root = ET.parse(path).getroot()
         self.faces = {face.get(STYLE + "name"): face.get(SVG + "font-family") for face in self.root.iter(STYLE + "font-face")}
+        self.symbol_faces = {face.get(STYLE + "name") for face in self.root.iter(STYLE + "font-face") if face.get(STYLE + "font-charset") == "x-symbol"}
         self.styles = {(style.get(STYLE + "family"), style.get(STYLE + "name")): style for style in self.root.iter(STYLE + "style")}
         self.default = list(self.root.iter(STYLE + "default-style"))
         self.glyphs, self.used, self.stretch = [], set(), 0
+        self.choices = []  # Those of the controls around the text, each with the script before its control.
         self.lists = {style.get(STYLE + "name"): style for style in self.root.iter(TEXT + "list-style")}
         self.is_sheet = self.root.find(f"{OFFICE}body/{OFFICE}spreadsheet") is not None
         self.read_block(self.root, [self.stack("table-cell", "Default" if self.is_sheet else None) + self.default])
@@ -54,7 +62,21 @@ class Document:
                 if value := properties(style).get(attribute):
                     return self.faces.get(value, value).split(",")[0].strip("'")
 
+    def is_symbol_font(self, stack, script):
+        naming = next((properties(style) for style in stack if self.font([style], script)), {})
+        return naming.get(CHARSET_ATTRIBUTES[script]) == "x-symbol" or naming.get(FONT_ATTRIBUTES[script][0]) in self.symbol_faces
+
     def add(self, text, stacks, takes_span):
+        self.add_glyphs(text, stacks, takes_span)
+        self.add_choices(stacks, takes_span)
+
+    def add_choices(self, stacks, takes_span):
+        before = self.script, self.skips_space
+        for choice, self.script in self.choices:
+            self.add_glyphs(choice, stacks, takes_span)
+        self.script, self.skips_space = before
+
+    def add_glyphs(self, text, stacks, takes_span):
         self.used.update(*stacks if text else [])
         looks = [
             [item for style in stack for item in properties(style).items() if item[0].startswith(FO) and item[0] != FO + "font-family"]
@@ -64,8 +86,11 @@ class Document:
         for char in text:
             script = "asian" if char in "中文" else self.script if char in "☐• " else "western"
             needs = {each for stack in stacks for each in shown_as(char, stack, not in_word or script != self.script)}
-            ways = [(self.font(stack, script), look) for stack, look in zip(stacks, looks)]
-            is_one_font = len({font for font, _ in ways}) == 1
+            ways = [
+                (self.font(stack, script), look, "!" <= char <= "ÿ" and self.is_symbol_font(stack, script))
+                for stack, look in zip(stacks, looks)
+            ]
+            is_one_font = len({font for font, _, _ in ways}) == 1
             self.glyphs.append(Glyph(char, needs, ways, (self.stretch, script), takes_span and is_one_font))
             self.script, self.skips_space, in_word = script, False, char.isalpha()
 
@@ -87,8 +112,18 @@ class Document:
                 own = self.stack("text", child.get(TEXT + "style-name"))
                 own_visited = self.stack("text", child.get(TEXT + "visited-style-name")) or own
                 self.stretch += 1
-                self.read_inline(child, own + unvisited, own_visited + visited, paragraph, takes_span and not self.is_sheet)
+                self.read_inline(child, own + unvisited, own_visited + visited, paragraph, not self.is_sheet)
                 self.stretch += 1
+            elif child.tag == LOEXT + "content-control":
+                is_own_run = len(child) > 0
+                outer, start = self.choices, len(self.glyphs)
+                self.choices = outer + [(choice, self.script) for choice in choices_of(child)]
+                self.stretch += is_own_run
+                self.read_inline(child, unvisited, visited, paragraph, takes_span and not is_own_run)
+                if not any(glyph.ways for glyph in self.glyphs[start:]):
+                    self.add_choices(stacks, takes_span and not is_own_run)
+                self.stretch += is_own_run
+                self.choices = outer
             elif child.tag == DRAW + "frame":
                 self.stretch += 1
             elif child.tag == TEXT + "s":
@@ -158,7 +193,7 @@ class Document:
 
 def apart_from_fonts(document, original):
     """The XML as a list of tags and characters, without fonts, or the styles and spans that are new."""
-    font_attributes = sum(FONT_ATTRIBUTES.values(), [])
+    font_attributes = sum(FONT_ATTRIBUTES.values(), [*CHARSET_ATTRIBUTES.values()])
     tokens = []
 
     def walk(element):
