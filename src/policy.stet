@@ -68,6 +68,17 @@ pub fn Policy.rule_for(self, font: Str) -> read Rule? { @rules.get(unicode.name_
 
 // The rules that are for none of these fonts, in the policy's order.
 pub fn Policy.rules_for_none_of(self, fonts: Set<Text>) -> List<Rule> {
+  // A font that's on text doesn't hide another line's slip, and gets no warning for its own line.
+  claim every _, rule in @rules {
+    result.has(rule) or any font in fonts { @rule_for(font) == rule }
+  }
+
+  claim every rule in result {
+    any key, listed in @rules {
+      listed == rule and every font in fonts { unicode.name_key(font) != key }
+    }
+  }
+
   keys = Set.of(fonts.map(font => unicode.name_key(font)))
   @rules.filter_map((key, rule) => if keys.has(key) { none } else { some(copy rule) })
 }
