@@ -181,15 +181,15 @@ fn Reader.tab_leaders(self, chain: Chain) -> Text {
     .join("")
 }
 
-// A paragraph's text, without the frames, comments and notes that are anchored in it.
-// `with_choices` has how it would start with each choice of its content controls.
-data Line { text: Text = "", with_choices: List<Text> = [] }
+// A paragraph's text, without the frames, comments and notes that are anchored in it, and the place
+// in that text where each choice of a content control would start.
+data Line { text: Text = "", choices: List<(Size, Text)> = [] }
 
 fn Reader.read_line(self, id: Id, edit line: Line) {
   name = @tree.name(id)
   if name is "office:annotation" | "text:note" or name.starts_with("draw:") { return }
   if @tree.text(id) is some(text) { line.text.add(text) }
-  for choice in @choices_of(id) { line.with_choices.push(line.text + choice) }
+  for choice in @choices_of(id) { line.choices.push((line.text.size, choice)) }
   for child in @tree.children(id) { @read_line(child, edit line) }
 }
 
@@ -204,19 +204,25 @@ fn Reader.dropped_letters(self, drop_cap: Id, text: Str) -> Text {
 
 // Returns the letters that the drop cap may have. If its style names no font, the paragraph's own
 // runs already stand for them.
-fn Reader.add_drop_cap(edit self, paragraph: Id, chain: Chain) -> Text? {
+fn Reader.add_drop_cap(edit self, paragraph: Id, chain: Chain) -> List<Char>? {
   drop_cap = try @paragraph_property(chain, "style:drop-cap")
   if @count_in(drop_cap, "style:lines") == 1 { return none }
 
   var line = Line {}
   @read_line(paragraph, edit line)
-  starts =
-    Set.of(([line.text].list() + line.with_choices).map(text => @dropped_letters(drop_cap, text)))
+  saved = @dropped_letters(drop_cap, line.text)
+  var starts = Set.of([saved])
+  for (at, choice) in line.choices {
+    before = line.text[..at]
+    if before.trim().size > saved.size { break }
+    _ = starts.add(@dropped_letters(drop_cap, before + choice))
+  }
+
   for letters in starts {
     @add_label(letters, [@named(drop_cap, "style:style-name", "text")])
   }
 
-  starts.keys().join("")
+  Set.of(starts.keys().join("").char_list()).keys()
 }
 
 // A drop cap can take its font from its own style and its case from the paragraph's runs, or the

@@ -217,9 +217,7 @@ fn Reader.read_paragraph(edit self, id: Id, around: Context) {
 
   var flow = Flow { tab_leaders: @tab_leaders(chains[0]) }
   @read_inline(id, Spans {}, Context { ..around, chains }, edit flow)
-  if drop_cap is some(letters) {
-    recase_drop_cap(letters.char_list(), edit @runs[first_run..])
-  }
+  if drop_cap is some(letters) { recase_drop_cap(letters, edit @runs[first_run..]) }
 }
 
 fn may_hold_spans(name: Str) -> Bool {
