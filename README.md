@@ -26,28 +26,45 @@ Building needs Python 3.11 or later and a C compiler. Keep the folder refont.for
     Arial = Liberation Sans, OpenSymbol
     Frutiger =
 
+After the report, `check` and `convert` warn on standard error of each line whose font is on no text in any template. Text in a blocked template counts, and a template that failed doesn't. One policy serves many folders, so this isn't an error, but look for a slip:
+
+    refont: policy line 2: no template has text in Airal
+
 **The characters folder** has a file FONT.txt for each replacement, with hexadecimal code points and ranges, such as `20-7e a0-17f U+20AC`. `fc-query -f '%{charset}' FONT.ttf` prints such a list.
+
+**Symbol fonts** keep signs on the codes of letters, as Wingdings has its check mark on ü. If the file marks a licensed font with the character set `x-symbol`, no proposal has its characters from U+0021 to U+00FF, so they block the template.
+
+**Forms.** The text of a LibreOffice drop-down or check box only gets a font that has all of its choices.
+
+## Limits
+- A symbol font that the file doesn't mark isn't recognized, whatever its name. List it with no proposal, as in `Wingdings =`.
+- A licensed font's declaration stays in the file, and so does any font data that's embedded in it.
+- A font that's bold only by its name, such as Frutiger 65 Bold, needs a bold proposal.
+- OLE objects aren't read, and nor are empty fields other than page numbers and counts, dates and times.
 
 ## How sure you can be
 **Proved,** of the runs of text that were found, and the policy and lists as they were read:
 - The font that's planned for a run is a proposed one whose list has all of the run's characters. If the run was found to be in capitals or lowercase, the list has each letter's usual form in that case too.
 - Only a licensed font that's on a run can block a template, and only if no proposal fits that run or it can't be given a span. A font is always named if no proposal fits one of its runs.
+- A run that has a sign, in a licensed font that was found to be marked, always blocks its template.
+- Of the policy's lines, just those that are for none of the fonts that were gathered are picked for a warning.
 - The ranking has one row for each font that blocks a template. Blocks counts the templates in which it was named, and Alone those in which no other font was. The rows are in order of Blocks, and then of Alone. The proof stops before the table is printed.
 - A conversion's bytes have been read back and have passed the check below. Only such bytes are saved, and they're passed on for saving with their own template's name.
 - Files are only read or newly created, never changed or removed.
 
 **Checked on every template,** before it's written:
-- Each run has the same text, size and emphasis, and none is still in a licensed font. Each new font has the characters that its run saves and shows, and text in other fonts keeps them. This part finds runs in the same way as the conversion, so it can't notice the font of text that both miss.
+- Each run has the same text, size and emphasis, and none is still in a licensed font. Each new font has the characters that its run saves and shows, no sign has a new font, and text in other fonts keeps them. This part finds runs in the same way as the conversion, so it can't notice the font of text that both miss.
 - The XML is the same node for node, including tabs, line breaks, counts of spaces, attributes and pictures. Only the fonts that styles name may differ, and only font declarations and spans that just set a font may be added. This part doesn't depend on finding runs, but both files are read by the same Python code.
 
 **Only tested:**
-- Finding the runs, their fonts and their case. That includes capital initials, drop caps, and special forms such as SS for ß and the Turkish İ.
+- Finding the runs, their fonts and their case. That includes the marks of symbol fonts, the choices of content controls, capital initials, drop caps, and special forms such as SS for ß and the Turkish İ.
 - Reading the policy and the lists, matching font names, reading and writing XML, and the two checks' notions of the same look and the same XML.
-- That a template which isn't blocked passes the check, and that an unused style gets its first proposal.
+- That a template which isn't blocked passes the check, that an unused style gets its first proposal, and that an unused bullet keeps its sign.
 - That there's no override where some choice of the shared styles' fonts serves all the text, and that no safe edit of one shared style would spare one. Where overrides are needed, their number isn't always the lowest possible.
 - That text which can't be given a span blocks a template only if no choice of the styles' fonts serves it.
+- Gathering the fonts for the warnings, their order and wording, and that they change nothing else.
 - The printed report, with its counts of overrides, its missing characters and its order for ties, the output's paths, and that a full disk leaves only whole files.
 
-test/archive.py judges 2,502 generated text documents and spreadsheets with a resolver of its own. They have spaces, tabs, fields, links, headers, lists, tables, pictures and every case. Notes, shapes, slides, charts and form controls only have tests with small samples, as does the list of places that can hold text.
+test/archive.py judges 2,502 generated text documents and spreadsheets with a resolver of its own. They have spaces, tabs, fields, links, headers, lists, tables, pictures, symbol fonts, content controls and every case. Notes, shapes, slides, charts and other form controls only have tests with small samples, as does the list of places that can hold text.
 
 **Not tested:** no file from an office program has been converted, and no result has been opened in one. Line and page breaks move if a replacement has other widths.
