@@ -40,7 +40,7 @@ After the report, `check` and `convert` warn on standard error of each line whos
 - A symbol font that the file doesn't mark isn't recognized, whatever its name. List it with no proposal, as in `Wingdings =`.
 - A licensed font's declaration stays in the file, and so does any font data that's embedded in it.
 - A font that's bold only by its name, such as Frutiger 65 Bold, needs a bold proposal.
-- OLE objects aren't read, and nor are empty fields other than page numbers and counts, dates and times.
+- OLE objects aren't read, and nor are empty fields whose text isn't in the file, other than page numbers and counts, dates and times.
 
 ## How sure you can be
 **Proved,** of the runs of text that were found, and the policy and lists as they were read:
