@@ -1,7 +1,9 @@
 # Notes
 
 ## Open questions
-- **May a drop-down be given a span?** Text that's directly in one isn't, since a span inside it may not survive a pick. So a style has to serve it, which can move that style and give its other text overrides. Two drop-downs that have just one style, and no proposal in common, block their template. The alternative is a span around the whole control, which needs trying in LibreOffice.
+- **Should a word go on through a change of style?** It doesn't, since pieces are those of one run. If just the ş of Ayşe is bold, just the ş gets a fallback. The same goes for an accent that's styled apart from its letter.
+- **May a fallback's span go inside a span that a control already has?** It does, as a proposal's does, and all of that text still has to suit every choice. "Never inside" is taken to be about the fields and controls that are pieces. A `text:meta-field`, which holds formatted text, is cut like a link.
+- **Should a style be given a proposal just so that another can take a fallback?** It isn't. If a character style has only boxes, and its heir has words that need no font of their own, the boxes get spans, or block if they can't.
 
 ## Rules that must always hold
 1. A converted template has the same text as before, in the same sizes and with the same emphasis. Nothing else in it changes either, apart from fonts and the spans that set them.
@@ -13,11 +15,14 @@
 7. Converting never turns a marked symbol font's sign into a letter.
 8. Whichever choice I pick in a converted form, its new font has the characters.
 9. A warning changes neither the report, the exit code nor what's written.
+10. A font is used as a fallback only on pieces that no proposal fits, and on the spaces between them.
+11. A cut never falls inside a word, or between a character and its accents.
+12. Cutting loses, adds and moves nothing, not even a space, and this is checked on every file before it's written.
 
 ## Other rules
 ### What counts as text
 - A run is the characters of one script (western, Asian or complex) between two changes of style. It goes on through tabs, line breaks, fields and bookmarks, and through a content control that holds only plain text, as a check box may.
-- A run is never split between two fonts. "☐ Ja" therefore blocks its template unless one proposal has both the box and the letters.
+- Only a cut splits a run between two fonts. With no fallbacks, "☐ Ja" therefore blocks its template unless one proposal has both the box and the letters.
 - A space or a symbol has the script of the character before it, and is western at the start of a paragraph.
 - Spaces are text, so a font that's only on spaces can block. Tabs, line breaks, empty paragraphs and white space that XML collapses aren't.
 - Headers, notes, comments, tracked deletions, hidden text, shapes, form controls and embedded objects are text. So are bullets, list and line numbers, note marks, drop caps and tab leaders. A cell's help and error messages, the reason for a tracked change, and the value behind a button or a check box aren't.
@@ -31,7 +36,7 @@
 
 ### Symbol fonts
 - Text is in a symbol font if the style that names its font, or the declaration that this style names, gives the character set `x-symbol` for that script. A declaration has one character set, which holds for any script.
-- In a licensed symbol font, U+0021 to U+00FF are signs, which no proposal has. The space and higher characters go by the lists.
+- In a licensed symbol font, U+0021 to U+00FF are signs, which no proposal or fallback has. The space and higher characters go by the lists.
 - An unused bullet that's such a sign keeps its font. If it had that from a character style which is converted, the list's level names the old font itself.
 
 ### Choosing fonts
@@ -42,7 +47,19 @@
 - A style that text uses only through its shared heirs is never given a later proposal than the first. The heirs take what their text needs. It can still inherit one from a style that has text, even a symbol font.
 - A style that no text uses gets its font's first proposal, since people will type into a template. It's given that font by name if it would otherwise follow its parent or the default into another one. An unused character style that had no font then gets the first proposal for its parent's text. An unused bullet gets the first proposal that has it. With no such proposal it's left as it is, and blocks nothing.
 - A local override is a new span, or a font that's added to an automatic style, other than a list's. Local formatting that already named a font is edited in place, and isn't counted or removed.
-- Generated text, a computed cell, text that's directly in a drop-down control, and already formatted text in a spreadsheet can't be given a span. If no choice of the styles' fonts serves them all, their font blocks the template, with no missing characters.
+- Generated text, a computed cell, text that's directly in a drop-down control, and already formatted text in a spreadsheet can't be given a span, and none goes around a drop-down control. If proposals fit them, but no choice of the styles' fonts serves them all, their font blocks the template, with no missing characters.
+
+### Fallbacks
+- A fallback needs a list of characters, and can't be licensed. A bar anywhere but between a line's proposals and its fallbacks is a mistake, and so is a second bar.
+- A run whose font has fallbacks consists of pieces. A piece is a word, a whole field, a whole content control that holds only plain text, or any other character. Each takes along the combining marks that follow it. Text that can't be given a span is one piece.
+- A word is an unbroken row of letters, digits and combining marks. It goes on through a bookmark and other marks that show nothing, such as an index entry or a soft page break. It ends at a tab, a line break, a field, even an empty one, and a letter or digit of another script.
+- Each piece that no proposal fits is cut out, and gets the first fallback that fits it, in a new span. A font fits a piece as it fits a run.
+- Each part that's left is a run of its own, in every script, and needs one proposal for all of it. So "5 Ω" still blocks if one proposal has just the 5 and another just the Ω, whatever the fallbacks have.
+- Neighboring pieces with the same fallback share a span. So do those with only spaces between them, if that fallback has the space. Other spaces stay outside. A tab, a line break or a no-break space isn't such a space. New spans never nest.
+- A character style or a list's level is given a fallback when all the text that would get its font from there is due that fallback, and that text gets no span. Of several that could be, it's the nearest one that costs no override. No other style or default is given one.
+- An unused style or bullet doesn't follow a character style into a fallback, unless it's a bullet that no proposal has.
+- A piece that no font on its line fits blocks the template, with the characters that the closest font on the line lacks, the earlier one on a tie. A piece that can get its fallback from neither a span nor a style blocks with those that its closest proposal lacks.
+- A converted template's line in the report ends with the fallbacks that its pieces got, ordered as `fonts` orders names.
 
 ### Files
 - Subfolders are searched, but not links to folders. The output has the same layout. A template that needs no change is copied byte for byte.
