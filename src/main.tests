@@ -121,6 +121,12 @@ test "a mistake in the policy or in a list stops the run" with scenarios {
   (file, text, message) = each(
     ("policy.txt", "Arial =\nArial =", "the policy, line 2: this font already has a line"),
     ("policy.txt", "Arial = Other", "lists/Other.txt: no such file or folder"),
+    ("policy.txt", "Arial = Latin | Other", "lists/Other.txt: no such file or folder"),
+    (
+      "policy.txt",
+      "Times = Latin\nArial = | Signs",
+      "the policy, line 2: a bar needs proposals before it and fallbacks after it",
+    ),
     ("lists/Han.txt", "20 zz", "Han.txt, line 1: zz isn't a code point or a range"),
   )
   with_tool(() => {

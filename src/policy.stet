@@ -2,41 +2,63 @@
 import unicode
 import ./charset { Charset }
 
-pub data Proposal { font: Text, charset: Charset }
+pub data Replacement { font: Text, charset: Charset }
 
-// A licensed font, and the replacements that are proposed for it, best first.
-pub data Rule { line_number: Int, font: Text, proposals: List<Proposal> }
+// A licensed font, and its replacements, best first. The fallbacks are only for the pieces of text
+// that no proposal fits.
+pub data Rule {
+  line_number: Int,
+  font: Text,
+  proposals: List<Replacement>,
+  fallbacks: List<Replacement>,
+}
 
 pub type Policy { rules: Map<Text, Rule> }
 
 pub table Mistake   | message: Str {
   no_equals_sign    | "expected LICENSED FONT = REPLACEMENT, ..."
   empty_name        | "a font has no name"
+  misplaced_bar     | "a bar needs proposals before it and fallbacks after it"
+  second_bar        | "a line can have only one bar"
   listed_twice      | "this font already has a line"
   proposes_licensed | "a replacement is itself licensed"
 }
 
 pub data BadLine { line_number: Int, mistake: Mistake }
 
-data Line { number: Int, font: Text, replacements: List<Text> }
+data Line { number: Int, font: Text, proposals: List<Text>, fallbacks: List<Text> }
+
+fn parse_names(list: Str) -> List<Text> {
+  var names = List<Text>()
+  if not list.is_blank() {
+    for name in list.split(',') { names.push_unique(unicode.trim(name)) }
+  }
+
+  names
+}
 
 fn parse_line(number: Int, text: Str) -> Line {
   (before, some(after)) = text.cut('=')
     else fail BadLine { line_number: number, mistake: :no_equals_sign }
+  if text.count("|") > 1 { fail BadLine { line_number: number, mistake: :second_bar } }
+
   font = unicode.trim(before)
-  var replacements = List<Text>()
-  if not after.is_blank() {
-    for name in after.split(',') { replacements.push_unique(unicode.trim(name)) }
+  (before_bar, after_bar) = after.cut('|')
+  proposals = parse_names(before_bar)
+  fallbacks = parse_names(after_bar else "")
+  if text.has('|') and (proposals.is_empty() or fallbacks.is_empty()) {
+    fail BadLine { line_number: number, mistake: :misplaced_bar }
   }
 
-  if font.is_empty() or replacements.has("") {
+  if font.is_empty() or proposals.has("") or fallbacks.has("") {
     fail BadLine { line_number: number, mistake: :empty_name }
   }
 
-  Line { number, font, replacements }
+  Line { number, font, proposals, fallbacks }
 }
 
-// Reads lines such as `Arial = Liberation Sans, Noto Sans`. A line that starts with # is a comment.
+// Reads lines such as `Arial = Liberation Sans, Noto Sans | OpenSymbol`. A line that starts with #
+// is a comment.
 pub fn Policy.parse<E>(text: Str, charset_of: fn(Str) -> Charset fails E) -> Policy {
   var lines = Map<Text, Line>()
   for index, content in text.trim_prefix("\u{feff}").lines() {
@@ -52,12 +74,13 @@ pub fn Policy.parse<E>(text: Str, charset_of: fn(Str) -> Charset fails E) -> Pol
 
   var rules = Map<Text, Rule>()
   for key, line in lines {
-    if line.replacements.any(font => lines.has(unicode.name_key(font))) {
+    if (line.proposals + line.fallbacks).any(font => lines.has(unicode.name_key(font))) {
       fail BadLine { line_number: line.number, mistake: :proposes_licensed }
     }
 
-    proposals = line.replacements.map(font => Proposal { font, charset: charset_of(font) })
-    rules[key] = Rule { line_number: line.number, font: line.font, proposals }
+    proposals = line.proposals.map(font => Replacement { font, charset: charset_of(font) })
+    fallbacks = line.fallbacks.map(font => Replacement { font, charset: charset_of(font) })
+    rules[key] = Rule { line_number: line.number, font: line.font, proposals, fallbacks }
   }
 
   Policy { rules }
@@ -92,7 +115,7 @@ fn Needs.is_sign(self, char: Char) -> Bool { @is_in_symbol_font and 0x21 <= Int(
 
 pub fn Needs.has_sign(self) -> Bool { @chars.any(char => @is_sign(char)) }
 
-pub fn Proposal.fits(self, needs: Needs) -> Bool {
+pub fn Replacement.fits(self, needs: Needs) -> Bool {
   @charset.covers(needs.chars) and not needs.has_sign()
 }
 

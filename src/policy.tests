@@ -45,3 +45,27 @@ test "a mistake is reported with its line" {
     mistake: :proposes_licensed,
   }
 }
+
+test "fallbacks come after a bar, best first" {
+  policy = parse_policy("# a | b | c\nArial = Latin, Greek|Signs , Marks\nTimes = Latin")
+  expect policy.rule_for("Arial") is some(arial)
+    and arial.proposals.map(each => each.font) == ["Latin", "Greek"]
+    and arial.fallbacks.map(each => each.font) == ["Signs", "Marks"]
+  expect policy.rule_for("Times") is some(times) and times.fallbacks.is_empty()
+}
+
+test "a mistake in the fallbacks is reported with its line" {
+  (line, mistake) = each(
+    ("Arial = | Signs", Mistake.misplaced_bar),
+    ("Arial = Latin | ", Mistake.misplaced_bar),
+    ("Arial = |", Mistake.misplaced_bar),
+    ("Arial | Signs = Latin", Mistake.misplaced_bar),
+    ("Arial = Latin | Signs | Marks", Mistake.second_bar),
+    ("Arial = Latin || Signs", Mistake.second_bar),
+    ("Arial = Latin, | Signs", Mistake.empty_name),
+    ("Arial = Latin | Signs,", Mistake.empty_name),
+    ("Arial = Latin | times", Mistake.proposes_licensed),
+  )
+  expect parse_policy("Times =\n{line}") fails BadLine { line_number: 2, mistake: found }
+    and found == mistake
+}
