@@ -15,7 +15,23 @@ pub fn differ_only_in_fonts(before: Tree, after: Tree) -> Bool {
 }
 
 fn Versions.all_match(self, was: [Id], now: [Id], added: Additions, in_styles: Bool) -> Bool {
-  was.size == now.size and every at, id in was { @matches(id, now[at], added, in_styles) }
+  var at = 0
+  for id in was {
+    if @before.text(id) is some(text) {
+      // New spans may have cut it into several, which have to add up to it.
+      var rest = text
+      while not rest.is_empty() {
+        part = @after.text(now.get(at) else return false) else return false
+        rest = rest.strip_prefix(part) else return false
+        at += 1
+      }
+    } else {
+      if not @matches(id, now.get(at) else return false, added, in_styles) { return false }
+      at += 1
+    }
+  }
+
+  at == now.size
 }
 
 fn Versions.matches(self, was: Id, now: Id, added: Additions, in_styles: Bool) -> Bool {

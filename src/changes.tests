@@ -97,3 +97,33 @@ test "a span's style has to be in the span's own document" {
   )
   expect not is_accepted(before, Sample { automatic, body: samples.embedded(with_span) }.xml())
 }
+
+fn accepts_cut(before: Str, after: Str) -> Bool {
+  content = after.replace("[", "<text:span text:style-name='New'>").replace("]", "</text:span>")
+  automatic = style("text", "New", in_font("Signs"))
+  is_accepted(
+    Sample { body: paragraph("P", before) }.xml(),
+    Sample { automatic, body: paragraph("P", content) }.xml(),
+  )
+}
+
+test "new spans may cut a text, but not lose, add or move even a space" {
+  before = "☐ Ja  ☐<text:tab/>b"
+  for after in ["[☐] Ja  [☐]<text:tab/>b", "[☐][ Ja ] [☐<text:tab/>]b"] {
+    expect accepts_cut(before, after)
+  }
+
+  wrong = each(
+    "[☐]Ja  [☐]<text:tab/>b",
+    "[☐] Ja [☐]<text:tab/>b",
+    "[☐ ] Ja  [☐]<text:tab/>b",
+    "[☐]  Ja [☐]<text:tab/>b",
+    "[☐] Ja  [☐] <text:tab/>b",
+    "[☐] Ja  <text:tab/>[☐]b",
+    "[☐] Ja <text:s/>[☐]<text:tab/>b",
+    "[☐] Ja  [☐]<text:tab/>",
+    "[☐] Ja  [☐]<text:tab/>[b] ",
+    "[[☐] Ja  ]☐<text:tab/>b",
+  )
+  expect not accepts_cut(before, wrong)
+}

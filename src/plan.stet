@@ -1,10 +1,10 @@
 // What becomes of each run, once the styles have been given their new fonts. The claims here hold
 // however those fonts were chosen.
 import ./policy { Policy, Rule }
-import ./runs { Run, Stretch }
+import ./runs { Run }
 import ./script { Script }
 import ./styles { Layer }
-import ./tree { Id }
+import ./tree { Id, Stretch }
 
 // The place where a style names its font for one script.
 pub data Slot { style: Id, script: Script }

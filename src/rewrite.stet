@@ -1,10 +1,10 @@
 // Edits a document so that each run gets the font that was planned for it.
 import ./plan { Slot, StyleFonts }
 import ./policy { Needs, Policy }
-import ./runs { Run, Stretch }
+import ./runs { Run }
 import ./script { Script }
 import ./styles { Styles }
-import ./tree { Id, Tree }
+import ./tree { Id, Stretch, Tree }
 import ./unused
 
 // The sections that OpenDocument wants in this order.
@@ -202,11 +202,14 @@ fn Editor.add_spans(edit self, runs: [Run], policy: Policy, fonts: StyleFonts) {
     overrides.get_or_insert(stretch, []).push_unique((run.format.script, font))
   }
 
-  // Going backward keeps the positions of the stretches that are still to come.
-  for stretch in reverse overrides.keys() {
-    name = @span_style_for(overrides[stretch])
-    span = @tree.wrap(stretch.parent, stretch.start, stretch.end, "text:span")
-    @tree.set_attribute(span, "text:style-name", name)
+  // The spans' styles are numbered from the end of the document.
+  stretches = overrides.keys()
+  names = Map.of(stretches.reversed(), stretch => (stretch, @span_style_for(overrides[stretch])))
+  for parent, siblings in stretches.group_by(stretch => stretch.parent) {
+    spans = @tree.wrap(parent, siblings, "text:span")
+    for at, span in spans {
+      @tree.set_attribute(span, "text:style-name", names[siblings[at]])
+    }
   }
 }
 

@@ -6,10 +6,7 @@ import ./casing { Casing }
 import ./policy { Needs }
 import ./script { Script }
 import ./styles { Chain, Format, Styles }
-import ./tree { Id, Tree }
-
-// Neighboring children of one element, which a new span could go around.
-pub data Stretch { parent: Id, start: Size, end: Size }
+import ./tree { Id, Point, Stretch, Tree }
 
 // The characters of one script, in a stretch of text whose styles don't change. Text that can be
 // shown in several ways, as a link is before and after a visit, has a run for each.
@@ -265,8 +262,8 @@ fn Reader.read_inline(edit self, parent: Id, spans: Spans, context: Context, edi
     }
 
     if not glyphs.is_empty() { add_choices(context.choices, edit glyphs) }
-    stretch: Stretch? = if takes_span { Stretch { parent, start, end } } else { none }
-    @add_runs(glyphs, spans.over(context), stretch)
+    stretch = Stretch { parent, start: Point { child: start }, end: Point { child: end } }
+    @add_runs(glyphs, spans.over(context), if takes_span { stretch } else { none })
     if children.get(end) is some(next) { @read_nested(next, spans, context, edit flow) }
     start = end + 1
   }

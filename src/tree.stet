@@ -1,8 +1,30 @@
-// An XML document that can be edited. A node keeps its Id through every edit.
+// An XML document that can be edited. An element keeps its Id through every edit.
 import ./etree { Content, ElementTree, Item }
 
 pub type Id = index of Tree.nodes
 pub data Node { content: Content, children: List<Id> = [] }
+
+// A place among an element's children: before one, or `offset` bytes into its text.
+pub data Point { child: Size, offset: Size = 0 }
+
+Point is Ordered
+
+// The first child that's wholly after it.
+pub fn Point.next_child(self) -> Int {
+  if @offset == 0 { @child } else { @child + 1 }
+}
+
+// A part of one element's content, which a new span could go around.
+pub data Stretch { parent: Id, start: Point, end: Point }
+
+// What it has of the text of the child at this position.
+pub fn Stretch.part_of(self, child: Size, text: Str) -> Str {
+  from text
+
+  start = if child == @start.child { @start.offset } else { 0 }
+  end = if child == @end.child { @end.offset } else { text.size }
+  text[start..end]
+}
 
 // `top` has the root element, and any comments around it.
 pub type Tree { nodes: List<Node>, pub readonly top: List<Id> }
@@ -98,13 +120,46 @@ pub fn Tree.append(edit self, parent: Id, name: Str) -> Id {
   @insert(parent, @children(parent).size, name)
 }
 
-// Moves the children from `start` up to `end` into a new element, which takes their place.
-pub fn Tree.wrap(edit self, parent: Id, start: Size, end: Size, name: Str) -> Id {
-  wrapped = copy @children(parent)[start..end]
-  @nodes[parent].children.remove_range(start, end)
-  id = @insert(parent, start, name)
-  @nodes[id].children = wrapped
-  id
+// The nodes in a stretch. Where it has only part of a text, that part gets a new node.
+fn Tree.nodes_in(edit self, stretch: Stretch) -> List<Id> {
+  var found = List<Id>()
+  for at in stretch.start.child..stretch.end.next_child() {
+    id = @children(stretch.parent)[at]
+    if @text(id) is some(text) and stretch.part_of(at, text).size < text.size {
+      node = Node { content: :text(stretch.part_of(at, text)) }
+      found.push(@add(node))
+    } else {
+      found.push(id)
+    }
+  }
+
+  found
+}
+
+// Moves each of a parent's stretches into a new element, which takes its place. They're done in one
+// pass, since a paragraph may have thousands.
+pub fn Tree.wrap(edit self, parent: Id, stretches: [Stretch], name: Str) -> List<Id> {
+  var children = List<Id>(), wrappers = List<Id>(), done = Point { child: 0 }
+  for stretch in stretches {
+    if stretch.parent != parent or stretch.start < done {
+      panic("the stretches are this parent's, in order and apart")
+    }
+
+    if done != stretch.start {
+      children.append(@nodes_in(Stretch { parent, start: done, end: stretch.start }))
+    }
+
+    wrapped = @nodes_in(stretch)
+    wrapper = @add(Node { content: :element(name, Map()), children: wrapped })
+    children.push(wrapper)
+    wrappers.push(wrapper)
+    done = stretch.end
+  }
+
+  end = Point { child: @children(parent).size }
+  children.append(@nodes_in(Stretch { parent, start: done, end }))
+  @nodes[parent].children = children
+  wrappers
 }
 
 pub fn Tree.set_attribute(edit self, element: Id, name: Str, value: Str) {

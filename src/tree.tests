@@ -42,3 +42,19 @@ test "the deepest document that's read can be written" {
   expect Tree.parse(deepest).serialize().contains(deepest)
   expect Tree.parse("<a>{deepest}</a>") fails etree.BadXml { .. }
 }
+
+test "stretches are wrapped where they are, even in the middle of a text" {
+  var tree = Tree.parse("<p>a☐cd<m/>ef<n/>g</p>")
+  parent = tree.root()
+  places: List<(Size, Size, Size, Size)> = [(0, 1, 0, 4), (0, 5, 2, 1), (2, 1, 4, 0)]
+  stretches = places.map(place => Stretch {
+    parent,
+    start: Point { child: place.0, offset: place.1 },
+    end: Point { child: place.2, offset: place.3 },
+  })
+
+  wrappers = tree.wrap(parent, stretches, "w")
+  expect wrappers.map(id => tree.all_text(id)) == ["☐", "de", "f"]
+  expect tree.serialize().utf8_lossy()
+    == "{declaration}<p>a<w>☐</w>c<w>d<m />e</w><w>f<n /></w>g</p>\n"
+}
