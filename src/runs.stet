@@ -3,6 +3,7 @@ part charts, containers, content_controls, fields, labels
 
 import unicode
 import ./casing { Casing }
+import ./pieces
 import ./policy { Needs }
 import ./script { Script }
 import ./styles { Chain, Format, Styles }
@@ -109,8 +110,13 @@ pub fn kind_of(tree: Tree, document: Id) -> Kind {
   if contents.has("office:spreadsheet") { :spreadsheet } else { :drawing }
 }
 
+// Where runs end, besides at a change of style: nowhere, after every piece, or after each of the
+// parts that are listed for their stretch.
+pub type Division = whole | pieces | parts(Map<Stretch, List<Stretch>>)
+
 type Reader {
   tree: read Tree,
+  division: read Division,
   kind: Kind,
   controls: Map<Text, Id> = Map(),
   styles: Styles,
@@ -118,8 +124,14 @@ type Reader {
   runs: List<Run> = [],
 }
 
-pub fn find(tree: Tree, document: Id) -> List<Run> {
-  var reader = Reader { tree, kind: kind_of(tree, document), styles: Styles.of(tree, document) }
+pub fn find(tree: Tree, document: Id, division: Division = :whole) -> List<Run> {
+  var reader = Reader {
+    tree,
+    division,
+    kind: kind_of(tree, document),
+    styles: Styles.of(tree, document),
+  }
+
   find_controls(tree, document, edit reader.controls)
   for part in tree.children(document) {
     // Headers and footers are among the master styles.
@@ -183,7 +195,8 @@ fn Reader.read_block(edit self, id: Id, context: Context) {
       @read_table(id, @table_context(id, context), edit columns)
     }
     "chart:chart" => @read_chart(id)
-    "office:document" => @runs.append(find(@tree, id))  // An embedded object has its own styles.
+    // An embedded object has its own styles.
+    "office:document" => @runs.append(find(@tree, id, @division))
     "office:forms" => {}  // A control's text is read where its shape is.
     "table:content-validations" | "office:change-info" => {}  // These appear in dialogs and tips.
     "draw:control" => @read_control(id)
@@ -247,6 +260,7 @@ fn Reader.inline_children(self, parent: Id) -> List<Id> {
 
 fn Reader.read_inline(edit self, parent: Id, spans: Spans, context: Context, edit flow: Flow) {
   children = @inline_children(parent)
+  chains = spans.over(context)
   takes_span = match context.spans {
     :anywhere => may_hold_spans(@tree.name(parent))
     :only_in_paragraph => @tree.name(parent) == "text:p"
@@ -255,17 +269,26 @@ fn Reader.read_inline(edit self, parent: Id, spans: Spans, context: Context, edi
 
   var start: Size = 0
   while start < children.size {
-    var end = start, glyphs = Glyphs()
-    while end < children.size and @continues_stretch(children[end]) {
-      @show(children[end], edit flow, edit glyphs)
-      end += 1
+    var end = start
+    while end < children.size and @continues_stretch(children[end]) { end += 1 }
+
+    whole = Stretch { parent, start: Point { child: start }, end: Point { child: end } }
+    for stretch in @divide(children, whole) {
+      var glyphs = @show_stretch(children, stretch, edit flow)
+      if not glyphs.is_empty() { add_choices(context.choices, edit glyphs) }
+      @add_runs(glyphs, chains, if takes_span { stretch } else { none })
     }
 
-    if not glyphs.is_empty() { add_choices(context.choices, edit glyphs) }
-    stretch = Stretch { parent, start: Point { child: start }, end: Point { child: end } }
-    @add_runs(glyphs, spans.over(context), if takes_span { stretch } else { none })
     if children.get(end) is some(next) { @read_nested(next, spans, context, edit flow) }
     start = end + 1
+  }
+}
+
+fn Reader.divide(self, children: [Id], stretch: Stretch) -> List<Stretch> {
+  match @division {
+    :whole => [stretch]
+    :pieces => pieces.of(@tree, children, stretch).map(piece => piece.stretch)
+    :parts(listed) => listed.get(stretch) else [stretch]
   }
 }
 
@@ -292,6 +315,19 @@ fn Reader.read_nested(edit self, id: Id, spans: Spans, context: Context, edit fl
   } else {
     @read_inline(id, spans, context, edit flow)
   }
+}
+
+fn Reader.show_stretch(self, children: [Id], stretch: Stretch, edit flow: Flow) -> Glyphs {
+  var glyphs = Glyphs()
+  for at in stretch.start.child..stretch.end.next_child() {
+    if @tree.text(children[at]) is some(text) {
+      flow.show_text(stretch.part_of(at, text), edit glyphs)
+    } else {
+      @show(children[at], edit flow, edit glyphs)
+    }
+  }
+
+  glyphs
 }
 
 fn Reader.show(self, id: Id, edit flow: Flow, edit glyphs: Glyphs) {

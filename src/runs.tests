@@ -4,9 +4,9 @@ import ./samples {
 }
 
 // Each run of a document, as FONT:text.
-fn runs_in(sample: Sample) -> List<Text> {
+fn runs_in(sample: Sample, division: Division = :whole) -> List<Text> {
   tree = Tree.parse(sample.xml())
-  find(tree, tree.root())
+  find(tree, tree.root(), division)
     .map(run => "{run.format.font else "none"}:{run.text.map(char => "{char}").join("")}")
 }
 
@@ -48,6 +48,13 @@ test "a run goes on through fields, tabs and bookmarks" {
 
 test "each script has its own font, and a space follows the character before it" {
   expect runs_of("a中 b文" + span("S", " c")) == ["P:ab", "Asian:中 文", "Asian: ", "S:c"]
+}
+
+test "read by pieces, each has its own runs, with the choices of the control that it's in" {
+  object = samples.embedded(with_body(paragraph("Q", "e!")))
+  content = "\n ab  中 ☐" + content_control(list_item("x") + span("S", "c d")) + object
+  expect runs_in(with_body(paragraph("P", content)), :pieces)
+    == ["P:ab", "P: ", "Asian:中", "Asian: ", "Asian:☐", "S:cx", "S: x", "S:dx", "Q:e", "Q:!"]
 }
 
 test "text that can be shown in two styles has a run for each" {

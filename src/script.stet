@@ -18,8 +18,10 @@ table script_of_code(code: Int) -> Script? {
   else                               => none
 }
 
+pub fn Script.of(char: Char) -> Script? { script_of_code(Int(char)) }
+
 // A character with no script of its own takes that of the one before it.
-pub fn Script.followed_by(self, char: Char) -> Script { script_of_code(Int(char)) else self }
+pub fn Script.followed_by(self, char: Char) -> Script { Script.of(char) else self }
 
 test "letters have a script, and spaces and symbols keep the one before" {
   before = each(Script.all)
