@@ -1,6 +1,6 @@
 // What becomes of each run, once the styles have been given their new fonts. The claims here hold
 // however those fonts were chosen.
-import ./policy { Policy, Rule }
+import ./policy { Policy, Replacement, Rule }
 import ./runs { Run }
 import ./script { Script }
 import ./styles { Layer }
@@ -36,14 +36,47 @@ fn inherited_font(run: Run, fonts: StyleFonts) -> Text? {
   none
 }
 
+spec fn lacks_some_of(font: Replacement, run: Run) -> Bool {
+  any char in run.text + run.recased {
+    not font.charset.has(char) or (run.format.is_symbol_font and 0x21 <= Int(char) <= 0xff)
+  }
+}
+
+pub spec fn no_proposal_fits(run: Run, policy: Policy) -> Bool {
+  rule_of(run, policy) is some(rule)
+    and every proposal in rule.proposals { lacks_some_of(proposal, run) }
+}
+
+pub spec fn no_font_fits(run: Run, policy: Policy) -> Bool {
+  no_proposal_fits(run, policy)
+    and rule_of(run, policy) is some(rule)
+    and (not run.is_piece() or every fallback in rule.fallbacks { lacks_some_of(fallback, run) })
+}
+
+pub fn fallback_due(run: Run, policy: Policy) -> Text? {
+  claim (result is not none) == (no_proposal_fits(run, policy) and not no_font_fits(run, policy))
+  claim if result is some(font) {
+    rule_of(run, policy) is some(rule) and any at, fallback in rule.fallbacks {
+      fallback.font == font
+        and not lacks_some_of(fallback, run)
+        and every earlier in rule.fallbacks[..at] { lacks_some_of(earlier, run) }
+    }
+  }
+
+  if not run.is_piece() { return none }
+  rule = try rule_of(run, policy)
+  if rule.fallbacks.is_empty() { none } else { rule.fallback_for(run.needs()) }
+}
+
 pub fn fate_of(run: Run, policy: Policy, fonts: StyleFonts) -> Fate {
   claim if run.format.font is some(before) and policy.rule_for(before) is some(rule) {
     match result {
       :not_licensed => false
-      :inherits(font) => rule.allows(font, run.needs())
-      :gets_span(font) => rule.allows(font, run.needs()) and run.stretch is not none
-      :blocked(blocker) => blocker.font == rule.font
-        and (run.stretch is none or not rule.proposals.any(proposal => proposal.fits(run.needs())))
+      :inherits(font) => rule.allows(font, run.needs()) or fallback_due(run, policy) == font
+      :gets_span(font) => (rule.allows(font, run.needs()) or fallback_due(run, policy) == font)
+        and run.stretch is not none
+      :blocked(blocker) =>
+        blocker.font == rule.font and (run.stretch is none or no_font_fits(run, policy))
     }
   } else {
     result is :not_licensed
@@ -51,13 +84,20 @@ pub fn fate_of(run: Run, policy: Policy, fonts: StyleFonts) -> Fate {
 
   rule = rule_of(run, policy) else return :not_licensed
   needs = run.needs()
+  if fallback_due(run, policy) is some(fallback) {
+    if inherited_font(run, fonts) == fallback { return :inherits(fallback) }
+    if run.stretch is not none { return :gets_span(fallback) }
+    return :blocked(Blocker { font: rule.font, missing: rule.missing_from(needs) })
+  }
+
   if inherited_font(run, fonts) is some(font) and rule.allows(font, needs) {
     return :inherits(font)
   }
 
   fitting = rule.fonts_for(needs)
   if run.stretch is not none and fitting.first() is some(font) { return :gets_span(font) }
-  :blocked(Blocker { font: rule.font, missing: rule.missing_from(needs) })
+  missing = if run.is_piece() { rule.missing_from_piece(needs) } else { rule.missing_from(needs) }
+  :blocked(Blocker { font: rule.font, missing })
 }
 
 pub spec fn is_set_in(run: Run, policy: Policy, licensed_font: Str) -> Bool {
@@ -66,25 +106,16 @@ pub spec fn is_set_in(run: Run, policy: Policy, licensed_font: Str) -> Bool {
     and rule.font == licensed_font
 }
 
-pub spec fn no_proposal_fits(run: Run, policy: Policy) -> Bool {
-  rule_of(run, policy) is some(rule) and every proposal in rule.proposals {
-    any char in run.text + run.recased {
-      not proposal.charset.has(char) or (run.format.is_symbol_font and 0x21 <= Int(char) <= 0xff)
-    }
-  }
-}
-
-// A font is blamed only for text that's in it, and that no proposal fits or that can't get a span.
-// It's always blamed for text that no proposal fits.
+// A font is blamed only for text that's in it, and that no font fits or that can't get a span.
+// It's always blamed for text that no font fits.
 pub spec fn blames_right(found: [Blocker], runs: [Run], policy: Policy) -> Bool {
   (every blocker in found {
     any run in runs {
-      is_set_in(run, policy, blocker.font)
-        and (no_proposal_fits(run, policy) or run.stretch is none)
+      is_set_in(run, policy, blocker.font) and (no_font_fits(run, policy) or run.stretch is none)
     }
   })
     and every run in runs {
-      if no_proposal_fits(run, policy) {
+      if no_font_fits(run, policy) {
         any blocker in found { is_set_in(run, policy, blocker.font) }
       }
     }

@@ -22,3 +22,33 @@ test "a run is blocked if no proposal fits, or if it can't have the span that it
   expect fate("Frutiger", "a") == :blocked(Blocker { font: "Frutiger", missing: [] })
   expect fate("Arial", "Ω", takes_span: false) == :blocked(Blocker { font: "Arial", missing: [] })
 }
+
+fn piece_fate(text: Str, is_cut_out: Bool = true, takes_span: Bool = true) -> Fate {
+  sample = Sample { styles: style("paragraph", "P", in_font("Arial")), body: paragraph("P", text) }
+  var run = copy Template.parse(sample.xml()).runs[0]
+  run.is_cut_out = is_cut_out
+  if not takes_span { run.stretch = none }
+  fate_of(run, parse_policy("Arial = Latin, Greek | Signs, Marks, Wide"), StyleFonts())
+}
+
+fn lacking(text: Str) -> Fate {
+  :blocked(Blocker { font: "Arial", missing: text.char_list() })
+}
+
+test "only a piece that no proposal fits gets a fallback, the first that fits it" {
+  expect piece_fate("☐") == :gets_span("Signs")
+  expect piece_fate("☐☒") == :gets_span("Marks")
+  expect piece_fate("Ω") == :gets_span("Greek")
+  expect piece_fate("5Ω") == :gets_span("Wide")
+  expect piece_fate("5 Ω", is_cut_out: false) == lacking("Ω")
+}
+
+test "a piece that nothing fits lacks what the closest font does, the earlier on a tie" {
+  expect piece_fate("☐☒☎", takes_span: each(true, false)) == lacking("☎")
+  expect piece_fate("a☐") == lacking("☐")
+  expect piece_fate("•☒") == lacking("☒")
+}
+
+test "a piece that can't get its fallback lacks what the closest proposal does" {
+  expect piece_fate("aαβ", is_cut_out: false, takes_span: false) == lacking("a")
+}

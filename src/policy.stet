@@ -140,11 +140,37 @@ pub fn Rule.fonts_for(self, needs: Needs) -> List<Text> {
   })
 }
 
+pub fn Rule.has_proposal_for(self, needs: Needs) -> Bool {
+  @proposals.any(proposal => proposal.fits(needs))
+}
+
+pub fn Rule.allows_fallback(self, font: Str, needs: Needs) -> Bool {
+  claim result == any fallback in @fallbacks {
+    fallback.font == font
+      and every char in needs.chars { fallback.charset.has(char) and not needs.is_sign(char) }
+  }
+
+  @fallbacks.any(fallback => fallback.font == font and fallback.fits(needs))
+}
+
+// The first fallback that fits a piece, unless a proposal does.
+pub fn Rule.fallback_for(self, needs: Needs) -> Text? {
+  if @has_proposal_for(needs) { return none }
+  @fallbacks.first_where(fallback => fallback.fits(needs))?.font
+}
+
+// What each of these fonts lacks.
+fn gaps_in(fonts: [Replacement], needs: Needs) -> List<List<Char>> {
+  distinct = Set.of(needs.chars).keys()
+  fonts.map(font => distinct.filter(char => needs.is_sign(char) or not font.charset.has(char)))
+}
+
 // The characters that the closest proposal lacks. With no proposals, there are none to report.
 pub fn Rule.missing_from(self, needs: Needs) -> List<Char> {
-  distinct = Set.of(needs.chars).keys()
-  gaps = @proposals.map(
-    proposal => distinct.filter(char => needs.is_sign(char) or not proposal.charset.has(char))
-  )
-  gaps.min_by(gap => gap.size) else []
+  gaps_in(@proposals, needs).min_by(gap => gap.size) else []
+}
+
+// The same for a piece, which a fallback may come closer to.
+pub fn Rule.missing_from_piece(self, needs: Needs) -> List<Char> {
+  (gaps_in(@proposals, needs) + gaps_in(@fallbacks, needs)).min_by(gap => gap.size) else []
 }

@@ -15,7 +15,8 @@ pub type Run {
   pub readonly text: List<Char>,
   pub readonly recased: List<Char>,  // What its styles show in place of those, such as capitals.
   pub readonly format: Frozen<Format>,
-  pub stretch: Stretch?,  // This is none if the text can't be given a span.
+  pub stretch: Stretch?,         // This is none if the text can't be given a span.
+  pub is_cut_out: Bool = false,  // It was cut out of a longer run, since no proposal fits it.
 }
   claim if @format.casing.has_capitals {
     every char in @text { @recased.has(unicode.upper_char(char)) }
@@ -29,6 +30,9 @@ pub type Run {
 pub fn Run.needs(self) -> Needs {
   Needs { chars: @text + @recased, is_in_symbol_font: @format.is_symbol_font }
 }
+
+// Only a piece may get a fallback. Neighbors that were cut out together count as one.
+pub fn Run.is_piece(self) -> Bool { @is_cut_out or @stretch is none }
 
 // The chains that text in some place may be shown with. Usually there's just one.
 type Alternatives = List<Chain>
