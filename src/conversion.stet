@@ -3,6 +3,7 @@
 import unicode
 import ./changes
 import ./charset { Charset }
+import ./cuts
 import ./plan { Blocker }
 import ./policy { Policy }
 import ./rewrite
@@ -26,7 +27,7 @@ fn is_faithful(before: Run, after: Run, policy: Policy) -> Bool {
   if after.text != before.text or after.format.look != before.format.look { return false }
   rule = plan.rule_of(before, policy) else return after.format.font == before.format.font
   after.format.font is some(font)
-    and rule.allows(font, after.needs())
+    and (rule.allows(font, after.needs()) or rule.allows_fallback(font, after.needs()))
     and not before.needs().has_sign()
     and policy.rule_for(font) is none
 }
@@ -45,44 +46,64 @@ spec fn has_sign(run: Run) -> Bool {
   run.format.is_symbol_font and any char in run.text { 0x21 <= Int(char) <= 0xff }
 }
 
-fn compare(before: Template, after: Template, policy: Policy) {
+fn mismatch() -> Unusable {
+  Unusable { reason: "the converted file wouldn't match it, which is a bug in refont" }
+}
+
+fn compare_runs(before: [Run], after: [Run], policy: Policy) {
   claim if succeeds {
-    after.runs.size == before.runs.size and every at, was in before.runs {
-      now = after.runs[at]
+    after.size == before.size and every at, was in before {
+      now = after[at]
       now.text == was.text
         and now.format.look == was.format.look
         and plan.rule_of(now, policy) is none
         and if now.format.font != was.format.font {
           plan.rule_of(was, policy) is some(rule)
             and now.format.font is some(font)
-            and rule.allows(font, now.needs())
+            and (rule.allows(font, now.needs()) or rule.allows_fallback(font, now.needs()))
         }
     }
   }
 
   claim if succeeds {
-    every at, was in before.runs {
-      now = after.runs[at]
+    every at, was in before {
+      now = after[at]
       now.format.font == was.format.font
-        or (plan.rule_of(was, policy) is some(rule) and any proposal in rule.proposals {
-          now.format.font == proposal.font and can_show(proposal.charset, now)
-        })
+        or (plan.rule_of(was, policy) is some(rule)
+          and any listed in rule.proposals + rule.fallbacks {
+            now.format.font == listed.font and can_show(listed.charset, now)
+          })
     }
   }
 
   claim if succeeds {
-    every at, was in before.runs {
-      if has_sign(was) { after.runs[at].format.font == was.format.font }
+    every at, was in before {
+      if has_sign(was) { after[at].format.font == was.format.font }
     }
   }
 
-  claim if succeeds { changes.differ_only_in_fonts(before.tree, after.tree) }
+  is_same = after.size == before.size
+    and every at, run in before { is_faithful(run, after[at], policy) }
+  if not is_same { fail mismatch() }
+}
 
-  is_same = changes.differ_only_in_fonts(before.tree, after.tree)
-    and after.runs.size == before.runs.size
-    and every at, run in before.runs { is_faithful(run, after.runs[at], policy) }
-  if not is_same {
-    fail Unusable { reason: "the converted file wouldn't match it, which is a bug in refont" }
+fn compare(before: Template, after: Template, policy: Policy) {
+  claim if succeeds { changes.differ_only_in_fonts(before.tree, after.tree) }
+  claim if succeeds {
+    compare_runs(before.runs, after.runs, policy) returned _
+      or any compare_runs(was, now, given) returned _ {
+        given == policy
+          and Template.runs_by(before, :pieces) returned was
+          and Template.runs_by(after, :pieces) returned now
+      }
+  }
+
+  if not changes.differ_only_in_fonts(before.tree, after.tree) { fail mismatch() }
+  if before.runs.any(run => cuts.may_cut(run, policy)) {
+    // A cut changes the runs, but not the pieces, unless it falls inside one.
+    compare_runs(before.runs_by(:pieces), after.runs_by(:pieces), policy)
+  } else {
+    compare_runs(before.runs, after.runs, policy)
   }
 }
 
@@ -96,17 +117,21 @@ pub fn convert(source: [u8], policy: Policy) -> Outcome {
   claim if succeeds and result.verdict is :blocked(found) {
     not found.is_empty()
       and any Template.parse(given) returned parsed {
-        given == source and plan.blames_right(found, parsed.runs, policy)
+        given == source and any cuts.cut_runs(whole, _) returned parts {
+          whole == parsed and plan.blames_right(found, parts else parsed.runs, policy)
+        }
       }
   }
 
   original = Template.parse(source)
   old_fonts = original.fonts_in_use()
-  fonts = search.choose_fonts(original.runs, policy)
-  blockers = plan.blockers(original.runs, policy, fonts)
+  cut = cuts.cut_runs(original, policy)
+  parts = if cut is some(divided) { divided[..] } else { original.runs[..] }
+  fonts = search.choose_fonts(parts, policy)
+  blockers = plan.blockers(parts, policy, fonts)
   if not blockers.is_empty() { return Outcome { verdict: :blocked(blockers), old_fonts } }
 
-  edited = rewrite.apply(original.tree, original.runs, policy, fonts)
+  edited = rewrite.apply(original.tree, parts, policy, fonts)
   if edited == original.tree {
     compare(original, original, policy)
     unchanged = Conversion { contents: source, has_changed: false, overrides: 0 }
@@ -115,6 +140,6 @@ pub fn convert(source: [u8], policy: Policy) -> Outcome {
 
   contents = edited.serialize()
   compare(original, Template.parse(contents), policy)
-  overrides = plan.count_overrides(original.runs, policy, fonts)
+  overrides = plan.count_overrides(parts, policy, fonts)
   Outcome { verdict: :ready(Conversion { contents, has_changed: true, overrides }), old_fonts }
 }

@@ -1,4 +1,5 @@
 import ./etree { ElementTree }
+import ./forms
 import ./samples { Sample, default_style, face, in_font, paragraph, parse_policy, span, style }
 
 test "a template with nothing to replace keeps its bytes, whatever it declares" {
@@ -39,6 +40,35 @@ test "a new file that breaks a rule is refused" {
   )
   ElementTree.serialize.answer_next(wrong.into_bytes())
   expect convert(two_lines("Arial"), parse_policy()) fails Unusable { .. }
+}
+
+fn with_cuts(content: Str, fallback: Str = "Wide") -> List<u8> {
+  spanned = content.replace("[", "<text:span text:style-name='New'>").replace("]", "</text:span>")
+  sample = Sample {
+    ..forms.form(paragraph("", spanned)),
+    automatic: style("text", "New", in_font(fallback)),
+  }
+
+  sample.xml().replace("Arial", "Sans").into_bytes()
+}
+
+test "a new file with a wrong cut is refused" {
+  source = forms.form(paragraph("", "Ayşe, Jose\u{301}")).xml()
+  ElementTree.serialize.answer_next(with_cuts("[Ayşe], [Jose\u{301}]"))
+  expect convert(source, forms.parse_policy()).verdict is :ready(_)
+
+  ElementTree.serialize.answer_next(
+    each(
+      with_cuts("Ay[ş]e, [Jose\u{301}]"),
+      with_cuts("[Ayşe], Jose[\u{301}]"),
+      with_cuts("Ayşe, [Jose\u{301}]"),
+      with_cuts("[Ayşe],[Jose\u{301}]"),
+      with_cuts("[Ayşe], [ Jose\u{301}]"),
+      with_cuts("[Ayşe], [Jose\u{301}]", "Boxes"),
+      with_cuts("[Ayşe], [Jose\u{301}]", "Full"),
+    )
+  )
+  expect convert(source, forms.parse_policy()) fails Unusable { .. }
 }
 
 test "new spans and fonts in automatic styles both count as overrides" {

@@ -1,5 +1,5 @@
 // A flat OpenDocument file, and its runs of text.
-import ./runs { Run }
+import ./runs { Division, Run }
 import ./tree { Tree }
 
 pub type Template { pub readonly tree: Tree, pub readonly runs: List<Run> }
@@ -28,6 +28,10 @@ pub fn Template.parse(source: [u8]) -> Template {
   }
 
   Template { tree, runs: found }
+}
+
+pub fn Template.runs_by(self, division: Division) -> List<Run> {
+  runs.find(@tree, @tree.root(), division) catch _ { panic("the same styles were read before") }
 }
 
 pub fn Template.fonts_in_use(self) -> List<Text> {

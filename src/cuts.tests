@@ -1,0 +1,83 @@
+import ./forms { form, spans_in }
+import ./samples { content_control, list_item, paragraph, span, style }
+
+fn cut(content: Str, policy: Str = forms.policy_text) -> Text {
+  spans_in(form(paragraph("", content)), policy)
+}
+
+test "each piece that no proposal fits gets the first fallback that does" {
+  expect cut("☐ Ja ☐ Nein") == "[Boxes:☐] Ja [Boxes:☐] Nein"
+  expect cut("Frau Ayşe Şahin, ☎ 0431") == "Frau [Wide:Ayşe Şahin], [Signs:☎] 0431"
+  expect cut("Ay<text:bookmark/>şe und Jose\u{301}") == "[Wide:Ayşe] und [Wide:Jose\u{301}]"
+  expect cut("Antrag") == "Antrag"
+}
+
+test "neighbors share a span, and so do the spaces between them if the fallback has those" {
+  expect cut(" ☐☐ \n ☐<text:s/><text:bookmark/> ☐ Monat") == " [Boxes:☐☐ \n ☐ ☐] Monat"
+  expect cut("☎☎ ☎☐") == "[Signs:☎☎] [Signs:☎][Boxes:☐]"
+  expect cut("☐\u{a0}☐") == "[Boxes:☐]\u{a0}[Boxes:☐]"
+  expect cut("☐<text:{each("tab", "line-break", "text-input")}/>☐") == "[Boxes:☐][Boxes:☐]"
+}
+
+test "a space that no proposal has is cut out too, unless it's between two that share a span" {
+  expect cut("☎ a b ☎", "Arial = Signs | Boxes, Wide") == "☎[Boxes: ][Wide:a b][Boxes: ]☎"
+}
+
+test "a span goes around a field or a control, and has all that it can show" {
+  expect cut("am <text:date>1. Şubat</text:date>.") == "am [Wide:1. Şubat]."
+  expect cut("Ja" + content_control("☐", forms.check_box)) == "Ja[Signs:☐]"
+  expect cut("an <text:drop-down><text:label text:value='ş'/>a</text:drop-down>") == "an [Wide:a]"
+}
+
+test "a drop-down gets no span, but formatted text in it does" {
+  expect cut(content_control(list_item("Ayşe") + "Name")) == "blocked by Arial (U+015F)"
+  expect cut(content_control(list_item("Ayşe") + span("None", "Ihr Name"))) == "[Wide:Ihr Name]"
+}
+
+test "each part that's left needs one proposal, and gets it as any run does" {
+  policy = "Arial = Sans, Signs | Wide"
+  expect cut("Antrag Ayşe☎☎", policy) == "Antrag [Wide:Ayşe][Signs:☎☎]"
+  expect cut("Ayşe a☎", "Arial = Sans, Signs | Full") == "blocked by Arial (U+260E)"
+}
+
+test "just the pieces that nothing fits have missing characters" {
+  policy = "Arial = Sans | Boxes, Wide"
+  expect cut("☎ ☐ Ja", policy) == "blocked by Arial (U+260E)"
+  expect cut("Ja" + content_control("☐", forms.check_box), policy) == "blocked by Arial (U+2612)"
+  expect cut("☐\u{301} şж", policy) == "blocked by Arial (U+0301 U+0436)"
+}
+
+test "a piece needs its capitals, in a drop cap too" {
+  drop_cap = """
+    <style:paragraph-properties>
+      <style:drop-cap style:lines='3' style:style-name='Up'/>
+    </style:paragraph-properties>
+    """
+  (properties, inside, expected) = each(
+    ("", "", "ÿa b aÿ"),
+    ("fo:text-transform='uppercase'", "", "[Wide:ÿa] b [Wide:aÿ]"),
+    ("fo:text-transform='capitalize'", "", "[Wide:ÿa] b aÿ"),
+    ("", drop_cap, "[Wide:ÿa] b [Wide:aÿ]"),
+  )
+  styles = style("paragraph", "P", properties, inside: inside)
+    + style("text", "Up", "fo:text-transform='uppercase'")
+  expect spans_in(form(paragraph("P", "ÿa b aÿ"), styles)) == expected
+}
+
+test "the spans of two scripts never nest" {
+  expect cut("a文b" + span("None", "☎").repeat(3), "Arial = Signs, Sans\nSimSun = Han | Full")
+    == "[Sans:a][Full:文][Sans:b]☎☎☎"
+
+  policy = "Arial = Sans | Full\nSimSun = Han | Full"
+  expect cut("中ş文 ş a", policy) == "中[Full+Full:ş文 ş] a"
+  expect cut("<text:date>ş中</text:date>文", policy) == "[Full:ş中][Full:文]"
+}
+
+test "a script that can't get a span stays one piece while another is cut" {
+  styles = style("text", "Seen", samples.in_font("Carlito"))
+  link = "<text:a text:visited-style-name='Seen'>#</text:a>"
+  policy = "Arial = Sans | Boxes\nSimSun = Han | Full"
+  expect spans_in(form(paragraph("", link.replace("#", "a文b")), styles), policy) == "a[Full:文]b"
+  expect spans_in(form(paragraph("", link.replace("#", "☐☎文ab")), styles), policy)
+    == "blocked by Arial (U+260E U+2610)"
+}
