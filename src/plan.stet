@@ -139,14 +139,18 @@ pub fn blockers(runs: [Run], policy: Policy, fonts: StyleFonts) -> List<Blocker>
   found
 }
 
+// Whether a font in the run's layer at this position would count as a local override.
+pub fn is_override(run: Run, at: Size) -> Bool {
+  run.format.layers[at].is_automatic and at + 1 < run.format.layers.size
+}
+
 // Counts the new spans, and the automatic styles that are given a font that they used to inherit.
 pub fn count_overrides(runs: [Run], policy: Policy, fonts: StyleFonts) -> Int {
   var spans = Set<Stretch?>(), automatic_styles = Set<Id>()
   for run in runs {
     if fate_of(run, policy, fonts) is :gets_span(_) { _ = spans.add(run.stretch) }
     for at, layer in run.format.layers {
-      has_inherited = at + 1 < run.format.layers.size
-      if layer.is_automatic and has_inherited and fonts.has(slot_of(run, layer)) {
+      if is_override(run, at) and fonts.has(slot_of(run, layer)) {
         _ = automatic_styles.add(layer.style)
       }
     }

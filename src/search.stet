@@ -3,6 +3,7 @@
 // Whether some choice serves all the text can be worked out exactly. Where none does, the true
 // minimum is a set cover problem, since character styles cut across the tree of paragraph styles.
 // So the search then changes one style at a time for as long as that helps.
+import ./fallback_styles
 import ./plan { Slot, StyleFonts }
 import ./policy { Policy }
 import ./runs { Run }
@@ -57,6 +58,7 @@ fn Search.new(runs: [Run], policy: Policy) -> Search {
   var untouchable = Set<Slot>()
   var with_own_text = Set<Slot>()
   for run in runs {
+    if plan.fallback_due(run, policy) is not none { continue }
     is_licensed = plan.rule_of(run, policy) is not none
     for at, slot in plan.slots_of(run) {
       if not is_licensed { _ = untouchable.add(slot) }
@@ -294,5 +296,6 @@ pub fn choose_fonts(runs: [Run], policy: Policy) -> StyleFonts {
     if choice.options[picks[at]] is some(font) { fonts[choice.slot] = font }
   }
 
+  fallback_styles.add_to(edit fonts, runs, policy)
   fonts
 }

@@ -12,6 +12,7 @@ pub data Layer {
   is_automatic: Bool,
   // The text isn't in this style itself, but in a shared one that inherits from it.
   is_ancestor: Bool,
+  takes_fallback: Bool,
 }
 
 pub data Format {
@@ -234,6 +235,14 @@ fn Styles.is_shared_child(self, tree: Tree, child: Id, parent: Id) -> Bool {
     and tree.attribute(child, "style:parent-style-name") == name.name
 }
 
+// Only a character style or a list's level does, since people type in the others.
+fn takes_fallback(tree: Tree, style: Id) -> Bool {
+  name = tree.name(style)
+  name.starts_with("text:list-level-style-")
+    or name == "text:outline-level-style"
+    or name_of(tree, style)?.family == "text"
+}
+
 pub fn Styles.resolve(self, tree: Tree, chain: [Id], script: Script) -> Format {
   var format = Format {
     document: @document,
@@ -248,7 +257,13 @@ pub fn Styles.resolve(self, tree: Tree, chain: [Id], script: Script) -> Format {
   for at, style in chain {
     if format.layers.any(layer => layer.style == style) { continue }
     is_ancestor = at > 0 and @is_shared_child(tree, chain[at - 1], style)
-    format.layers.push(Layer { style, is_automatic: @is_automatic(style), is_ancestor })
+    format.layers.push(Layer {
+      style,
+      is_automatic: @is_automatic(style),
+      is_ancestor,
+      takes_fallback: takes_fallback(tree, style),
+    })
+
     properties = @font_properties(tree, style, script) else continue
     format.font = @font_in(tree, properties, script)
     format.is_symbol_font = @names_symbol_font(tree, style, properties, script)
