@@ -50,8 +50,8 @@ fn apply_to_document(
   before = Styles.of(tree, document)
   definitions = styles.section(tree, document, "office:styles")
     + styles.section(tree, document, "office:automatic-styles")
-  for_unused = unused.fonts_to_add(tree, before, runs, policy, fonts)
-  bullets = definitions.flat_map(style => unused.sign_bullets(tree, before, style))
+  bullets = definitions.flat_map(style => unused.bullets_in(tree, before, style))
+  for_unused = unused.fonts_to_add(tree, before, bullets, runs, policy, fonts)
   faces = plain_faces(tree, before)
   var taken_names = Set<Text>()
   find_names(tree, document, edit taken_names)
@@ -93,10 +93,12 @@ fn Editor.replace_named(edit self, style: Id, before: Styles, policy: Policy, pl
 
 // An unused bullet may have had its symbol font from a character style that now has another. The
 // level then names that font itself.
-fn Editor.keep_sign(edit self, bullet: unused.SignBullet, before: Styles) {
-  if before.resolve(@tree, bullet.chain, :western).font == bullet.font { return }
+fn Editor.keep_sign(edit self, bullet: unused.Bullet, before: Styles) {
+  if not bullet.needs.has_sign() { return }
+  font = bullet.format.font else panic("a symbol font has a name")
+  if before.resolve(@tree, bullet.chain, :western).font == font { return }
   properties = @properties_of(bullet.level)
-  @tree.set_attribute(properties, Script.western.family_attribute, quoted(bullet.font))
+  @tree.set_attribute(properties, Script.western.family_attribute, quoted(font))
   @tree.set_attribute(properties, Script.western.encoding_attribute, styles.symbol_encoding)
 }
 

@@ -4,7 +4,7 @@ import ./plan { Slot, StyleFonts }
 import ./policy { Needs, Policy }
 import ./runs { Run }
 import ./script { Script }
-import ./styles { Chain, Styles }
+import ./styles { Chain, Format, Styles }
 import ./tree { Id, Tree }
 
 // The fonts that one document's unused styles have to name from now on. No run has any of these
@@ -12,6 +12,7 @@ import ./tree { Id, Tree }
 pub fn fonts_to_add(
   tree: Tree,
   styles: Styles,
+  bullets: [Bullet],
   runs: [Run],
   policy: Policy,
   planned: StyleFonts,
@@ -41,7 +42,29 @@ pub fn fonts_to_add(
     }
   }
 
+  for bullet in bullets {
+    if bullet.font_instead_of_fallback(used, policy, planned) is some(font) {
+      added[Slot { style: bullet.level, script: :western }] = font
+    }
+  }
+
   added
+}
+
+// The first proposal that has an unused bullet, if it would follow its character style into a
+// fallback.
+fn Bullet.font_instead_of_fallback(
+  self,
+  used: Map<Slot, Text?>,
+  policy: Policy,
+  planned: StyleFonts,
+) -> Text? {
+  slots = @format.layers.map(layer => Slot { style: layer.style, script: :western })
+  if used.has(slots[0]) or not used.has(try slots.get(1)) { return none }
+  source = try slots.first_where(slot => planned.has(slot))
+  rule = try policy.rule_for(try (@format.font else used[source]))
+  if not rule.fallbacks.any(fallback => fallback.font == planned[source]) { return none }
+  rule.fonts_for(@needs).first()
 }
 
 fn font_for_typing(old_font: Str, policy: Policy) -> Text? {
@@ -62,13 +85,13 @@ fn defaults_under(tree: Tree, styles: Styles, style: Id) -> Chain {
   }
 }
 
-// A list's level whose bullet is a sign, with the styles that give it its symbol font.
-pub data SignBullet { level: Id, chain: Chain, font: Text }
+// A list's level that has a bullet, with the styles that may give it a font.
+pub data Bullet { level: Id, chain: Chain, format: Format, needs: Needs }
 
 // Those in and below an element.
-pub fn sign_bullets(tree: Tree, styles: Styles, id: Id) -> List<SignBullet> {
+pub fn bullets_in(tree: Tree, styles: Styles, id: Id) -> List<Bullet> {
   bullet = tree.attribute(id, "text:bullet-char")
-    else return tree.children(id).flat_map(child => sign_bullets(tree, styles, child))
+    else return tree.children(id).flat_map(child => bullets_in(tree, styles, child))
 
   // A broken style gives no font.
   character = styles.chain(tree, "text", tree.attribute(id, "text:style-name")) catch _ {
@@ -78,6 +101,5 @@ pub fn sign_bullets(tree: Tree, styles: Styles, id: Id) -> List<SignBullet> {
   chain: Chain = [id].list() + character
   format = styles.resolve(tree, chain, :western)
   needs = Needs { chars: bullet.char_list(), is_in_symbol_font: format.is_symbol_font }
-  if not needs.has_sign() { return [] }
-  [SignBullet { level: id, chain, font: format.font else panic("a symbol font has a name") }]
+  [Bullet { level: id, chain, format, needs }]
 }

@@ -4,9 +4,14 @@ import ./search
 import ./template { Template }
 
 // The font that each of these styles names or inherits after the conversion, leaving out defaults.
-fn fonts_after(sample: Sample, family: Str, names: Str) -> List<Text> {
+fn fonts_after(
+  sample: Sample,
+  family: Str,
+  names: Str,
+  policy: Str = samples.policy_text,
+) -> List<Text> {
   :ready(ready) =
-    conversion.convert(sample.xml(), parse_policy()).verdict else panic("it's blocked")
+    conversion.convert(sample.xml(), parse_policy(policy)).verdict else panic("it's blocked")
   tree = Template.parse(ready.contents).tree
   after = Styles.of(tree, tree.root())
   names.words()
@@ -41,7 +46,7 @@ test "only the topmost unused style is edited" {
   parsed = Template.parse(sample.xml())
   planned = search.choose_fonts(parsed.runs, parse_policy())
   before = Styles.of(parsed.tree, parsed.tree.root())
-  added = fonts_to_add(parsed.tree, before, parsed.runs, parse_policy(), planned)
+  added = fonts_to_add(parsed.tree, before, [], parsed.runs, parse_policy(), planned)
   expect added.keys().map(slot => parsed.tree.attribute(slot.style, "style:name") else "") == ["C"]
 }
 
@@ -72,4 +77,24 @@ test "a broken style that no text uses doesn't fail the template" {
   broken = style("paragraph", "X", parent: "X") + style("paragraph", "Y").repeat(2)
   sample = in_arial(heirs("paragraph") + broken, paragraph("", "☐"))
   expect fonts_after(sample, "paragraph", "B") == ["Latin"]
+}
+
+const with_fallback = "Arial = Latin, Greek | Signs"
+
+test "an unused style doesn't follow its parent into a fallback" {
+  sample = in_arial(heirs("text"), paragraph("", span("B", "☐")))
+  expect fonts_after(sample, "text", "B C D E", with_fallback)
+    == ["Signs", "Latin", "Latin", "Carlito"]
+}
+
+test "an unused bullet doesn't follow its character style into a fallback, if a proposal has it" {
+  (bullet, expected) = each(("-", "Latin"), ("Ω", "Greek"), ("•", "Signs"))
+  level = samples.bullet_level(1, bullet).replace("text:level=", "text:style-name='B' text:level=")
+  styles = style("text", "B", each("", in_font("Arial"))) + samples.list_style("L", level)
+  source = in_arial(styles, "<!--here-->" + paragraph("", span("B", "☐"))).xml()
+  :ready(ready) =
+    conversion.convert(source, parse_policy(with_fallback)).verdict else panic("it's blocked")
+
+  used = ready.contents.replace("<!--here-->", samples.list_of("<text:p/>", "text:style-name='L'"))
+  expect Template.parse(used).runs.map(run => run.format.font else "") == [expected, "Signs"]
 }
