@@ -16,6 +16,7 @@ pub type Conversion {
   pub readonly contents: List<u8>,
   pub readonly has_changed: Bool,
   pub readonly overrides: Int,
+  pub readonly fallbacks: List<Text> = [],
 }
 
 pub type Verdict = ready(Conversion) | blocked(List<Blocker>)
@@ -141,5 +142,7 @@ pub fn convert(source: [u8], policy: Policy) -> Outcome {
   contents = edited.serialize()
   compare(original, Template.parse(contents), policy)
   overrides = plan.count_overrides(parts, policy, fonts)
-  Outcome { verdict: :ready(Conversion { contents, has_changed: true, overrides }), old_fonts }
+  fallbacks = plan.fallbacks_in_use(parts, policy)
+  converted = Conversion { contents, has_changed: true, overrides, fallbacks }
+  Outcome { verdict: :ready(converted), old_fonts }
 }

@@ -66,6 +66,12 @@ fn list_fonts(templates: Path) -> u8 {
   exit_code
 }
 
+fn describe(converted: conversion.Conversion) -> Text {
+  overrides = converted.overrides.with_noun("local override")
+  if converted.fallbacks.is_empty() { return overrides }
+  "{overrides}; falls back on {converted.fallbacks.join(", ")}"
+}
+
 // Converts every template, and saves the results if there's a folder for them.
 fn migrate(templates: Path, inputs: Inputs, out: Path?) -> u8 {
   claim if out is none {
@@ -110,7 +116,7 @@ fn migrate(templates: Path, inputs: Inputs, out: Path?) -> u8 {
       :ready(ready) => {
         if out is some(folder) { folders.save(folder, entry.name, ready) }
         if ready.has_changed {
-          print_line("{entry.name}: converted with {ready.overrides.with_noun("local override")}")
+          print_line("{entry.name}: converted with {describe(ready)}")
           converted += 1
         } else {
           print_line("{entry.name}: unchanged")

@@ -1,6 +1,7 @@
 // These tests run the real main, and the real Python, on a simulated disk.
 import server/scenarios { CommandResult, read_file, run_command, start_command, write_file }
-import ./samples { Sample, face, in_font, paragraph, style }
+import ./forms { form }
+import ./samples { Sample, content_control, face, in_font, paragraph, span, style }
 
 // A template whose one paragraph is in the given font. It also declares Frutiger, and doesn't use
 // it.
@@ -243,5 +244,180 @@ test "just the lines whose fonts are on no text get warnings, and they change no
     for at in 0..templates.size {
       expect read_file("quiet/{at}.fodt") == read_file("warned/{at}.fodt")
     }
+  })
+}
+
+// Converts the samples as a.fodt, b.fodt and so on. Returns the result, which `check` has to share,
+// and the fonts of what was written.
+fn migrated(policy: Str, templates: [Sample]) -> (CommandResult, Text) {
+  write_file("policy.txt", policy)
+  for font in ["Sans", "Wide", "Boxes", "Signs"] {
+    write_file("lists/{font}.txt", forms.characters_of(font))
+  }
+
+  for at, sample in templates {
+    extension = if sample.kind == "text" { "fodt" } else { "fods" }
+    write_file("in/{"abcdefgh"[at..at + 1]}.{extension}", sample.xml())
+  }
+
+  result = run_command("convert {inputs} --out new")
+  expect run_command("check {inputs}") == result
+  (result, run_command("fonts new").stdout)
+}
+
+fn line(content: Str) -> Sample {
+  form(paragraph("", content), style("text", "K", "fo:font-weight='bold'"))
+}
+
+fn in_times(content: Str, properties: Str = "") -> Sample {
+  Sample {
+    styles: samples.default_style("paragraph", in_font("Times"))
+      + style("paragraph", "U", properties),
+    body: paragraph("U", content),
+  }
+}
+
+test "the report names the fallbacks that a template's pieces got" with scenarios {
+  contents: List<Text> = [
+    "☐ Ja ☐ Nein",
+    "☐ ☐ ☐ Monat",
+    "☎ ☎ Zentrale",
+    "Frau Ayşe Şahin, ☎ 0431",
+    "Ja" + content_control("☐", forms.check_box),
+    "Ay<text:bookmark text:name='m'/>şe",
+    "Jose\u{301}",
+    "Antrag",
+  ]
+  stdout = """
+    a.fodt: converted with 2 local overrides; falls back on Boxes
+    b.fodt: converted with 1 local override; falls back on Boxes
+    c.fodt: converted with 2 local overrides; falls back on Signs
+    d.fodt: converted with 2 local overrides; falls back on Signs, Wide
+    e.fodt: converted with 1 local override; falls back on Signs
+    f.fodt: converted with 1 local override; falls back on Wide
+    g.fodt: converted with 1 local override; falls back on Wide
+    h.fodt: converted with 0 local overrides
+
+    8 converted, 0 unchanged, 0 blocked, 0 failed
+
+    """
+  fonts = """
+    a.fodt: Boxes, Sans
+    b.fodt: Boxes, Sans
+    c.fodt: Sans, Signs
+    d.fodt: Sans, Signs, Wide
+    e.fodt: Sans, Signs
+    f.fodt: Wide
+    g.fodt: Wide
+    h.fodt: Sans
+
+    """
+  with_tool(() => {
+    expect migrated(forms.policy_text, contents.map(line)) == (CommandResult { stdout }, fonts)
+  })
+}
+
+test "a fallback that a style gives is named too" with scenarios {
+  box = span("K", "☐")
+  level = samples.bullet_level(1, "➔", samples.text_properties(in_font("Arial")))
+  templates = [
+    line("{box} Ja {box} Nein"),
+    line("{box} Ich stimme {span("K", "nicht")} zu"),
+    form(
+      paragraph("", "Antrag") + paragraph("B", "☐").repeat(2),
+      style("paragraph", "B", "fo:font-size='14pt'"),
+    ),
+    form(
+      samples.list_of(paragraph("", "Anlage"), "text:style-name='L'"),
+      samples.list_style("L", level),
+    ),
+  ]
+  stdout = """
+    a.fodt: converted with 0 local overrides; falls back on Boxes
+    b.fodt: converted with 1 local override; falls back on Boxes
+    c.fodt: converted with 2 local overrides; falls back on Boxes
+    d.fodt: converted with 0 local overrides; falls back on Signs
+
+    4 converted, 0 unchanged, 0 blocked, 0 failed
+
+    """
+  with_tool(() => {
+    expect migrated("Arial = Sans | Boxes, Signs", templates).0 == CommandResult { stdout }
+  })
+}
+
+test "a font may be one line's proposal and another's fallback" with scenarios {
+  templates = [
+    line("☐ Ayşe ☐ Anna"),
+    in_times("Familie Croÿ", "fo:text-transform='uppercase'"),
+    in_times("Familie Croÿ"),
+  ]
+  stdout = """
+    a.fodt: converted with 2 local overrides; falls back on Boxes
+    b.fodt: converted with 1 local override; falls back on Wide
+    c.fodt: converted with 0 local overrides
+
+    3 converted, 0 unchanged, 0 blocked, 0 failed
+
+    """
+  with_tool(() => {
+    expect migrated("Arial = Sans, Wide | Boxes\nTimes = Sans | Wide", templates)
+      == (CommandResult { stdout }, "a.fodt: Boxes, Wide\nb.fodt: Sans, Wide\nc.fodt: Sans\n")
+  })
+}
+
+test "a piece that no fallback can serve blocks its template" with scenarios {
+  sign = form(paragraph("", span("W", "ü") + " erledigt"), style("text", "W", in_font("Wingdings")))
+  templates = [
+    line("☎ ☐ Ja"),
+    line("Ja" + content_control("☐", forms.check_box)),
+    line(content_control(samples.list_item("Ayşe") + "Name", "loext:dropdown='true'")),
+    Sample { ..sign, faces: samples.symbol_face("Wingdings") },
+    in_times("☐ Ja"),
+  ]
+  policy = "Arial = Sans | Boxes, Wide\nWingdings = Sans | Wide\nTimes = Sans, Boxes"
+  stdout = """
+    a.fodt: blocked by Arial (U+260E)
+    b.fodt: blocked by Arial (U+2612)
+    c.fodt: blocked by Arial (U+015F)
+    d.fodt: blocked by Wingdings (U+00FC)
+    e.fodt: blocked by Times (U+2610)
+
+    0 converted, 0 unchanged, 5 blocked, 0 failed
+    Font       Blocks  Alone  Missing characters
+    Arial           3      3  U+015F U+260E U+2612
+    Times           1      1  U+2610
+    Wingdings       1      1  U+00FC
+
+    """
+  with_tool(() => {
+    expect migrated(policy, templates) == (CommandResult { exit_code: 1, stdout }, "")
+  })
+}
+
+test "a sheet falls back in plain text, and is blocked by formatted text" with scenarios {
+  contents: List<Text> = ["☐ Ja ☐ Nein", span("K", "☐ Ja")]
+  sheets = contents.map(content => {
+    cell =
+      "<table:table-cell office:value-type='string'><text:p>{content}</text:p></table:table-cell>"
+    Sample {
+      kind: "spreadsheet",
+      styles: samples.default_style("table-cell", in_font("Arial"))
+        + style("text", "K", "fo:font-weight='bold'"),
+      body: "<table:table><table:table-column/><table:table-row>{cell}</table:table-row></table:table>",
+    }
+  })
+
+  stdout = """
+    a.fods: converted with 2 local overrides; falls back on Boxes
+    b.fods: blocked by Arial (U+2610)
+
+    1 converted, 0 unchanged, 1 blocked, 0 failed
+    Font   Blocks  Alone  Missing characters
+    Arial       1      1  U+2610
+
+    """
+  with_tool(() => {
+    expect migrated("Arial = Sans | Boxes", sheets).0 == CommandResult { exit_code: 1, stdout }
   })
 }

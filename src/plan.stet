@@ -158,3 +158,8 @@ pub fn count_overrides(runs: [Run], policy: Policy, fonts: StyleFonts) -> Int {
 
   spans.size + automatic_styles.size
 }
+
+// The fallbacks that pieces get, if none of them is blocked.
+pub fn fallbacks_in_use(runs: [Run], policy: Policy) -> List<Text> {
+  Set.of(runs.filter_map(run => fallback_due(run, policy))).keys().sorted()
+}
