@@ -13,6 +13,7 @@ import subprocess
 import sys
 
 sys.dont_write_bytecode = True
+from cutter import NO_FONT, cut
 from generator import POLICY, SUPPORTED, Generator
 from resolver import FONT_ATTRIBUTES, OFFICE, STYLE, TEXT, Document, apart_from_fonts
 
@@ -22,13 +23,13 @@ def blockers_of(document):
     needs, runs, with_sign = collections.defaultdict(set), set(), set()
     for glyph in document.glyphs:
         needs[glyph.run] |= glyph.needs
-        runs.update((glyph.run, font, glyph.takes_span) for font, _, _ in glyph.ways if font in POLICY)
+        runs.update((glyph.run, font, glyph.takes_span, glyph.dues.get(font)) for font, _, _ in glyph.ways if font in POLICY)
         with_sign.update((glyph.run, font) for font, _, is_sign in glyph.ways if is_sign)
 
     certain, spanless, needs_search = set(), set(), False
-    for run, font, takes_span in runs:
+    for run, font, takes_span, due in runs:
         fits = [needs[run] <= set(SUPPORTED[proposal]) for proposal in POLICY[font]]
-        if not any(fits) or (run, font) in with_sign:
+        if (not any(fits) and due in [None, NO_FONT]) or (run, font) in with_sign:
             certain.add(font)
         elif not takes_span:
             spanless.add(font)
@@ -37,13 +38,16 @@ def blockers_of(document):
 
 
 def judge_text(before, after):
+    new_runs = {}
     for old, new in zip(before.glyphs, after.glyphs, strict=True):
         assert new.char == old.char
+        assert new_runs.setdefault(old.run, new.run) == new.run, ("a needless cut", old, new)
         for (font, look, is_sign), (new_font, new_look, _) in zip(old.ways, new.ways, strict=True):
             assert new_look == look
             if font in POLICY:
                 assert not is_sign, (old, new)
-                assert new_font in POLICY[font] and new.needs <= set(SUPPORTED[new_font]), (old, new)
+                allowed = [old.dues[font]] if old.dues.get(font) else POLICY[font]
+                assert new_font in allowed and new.needs <= set(SUPPORTED[new_font]), (old, new)
             else:
                 assert new_font == font, (old, new)
 
@@ -60,6 +64,11 @@ def judge_unused_styles(before, after):
         assert new in wanted, (family, name, old, new)
 
 
+def judge_typed_styles(after):
+    for style in after.default + [style for (family, _), style in after.styles.items() if family != "text"]:
+        assert after.font([style], "western") not in SUPPORTED.keys() - sum(POLICY.values(), []), style.attrib
+
+
 def count_overrides(before, after):
     spans = [len(list(each.root.iter(TEXT + "span"))) for each in [before, after]]
     automatic = set(before.root.find(OFFICE + "automatic-styles"))
@@ -70,10 +79,12 @@ def count_overrides(before, after):
     )
 
 
-def judge(name, source, verdict):
+def judge(name, source, verdict, fallbacks):
     """Returns the fonts that block the template."""
     assert pathlib.Path("in", name).read_text(encoding="utf-8") == source
     before = Document(f"in/{name}")
+    if fallbacks:
+        before.glyphs = cut(before.glyphs, fallbacks)
     blamed = set(re.findall("|".join([*POLICY, "Carlito"]), verdict)) if verdict.startswith("blocked by") else set()
     certain, possible = blockers_of(before)
     assert certain <= blamed <= possible, (certain, possible)
@@ -83,7 +94,10 @@ def judge(name, source, verdict):
         judge_text(before, after)
         assert apart_from_fonts(after, before) == apart_from_fonts(before, before)
         judge_unused_styles(before, after)
-        assert re.fullmatch(f"converted with {count_overrides(before, after):,} local overrides?", verdict)
+        judge_typed_styles(after)
+        used = sorted({due for glyph in before.glyphs for due in glyph.dues.values() if due})
+        ending = f"; falls back on {', '.join(used)}" if used else ""
+        assert re.fullmatch(f"converted with {count_overrides(before, after):,} local overrides?{ending}", verdict)
     return blamed
 
 
@@ -93,17 +107,22 @@ def write(name, text):
     path.write_text(text, encoding="utf-8")
 
 
-def main():
-    write("policy.txt", "".join(f"{font} = {', '.join(proposals)}\n" for font, proposals in POLICY.items()))
+def policy_line(font, fallbacks):
+    after_bar = f" | {', '.join(fallbacks[font])}" if font in fallbacks else ""
+    return f"{font} = {', '.join(POLICY[font])}{after_bar}\n"
+
+
+def main(fallbacks, size):
+    write("policy.txt", "".join(policy_line(font, fallbacks) for font in POLICY))
     for font, supported in SUPPORTED.items():
         write(f"lists/{font}.txt", " ".join(f"{ord(char):x}" for char in supported))
 
     rng = random.Random(int(os.environ.get("SEED", 1)))
-    small = Generator(rng, style_count=8, risk=0.02)
-    sources = {f"{n % 10}/{n}.fodt": small.text_document(1 + n % 10) for n in range(2000)}
-    sources |= {f"sheets/{n}.fods": small.spreadsheet(1 + n % 4) for n in range(500)}
-    large = Generator(rng, style_count=1000, risk=0)
-    sources |= {"large.fodt": large.text_document(20_000), "large.fods": large.spreadsheet(2000)}
+    small = Generator(rng, style_count=8, risk=0.02, needs_fallbacks=bool(fallbacks))
+    sources = {f"{n % 10}/{n}.fodt": small.text_document(1 + n % 10) for n in range(size)}
+    sources |= {f"sheets/{n}.fods": small.spreadsheet(1 + n % 4) for n in range(size // 4)}
+    large = Generator(rng, style_count=1000, risk=0, needs_fallbacks=bool(fallbacks))
+    sources |= {"large.fodt": large.text_document(size * 10), "large.fods": large.spreadsheet(size)}
     for name, source in sources.items():
         write(f"in/{name}", source)
 
@@ -117,7 +136,7 @@ def main():
     blocked = {}
     for name, source in sources.items():
         try:
-            if fonts := judge(name, source, verdicts[name]):
+            if fonts := judge(name, source, verdicts[name], fallbacks):
                 blocked[name] = fonts
         except Exception as error:
             raise AssertionError(f"{name}: {verdicts[name]}\n{source[:20_000]}") from error
@@ -134,4 +153,4 @@ def main():
 
 
 if __name__ == "__main__":
-    main()
+    main(fallbacks={}, size=2000)

@@ -8,13 +8,16 @@ NAMESPACES = {
 } | {"loext": "urn:org:documentfoundation:names:experimental:office:xmlns:loext:1.0"}
 
 LATIN = "abcäßş< ABCÄS0123456789.-"
-SUPPORTED = {"Latin": LATIN, "Greek": "αβ ΑΒ", "Signs": "☐•", "Wide": LATIN + "ŞαβΑΒ", "Han": "中文☐ "}
+SUPPORTED = {"Latin": LATIN, "Greek": "αβ ΑΒ", "Signs": "☐•", "Wide": LATIN + "ŞαβΑΒ", "Han": "中文☐☎✓ "}
+SUPPORTED |= {"Ticks": "✓ ", "Marks": "☎✓", "Accents": SUPPORTED["Wide"] + "жЖ\u0301"}
 POLICY = {"Arial": ["Latin", "Greek", "Signs"], "Times": ["Latin", "Wide", "Signs"], "SimSun": ["Han"], "Frutiger": []}
 POLICY["Wingdings"] = ["Latin", "Wide", "Signs"]
+FALLBACKS = {"Arial": ["Ticks", "Marks", "Wide", "Accents"], "Times": ["Marks", "Accents"], "Wingdings": ["Accents"]}
 
 WORDS = ["abc", "abc", "ABC", "äß&lt;", "αβ", "☐", "a中文"]
 LATIN_WORDS = WORDS[:4]
 RISKY_WORDS = ["ж", "aş", "şa", "aβ", "☐ "]
+FALLBACK_WORDS = ["✓", "✓", "☎", "aж", "ca\u0301"]
 LOOKS = ["", "", 'fo:font-size="120%"', 'fo:font-size="9pt"', 'fo:font-weight="bold"', 'fo:font-style="italic"']
 CASES = [f'fo:text-transform="{case}"' for case in ["uppercase", "lowercase", "capitalize", "none"]] + [
     f'fo:font-variant="{variant}"' for variant in ["small-caps", "normal"]
@@ -31,8 +34,8 @@ UNUSED, SHARED = 2, 6
 class Generator:
     """`risk` is how often it makes a choice that may block the template."""
 
-    def __init__(self, rng, style_count, risk):
-        self.rng, self.style_count, self.risk = rng, style_count, risk
+    def __init__(self, rng, style_count, risk, needs_fallbacks):
+        self.rng, self.style_count, self.risk, self.needs_fallbacks = rng, style_count, risk, needs_fallbacks
 
     def sometimes(self, chance):
         return self.rng.random() < chance
@@ -64,12 +67,24 @@ class Generator:
         """Text in one style. It repeats one word, since a run that mixes alphabets usually blocks."""
         word = self.rng.choice(words)
         gaps = BREAKS if word == "☐" else BREAKS + SPACES
+        if self.needs_fallbacks and self.sometimes(0.3 if words is WORDS else self.risk):
+            return self.mixture(word, gaps)
         text = self.rng.choice(gaps) + word if self.sometimes(0.2) else word
         while self.sometimes(0.3):
             more = self.rng.choice(RISKY_WORDS) if self.sometimes(self.risk * 2) else word
             field = f'<text:user-field-get text:name="f">{more}</text:user-field-get>'
             text += self.rng.choice(gaps) + self.rng.choice([more, more, field, ""])
         return self.rng.choice(RISKY_WORDS) if self.sometimes(self.risk) else text
+
+    def mixture(self, word, gaps):
+        """A word among some that need fallbacks, with or without gaps."""
+        rare = self.rng.sample(FALLBACK_WORDS, 2)
+        field = f'<text:user-field-get text:name="f">{rare[0]}</text:user-field-get>'
+        box = '<loext:content-control loext:checked-state="☎">✓</loext:content-control>'
+        text = rare[0]
+        while self.sometimes(0.7):
+            text += self.rng.choice(["", "", *gaps]) + self.rng.choice([word, word, *rare, *rare, field, box, ""])
+        return text
 
     def control(self, words, may_link):
         """A drop-down or a check box. Its own text can't get a span, and all of it has to suit the choices."""

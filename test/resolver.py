@@ -1,6 +1,7 @@
 """Works out what a template shows, for archive.py. It follows NOTES.md, and shares no code with refont."""
 import collections
 import re
+import unicodedata
 import xml.etree.ElementTree as ET
 
 from generator import NAMESPACES
@@ -12,8 +13,9 @@ FONT_ATTRIBUTES = {"western": [STYLE + "font-name", FO + "font-family"], "asian"
 CHARSET_ATTRIBUTES = {"western": STYLE + "font-charset", "asian": STYLE + "font-charset-asian"}
 
 # A stack is the styles that apply to some text, nearest first. `ways` has the font and the look
-# that each of its possible stacks gives a character, and whether it's a sign there.
-Glyph = collections.namedtuple("Glyph", "char needs ways run takes_span")
+# that each of its possible stacks gives a character, and whether it's a sign there. cutter.py adds `dues`.
+Glyph = collections.namedtuple("Glyph", "char needs ways run takes_span piece dues", defaults=[{}])
+Piece = collections.namedtuple("Piece", "stretch number is_space")
 
 
 def properties(style):
@@ -45,6 +47,7 @@ class Document:
         self.styles = {(style.get(STYLE + "family"), style.get(STYLE + "name")): style for style in self.root.iter(STYLE + "style")}
         self.default = list(self.root.iter(STYLE + "default-style"))
         self.glyphs, self.used, self.stretch = [], set(), 0
+        self.piece, self.word, self.is_in_field = None, None, False
         self.choices = []  # Those of the controls around the text, each with the script before its control.
         self.lists = {style.get(STYLE + "name"): style for style in self.root.iter(TEXT + "list-style")}
         self.is_sheet = self.root.find(f"{OFFICE}body/{OFFICE}spreadsheet") is not None
@@ -66,17 +69,24 @@ class Document:
         naming = next((properties(style) for style in stack if self.font([style], script)), {})
         return naming.get(CHARSET_ATTRIBUTES[script]) == "x-symbol" or naming.get(FONT_ATTRIBUTES[script][0]) in self.symbol_faces
 
-    def add(self, text, stacks, takes_span):
-        self.add_glyphs(text, stacks, takes_span)
-        self.add_choices(stacks, takes_span)
+    def start_piece(self, is_space=False):
+        self.piece, self.word = Piece(self.stretch, len(self.glyphs), is_space), None
+
+    def find_piece(self, char, script):
+        if self.is_in_field or unicodedata.combining(char):
+            return
+        word = (self.stretch, script) if char.isalnum() else None
+        if word is None or word != self.word:
+            self.start_piece(char == " ")
+        self.word = word
 
     def add_choices(self, stacks, takes_span):
         before = self.script, self.skips_space
         for choice, self.script in self.choices:
-            self.add_glyphs(choice, stacks, takes_span)
+            self.add(choice, stacks, takes_span, is_choice=True)
         self.script, self.skips_space = before
 
-    def add_glyphs(self, text, stacks, takes_span):
+    def add(self, text, stacks, takes_span, is_choice=False):
         self.used.update(*stacks if text else [])
         looks = [
             [item for style in stack for item in properties(style).items() if item[0].startswith(FO) and item[0] != FO + "font-family"]
@@ -84,18 +94,23 @@ class Document:
         ]
         in_word = False
         for char in text:
-            script = "asian" if char in "中文" else self.script if char in "☐• " else "western"
+            script = "asian" if char in "中文" else self.script if char in "☐•☎✓ " else "western"
             needs = {each for stack in stacks for each in shown_as(char, stack, not in_word or script != self.script)}
             ways = [
                 (self.font(stack, script), look, "!" <= char <= "ÿ" and self.is_symbol_font(stack, script))
                 for stack, look in zip(stacks, looks)
             ]
             is_one_font = len({font for font, _, _ in ways}) == 1
-            self.glyphs.append(Glyph(char, needs, ways, (self.stretch, script), takes_span and is_one_font))
+            if not is_choice:
+                self.find_piece(char, script)
+            self.glyphs.append(Glyph(char, needs, ways, (self.stretch, script), takes_span and is_one_font, self.piece))
             self.script, self.skips_space, in_word = script, False, char.isalpha()
+            if not is_choice:
+                self.add_choices(stacks, takes_span)
 
     def add_control(self, char):
-        self.glyphs.append(Glyph(char, set(), [], None, False))
+        self.start_piece()
+        self.glyphs.append(Glyph(char, set(), [], None, False, self.piece))
         self.skips_space = False
 
     def add_xml_text(self, text, stacks, takes_span):
@@ -119,7 +134,10 @@ class Document:
                 outer, start = self.choices, len(self.glyphs)
                 self.choices = outer + [(choice, self.script) for choice in choices_of(child)]
                 self.stretch += is_own_run
+                self.start_piece()
+                self.is_in_field = not is_own_run
                 self.read_inline(child, unvisited, visited, paragraph, takes_span and not is_own_run)
+                self.is_in_field = False
                 if not any(glyph.ways for glyph in self.glyphs[start:]):
                     self.add_choices(stacks, takes_span and not is_own_run)
                 self.stretch += is_own_run
@@ -130,8 +148,11 @@ class Document:
                 self.add(" " * int(child.get(TEXT + "c", 1)), stacks, takes_span)
             elif child.tag in [TEXT + "tab", TEXT + "line-break"]:
                 self.add_control(child.tag)
-            else:
+            elif child.tag != TEXT + "bookmark":
+                self.start_piece()
+                self.is_in_field = True
                 self.add_xml_text(child.text, stacks, takes_span)
+                self.is_in_field = False
             self.add_xml_text(child.tail, stacks, takes_span)
 
     def start_line(self):
