@@ -18,6 +18,9 @@ data Demand {
 }
 
 fn Demand.add(edit self, run: Run, rule: Rule) {
+  claim @needs_cut()
+    == ((old self).needs_cut() or not rule.proposals.any(each => each.fits(run.needs())))
+
   script = run.format.script
   needs = run.needs()
   font: Font = if rule.fallback_for(needs) is some(fallback) {
@@ -58,6 +61,14 @@ fn Cut.reaches(self, demands: [Demand], at: Size) -> Bool {
 }
 
 fn find_cuts(demands: [Demand]) -> List<Cut> {
+  // Nothing is cut out but the pieces that need it, and spaces between them.
+  claim every cut in result {
+    cut.start < cut.end <= demands.size
+      and demands[cut.start].needs_cut()
+      and demands[cut.end - 1].needs_cut()
+      and every at in cut.start..cut.end { demands[at].needs_cut() or demands[at].is_spaces }
+  }
+
   var cuts = List<Cut>(), first_space: Size = 0
   for at, demand in demands {
     if demand.needs_cut() {

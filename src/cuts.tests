@@ -1,3 +1,5 @@
+import ./charset { Charset }
+import ./conversion
 import ./forms { form, spans_in }
 import ./samples { content_control, list_item, paragraph, span, style }
 
@@ -80,4 +82,40 @@ test "a script that can't get a span stays one piece while another is cut" {
   expect spans_in(form(paragraph("", link.replace("#", "a文b")), styles), policy) == "a[Full:文]b"
   expect spans_in(form(paragraph("", link.replace("#", "☐☎文ab")), styles), policy)
     == "blocked by Arial (U+260E U+2610)"
+}
+
+table Token  | xml: Str                      | is_lacking: Bool {
+  letter     | "a"                           | false
+  rare       | "ş"                           | true
+  accent     | "&#x301;"                     | true
+  comma      | ","                           | false
+  box        | "☐"                           | true
+  asian      | "中"                          | false
+  rare_asian | "文"                          | true
+  space      | " "                           | false
+  spaces     | "<text:s text:c='2'/>"        | false
+  tab        | "<text:tab/>"                 | false
+  bookmark   | "<text:bookmark/>"            | false
+  field      | "<text:date>a中 </text:date>" | false
+  rare_field | "<text:date>ş中</text:date>"  | true
+  unshown    | "<text:hidden-text text:string-value='文'/>" | true
+}
+
+// Each new file has also passed the check that it has the same pieces and the same XML.
+test "text in any mix of scripts is converted, and no span holds only what the proposals have" (
+  tokens: List<Token>,
+  is_in_control: Bool,
+) {
+  content = tokens.map(token => token.xml).join("")
+  control = content_control(list_item("a中") + span("None", content))
+  sample = form(paragraph("", if is_in_control { control } else { content }))
+  policy = forms.parse_policy("Arial = Sans | Boxes, Full\nSimSun = Han | Signs, Full")
+  :ready(ready) = conversion.convert(sample.xml(), policy).verdict else panic("Full fits all text")
+  expect ready.overrides <= tokens.count(token => token.is_lacking)
+
+  for run in Template.parse(ready.contents).runs {
+    proposal = if run.format.script == :asian { "Han" } else { "Sans" }
+    fits = Charset.parse(forms.characters_of(proposal)).covers(run.text)
+    expect fits == (run.format.font == proposal)
+  }
 }
