@@ -1,7 +1,7 @@
 # Notes
 
 ## Open questions
-- **Should a word go on through a change of style?** It doesn't, since pieces are those of one run. If just the ş of Ayşe is bold, just the ş gets a fallback. The same goes for an accent that's styled apart from its letter.
+- **Should a word go on through a change of style?** It doesn't, since pieces are those of one run. If just the ş of Ayşe is bold, just the ş gets a fallback. The same goes for an accent that's styled apart from its letter, and for a word with a note, a comment or a frame anchored in it.
 - **May a fallback's span go inside a span that a control already has?** It does, as a proposal's does, and all of that text still has to suit every choice. "Never inside" is taken to be about the fields and controls that are pieces. A `text:meta-field`, which holds formatted text, is cut like a link.
 - **Should a style be given a proposal just so that another can take a fallback?** It isn't. If a character style has only boxes, and its heir has words that need no font of their own, the boxes get spans, or block if they can't.
 
@@ -57,7 +57,7 @@
 - Each part that's left is a run of its own, in every script, and needs one proposal for all of it. So "5 Ω" still blocks if one proposal has just the 5 and another just the Ω, whatever the fallbacks have.
 - Neighboring pieces with the same fallback share a span. So do those with only spaces between them, if that fallback has the space. Other spaces stay outside. A tab, a line break or a no-break space isn't such a space. New spans never nest.
 - A character style or a list's level is given a fallback when all the text that would get its font from there is due that fallback, and that text gets no span. Of several that could be, it's the nearest one that costs no override. No other style or default is given one.
-- An unused style or bullet doesn't follow a character style into a fallback, unless it's a bullet that no proposal has.
+- An unused style or bullet doesn't follow a character style into a fallback, unless it's a bullet that no proposal has. An unused level's number does follow it, since LibreOffice ignores a font on such a level.
 - A piece that no font on its line fits blocks the template, with the characters that the closest font on the line lacks, the earlier one on a tie. A piece that can get its fallback from neither a span nor a style blocks with those that its closest proposal lacks.
 - A converted template's line in the report ends with the fallbacks that its pieces got, ordered as `fonts` orders names.
 

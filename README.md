@@ -6,7 +6,7 @@ Building needs Python 3.11 or later and a C compiler. Keep the folder refont.for
 
     $ stet build -o tmp/refont
     $ tmp/refont convert demo/templates --policy demo/policy.txt --characters demo/characters --out tmp/converted
-    antrag.fodt: converted with 1 local override
+    antrag.fodt: converted with 1 local override; falls back on OpenSymbol
     bescheid.fodt: blocked by Arial (U+260E), Frutiger
     urkunde.fodt: blocked by Frutiger
 
@@ -17,22 +17,27 @@ Building needs Python 3.11 or later and a C compiler. Keep the folder refont.for
     $ tmp/refont fonts tmp/converted
     antrag.fodt: Liberation Sans, OpenSymbol
 
-*Alone* counts the templates that no other font blocks. The missing characters are those that the closest proposal lacks.
+*Alone* counts the templates that no other font blocks. The missing characters are those that the closest proposal lacks, or the closest font on the line for a piece that no fallback fits either.
 
 `--out` has to be a new or empty folder. `check` is `convert` without `--out`: it prints the same report and writes nothing. The exit code is 1 if a template was blocked or couldn't be read, and 2 if the run couldn't start or couldn't write a file. It's never 0 if the report couldn't be printed, and a closed pipe stops the run partway.
 
-**The policy** has a line for each licensed font, with its proposed replacements, best first. Other fonts are left alone.
+**The policy** has a line for each licensed font, with its proposed replacements, best first, and any fallbacks after a bar. Other fonts are left alone.
 
-    Arial = Liberation Sans, OpenSymbol
+    Arial = Liberation Sans, Noto Sans | OpenSymbol, DejaVu Sans
     Frutiger =
+
+- **List a font as a proposal** if you'd accept whole paragraphs in it. A proposal has to fit a whole run of text, and any style may get it, so one rare character can move a template's body text to a later proposal.
+- **List it as a fallback** if you want it only where it's needed, as for boxes, signs or the letters of some names. It goes only on the pieces that no proposal fits: a word, a field, a plain check box, or another character with its accents. In "☐ Ja" just the box gets it, and in a name with one rare letter the whole word does.
+
+A piece gets the first fallback that fits it, in a new span, which counts as a local override. Neighbors with the same fallback share one. A character style or a list's level gets the fallback itself if all of its text is due it, but no style that people type in does. So text that can't be given a span, such as a drop-down or a computed cell, may still block, and then needs a proposal that fits it.
 
 After the report, `check` and `convert` warn on standard error of each line whose font is on no text in any template. Text in a blocked template counts, and a template that failed doesn't. One policy serves many folders, so this isn't an error, but look for a slip:
 
     refont: policy line 2: no template has text in Airal
 
-**The characters folder** has a file FONT.txt for each replacement, with hexadecimal code points and ranges, such as `20-7e a0-17f U+20AC`. `fc-query -f '%{charset}' FONT.ttf` prints such a list.
+**The characters folder** has a file FONT.txt for each proposal and fallback, with hexadecimal code points and ranges, such as `20-7e a0-17f U+20AC`. `fc-query -f '%{charset}' FONT.ttf` prints such a list.
 
-**Symbol fonts** keep signs on the codes of letters, as Wingdings has its check mark on ü. If the file marks a licensed font with the character set `x-symbol`, no proposal has its characters from U+0021 to U+00FF, so they block the template.
+**Symbol fonts** keep signs on the codes of letters, as Wingdings has its check mark on ü. If the file marks a licensed font with the character set `x-symbol`, no proposal or fallback has its characters from U+0021 to U+00FF, so they block the template.
 
 **Forms.** The text of a LibreOffice drop-down or check box only gets a font that has all of its choices.
 
@@ -40,12 +45,15 @@ After the report, `check` and `convert` warn on standard error of each line whos
 - A symbol font that the file doesn't mark isn't recognized, whatever its name. List it with no proposal, as in `Wingdings =`.
 - A licensed font's declaration stays in the file, and so does any font data that's embedded in it.
 - A font that's bold only by its name, such as Frutiger 65 Bold, needs a bold proposal.
+- Checking a template that has cuts takes about 100 bytes of memory for each character of its text.
 - OLE objects aren't read, and nor are empty fields whose text isn't in the file, other than page numbers and counts, dates and times.
 
 ## How sure you can be
-**Proved,** of the runs of text that were found, and the policy and lists as they were read:
-- The font that's planned for a run is a proposed one whose list has all of the run's characters. If the run was found to be in capitals or lowercase, the list has each letter's usual form in that case too.
-- Only a licensed font that's on a run can block a template, and only if no proposal fits that run or it can't be given a span. A font is always named if no proposal fits one of its runs.
+**Proved,** of the runs and pieces of text that were found, and the policy and lists as they were read:
+- The font that's planned for a run is a proposal or a fallback whose list has all of the run's characters. If the run was found to be in capitals or lowercase, the list has each letter's usual form in that case too.
+- A fallback is planned only for a run that was cut out or can't be given a span, and that no proposal fits. It's the first that fits.
+- Each row of pieces that's picked for cutting starts and ends with one that was found to need it, and has only such pieces and spaces in it. Judging the pieces, and turning the rows into runs and spans, are only tested.
+- Only a licensed font that's on a run can block a template, and only if nothing fits that run or it can't be given a span. A font is always named if nothing fits one of its runs. Fallbacks count here only for the runs that may have one.
 - A run that has a sign, in a licensed font that was found to be marked, always blocks its template.
 - Of the policy's lines, just those that are for none of the fonts that were gathered are picked for a warning.
 - The ranking has one row for each font that blocks a template. Blocks counts the templates in which it was named, and Alone those in which no other font was. The rows are in order of Blocks, and then of Alone. The proof stops before the table is printed.
@@ -53,18 +61,20 @@ After the report, `check` and `convert` warn on standard error of each line whos
 - Files are only read or newly created, never changed or removed.
 
 **Checked on every template,** before it's written:
-- Each run has the same text, size and emphasis, and none is still in a licensed font. Each new font has the characters that its run saves and shows, no sign has a new font, and text in other fonts keeps them. This part finds runs in the same way as the conversion, so it can't notice the font of text that both miss.
-- The XML is the same node for node, including tabs, line breaks, counts of spaces, attributes and pictures. Only the fonts that styles name may differ, and only font declarations and spans that just set a font may be added. This part doesn't depend on finding runs, but both files are read by the same Python code.
+- Each run has the same text, size and emphasis, and none is still in a licensed font. Each new font has the characters that its run saves and shows, no sign has a new font, and text in other fonts keeps them. This part finds runs in the same way as the conversion, so it can't notice the font of text that both miss. A template with cuts is compared piece by piece, so a cut inside a word, or before an accent, is refused too.
+- The XML is the same node for node, including tabs, line breaks, counts of spaces, attributes and pictures. Only the fonts that styles name may differ, and only font declarations and spans that just set a font may be added. A text that spans have cut has to add up to exactly what it was. This part doesn't depend on finding runs, but both files are read by the same Python code.
 
 **Only tested:**
 - Finding the runs, their fonts and their case. That includes the marks of symbol fonts, the choices of content controls, capital initials, drop caps, and special forms such as SS for ß and the Turkish İ.
+- Finding the pieces, that each one which no proposal fits is cut out, and that neighbors share a span.
+- Which styles get a fallback, and that no paragraph style, cell style or default does.
 - Reading the policy and the lists, matching font names, reading and writing XML, and the two checks' notions of the same look and the same XML.
 - That a template which isn't blocked passes the check, that an unused style gets its first proposal, and that an unused bullet keeps its sign.
-- That there's no override where some choice of the shared styles' fonts serves all the text, and that no safe edit of one shared style would spare one. Where overrides are needed, their number isn't always the lowest possible.
-- That text which can't be given a span blocks a template only if no choice of the styles' fonts serves it.
+- That there's no override where some choice of proposals for the shared styles serves all the text, and that no safe edit of one shared style would spare one. Where overrides are needed, their number isn't always the lowest possible.
+- That text which can't be given a span blocks a template only if no choice of proposals for the styles serves it.
 - Gathering the fonts for the warnings, their order and wording, and that they change nothing else.
-- The printed report, with its counts of overrides, its missing characters and its order for ties, the output's paths, and that a full disk leaves only whole files.
+- The printed report, with its counts of overrides, its fallbacks, its missing characters and its order for ties, the output's paths, and that a full disk leaves only whole files.
 
-test/archive.py judges 2,502 generated text documents and spreadsheets with a resolver of its own. They have spaces, tabs, fields, links, headers, lists, tables, pictures, symbol fonts, content controls and every case. Notes, shapes, slides, charts and other form controls only have tests with small samples, as does the list of places that can hold text.
+test/archive.py judges 2,502 generated text documents and spreadsheets with a resolver of its own, and test/fallbacks.py judges 1,252 more under a policy with fallbacks. They have spaces, tabs, fields, links, headers, lists, tables, pictures, symbol fonts, content controls and every case. Notes, shapes, slides, charts and other form controls only have tests with small samples, as does the list of places that can hold text.
 
 **Not tested:** no file from an office program has been converted, and no result has been opened in one. Line and page breaks move if a replacement has other widths.

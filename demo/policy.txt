@@ -1,3 +1,3 @@
-# LICENSED FONT = proposed replacements, best first
-Arial = Liberation Sans, OpenSymbol
+# LICENSED FONT = proposed replacements | fallbacks, each best first
+Arial = Liberation Sans | OpenSymbol
 Frutiger =

@@ -8,7 +8,7 @@ code=0
   --out converted > report || code=$?
 test "$code" = 1
 diff report - <<'END'
-antrag.fodt: converted with 1 local override
+antrag.fodt: converted with 1 local override; falls back on OpenSymbol
 bescheid.fodt: blocked by Arial (U+260E), Frutiger
 urkunde.fodt: blocked by Frutiger
 
