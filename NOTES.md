@@ -1,12 +1,11 @@
 # Notes
 
 ## Open questions
-- **Should a word go on through a change of style?** It doesn't, since pieces are those of one run. If just the ş of Ayşe is bold, just the ş gets a fallback. The same goes for an accent that's styled apart from its letter, and for a word with a note, a comment or a frame anchored in it.
-- **May a fallback's span go inside a span that a control already has?** It does, as a proposal's does, and all of that text still has to suit every choice. "Never inside" is taken to be about the fields and controls that are pieces. A `text:meta-field`, which holds formatted text, is cut like a link.
-- **Should a style be given a proposal just so that another can take a fallback?** It isn't. If a character style has only boxes, and its heir has words that need no font of their own, the boxes get spans, or block if they can't.
+- **May an unused bullet go on naming a licensed font?** It does in two cases, with no declaration or data. One is a marked symbol font's sign, even if the font has no proposal: taking that name out would turn the sign into a letter, against rule 7. The other is a bullet that none of its font's proposals has. An audit that searches for names will still find these.
+- **Should a style that loses a leftover name follow its parent anywhere?** It does, since the name is "just taken out". So it can inherit a symbol font or a fallback that its parent was given, which other unused styles don't.
 
 ## Rules that must always hold
-1. A converted template has the same text as before, in the same sizes and with the same emphasis. Nothing else in it changes either, apart from fonts and the spans that set them.
+1. A converted template has the same text as before, in the same sizes and with the same emphasis. Nothing else in it changes either, apart from fonts, their declarations and the spans that set them.
 2. No text is given a font that lacks one of its characters, whether as saved or as shown.
 3. A font that's declared but isn't on any text never blocks a template.
 4. No text in a converted template is still in a licensed font, and text in any other font keeps it.
@@ -18,6 +17,8 @@
 10. A font is used as a fallback only on pieces that no proposal fits, and on the spaces between them.
 11. A cut never falls inside a word, or between a character and its accents.
 12. Cutting loses, adds and moves nothing, not even a space, and this is checked on every file before it's written.
+13. No template that's written declares or embeds a licensed font.
+14. A font that isn't licensed keeps its declarations and its data.
 
 ## Other rules
 ### What counts as text
@@ -37,7 +38,7 @@
 ### Symbol fonts
 - Text is in a symbol font if the style that names its font, or the declaration that this style names, gives the character set `x-symbol` for that script. A declaration has one character set, which holds for any script.
 - In a licensed symbol font, U+0021 to U+00FF are signs, which no proposal or fallback has. The space and higher characters go by the lists.
-- An unused bullet that's such a sign keeps its font. If it had that from a character style which is converted, the list's level names the old font itself.
+- An unused bullet that's such a sign keeps its font, even one with no proposal. If it had that from a declaration that goes, or from a character style that no longer names it, the list's level names the old font and its mark itself.
 
 ### Choosing fonts
 - Font names match whole, in any case. In a list such as `Arial, sans-serif`, only the first counts, and the replacement takes the place of the whole list.
@@ -45,7 +46,7 @@
 - Fewer local overrides come first, and then the policy's order. So a later proposal that fits all of a style's text beats an earlier one that needs an override.
 - A style isn't moved to a font that would put more characters under overrides, even to save some overrides. That keeps a form's body style out of the font of its check boxes. The exception is for text that can't be given a span and would otherwise block: its nearest style that can serve it is moved.
 - A style that text uses only through its shared heirs is never given a later proposal than the first. The heirs take what their text needs. It can still inherit one from a style that has text, even a symbol font.
-- A style that no text uses gets its font's first proposal, since people will type into a template. It's given that font by name if it would otherwise follow its parent or the default into another one. An unused character style that had no font then gets the first proposal for its parent's text. An unused bullet gets the first proposal that has it. With no such proposal it's left as it is, and blocks nothing.
+- A style that no text uses gets its font's first proposal, since people will type into a template. It's given that font by name if it would otherwise follow its parent or the default into another one. An unused character style that had no font then gets the first proposal for its parent's text. An unused bullet gets the first proposal that has it. If its font has proposals and none has it, it keeps that font, which its level names without a declaration, and blocks nothing.
 - A local override is a new span, or a font that's added to an automatic style, other than a list's. Local formatting that already named a font is edited in place, and isn't counted or removed.
 - Generated text, a computed cell, text that's directly in a drop-down control, and already formatted text in a spreadsheet can't be given a span, and none goes around a drop-down control. If proposals fit them, but no choice of the styles' fonts serves them all, their font blocks the template, with no missing characters.
 
@@ -53,13 +54,22 @@
 - A fallback needs a list of characters, and can't be licensed. A bar anywhere but between a line's proposals and its fallbacks is a mistake, and so is a second bar.
 - A run whose font has fallbacks consists of pieces. A piece is a word, a whole field, a whole content control that holds only plain text, or any other character. Each takes along the combining marks that follow it. Text that can't be given a span is one piece.
 - A word is an unbroken row of letters, digits and combining marks. It goes on through a bookmark and other marks that show nothing, such as an index entry or a soft page break. It ends at a tab, a line break, a field, even an empty one, and a letter or digit of another script.
+- No piece goes on through a change of style, or through a note, a comment or a frame that's anchored in it. If just the ş of Ayşe is bold, just the ş gets a fallback, and the same goes for an accent that's styled apart from its letter.
+- A fallback's span never goes inside a field or a control that's a piece. It may go inside a span that a control already has, as a proposal's may, and all of that text still has to suit every choice. A `text:meta-field`, which holds formatted text, is cut like a link.
 - Each piece that no proposal fits is cut out, and gets the first fallback that fits it, in a new span. A font fits a piece as it fits a run.
 - Each part that's left is a run of its own, in every script, and needs one proposal for all of it. So "5 Ω" still blocks if one proposal has just the 5 and another just the Ω, whatever the fallbacks have.
 - Neighboring pieces with the same fallback share a span. So do those with only spaces between them, if that fallback has the space. Other spaces stay outside. A tab, a line break or a no-break space isn't such a space. New spans never nest.
 - A character style or a list's level is given a fallback when all the text that would get its font from there is due that fallback, and that text gets no span. Of several that could be, it's the nearest one that costs no override. No other style or default is given one.
+- A style isn't given a proposal just so that another can take a fallback. If a character style has only boxes, and its heir has words that need no font of their own, the boxes get spans, or block if they can't.
 - An unused style or bullet doesn't follow a character style into a fallback, unless it's a bullet that no proposal has. An unused level's number does follow it, since LibreOffice ignores a font on such a level.
 - A piece that no font on its line fits blocks the template, with the characters that the closest font on the line lacks, the earlier one on a tie. A piece that can get its fallback from neither a span nor a style blocks with those that its closest proposal lacks.
-- A converted template's line in the report ends with the fallbacks that its pieces got, ordered as `fonts` orders names.
+- A converted template's line in the report names the fallbacks that its pieces got, ordered as `fonts` orders names.
+
+### Clearing out licensed fonts
+- Every declaration of a licensed font goes, with all that's in it, also in embedded objects. It stands for the first font of its `svg:font-family`, and for its own name only if it has no such attribute.
+- Where a style names a licensed font that has no proposal, and gives it to no text, that script's font name, family and character set are taken out, so the style inherits its font. This isn't a local override. A family beside the name of another font doesn't count as naming one, and stays.
+- A template that needs only this clearing is `converted with 0 local overrides`.
+- After any fallbacks, a converted template's line ends with `no longer embeds` and the fonts whose removed declarations had data in the file. Each is named once, as the policy spells it, and they're ordered as `fonts` orders names. Data is an `office:binary-data` that isn't blank, or a `data:` URL. Any other link isn't.
 
 ### Files
 - Subfolders are searched, but not links to folders. The output has the same layout. A template that needs no change is copied byte for byte.
