@@ -5,13 +5,26 @@ import ./samples { Sample, default_style, face, in_font, paragraph, parse_policy
 test "a template with nothing to replace keeps its bytes, whatever it declares" {
   source = Sample {
     faces: face("Arial", "Arial"),
-    styles: default_style("paragraph", in_font("Frutiger"))
-      + style("text", "S", in_font("Carlito")),
+    styles: default_style("paragraph", in_font("Caladea")) + style("text", "S", in_font("Carlito")),
     body: paragraph("P", span("S", "a")) + paragraph("P", ""),
   }.xml()
 
   expect convert(source, parse_policy()).verdict
     == :ready(Conversion { contents: source.bytes, has_changed: false, overrides: 0 })
+}
+
+test "a leftover name is enough to convert a template, and taking it out isn't an override" {
+  source = Sample {
+    styles: default_style("paragraph", in_font("Frutiger"))
+      + style("text", "S", in_font("Carlito")),
+    automatic: style("paragraph", "P", in_font("Frutiger")),
+    body: paragraph("P", span("S", "a")) + paragraph("P", ""),
+  }.xml()
+
+  expect convert(source, parse_policy()).verdict is :ready(conversion)
+    and conversion.has_changed
+    and conversion.overrides == 0
+    and not conversion.contents.contains("Frutiger")
 }
 
 fn two_lines(first: Str, text: Str = "ab", size: Str = "9pt", second: Str = "Carlito") -> Text {

@@ -59,7 +59,8 @@ test "convert writes what's ready and ranks what blocks the rest, and check only
     write_file("in/a.fodt", letter("Arial", "5 Ω"))
     write_file("in/b.fodt", letter("Frutiger", "Moin"))
     write_file("in/c.fodt", letter("frutiger", "Moin"))
-    write_file("in/d.fodt", letter("Carlito", "Moin"))
+    free = letter("Carlito", "Moin").replace("Frutiger", "Caladea")
+    write_file("in/d.fodt", free)
     write_file("in/e.fodt", "<html/>")
     write_file("in/forms/tax/f.fodt", letter("Arial", "Grüße"))
     stdout = """
@@ -86,7 +87,7 @@ test "convert writes what's ready and ranks what blocks the rest, and check only
       == CommandResult { exit_code: 1, stdout, stderr }
     expect run_command("fonts new")
       == CommandResult { stdout: "d.fodt: Carlito\nforms/tax/f.fodt: Latin\n" }
-    expect read_file("new/d.fodt") == letter("Carlito", "Moin")
+    expect read_file("new/d.fodt") == free
     expect read_file("in/forms/tax/f.fodt") == letter("Arial", "Grüße")
   })
 }

@@ -73,26 +73,32 @@ fn apply_to_document(
 }
 
 // Replaces the licensed fonts that a style or its list levels name. One that's on no text gets its
-// first proposal, for the text that's typed later, or the first that has its bullet.
+// first proposal, for the text that's typed later, or the first that has its bullet. If there are
+// no proposals, the name is taken out, unless that would turn a bullet's sign into a letter.
 fn Editor.replace_named(edit self, style: Id, before: Styles, policy: Policy, planned: StyleFonts) {
   for child in copy @tree.children(style) {
     @replace_named(child, before, policy, planned)
     for script in Script.all {
       font = before.font_in(@tree, child, script) else continue
       rule = policy.rule_for(font) else continue
-      fitting = rule.fonts_for(Needs {
+      needs = Needs {
         chars: (@tree.attribute(style, "text:bullet-char") else "").char_list(),
         is_in_symbol_font: before.names_symbol_font(@tree, style, child, script),
-      })
+      }
 
-      replacement = planned.get(Slot { style, script }) else fitting.first() else continue
-      @set_font(child, script, replacement)
+      fitting = rule.fonts_for(needs)
+      is_for_sign = script == :western and needs.has_sign()  // A bullet has just this one font.
+      if (planned.get(Slot { style, script }) else fitting.first()) is some(replacement) {
+        @set_font(child, script, replacement)
+      } else if rule.proposals.is_empty() and not is_for_sign {
+        @take_out_font(child, script)
+      }
     }
   }
 }
 
-// An unused bullet may have had its symbol font from a character style that now has another. The
-// level then names that font itself.
+// An unused bullet may have had its symbol font from a character style that now has another, or
+// none. The level then names that font itself.
 fn Editor.keep_sign(edit self, bullet: unused.Bullet, before: Styles) {
   if not bullet.needs.has_sign() { return }
   font = bullet.format.font else panic("a symbol font has a name")
@@ -120,6 +126,12 @@ fn Editor.set_font(edit self, properties: Id, script: Script, font: Str) {
 
   // A symbol font's encoding would make the new font show other characters.
   @tree.remove_attribute(properties, script.encoding_attribute)
+}
+
+fn Editor.take_out_font(edit self, properties: Id, script: Script) {
+  for attribute in [script.name_attribute, script.family_attribute, script.encoding_attribute] {
+    @tree.remove_attribute(properties, attribute)
+  }
 }
 
 fn quoted(font: Str) -> Text {

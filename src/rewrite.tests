@@ -87,7 +87,7 @@ test "each stretch gets one span, and spans share a style whose name was free" {
   expect xml.count(`style:font-name="Greek"`) == 1
 }
 
-test "an unused style gets its first proposal, if there is one" {
+test "an unused style gets its first proposal, or loses its font if there is none" {
   xml = rewritten(
     Sample {
       styles: style("text", "A", in_font("Times")) + style("text", "B", in_font("Frutiger")),
@@ -95,7 +95,29 @@ test "an unused style gets its first proposal, if there is one" {
   )
   expect xml.contains(`style:font-name="Latin"`)
     and not xml.contains("Times")
-    and xml.contains("Frutiger")
+    and not xml.contains("Frutiger")
+}
+
+test "a leftover name goes with its family and its mark, and the other scripts keep theirs" {
+  script = each(Script.all)
+  other = each(Script.all.filter(each => each != script))
+  naming = each(
+    "{script.name_attribute}='F1'",
+    "{script.family_attribute}='frutiger, serif'",
+    "{script.name_attribute}='F1' {script.family_attribute}='Arial'",
+    "{script.name_attribute}='Frutiger' {script.encoding_attribute}='x-symbol'",
+  )
+  kept = "{other.name_attribute}=\"Carlito\" fo:font-size=\"9pt\""
+  leftover = style("paragraph", "P", "{naming} {kept}")
+  faces = face("F1", "Frutiger")
+  xml = rewritten(
+    each(
+      Sample { faces, styles: leftover },
+      Sample { faces, automatic: leftover, body: paragraph("P", "") },
+      Sample { body: samples.embedded(Sample { faces, styles: leftover }) },
+    ).xml()
+  )
+  expect xml.contains("<style:text-properties {kept} />")
 }
 
 test "missing sections and namespaces are added" {

@@ -138,14 +138,30 @@ test "an unused bullet that's a sign is still that sign when its list is first u
 }
 
 test "a template whose only licensed font is on an unused sign is copied as it is" {
-  (source, policy) = each(
-    (Source.own_properties, "Wingdings = Latin"),
-    (Source.level_properties, "Wingdings = Latin"),
-    (Source.character_style, "Wingdings ="),
-  )
+  source = each(Source.own_properties, Source.level_properties)
+  policy = each("Wingdings = Latin", "Wingdings =")
   sample = with_wingdings(source.styles("§", in_font("Wingdings")), "")
   expect conversion.convert(sample.xml(), parse_policy(policy)).verdict is :ready(ready)
     and not ready.has_changed
+}
+
+test "an unused sign keeps a font that has no proposal, and any other bullet loses it" {
+  naming = each(Naming.all.filter(each => each.is_symbol is not none))
+  bullet = each("§", "\u{f0fc}")
+  styles = default_style("paragraph", in_font("Carlito"))
+    + each(Source.all).styles(bullet, naming.properties + " style:font-name-complex='Wingdings'")
+  policy = parse_policy("Wingdings =")
+  :ready(ready) = conversion.convert(with_wingdings(styles, "<!--here-->").xml(), policy).verdict
+    else panic("it's blocked")
+
+  used = ready.contents.replace("<!--here-->", list_of("<text:p/>", "text:style-name='L'"))
+  format = Template.parse(used).runs[0].format
+  is_sign = naming.is_symbol == true and bullet == "§"
+  expect format.font == if is_sign { "Wingdings" } else { "Carlito" }
+  expect format.is_symbol_font == is_sign
+  expect not ready.contents.contains("-complex")
+  expect conversion.convert(ready.contents, policy).verdict is :ready(again)
+    and not again.has_changed
 }
 
 test "a broken style on an unused bullet doesn't fail the template" {

@@ -98,3 +98,15 @@ test "an unused bullet doesn't follow its character style into a fallback, if a 
   used = ready.contents.replace("<!--here-->", samples.list_of("<text:p/>", "text:style-name='L'"))
   expect Template.parse(used).runs.map(run => run.format.font else "") == [expected, "Signs"]
 }
+
+test "a style that loses a leftover name inherits its font, and so do its heirs" {
+  styles = style("paragraph", "B", in_font(each("Carlito", "Times")))
+    + style("paragraph", "C", in_font("Frutiger"), parent: "B")
+    + style("paragraph", "D", parent: "C")
+    + style("paragraph", "E", in_font("Frutiger"))
+  sample = in_arial(styles, paragraph("B", "aβ"))
+  expect fonts_after(sample, "paragraph", "B C D E") is [parent, first, second, "none"]
+    and parent is "Carlito" | "Wide"
+    and first == parent
+    and second == parent
+}

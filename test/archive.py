@@ -60,8 +60,12 @@ def judge_unused_styles(before, after):
             each.font(each.stack(family, name) + (each.default if family == typed_in else []), "western")
             for each in [before, after]
         )
-        wanted = [None, "Latin"] if old is None else POLICY.get(old, [])[:1] or [old]
-        assert new in wanted, (family, name, old, new)
+        if POLICY.get(old) == []:
+            # The name is taken out, so the style inherits whatever its parent has now.
+            assert after.font([after.styles[family, name]], "western") is None, (family, name, old, new)
+        else:
+            wanted = [None, "Latin"] if old is None else POLICY.get(old, [old])[:1]
+            assert new in wanted, (family, name, old, new)
 
 
 def judge_typed_styles(after):
