@@ -92,8 +92,31 @@ fn Editor.replace_named(edit self, style: Id, before: Styles, policy: Policy, pl
         @set_font(child, script, replacement)
       } else if rule.proposals.is_empty() and not is_for_sign {
         @take_out_font(child, script)
+      } else {
+        @keep_without_declaration(style, child, script, before)
       }
     }
+  }
+}
+
+// A bullet that keeps its licensed font can't go on relying on that font's declaration.
+fn Editor.keep_without_declaration(
+  edit self,
+  level: Id,
+  naming: Id,
+  script: Script,
+  before: Styles,
+) {
+  name = @tree.attribute(naming, script.name_attribute) else return
+  font = before.faces.get(name) else return
+  is_symbol_font = before.names_symbol_font(@tree, level, naming, script)
+  @tree.remove_attribute(naming, script.name_attribute)
+  @tree.remove_attribute(naming, script.family_attribute)
+
+  // Only text properties can hold a family, and a font that they name already comes first.
+  properties = @properties_of(level)
+  if before.font_in(@tree, properties, script) is none {
+    @name_family(properties, script, font, is_symbol_font)
   }
 }
 
@@ -103,9 +126,15 @@ fn Editor.keep_sign(edit self, bullet: unused.Bullet, before: Styles) {
   if not bullet.needs.has_sign() { return }
   font = bullet.format.font else panic("a symbol font has a name")
   if before.resolve(@tree, bullet.chain, :western).font == font { return }
-  properties = @properties_of(bullet.level)
-  @tree.set_attribute(properties, Script.western.family_attribute, quoted(font))
-  @tree.set_attribute(properties, Script.western.encoding_attribute, styles.symbol_encoding)
+  @name_family(@properties_of(bullet.level), :western, font, is_symbol_font: true)
+}
+
+// Names a font without a declaration.
+fn Editor.name_family(edit self, properties: Id, script: Script, font: Str, is_symbol_font: Bool) {
+  @tree.set_attribute(properties, script.family_attribute, quoted(font))
+  if is_symbol_font {
+    @tree.set_attribute(properties, script.encoding_attribute, styles.symbol_encoding)
+  }
 }
 
 fn Editor.properties_of(edit self, style: Id) -> Id {

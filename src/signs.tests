@@ -140,7 +140,7 @@ test "an unused bullet that's a sign is still that sign when its list is first u
 test "a template whose only licensed font is on an unused sign is copied as it is" {
   source = each(Source.own_properties, Source.level_properties)
   policy = each("Wingdings = Latin", "Wingdings =")
-  sample = with_wingdings(source.styles("§", in_font("Wingdings")), "")
+  sample = Sample { styles: source.styles("§", marked_family) }
   expect conversion.convert(sample.xml(), parse_policy(policy)).verdict is :ready(ready)
     and not ready.has_changed
 }
@@ -162,6 +162,27 @@ test "an unused sign keeps a font that has no proposal, and any other bullet los
   expect not ready.contents.contains("-complex")
   expect conversion.convert(ready.contents, policy).verdict is :ready(again)
     and not again.has_changed
+}
+
+test "an unused bullet that keeps its font doesn't need the font's declaration" {
+  (bullet, is_marked) = each(("§", true), ("✓", true), ("✓", false))
+  source = each(Source.own_properties, Source.level_properties)
+  declaration = if is_marked {
+    symbol_face("Wingdings")
+  } else {
+    samples.face("Wingdings", "Wingdings")
+  }
+
+  sample = Sample {
+    faces: declaration.replace("name='Wingdings'", "name='F1'"),
+    styles: source.styles(bullet, in_font("F1") + each("", "fo:font-family='Other'")),
+  }
+
+  :ready(ready) =
+    conversion.convert(sample.xml(), parse_policy(policy_text)).verdict else panic("it's blocked")
+  mark = if is_marked { ` style:font-charset="x-symbol"` } else { "" }
+  expect ready.contents.contains("<style:text-properties fo:font-family=\"'Wingdings'\"{mark} />")
+  expect not ready.contents.contains("style:font-name=") and not ready.contents.contains("Other")
 }
 
 test "a broken style on an unused bullet doesn't fail the template" {
