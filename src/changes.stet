@@ -6,25 +6,36 @@ import ./tree { Id, Tree }
 // What a conversion may add to a document, or to an object that's embedded in it.
 data Additions { nodes: Set<Id> = Set(), span_styles: Set<Text> = Set() }
 
-type Versions { before: read Tree, after: read Tree }
+type Versions { before: read Tree, after: read Tree, removed: read Set<Id> }
 
-// Whether the two are the same, apart from the fonts that styles name, new font declarations, and
-// new spans whose styles do nothing but name fonts.
-pub fn differ_only_in_fonts(before: Tree, after: Tree) -> Bool {
-  Versions { before, after }.all_match(before.top, after.top, Additions {}, in_styles: false)
+// Whether the two are the same, apart from the fonts that styles name, new font declarations, new
+// spans whose styles do nothing but name fonts, and the `removed` declarations.
+pub fn differ_only_in_fonts(before: Tree, after: Tree, removed: Set<Id>) -> Bool {
+  Versions { before, after, removed }.all_match(
+    before.top,
+    after.top,
+    Additions {},
+    in_styles: false,
+  )
 }
 
 fn Versions.all_match(self, was: [Id], now: [Id], added: Additions, in_styles: Bool) -> Bool {
   var at = 0
-  for id in was {
-    if @before.text(id) is some(text) {
+  var text = ""  // The texts on both sides of a removed declaration have become one.
+  for index, id in was {
+    if @before.text(id) is some(own) {
+      text.add(own)
+      if was.get(index + 1) is some(next) and @before.text(next) is not none { continue }
+
       // New spans may have cut it into several, which have to add up to it.
-      var rest = text
+      var rest = text[..]
       while not rest.is_empty() {
         part = @after.text(now.get(at) else return false) else return false
         rest = rest.strip_prefix(part) else return false
         at += 1
       }
+
+      text.clear()
     } else {
       if not @matches(id, now.get(at) else return false, added, in_styles) { return false }
       at += 1
@@ -65,7 +76,7 @@ fn Versions.children_match(self, was: Id, now: Id, added: Additions, in_styles: 
     }
   }
 
-  @all_match(@before.children(was), kept, added, in_styles)
+  @all_match(@before.children(was).filter(child => not @removed.has(child)), kept, added, in_styles)
 }
 
 fn Versions.additions(self, was: Id, now: Id) -> Additions {

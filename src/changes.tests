@@ -1,12 +1,15 @@
+import ./declarations
 import ./samples { Sample, face, in_font, paragraph, span, style }
 
 const spaced = "a<text:tab/>b<text:s text:c='3'/>c<text:line-break/>d"
 const date = "<text:date text:fixed='true'>1.1.</text:date>"
 const picture = "<draw:frame svg:width='2cm'><draw:image><office:binary-data>QUJD</office:binary-data></draw:image></draw:frame>"
 
+fn free_face() -> Text { samples.embedded_face("Free", "Free") }
+
 fn original() -> Sample {
   Sample {
-    faces: face("Arial", "Arial"),
+    faces: " {face("Arial", "Arial")}\n{free_face()}\t",
     styles: style(
       "paragraph",
       "P",
@@ -22,7 +25,7 @@ fn original() -> Sample {
 // Has one of each change that a conversion may make.
 fn converted() -> Sample {
   var sample = original()
-  sample.faces += face("Latin", "Latin")
+  sample.faces = sample.faces.replace(face("Arial", "Arial"), "") + face("Latin", "Latin")
   sample.styles = sample.styles
     .replace(in_font("Arial"), in_font("Latin"))
     .replace(
@@ -35,10 +38,15 @@ fn converted() -> Sample {
 }
 
 fn is_accepted(before: Str, after: Str) -> Bool {
-  differ_only_in_fonts(Tree.parse(before), Tree.parse(after))
+  tree = Tree.parse(before)
+  differ_only_in_fonts(
+    tree,
+    Tree.parse(after),
+    declarations.licensed_in(tree, samples.parse_policy()),
+  )
 }
 
-test "fonts, declarations and spans may be added, in new sections too" {
+test "licensed declarations go, and fonts, declarations and spans may be added, in new sections too" {
   expect is_accepted(original().xml(), converted().xml())
   expect is_accepted(converted().xml(), converted().xml())
 
@@ -71,8 +79,12 @@ test "any other change is noticed" {
     ("</office:text>", "<text:p/></office:text>"),
     ("style:parent-style-name='P'", ""),
     ("xmlns:chart=", "xmlns:other="),
-    (face("Arial", "Arial"), ""),
-    (face("Arial", "Arial"), face("Arial", "Latin")),
+    (free_face(), ""),
+    (free_face(), face("Free", "Free")),
+    (free_face(), samples.embedded_face("Free", "Latin")),
+    (free_face(), face("Arial", "Arial") + free_face()),
+    ("AAEAAAAK", "AAEA"),
+    (" \n{free_face()}", " {free_face()}"),
     (face("Latin", "Latin"), face("Arial", "Latin")),
     ("style:name='Latin'", "style:name='Latin' style:font-charset='x-symbol'"),
     (in_font("Wide"), in_font("Wide") + "fo:font-size='9pt'"),

@@ -4,6 +4,7 @@ import unicode
 import ./changes
 import ./charset { Charset }
 import ./cuts
+import ./declarations
 import ./plan { Blocker }
 import ./policy { Policy }
 import ./rewrite
@@ -89,7 +90,14 @@ fn compare_runs(before: [Run], after: [Run], policy: Policy) {
 }
 
 fn compare(before: Template, after: Template, policy: Policy) {
-  claim if succeeds { changes.differ_only_in_fonts(before.tree, after.tree) }
+  claim if succeeds {
+    changes.differ_only_in_fonts(
+      before.tree,
+      after.tree,
+      declarations.licensed_in(before.tree, policy),
+    )
+  }
+
   claim if succeeds {
     compare_runs(before.runs, after.runs, policy) returned _
       or any compare_runs(was, now, given) returned _ {
@@ -99,7 +107,9 @@ fn compare(before: Template, after: Template, policy: Policy) {
       }
   }
 
-  if not changes.differ_only_in_fonts(before.tree, after.tree) { fail mismatch() }
+  licensed = declarations.licensed_in(before.tree, policy)
+  if not changes.differ_only_in_fonts(before.tree, after.tree, licensed) { fail mismatch() }
+  if not declarations.licensed_in(after.tree, policy).is_empty() { fail mismatch() }
   if before.runs.any(run => cuts.may_cut(run, policy)) {
     // A cut changes the runs, but not the pieces, unless it falls inside one.
     compare_runs(before.runs_by(:pieces), after.runs_by(:pieces), policy)

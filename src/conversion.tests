@@ -2,9 +2,9 @@ import ./etree { ElementTree }
 import ./forms
 import ./samples { Sample, default_style, face, in_font, paragraph, parse_policy, span, style }
 
-test "a template with nothing to replace keeps its bytes, whatever it declares" {
+test "a template with nothing to replace keeps its bytes, whatever free fonts it declares" {
   source = Sample {
-    faces: face("Arial", "Arial"),
+    faces: face("Arial", "Carlito") + samples.embedded_face("Unused", "Unused"),
     styles: default_style("paragraph", in_font("Caladea")) + style("text", "S", in_font("Carlito")),
     body: paragraph("P", span("S", "a")) + paragraph("P", ""),
   }.xml()
@@ -53,6 +53,24 @@ test "a new file that breaks a rule is refused" {
   )
   ElementTree.serialize.answer_next(wrong.into_bytes())
   expect convert(two_lines("Arial"), parse_policy()) fails Unusable { .. }
+}
+
+test "a new file that declares a licensed font, or has lost another font, is refused" {
+  arial = samples.embedded_face("Arial", "Arial")
+  free = samples.embedded_face("Free", "Free")
+  source = Sample { faces: arial + free }.xml()
+  ElementTree.serialize.answer_next(Sample { faces: free }.xml().into_bytes())
+  expect convert(source, parse_policy()).verdict is :ready(_)
+
+  wrong = each(
+    arial + free,
+    face("Arial", "Arial") + free,
+    free + face("New", "Times"),
+    "",
+    face("Free", "Free"),
+  )
+  ElementTree.serialize.answer_next(Sample { faces: wrong }.xml().into_bytes())
+  expect convert(source, parse_policy()) fails Unusable { .. }
 }
 
 fn with_cuts(content: Str, fallback: Str = "Wide") -> List<u8> {

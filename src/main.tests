@@ -216,18 +216,26 @@ test "just the lines whose fonts are on no text get warnings, and they change no
     if fate is :blocked(second) { _ = on_text.add(second.title.lower_ascii()) }
   }
 
-  var policy = "", matching = "", stderr = ""
+  // `matching` leaves out the lines for fonts that no template has, even as a declaration.
+  var policy = "", matching = "", stderr = "", of_declared = ""
   for at, line in lines {
     if line is some(font) and not lines[..at].has(font) {
       policy += "{font.in_policy} = Latin\n"
+      warning = "refont: policy line {at + 1}: no template has text in {font.in_policy}\n"
       if on_text.has(font.in_policy.lower_ascii()) {
-        matching += "{font.in_policy} = Latin\n"
+        matching += "{font.in_policy} = Latin"
       } else {
-        stderr += "refont: policy line {at + 1}: no template has text in {font.in_policy}\n"
+        stderr += warning
+        if font != :slip and templates.has((font, :only_declared)) {
+          matching += "{font.in_policy} = Latin"
+          of_declared += warning
+        }
       }
     } else {
       policy += "# Arial = Latin\n"
     }
+
+    matching += "\n"
   }
 
   with_tool(() => {
@@ -241,7 +249,8 @@ test "just the lines whose fonts are on no text get warnings, and they change no
     expect run_command("check {inputs}") == warned
 
     write_file("policy.txt", matching)
-    expect run_command("convert {inputs} --out quiet") == CommandResult { ..warned, stderr: "" }
+    expect run_command("convert {inputs} --out quiet")
+      == CommandResult { ..warned, stderr: of_declared }
     for at in 0..templates.size {
       expect read_file("quiet/{at}.fodt") == read_file("warned/{at}.fodt")
     }

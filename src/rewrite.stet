@@ -1,4 +1,6 @@
-// Edits a document so that each run gets the font that was planned for it.
+// Edits a document so that each run gets the font that was planned for it, and no licensed font is
+// declared.
+import ./declarations
 import ./plan { Slot, StyleFonts }
 import ./policy { Needs, Policy }
 import ./runs { Run }
@@ -30,6 +32,8 @@ pub fn apply(take tree: Tree, runs: [Run], policy: Policy, fonts: StyleFonts) ->
     tree = apply_to_document(tree, document, own_runs, policy, fonts)
   }
 
+  // This comes last, since the declarations say which fonts the styles named.
+  tree.remove(declarations.licensed_in(tree, policy))
   tree
 }
 

@@ -68,6 +68,13 @@ pub fn face(name: Str, family: Str) -> Text {
   "<style:font-face style:name='{name}' svg:font-family=\"{family}\"/>"
 }
 
+// A declaration with the font's data in it.
+pub fn embedded_face(name: Str, family: Str, contents: Str = "AAEAAAAK") -> Text {
+  uri = "<svg:font-face-uri><office:binary-data>{contents}</office:binary-data></svg:font-face-uri>"
+  face(name, family)
+    .replace("/>", "><svg:font-face-src>{uri}</svg:font-face-src></style:font-face>")
+}
+
 pub fn symbol_face(font: Str) -> Text {
   "<style:font-face style:name='{font}' svg:font-family='{font}' style:font-charset='x-symbol'/>"
 }

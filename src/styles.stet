@@ -61,7 +61,7 @@ pub fn Styles.of(tree: Tree, document: Id) -> Styles {
   var styles = Styles { document }
   for face in section(tree, document, "office:font-face-decls") {
     name = tree.attribute(face, "style:name") else continue
-    styles.faces[name] = first_family(tree.attribute(face, "svg:font-family") else name)
+    styles.faces[name] = declared_font(tree, face) else panic("it has a name at least")
     if tree.attribute(face, "style:font-charset") == symbol_encoding {
       _ = styles.symbol_faces.add(name)
     }
@@ -113,6 +113,13 @@ fn first_family(list: Str) -> Text {
   }
 
   name.cut(';').0.trim()
+}
+
+// The font that a declaration stands for.
+pub fn declared_font(tree: Tree, face: Id) -> Text? {
+  first_family(
+    try (tree.attribute(face, "svg:font-family") else tree.attribute(face, "style:name"))
+  )
 }
 
 // The named style and its ancestors. As in office programs, one that isn't defined does nothing.

@@ -62,6 +62,9 @@ pub fn Tree.root(self) -> Id {
   @top.first_where(id => @is_element(id)) else panic("well-formed XML has a root")
 }
 
+// Every node that was read or added, even if it has since been removed.
+pub fn Tree.ids(self) -> List<Id> { List.filled_by(@nodes.size, at => Id.at(@nodes, at)) }
+
 pub fn Tree.content(self, id: Id) -> read Content { @nodes[id].content }
 
 pub fn Tree.is_element(self, id: Id) -> Bool { @nodes[id].content is :element(_, _) }
@@ -118,6 +121,11 @@ pub fn Tree.insert(edit self, parent: Id, at: Size, name: Str) -> Id {
 
 pub fn Tree.append(edit self, parent: Id, name: Str) -> Id {
   @insert(parent, @children(parent).size, name)
+}
+
+// Takes these nodes from their parents, with all that's in them.
+pub fn Tree.remove(edit self, ids: Set<Id>) {
+  for edit node in @nodes { node.children.retain(child => not ids.has(child)) }
 }
 
 // The nodes in a stretch. Where it has only part of a text, that part gets a new node.

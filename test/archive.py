@@ -15,7 +15,7 @@ import sys
 sys.dont_write_bytecode = True
 from cutter import NO_FONT, cut
 from generator import POLICY, SUPPORTED, Generator
-from resolver import FONT_ATTRIBUTES, OFFICE, STYLE, TEXT, Document, apart_from_fonts
+from resolver import FONT_ATTRIBUTES, OFFICE, STYLE, SVG, TEXT, Document, apart_from_fonts
 
 
 def blockers_of(document):
@@ -73,6 +73,19 @@ def judge_typed_styles(after):
         assert after.font([style], "western") not in SUPPORTED.keys() - sum(POLICY.values(), []), style.attrib
 
 
+def licensed_faces(document):
+    return [face for face in document.root.iter(STYLE + "font-face") if face.get(SVG + "font-family").strip("'") in POLICY]
+
+
+def judge_names(after):
+    """Only a bullet may still name a licensed font, and every name of a declaration has one."""
+    for parent in after.root.iter():
+        if (properties := parent.find(STYLE + "text-properties")) is not None:
+            for script, (name, *_) in FONT_ATTRIBUTES.items():
+                assert properties.get(name) in [None, *after.faces], properties.attrib
+                assert after.font([parent], script) not in POLICY or parent.get(TEXT + "bullet-char"), properties.attrib
+
+
 def count_overrides(before, after):
     spans = [len(list(each.root.iter(TEXT + "span"))) for each in [before, after]]
     automatic = set(before.root.find(OFFICE + "automatic-styles"))
@@ -96,7 +109,9 @@ def judge(name, source, verdict, fallbacks):
     if not blamed:
         after = Document(f"new/{name}")
         judge_text(before, after)
-        assert apart_from_fonts(after, before) == apart_from_fonts(before, before)
+        assert apart_from_fonts(after, before) == apart_from_fonts(before, before, without=licensed_faces(before))
+        assert not licensed_faces(after)
+        judge_names(after)
         judge_unused_styles(before, after)
         judge_typed_styles(after)
         used = sorted({due for glyph in before.glyphs for due in glyph.dues.values() if due})

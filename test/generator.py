@@ -26,6 +26,9 @@ BREAKS = ["<text:tab/>", "<text:line-break/>", '<text:bookmark text:name="b"/>']
 SPACES = [" ", " \n  ", "<text:s/>", '<text:s text:c="3"/>']
 PICTURE = """<draw:frame svg:width="2cm"><draw:image><office:binary-data>QUJD
     REVG</office:binary-data></draw:image></draw:frame>"""
+EMBEDDED = """
+    <style:font-face style:name="{0}2" svg:font-family="{0}"><svg:font-face-src><svg:font-face-uri>
+    <office:binary-data>AAEAAAAK</office:binary-data></svg:font-face-uri></svg:font-face-src></style:font-face>"""
 
 # Each family's first styles are shared, and the rest are automatic. No text is in the very first two.
 UNUSED, SHARED = 2, 6
@@ -173,6 +176,7 @@ class Generator:
     def document(self, kind, shared, body):
         declared = " ".join(f'xmlns:{prefix}="{uri}"' for prefix, uri in NAMESPACES.items())
         faces = "".join(f'<style:font-face style:name="{font}1" svg:font-family="{font}"/>' for font in [*POLICY, "Carlito"])
+        faces += "".join(EMBEDDED.format(font) for font in ["Times", "Caladea", "Arial"] if self.sometimes(0.2))
         faces += '<style:font-face style:name="Marked" svg:font-family="Wingdings" style:font-charset="x-symbol"/>'
         return f"""<office:document {declared}><office:font-face-decls>{faces}</office:font-face-decls>
             <office:styles><style:default-style style:family="paragraph">

@@ -212,8 +212,8 @@ class Document:
                 self.read_block(child, around)
 
 
-def apart_from_fonts(document, original):
-    """The XML as a list of tags and characters, without fonts, or the styles and spans that are new."""
+def apart_from_fonts(document, original, without=()):
+    """The XML as a list of tags and characters, without fonts, the styles and spans that are new, or the given elements."""
     font_attributes = sum(FONT_ATTRIBUTES.values(), [*CHARSET_ATTRIBUTES.values()])
     tokens = []
 
@@ -229,7 +229,8 @@ def apart_from_fonts(document, original):
         tokens.extend([] if is_left_out else [(element.tag, attributes)])
         tokens.extend(element.text or "")
         for child in element:
-            walk(child)
+            if child not in without:
+                walk(child)
             tokens.extend(child.tail or "")
         tokens.extend([] if is_left_out else [None])
 
