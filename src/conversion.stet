@@ -18,6 +18,7 @@ pub type Conversion {
   pub readonly has_changed: Bool,
   pub readonly overrides: Int,
   pub readonly fallbacks: List<Text> = [],
+  pub readonly no_longer_embedded: List<Text> = [],
 }
 
 pub type Verdict = ready(Conversion) | blocked(List<Blocker>)
@@ -153,6 +154,7 @@ pub fn convert(source: [u8], policy: Policy) -> Outcome {
   compare(original, Template.parse(contents), policy)
   overrides = plan.count_overrides(parts, policy, fonts)
   fallbacks = plan.fallbacks_in_use(parts, policy)
-  converted = Conversion { contents, has_changed: true, overrides, fallbacks }
+  no_longer_embedded = declarations.embedded_fonts(original.tree, policy)
+  converted = Conversion { contents, has_changed: true, overrides, fallbacks, no_longer_embedded }
   Outcome { verdict: :ready(converted), old_fonts }
 }

@@ -14,3 +14,18 @@ pub fn rule_of(tree: Tree, id: Id, policy: Policy) -> read Rule? {
 pub fn licensed_in(tree: Tree, policy: Policy) -> Set<Id> {
   Set.of(tree.ids().filter(id => rule_of(tree, id, policy) is not none))
 }
+
+const link = "\{http://www.w3.org/1999/xlink}href"
+
+// Whether a font is in or below this node, and not just a link to one.
+fn has_data(tree: Tree, id: Id) -> Bool {
+  (tree.name(id) == "office:binary-data" and not tree.all_text(id).is_blank())
+    or (tree.attribute(id, link) is some(url) and url.first_bytes(5).equals_no_case_ascii("data:"))
+    or tree.children(id).any(child => has_data(tree, child))
+}
+
+// The licensed fonts whose data is in the file, as the policy spells them.
+pub fn embedded_fonts(tree: Tree, policy: Policy) -> List<Text> {
+  with_data = licensed_in(tree, policy).filter(id => has_data(tree, id))
+  Set.of(with_data.filter_map(id => rule_of(tree, id, policy)?.font)).keys().sorted()
+}

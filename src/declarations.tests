@@ -15,16 +15,21 @@ table Naming    | attributes: Str                                       | licens
 }
 
 // Where a declaration says that its font is.
-table Source | inside: Str {
-  nowhere    | `<svg:font-face-name svg:name="Local" />`
-  binary     | `<svg:font-face-uri><office:binary-data>AAEA</office:binary-data></svg:font-face-uri>`
+table Source | has_data: Bool | inside: Str {
+  installed  | false          | `<svg:font-face-name svg:name="Local" />`
+  link       | false          | `<svg:font-face-uri xlink:href="fonts/data:a.ttf" />`
+  blank      | false          | `<svg:font-face-uri><office:binary-data> </office:binary-data></svg:font-face-uri>`
+  binary     | true           | `<svg:font-face-uri><office:binary-data>AAEA</office:binary-data></svg:font-face-uri>`
+  data_url   | true           | `<svg:font-face-uri xlink:href="Data:font/ttf;base64,AAEA" />`
 }
 
-data Face { naming: Naming, source: Source, is_indented: Bool }
+data Face { naming: Naming, sources: [Source; 2], is_indented: Bool }
 
 // As it's written back, without its indentation.
 fn Face.xml(self) -> Text {
-  source = "<svg:font-face-src>{@source.inside}</svg:font-face-src>"
+  inside = @sources.map(source => source.inside).join("")
+  source =
+    "<svg:font-face-src xmlns:xlink=\"http://www.w3.org/1999/xlink\">{inside}</svg:font-face-src>"
   "<style:font-face {@naming.attributes}>{source}</style:font-face>"
 }
 
@@ -37,7 +42,7 @@ fn declaring(faces: [Face], is_cleared: Bool = false) -> Text {
   "<!--start-->{entries.join("")}<!--end-->"
 }
 
-test "just the licensed fonts' declarations go, also in embedded objects" (
+test "just the licensed fonts' declarations go, also in objects, and those with data are named" (
   outer: List<Face>,
   inner: List<Face>,
 ) {
@@ -50,6 +55,11 @@ test "just the licensed fonts' declarations go, also in embedded objects" (
   expect parts[3] == "{declaring(inner, is_cleared: true)}</"
   expect ready.has_changed == (outer + inner).any(face => face.naming.licensed is not none)
   expect ready.overrides == 0
+
+  with_data = (outer + inner).filter(face => face.sources.any(each => each.has_data))
+  licensed: List<Text> = ["Arial", "Frutiger", "SimSun", "Times"]
+  expect ready.no_longer_embedded
+    == licensed.filter(font => with_data.any(face => face.naming.licensed == font))
 }
 
 test "text gets its new font though a licensed declaration had that font's name" {

@@ -67,9 +67,16 @@ fn list_fonts(templates: Path) -> u8 {
 }
 
 fn describe(converted: conversion.Conversion) -> Text {
-  overrides = converted.overrides.with_noun("local override")
-  if converted.fallbacks.is_empty() { return overrides }
-  "{overrides}; falls back on {converted.fallbacks.join(", ")}"
+  var line = converted.overrides.with_noun("local override")
+  if not converted.fallbacks.is_empty() {
+    line += "; falls back on {converted.fallbacks.join(", ")}"
+  }
+
+  if not converted.no_longer_embedded.is_empty() {
+    line += "; no longer embeds {converted.no_longer_embedded.join(", ")}"
+  }
+
+  line
 }
 
 // Converts every template, and saves the results if there's a folder for them.

@@ -1,7 +1,7 @@
 // These tests run the real main, and the real Python, on a simulated disk.
 import server/scenarios { CommandResult, read_file, run_command, start_command, write_file }
 import ./forms { form }
-import ./samples { Sample, content_control, face, in_font, paragraph, span, style }
+import ./samples { Sample, content_control, embedded_face, face, in_font, paragraph, span, style }
 
 // A template whose one paragraph is in the given font. It also declares Frutiger, and doesn't use
 // it.
@@ -429,5 +429,140 @@ test "a sheet falls back in plain text, and is blocked by formatted text" with s
     """
   with_tool(() => {
     expect migrated("Arial = Sans | Boxes", sheets).0 == CommandResult { exit_code: 1, stdout }
+  })
+}
+
+const clearing_policy = "Arial = Sans | Boxes\nFrutiger ="
+const frutiger_warning = "refont: policy line 2: no template has text in Frutiger\n"
+
+// A template with these declarations, whose default font is the one that's named.
+fn declaring(faces: Str, font: Str, content: Str = "Antrag") -> Sample {
+  Sample {
+    faces,
+    styles: samples.default_style("paragraph", in_font(font)),
+    body: paragraph("", content),
+  }
+}
+
+// The report on what was written, under another policy.
+fn checked_again(policy: Str) -> Text {
+  write_file("later.txt", policy)
+  result = run_command("check new --policy later.txt --characters lists")
+  expect result.exit_code == 0
+  result.stdout
+}
+
+test "a template that only declares a licensed font is converted, once" with scenarios {
+  free = face("Free", "Free")
+  templates = [
+    declaring(face("Arial", "Arial") + face("Frutiger", "Frutiger"), "Arial"),
+    declaring(free + face("Frutiger", "Frutiger"), "Free"),
+    declaring(free + face("Other", "Other"), "Free"),
+    declaring(free + face("F1", "ARIAL"), "Free"),
+  ]
+  stdout = """
+    a.fodt: converted with 0 local overrides
+    b.fodt: converted with 0 local overrides
+    c.fodt: unchanged
+    d.fodt: converted with 0 local overrides
+
+    3 converted, 1 unchanged, 0 blocked, 0 failed
+
+    """
+  again = """
+    a.fodt: unchanged
+    b.fodt: unchanged
+    c.fodt: unchanged
+    d.fodt: unchanged
+
+    0 converted, 4 unchanged, 0 blocked, 0 failed
+
+    """
+  with_tool(() => {
+    expect migrated(clearing_policy, templates).0
+      == CommandResult { stdout, stderr: frutiger_warning }
+    expect checked_again(clearing_policy) == again
+  })
+}
+
+test "the report names the fonts whose data went, and a free font keeps its data" with scenarios {
+  arial = embedded_face("Arial", "Arial")
+  frutiger = embedded_face("Frutiger", "Frutiger")
+  link =
+    "<svg:font-face-uri xmlns:xlink='http://www.w3.org/1999/xlink' xlink:href='fonts/arial.ttf'/>"
+  linked = face("Arial", "Arial")
+    .replace("/>", "><svg:font-face-src>{link}</svg:font-face-src></style:font-face>")
+  templates = [
+    declaring(frutiger + arial + embedded_face("Arial1", "ARIAL"), "Arial", "☐ Ja"),
+    declaring(linked, "Arial"),
+    declaring(embedded_face("Free", "Free") + frutiger, "Free"),
+    declaring(arial, "Arial", "☎ 0431"),
+    declaring(
+      face("Free", "Free"),
+      "Free",
+      "Anlage" + samples.embedded(declaring(arial, "Arial", "Tabelle")),
+    ),
+  ]
+  stdout = """
+    a.fodt: converted with 1 local override; falls back on Boxes; no longer embeds Arial, Frutiger
+    b.fodt: converted with 0 local overrides
+    c.fodt: converted with 0 local overrides; no longer embeds Frutiger
+    d.fodt: blocked by Arial (U+260E)
+    e.fodt: converted with 0 local overrides; no longer embeds Arial
+
+    4 converted, 0 unchanged, 1 blocked, 0 failed
+    Font   Blocks  Alone  Missing characters
+    Arial       1      1  U+260E
+
+    """
+  again = """
+    a.fodt: unchanged
+    b.fodt: unchanged
+    c.fodt: converted with 0 local overrides; no longer embeds Free
+    e.fodt: converted with 0 local overrides
+
+    2 converted, 2 unchanged, 0 blocked, 0 failed
+
+    """
+  with_tool(() => {
+    expect migrated(clearing_policy, templates).0
+      == CommandResult { exit_code: 1, stdout, stderr: frutiger_warning }
+    expect checked_again("Arial = Sans\nFrutiger =\nFree = Sans") == again
+  })
+}
+
+test "no leftover name is there for a later proposal to replace" with scenarios {
+  titles = [in_font("Frutiger"), "fo:font-family='Frutiger'"].map(
+    naming => style("paragraph", "Titel", "{naming} fo:font-size='16pt'")
+  )
+  var templates: List<Sample> = [
+    declaring(face("Arial", "Arial") + face("Frutiger", "Frutiger"), "Arial"),
+    declaring(face("Free", "Free"), "Free"),
+    declaring(face("Free", "Free") + face("Frutiger", "Frutiger"), "Free"),
+  ]
+  templates[0].styles += titles[0]
+  templates[1].styles += titles[1]
+  templates[2].styles =
+    samples.default_style("paragraph", in_font("Free") + "style:font-name-complex='Frutiger'")
+  stdout = """
+    a.fodt: converted with 0 local overrides
+    b.fodt: converted with 0 local overrides
+    c.fodt: converted with 0 local overrides
+
+    3 converted, 0 unchanged, 0 blocked, 0 failed
+
+    """
+  again = """
+    a.fodt: unchanged
+    b.fodt: unchanged
+    c.fodt: unchanged
+
+    0 converted, 3 unchanged, 0 blocked, 0 failed
+
+    """
+  with_tool(() => {
+    expect migrated(clearing_policy, templates).0
+      == CommandResult { stdout, stderr: frutiger_warning }
+    expect checked_again("Arial = Sans\nFrutiger = Sans") == again
   })
 }

@@ -116,6 +116,8 @@ def judge(name, source, verdict, fallbacks):
         judge_typed_styles(after)
         used = sorted({due for glyph in before.glyphs for due in glyph.dues.values() if due})
         ending = f"; falls back on {', '.join(used)}" if used else ""
+        embedded = sorted({face.get(SVG + "font-family") for face in licensed_faces(before) if len(face)})
+        ending += f"; no longer embeds {', '.join(embedded)}" if embedded else ""
         assert re.fullmatch(f"converted with {count_overrides(before, after):,} local overrides?{ending}", verdict)
     return blamed
 
