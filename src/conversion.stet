@@ -91,6 +91,11 @@ fn compare_runs(before: [Run], after: [Run], policy: Policy) {
 }
 
 fn compare(before: Template, after: Template, policy: Policy) {
+  // An audit finds no declaration of a licensed font, in any part of the file.
+  claim if succeeds {
+    every id in after.tree.ids() { not declarations.is_licensed(after.tree, id, policy) }
+  }
+
   claim if succeeds {
     changes.differ_only_in_fonts(
       before.tree,
@@ -121,8 +126,10 @@ fn compare(before: Template, after: Template, policy: Policy) {
 
 pub fn convert(source: [u8], policy: Policy) -> Outcome {
   claim if succeeds and result.verdict is :ready(conversion) {
-    any compare(before, after, _) returned _ {
-      Template.parse(source) returned before and Template.parse(conversion.contents) returned after
+    any compare(before, after, given) returned _ {
+      given == policy
+        and Template.parse(source) returned before
+        and Template.parse(conversion.contents) returned after
     }
   }
 

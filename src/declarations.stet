@@ -3,8 +3,15 @@ import ./policy { Policy, Rule }
 import ./styles
 import ./tree { Id, Tree }
 
+// What counts is the font that it stands for, and not its own name.
+pub spec fn is_licensed(tree: Tree, id: Id, policy: Policy) -> Bool {
+  tree.name(id) == "style:font-face"
+    and styles.declared_font(tree, id) is some(font)
+    and policy.rule_for(font) is not none
+}
+
 // Returns none unless the node declares a licensed font.
-pub fn rule_of(tree: Tree, id: Id, policy: Policy) -> read Rule? {
+fn rule_of(tree: Tree, id: Id, policy: Policy) -> read Rule? {
   from policy
 
   if tree.name(id) != "style:font-face" { return none }
@@ -12,6 +19,8 @@ pub fn rule_of(tree: Tree, id: Id, policy: Policy) -> read Rule? {
 }
 
 pub fn licensed_in(tree: Tree, policy: Policy) -> Set<Id> {
+  claim every id in tree.ids() { result.has(id) == is_licensed(tree, id, policy) }
+
   Set.of(tree.ids().filter(id => rule_of(tree, id, policy) is not none))
 }
 

@@ -63,7 +63,11 @@ pub fn Tree.root(self) -> Id {
 }
 
 // Every node that was read or added, even if it has since been removed.
-pub fn Tree.ids(self) -> List<Id> { List.filled_by(@nodes.size, at => Id.at(@nodes, at)) }
+pub fn Tree.ids(self) -> List<Id> {
+  claim result.size == @nodes.size and every at, id in result { id == Id.at(@nodes, at) }
+
+  List.filled_by(@nodes.size, at => Id.at(@nodes, at))
+}
 
 pub fn Tree.content(self, id: Id) -> read Content { @nodes[id].content }
 
