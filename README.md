@@ -37,13 +37,18 @@ After the report, `check` and `convert` warn on standard error of each line whos
 
 **The characters folder** has a file FONT.txt for each proposal and fallback, with hexadecimal code points and ranges, such as `20-7e a0-17f U+20AC`. `fc-query -f '%{charset}' FONT.ttf` prints such a list.
 
+**No licensed font is left behind.** Each declaration of one is removed, with any font data in it, also in embedded objects. Other fonts keep theirs. If a licensed font has no proposal, a style that gives it to no text loses the name, and inherits its font. A template that needs only this is `converted with 0 local overrides`. Where data was removed, and not just a link to it, the report says so:
+
+    brief.fodt: converted with 1 local override; falls back on OpenSymbol; no longer embeds Arial, Frutiger
+
 **Symbol fonts** keep signs on the codes of letters, as Wingdings has its check mark on ü. If the file marks a licensed font with the character set `x-symbol`, no proposal or fallback has its characters from U+0021 to U+00FF, so they block the template.
 
 **Forms.** The text of a LibreOffice drop-down or check box only gets a font that has all of its choices.
 
 ## Limits
 - A symbol font that the file doesn't mark isn't recognized, whatever its name. List it with no proposal, as in `Wingdings =`.
-- A licensed font's declaration stays in the file, and so does any font data that's embedded in it.
+- An unused bullet still names its licensed font, with no declaration or data, if it's a marked font's sign, or if the font has proposals and none has the bullet. Any other unused bullet loses a font that has no proposal, and the font that it inherits may lack it.
+- A licensed font's name also stays where it isn't the one that counts, as in `Carlito, Arial`.
 - A font that's bold only by its name, such as Frutiger 65 Bold, needs a bold proposal.
 - Checking a template that has cuts takes about 100 bytes of memory for each character of its text.
 - OLE objects aren't read, and nor are empty fields whose text isn't in the file, other than page numbers and counts, dates and times.
@@ -57,12 +62,14 @@ After the report, `check` and `convert` warn on standard error of each line whos
 - A run that has a sign, in a licensed font that was found to be marked, always blocks its template.
 - Of the policy's lines, just those that are for none of the fonts that were gathered are picked for a warning.
 - The ranking has one row for each font that blocks a template. Blocks counts the templates in which it was named, and Alone those in which no other font was. The rows are in order of Blocks, and then of Alone. The proof stops before the table is printed.
+- The declarations that are picked for removal are just those of licensed fonts, and no file passes the check below with one left anywhere in it. Reading which font a declaration stands for is only tested.
 - A conversion's bytes have been read back and have passed the check below. Only such bytes are saved, and they're passed on for saving with their own template's name.
 - Files are only read or newly created, never changed or removed.
 
 **Checked on every template,** before it's written:
 - Each run has the same text, size and emphasis, and none is still in a licensed font. Each new font has the characters that its run saves and shows, no sign has a new font, and text in other fonts keeps them. This part finds runs in the same way as the conversion, so it can't notice the font of text that both miss. A template with cuts is compared piece by piece, so a cut inside a word, or before an accent, is refused too.
-- The XML is the same node for node, including tabs, line breaks, counts of spaces, attributes and pictures. Only the fonts that styles name may differ, and only font declarations and spans that just set a font may be added. A text that spans have cut has to add up to exactly what it was. This part doesn't depend on finding runs, but both files are read by the same Python code.
+- The XML is the same node for node, including tabs, line breaks, counts of spaces, attributes and pictures. Only the fonts that styles name may differ, only licensed fonts' declarations may go, and only font declarations and spans that just set a font may be added. So every other font keeps its declarations and its data. A text that spans have cut has to add up to exactly what it was. This part doesn't depend on finding runs, but both files are read by the same Python code.
+- No licensed font is declared, so none is embedded. This holds for an unchanged template too.
 
 **Only tested:**
 - Finding the runs, their fonts and their case. That includes the marks of symbol fonts, the choices of content controls, capital initials, drop caps, and special forms such as SS for ß and the Turkish İ.
@@ -70,11 +77,12 @@ After the report, `check` and `convert` warn on standard error of each line whos
 - Which styles get a fallback, and that no paragraph style, cell style or default does.
 - Reading the policy and the lists, matching font names, reading and writing XML, and the two checks' notions of the same look and the same XML.
 - That a template which isn't blocked passes the check, that an unused style gets its first proposal, and that an unused bullet keeps its sign.
+- That leftover names are taken out, and that no style still refers to a removed declaration.
 - That there's no override where some choice of proposals for the shared styles serves all the text, and that no safe edit of one shared style would spare one. Where overrides are needed, their number isn't always the lowest possible.
 - That text which can't be given a span blocks a template only if no choice of proposals for the styles serves it.
 - Gathering the fonts for the warnings, their order and wording, and that they change nothing else.
-- The printed report, with its counts of overrides, its fallbacks, its missing characters and its order for ties, the output's paths, and that a full disk leaves only whole files.
+- The printed report, with its counts of overrides, its fallbacks, the fonts that are no longer embedded, its missing characters and its order for ties, the output's paths, and that a full disk leaves only whole files.
 
-test/archive.py judges 2,502 generated text documents and spreadsheets with a resolver of its own, and test/fallbacks.py judges 1,252 more under a policy with fallbacks. They have spaces, tabs, fields, links, headers, lists, tables, pictures, symbol fonts, content controls and every case. Notes, shapes, slides, charts and other form controls only have tests with small samples, as does the list of places that can hold text.
+test/archive.py judges 2,502 generated text documents and spreadsheets with a resolver of its own, and test/fallbacks.py judges 1,252 more under a policy with fallbacks. They have spaces, tabs, fields, links, headers, lists, tables, pictures, embedded fonts, symbol fonts, content controls and every case. Notes, shapes, slides, charts and other form controls only have tests with small samples, as does the list of places that can hold text.
 
 **Not tested:** no file from an office program has been converted, and no result has been opened in one. Line and page breaks move if a replacement has other widths.
