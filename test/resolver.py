@@ -27,10 +27,8 @@ def nearest(stack, name):
     return next((properties(style)[name] for style in stack if name in properties(style)), None)
 
 
-def shown_as(char, stack, starts_word):
-    transform = nearest(stack, FO + "text-transform")
-    is_capital = transform == "uppercase" or (transform == "capitalize" and starts_word)
-    is_capital |= nearest(stack, FO + "font-variant") == "small-caps"
+def shown_as(char, transform, variant, starts_word):
+    is_capital = transform == "uppercase" or (transform == "capitalize" and starts_word) or variant == "small-caps"
     return char + (char.upper() if is_capital else "") + (char.lower() if transform == "lowercase" else "")
 
 
@@ -92,14 +90,14 @@ class Document:
             [item for style in stack for item in properties(style).items() if item[0].startswith(FO) and item[0] != FO + "font-family"]
             for stack in stacks
         ]
-        in_word = False
+        cases = [(nearest(stack, FO + "text-transform"), nearest(stack, FO + "font-variant")) for stack in stacks]
+        fonts, in_word = {}, False
         for char in text:
             script = "asian" if char in "中文" else self.script if char in "☐•☎✓ " else "western"
-            needs = {each for stack in stacks for each in shown_as(char, stack, not in_word or script != self.script)}
-            ways = [
-                (self.font(stack, script), look, "!" <= char <= "ÿ" and self.is_symbol_font(stack, script))
-                for stack, look in zip(stacks, looks)
-            ]
+            needs = {each for case in cases for each in shown_as(char, *case, not in_word or script != self.script)}
+            if script not in fonts:
+                fonts[script] = [(self.font(stack, script), self.is_symbol_font(stack, script)) for stack in stacks]
+            ways = [(font, look, "!" <= char <= "ÿ" and is_symbol) for (font, is_symbol), look in zip(fonts[script], looks)]
             is_one_font = len({font for font, _, _ in ways}) == 1
             if not is_choice:
                 self.find_piece(char, script)
