@@ -54,29 +54,32 @@ After the report, `check` and `convert` warn on standard error of each line whos
 - OLE objects aren't read, and nor are empty fields whose text isn't in the file, other than page numbers and counts, dates and times.
 
 ## How sure you can be
-**Proved,** of the runs and pieces of text that were found, and the policy and lists as they were read:
-- The font that's planned for a run is a proposal or a fallback whose list has all of the run's characters. If the run was found to be in capitals or lowercase, the list has each letter's usual form in that case too.
-- A fallback is planned only for a run that was cut out or can't be given a span, and that no proposal fits. It's the first that fits.
-- Each row of pieces that's picked for cutting starts and ends with one that was found to need it, and has only such pieces and spaces in it. Judging the pieces, and turning the rows into runs and spans, are only tested.
-- Only a licensed font that's on a run can block a template, and only if nothing fits that run or it can't be given a span. A font is always named if nothing fits one of its runs. Fallbacks count here only for the runs that may have one.
-- A run that has a sign, in a licensed font that was found to be marked, always blocks its template.
-- Of the policy's lines, just those that are for none of the fonts that were gathered are picked for a warning.
-- The ranking has one row for each font that blocks a template. Blocks counts the templates in which it was named, and Alone those in which no other font was. The rows are in order of Blocks, and then of Alone. The proof stops before the table is printed.
-- The declarations that are picked for removal are just those of licensed fonts, and no file passes the check below with one left anywhere in it. Reading which font a declaration stands for is only tested.
-- A conversion's bytes have been read back and have passed the check below. Only such bytes are saved, and they're passed on for saving with their own template's name.
+A *run* is text in one script between two changes of style. The proofs are about the runs, pieces and fonts that refont found, and the policy and lists as it read them. Finding and reading those are only tested. Text that's overlooked blocks nothing, so it can lose its font, or get one that lacks a character, with no warning. REVIEWS.md has known cases.
+
+**Proved:**
+- The font that's planned for a run is a proposal or a fallback whose list has all of the run's characters. If the run is shown in capitals or lowercase, the list has each letter's usual form in that case too.
+- A fallback is planned only for a run that no proposal fits, and that was cut out or can't be given a span. It's the first fallback that fits.
+- What's picked for cutting out starts and ends with a piece that needs it, and holds only such pieces and spaces. Deciding which pieces need it, and making the cuts, are only tested.
+- A font blocks a template only if it's licensed and is on a run that nothing fits, or that can't be given a span. A blocked template's fonts include every licensed one with a run that nothing fits. Fallbacks count here only for the runs that may have one.
+- A template is never converted if one of its runs has a sign in a licensed font that's marked as a symbol font.
+- A line of the policy is picked for a warning exactly when its font isn't among those found on text.
+- The ranking has one row for each font that blocks a template. Blocks counts the templates that it blocks, and Alone those that no other font does. The rows are in order of Blocks, and then of Alone. Printing the table is only tested.
+- The declarations that are picked for removal are just those of licensed fonts, and no file passes the checks below with one left. Reading which font a declaration stands for is only tested.
+- Only a file that has been read back and has passed the checks below is saved. It's handed over for saving with its own template's name.
 - Files are only read or newly created, never changed or removed.
 
 **Checked on every template,** before it's written:
-- Each run has the same text, size and emphasis, and none is still in a licensed font. Each new font has the characters that its run saves and shows, no sign has a new font, and text in other fonts keeps them. This part finds runs in the same way as the conversion, so it can't notice the font of text that both miss. A template with cuts is compared piece by piece, so a cut inside a word, or before an accent, is refused too.
-- The XML is the same node for node, including tabs, line breaks, counts of spaces, attributes and pictures. Only the fonts that styles name may differ, only licensed fonts' declarations may go, and only font declarations and spans that just set a font may be added. So every other font keeps its declarations and its data. A text that spans have cut has to add up to exactly what it was. This part doesn't depend on finding runs, but both files are read by the same Python code.
-- No licensed font is declared, so none is embedded. This holds for an unchanged template too.
+- Each run has the same text, size and emphasis, and none is still in a licensed font. Each new font has the characters that its run saves and shows, no sign has a new font, and text in other fonts keeps them. This check finds runs in the same way as the conversion, so it overlooks the same text. It sees the emphasis that styles set, and not bold that's only in a font's name or declaration. A template with cuts is compared piece by piece, so a cut inside a word, or before an accent, is refused too.
+- The XML is the same node for node, including tabs, line breaks, counts of spaces, attributes and pictures. Only the fonts that styles name may differ, only licensed fonts' declarations may go, and only font declarations and spans that just set a font may be added. So every other font keeps its declarations and its data. A text that spans have cut has to add up to exactly what it was. This check doesn't depend on finding runs, but both files are read by the same Python code.
+- The XML has no declaration of a licensed font, and so none of the font data that such a declaration holds. This goes for an unchanged template too. OLE objects and pictures aren't looked into, so one of those can still name or embed a licensed font.
 
 **Only tested:**
-- Finding the runs, their fonts and their case. That includes the marks of symbol fonts, the choices of content controls, capital initials, drop caps, and special forms such as SS for ß and the Turkish İ.
+- Finding the runs, their scripts, their fonts and their case. That includes the marks of symbol fonts, the choices of content controls, capital initials, drop caps, and special forms such as SS for ß and the Turkish İ.
+- That the written file has the very fonts that were planned. The checks accept any proposal or fallback that fits.
 - Finding the pieces, that each one which no proposal fits is cut out, and that neighbors share a span.
 - Which styles get a fallback, and that no paragraph style, cell style or default does.
 - Reading the policy and the lists, matching font names, reading and writing XML, and the two checks' notions of the same look and the same XML.
-- That a template which isn't blocked passes the check, that an unused style gets its first proposal, and that an unused bullet keeps its sign.
+- That a template which isn't blocked passes the checks, that an unused style gets its first proposal, and that an unused bullet keeps a marked font's sign.
 - That leftover names are taken out, and that no style still refers to a removed declaration.
 - That there's no override where some choice of proposals for the shared styles serves all the text, and that no safe edit of one shared style would spare one. Where overrides are needed, their number isn't always the lowest possible.
 - That text which can't be given a span blocks a template only if no choice of proposals for the styles serves it.
