@@ -83,3 +83,89 @@ These follow README.md or NOTES.md, or neither settles them. Each was tried, and
 - **Bold that's only in a font's name or declaration is lost.** That happened with `Frutiger 65 Bold = Lib`, and with a declaration of Arial that had `svg:font-weight="bold"` and `style:font-adornments="Bold"`. No line of the policy can single out the second.
 - **A chart's number format isn't read.** An axis in euros got Lib, which lacks €.
 - **A linked subfolder is skipped with no word in the report,** while a link to a file outside the folder fails with "access is denied".
+
+## 2027-01-08, a second review, at 5d0a026
+The code is the same as above, so bugs 1 to 5 stand. Six more were found, each on the built program, and they're numbered from 6. They use the policy and lists above, unless others are given. Again no office program was at hand.
+
+**Tried, with no fault found:**
+- 5,000 random documents with two licensed fonts, links, bullets and capitals. Each had the same report with its paragraphs or its styles reversed, with other namespace prefixes, and as an object in another document. Doubling the text never changed whether one converted. Adding fallbacks never changed the report of one that converted without them.
+- A folder of 20,000 templates (25 s, 14 MB), two runs into one `--out`, and files removed or cut short during a run. An interrupted or killed run left only whole templates, and after `kill -9` one hidden temporary file.
+- A named pipe among the templates, names in Latin-1 or of 255 bytes, ten odd XML encodings, and a policy from a pipe, with CRLF or in UTF-16.
+- Objects nested five deep, spans nested to the limit, and a proposal with `&`, `<` and `'` in its name.
+- 20 drop-downs of 11,000 choices (4 s), 20,000 controls (1 s), 3,000 list styles (2 s), and 36,500 cells with 60 conditional styles (10 s, but 1.4 GB).
+
+### Bugs, worst first
+In bugs 6 to 10 the program says `converted`, writes the file and exits with 0.
+
+**6. A spreadsheet's drop-down gets a font that lacks its choices.** The cell style Default names Arial, and the spreadsheet is:
+
+    <table:content-validations>
+      <table:content-validation table:name="v" table:display-list="unsorted"
+        table:condition="of:cell-content-is-in-list(&quot;Cottbus&quot;;&quot;Chóśebuz&quot;)"/>
+    </table:content-validations>
+    <table:table table:name="T"><table:table-column/><table:table-row>
+      <table:table-cell office:value-type="string" table:content-validation-name="v"><text:p>Cottbus</text:p></table:table-cell>
+    </table:table-row></table:table>
+
+- Right: Noto, by rule 8: "Whichever choice I pick in a converted form, its new font has the characters." NOTES.md leaves out only a cell's help and error messages.
+- Did: gave Default the font Lib, which lacks ś.
+
+A `form:listbox` in Arial also gets Lib when its `form:source-cell-range` is a cell that says "Chóśebuz" in Carlito. An empty drop-down cell in Frutiger loses its font, and doesn't block.
+
+**7. Text in a table inside a frame doesn't count for the frame's font.** The default paragraph style is Carlito, and the shared graphic style Fr names Frutiger. The only text is "Ayşe", in the one cell of a table that has no styles:
+
+    <text:p><draw:frame draw:style-name="Fr"><draw:text-box><table:table>…</table:table></draw:text-box></draw:frame></text:p>
+
+- Right: `blocked by Frutiger`, and if Fr names Arial instead, it gets Noto. NOTES.md has text suit its "frame or cell with and without its own font", and these are the answers without the table.
+- Did: took Frutiger out of Fr. With Arial, Fr got Lib, which lacks ş.
+
+That's the harm of bug 1 by another way. These styles also lose Frutiger, or get Lib for Arial:
+- The style of a text document's cell, when "Ayşe" is in a table inside that cell.
+- The style of a chart's `chart:data-table` or `loext:data-table`, or of a series with `chart:data-label-series="true"`, when the chart's data has "Ayşe".
+- The character style in a list paragraph's `loext:marker-style-name`, which formats its number, when the level has `style:num-suffix=" –"`.
+
+**8. A list's number or a drop cap gets a font that lacks it.** Here Lib.txt is `20-7e 2460-2469`, which has ① to ⑩, and Noto.txt is `20-7e 2460-2473`. A list in Arial has `style:num-format="①, ②, ③, ..."` and eleven items, the last with `<text:number>⑪</text:number>`.
+- Right: Noto, by rule 2, and since "a list's number needs all the digits of its format".
+- Did: gave it Lib, which lacks ⑪.
+
+With the usual lists, a drop cap's character style in Arial gets Lib, which lacks Ş, in each of these:
+- One letter of a heading that's `<text:number>1.</text:number>Şen`. It gets Noto without the saved number.
+- One letter of a `text:drop-down` that shows "Ali" and offers "Şen". It gets Noto in a content control.
+- Three characters of "A Şen", where the space is saved as a newline and indentation. It gets Noto with a plain space.
+
+**9. An automatic style with no text follows its parent into a font with no letters.** The default paragraph style and the shared character style K name Arial. The automatic style T1 inherits from K, and only adds bold.
+
+    <text:p><text:span text:style-name="K">☐</text:span> Name: <text:span text:style-name="T1"><text:text-input/></text:span></text:p>
+
+- Right: T1 is in Lib, since "an unused style or bullet doesn't follow a character style into a fallback". That's the answer if T1 is shared.
+- Did: gave K the font Sym and T1 none, so the name is typed in Sym.
+
+Under `Arial = Lib, Sym`, an empty cell's automatic style likewise follows Default into Sym, if Default's only text is ☐. So does an unused shared graphic style follow the graphic default, in a text document or a spreadsheet. In a drawing it gets Lib.
+
+**10. A bullet that's in use, and isn't in Arial, goes on naming Arial.** A list has one item, at this level:
+
+    <text:list-level-style-bullet text:level="1" text:bullet-char="◦">
+      <style:text-properties style:font-name="OpenSymbol" style:font-name-complex="Arial"/>
+    </text:list-level-style-bullet>
+
+- Right: the complex font is Lib, as for any name that's on no text. README.md and NOTES.md let only an unused bullet keep a licensed name, and this bullet has no need of it.
+- Did: wrote `style:font-family-complex="'Arial'"`, which an audit will find.
+
+A ☐ bullet with Arial for all three scripts gets Sym, and keeps Arial as its Asian and complex family.
+
+**11. The case of a font's name decides whether a template is blocked.** A cell says "☐ Ja". Its style inherits Arial from Default, and has a `style:map` to the style W, which names `arial`.
+- Right: `converted with 1 local override; falls back on Sym`, as when W names `Arial`, since "font names match whole, in any case".
+- Did: `blocked by Arial (U+2610)`. The same happens to a link whose visited style names `ARIAL`.
+
+### For the owner to decide
+Each was tried, and none is in the list above.
+- **People can end up typing in a fallback.** One automatic style in Arial was on a ☐ and on an empty input field. It got Sym, field and all. That follows NOTES.md, but README.md says that "no style that people type in" gets a fallback.
+- **A soft hyphen ends a word, so a cut can fall inside a name.** Under `Arial = Lib | Noto`, "Kara-ka-şoğlu" with soft hyphens got Noto on just "şoğlu". A zero-width non-joiner does the same. That fits the ticket's definition of a word, but a reader would say that rule 11 is broken.
+- **Characters that show nothing block a template** unless a list has them: U+200B, U+200E, U+2060, and U+FE0F after ☑.
+- **Text that an office program fills in from elsewhere in the file isn't checked.** A header's `text:chapter` was saved as "Cottbus", and got Lib though the next chapter is "Chóśebuz". The title "Wopśimjeśe" of a table of contents that wasn't generated yet got Lib too, and in Frutiger it lost its font.
+- **A paragraph style's `style:map` isn't followed** unless the paragraph has `text:cond-style-name`, and a text table's design isn't either. Frutiger was taken out of the styles that they name. So it was for a slide table's design that's named by `text:style-name`, as in older files.
+- **Text that can be shown in two licensed fonts gets no span.** A link "☐ Ja" in Arial, and in Frutiger once visited, blocked though both lines were `Lib | Sym`. NOTES.md doesn't list it among the text that can't be given a span.
+- **A policy with no rules passes in silence.** With an empty file, a template in Arial was `unchanged`, with no warning and exit code 0. So it was with a policy that starts with a comment and ends its lines with CR alone.
+- **Some templates get no line in the report.** Files named .otm, .odm and .oth are ignored, where .ott is reported as failed. So is a flat document named .xml.
+- **A licensed name stays in a formula or a macro,** as in MathML's `fontfamily="Frutiger"` and Basic's `CharFontName = "Arial"`. Nothing is reported.
+- **A private template's copy isn't private.** An original with mode 600 was written with mode 644.
