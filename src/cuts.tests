@@ -14,6 +14,13 @@ test "each piece that no proposal fits gets the first fallback that does" {
   expect cut("Antrag") == "Antrag"
 }
 
+test "a name isn't cut at its soft hyphen, though it is at an ordinary one" {
+  expect cut("Ayşe\u{ad}gül") == "[Wide:Ayşe\u{ad}gül]"
+  expect cut("Frau Şa\u{ad}hin\u{ad}taş und Herr Mül\u{ad}ler")
+    == "Frau [Wide:Şa\u{ad}hin\u{ad}taş] und Herr Mül\u{ad}ler"
+  expect cut("Ayşe-gül") == "[Wide:Ayşe]-gül"
+}
+
 test "neighbors share a span, and so do the spaces between them if the fallback has those" {
   expect cut(" ☐☐ \n ☐<text:s/><text:bookmark/> ☐ Monat") == " [Boxes:☐☐ \n ☐ ☐] Monat"
   expect cut("☎☎ ☎☐") == "[Signs:☎☎] [Signs:☎][Boxes:☐]"
