@@ -126,3 +126,38 @@ test "text in any mix of scripts is converted, and no span holds only what the p
     expect fits == (run.format.font == proposal)
   }
 }
+
+// A bookmark may stand before any of these.
+table Sign    | text: Str  | is_solid: Bool | is_lacking: Bool {
+  letter      | "a"        | true           | false
+  digit       | "7"        | true           | false
+  rare        | "ş"        | true           | true
+  accented    | "e\u{301}" | true           | true
+  soft_hyphen | "\u{ad}"   | false          | false
+  non_joiner  | "\u{200c}" | false          | true
+  joiner      | "\u{200d}" | false          | true
+}
+
+// What lies between a row's first and last letter or digit is one word to its reader.
+test "a word gets a fallback as a whole, and nothing beside it goes along" (
+  rows: [List<(Sign, Bool)>; 2],
+) {
+  var contents = List<Text>(), wanted = List<Text>()
+  for row in rows {
+    signs = row.map(((sign, _)) => sign)
+    start = signs.find_where(sign => sign.is_solid) else 0
+    end = signs.find_last_where(sign => sign.is_solid).map(last => last + 1) else 0
+    var shown = ""
+    for at, sign in signs {
+      together = if start <= at < end { signs[start..end] } else { signs[at..at + 1] }
+      shown += if together.any(each => each.is_lacking) { "[Full:{sign.text}]" } else { sign.text }
+    }
+
+    wanted.push(shown.replace("][Full:", ""))
+    contents.push(
+      row.map(((sign, is_marked)) => "<text:bookmark/>".repeat(Int(is_marked)) + sign.text).join("")
+    )
+  }
+
+  expect cut(contents.join("-"), "Arial = Sans | Full") == wanted.join("-")
+}
