@@ -53,7 +53,7 @@
 ### Fallbacks
 - A fallback needs a list of characters, and can't be licensed. A bar anywhere but between a line's proposals and its fallbacks is a mistake, and so is a second bar.
 - A run whose font has fallbacks consists of pieces. A piece is a word, a whole field, a whole content control that holds only plain text, or any other character. Each takes along the combining marks that follow it. Text that can't be given a span is one piece.
-- A word is an unbroken row of letters, digits and combining marks. It goes on through a bookmark and other marks that show nothing, such as an index entry or a soft page break. It ends at a tab, a line break, a field, even an empty one, and a letter or digit of another script.
+- A word is an unbroken row of letters, digits and combining marks. Soft hyphens, zero-width joiners and non-joiners that stand between those are part of it, so its font needs them too. At a word's start or end they're pieces of their own. A word goes on through a bookmark and other marks that show nothing, such as an index entry or a soft page break. It ends at an ordinary hyphen, a tab, a line break, a field, even an empty one, and a letter or digit of another script.
 - No piece goes on through a change of style, or through a note, a comment or a frame that's anchored in it. If just the ş of Ayşe is bold, just the ş gets a fallback, and the same goes for an accent that's styled apart from its letter.
 - A fallback's span never goes inside a field or a control that's a piece. It may go inside a span that a control already has, as a proposal's may, and all of that text still has to suit every choice. A `text:meta-field`, which holds formatted text, is cut like a link.
 - Each piece that no proposal fits is cut out, and gets the first fallback that fits it, in a new span. A font fits a piece as it fits a run.

@@ -27,7 +27,7 @@ Building needs Python 3.11 or later and a C compiler. Keep the folder refont.for
     Frutiger =
 
 - **List a font as a proposal** if you'd accept whole paragraphs in it. A proposal has to fit a whole run of text, and any style may get it, so one rare character can move a template's body text to a later proposal.
-- **List it as a fallback** if you want it only where it's needed, as for boxes, signs or the letters of some names. It goes only on the pieces that no proposal fits: a word, a field, a plain check box, or another character with its accents. In "☐ Ja" just the box gets it, and in a name with one rare letter the whole word does.
+- **List it as a fallback** if you want it only where it's needed, as for boxes, signs or the letters of some names. It goes only on the pieces that no proposal fits: a word, a field, a plain check box, or another character with its accents. In "☐ Ja" just the box gets it, and in a name with one rare letter the whole word does, across any soft hyphens.
 
 A piece gets the first fallback that fits it, in a new span, which counts as a local override. Neighbors with the same fallback share one. A character style or a list's level gets the fallback itself if all of its text is due it, but no style that people type in does. So text that can't be given a span, such as a drop-down or a computed cell, may still block, and then needs a proposal that fits it.
 

@@ -33,11 +33,30 @@ fn is_accent(char: Char) -> Bool {
   unicode.category(char) is :nonspacing_mark | :spacing_mark | :enclosing_mark
 }
 
-// `script` is that of the last piece, if it's a word that has one.
-type Divider { pieces: List<Piece> = [], script: Script? = none }
+// A soft hyphen, a zero-width non-joiner or a zero-width joiner.
+fn is_joiner(char: Char) -> Bool { char is '\u{ad}' | '\u{200c}' | '\u{200d}' }
+
+type Divider {
+  pieces: List<Piece> = [],
+  script: Script? = none,  // That of the word that's being read, if it has one.
+  joiners: Size = 0,       // How many of the last pieces are joiners that follow this word.
+}
+
+// A joiner is a piece of its own, unless it turns out to stand inside a word.
+fn Divider.add_joiner(edit self, stretch: Stretch) {
+  if @joiners > 0 or @pieces.last()?.kind == :word { @joiners += 1 }
+  @pieces.push(Piece { stretch, kind: :other })
+}
+
+// Drops those joiners' pieces, so that the word grows over them.
+fn Divider.resume_word(edit self) {
+  @pieces.truncate(@pieces.size - @joiners)
+  @joiners = 0
+}
 
 fn Divider.add(edit self, stretch: Stretch, kind: Kind, script: Script? = none) {
   keeps_script = script is none or @script is none or script == @script
+  if kind == :word and keeps_script { @resume_word() } else { @joiners = 0 }
   if kind is :word | :spaces and keeps_script and @pieces.last()?.kind == kind {
     @pieces[@pieces.size - 1].stretch.end = stretch.end
     @script = script else @script
@@ -49,6 +68,7 @@ fn Divider.add(edit self, stretch: Stretch, kind: Kind, script: Script? = none) 
 
 // An accent stays with its character, even one of another script.
 fn Divider.add_accent(edit self, stretch: Stretch) {
+  @resume_word()
   edit last = @pieces.last() else return @add(stretch, :word)
   if last.kind == :separator { return @add(stretch, :word) }
   last.stretch.end = stretch.end
@@ -70,6 +90,8 @@ pub fn of(tree: Tree, children: [Id], stretch: Stretch) -> List<Piece> {
         place = Stretch { ..stretch, start: Point { child, offset }, end }
         if is_accent(char) {
           divider.add_accent(place)
+        } else if is_joiner(char) {
+          divider.add_joiner(place)
         } else {
           divider.add(place, kind_of_char(char), Script.of(char))
         }

@@ -39,6 +39,18 @@ test "a word ends where its run's script does" {
   expect divided("aℓ中ℓ文b ℓ中") == "[aℓ][中ℓ文][b][ ][ℓ中]"
 }
 
+test "a soft hyphen or a joiner belongs to a word of any script, but only inside it" {
+  joiner = each("\u{ad}", "\u{200c}", "\u{200d}")
+  for (start, end) in [("a", "b"), ("می", "رود"), ("中", "文"), ("र", "\u{94d}य")] {
+    expect divided("{joiner}{start}{joiner}{end}{joiner}")
+      == "[{joiner}][{start}{joiner}{end}][{joiner}]"
+  }
+
+  for (start, end) in [("a", "中"), ("中", "a"), ("a", " "), ("☐", "a"), ("a", "☐")] {
+    expect divided("{start}{joiner}{end}") == "[{start}][{joiner}][{end}]"
+  }
+}
+
 test "a field or a control is whole" {
   whole = each("<text:date>1. ☐ Mai</text:date>", content_control("1. ☐ Mai"))
   expect divided("a{whole}{whole}b") == "[a][1. ☐ Mai][1. ☐ Mai][b]"
