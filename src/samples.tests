@@ -12,6 +12,13 @@ pub const policy_text = """
   Frutiger =
   """
 
+// Here the second proposal has all that the first has, and more.
+pub const wider_policy = """
+  Arial = Lib, Noto | Sym
+  Frutiger =
+  Wingdings =
+  """
+
 pub table characters_of(font: Str) -> Str {
   "Latin" => "20-7e a0-ff"
   "Greek" => "20 370-3ff"
@@ -19,6 +26,9 @@ pub table characters_of(font: Str) -> Str {
   "Wide"  => "20-7e a0-ff 370-3ff"
   "Han"   => "20 4e00-9fff"
   "Marks" => "20 2610-2612 f0fc"
+  "Lib"   => "20-7e a0-ff 2022"
+  "Noto"  => "20-7e a0-17f 2013 2022 25aa 2192"
+  "Sym"   => "20 2022 2610-2612 f0a7"
   else    => ""
 }
 
