@@ -4,6 +4,7 @@ import ./samples {
   Sample, bullet_level, default_style, in_font, list_of, list_style, parse_policy, style,
   text_properties,
 }
+import ./script { Script }
 import ./template { Template }
 
 fn converted(sample: Sample, policy: Str = samples.wider_policy) -> Text {
@@ -51,4 +52,109 @@ test "a bullet's level keeps no licensed font for another script" {
   properties = in_font("OpenSymbol") + "style:font-name-complex='Arial'"
   xml = converted(listing(level(1, "◦", text_properties(properties))))
   expect xml.contains(`style:font-name-complex="Lib"`) and not xml.contains("Arial")
+}
+
+table Glyph | text: Str  | proposal: Str? | is_in_fallback: Bool {
+  dot       | "•"        | "Lib"          | true
+  section   | "§"        | "Lib"          | false
+  square    | "▪"        | "Noto"         | false
+  box       | "☐"        | none           | true
+  private   | "\u{f0a7}" | none           | true
+  arrow     | "►"        | none           | false
+}
+
+type Source = own_properties | level_properties | character_style | its_parent
+
+table OldFont | title: Str {
+  arial       | "Arial"
+  wingdings   | "Wingdings"
+}
+
+// The text that's in B, whose needs decide the font that B gets.
+table Neighbor | text: Str {
+  latin        | "a"
+  turkish      | "ş"
+  box          | "☐"
+}
+
+// A second level, whose bullet has a licensed font in every script.
+data Case {
+  glyph: Glyph,
+  source: Source,
+  font: OldFont,
+  is_marked: Bool,
+  is_declared: Bool,
+  neighbor: Neighbor?,
+}
+
+// Text in B would block the template if B had any other licensed font than a plain Arial.
+fn Case.neighbor_text(self) -> Str {
+  may_have_text =
+    @source is :own_properties | :level_properties or (@font == :arial and not @is_marked)
+  if may_have_text { @neighbor?.text else "" } else { "" }
+}
+
+fn Case.sample(self) -> Sample {
+  var naming = ""
+  for script in Script.all {
+    naming += if @is_declared {
+      "{script.name_attribute}='F1' "
+    } else {
+      "{script.family_attribute}='{@font.title}' "
+    }
+
+    if @is_marked { naming += "{script.encoding_attribute}='x-symbol' " }
+  }
+
+  inside = match @source {
+    :own_properties => text_properties(naming)
+    :level_properties => "<style:list-level-properties {naming}/>"
+    :character_style | :its_parent => ""
+  }
+
+  levels = level(1, "-", text_properties(in_font("Carlito"))) + level(2, @glyph.text, inside)
+  Sample {
+    faces: samples.face("F1", @font.title),
+    styles: default_style("paragraph", in_font("Arial"))
+      + style("text", "B", if @source == :character_style { naming } else { "" }, parent: "Base")
+      + style("text", "Base", if @source == :its_parent { naming } else { "" })
+      + list_style("L", levels),
+    body: listing("").body + samples.paragraph("", samples.span("B", @neighbor_text())),
+  }
+}
+
+// Returns none if the bullet is left with no font of its own.
+fn Case.wanted(self) -> Text? {
+  if @font == :wingdings {
+    return if @is_marked { "Wingdings" } else { none }
+  }
+
+  if @is_marked and @glyph == :section { return "Arial" }
+  if @glyph.proposal is some(font) { return font }
+  if @glyph.is_in_fallback and @neighbor_text() == "☐" { "Sym" } else { "Arial" }
+}
+
+test "an unused bullet gets a font that has it or keeps its own, and no other name is left" (
+  case: Case,
+) {
+  xml = converted(case.sample())
+  format = indented(xml).runs[1].format
+  if case.wanted() is some(font) { expect format.font == font }
+
+  is_kept = case.wanted() == case.font.title
+  expect xml.count("Arial") + xml.count("Wingdings") == Int(is_kept)
+  expect format.is_symbol_font == (is_kept and case.is_marked)
+  expect conversion.convert(xml, parse_policy(samples.wider_policy)).verdict is :ready(again)
+    and not again.has_changed
+}
+
+test "a bullet that's in use leaves no licensed name behind" (case: Case) {
+  source = case.sample().xml().replace("<!--here-->", list_of("<text:p/>"))
+  match conversion.convert(source, parse_policy(samples.wider_policy)).verdict {
+    :ready(ready) =>
+      expect not ready.contents.contains("Arial") and not ready.contents.contains("Wingdings")
+    :blocked(_) => expect case.font == :wingdings
+      or case.glyph == :arrow
+      or (case.is_marked and case.glyph == :section)
+  }
 }
