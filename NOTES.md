@@ -1,8 +1,7 @@
 # Notes
 
 ## Open questions
-- **May an unused bullet go on naming a licensed font?** It does in two cases, with no declaration or data. One is a marked symbol font's sign, even if the font has no proposal: taking that name out would turn the sign into a letter, against rule 7. The other is a bullet that none of its font's proposals has. An audit that searches for names will still find these.
-- **Should a style that loses a leftover name follow its parent anywhere?** It does, since the name is "just taken out". So it can inherit a symbol font or a fallback that its parent was given, which other unused styles don't.
+- **Which is an Asian or complex bullet's own script?** LibreOffice sets any bullet in the western font, and a program that goes by the character wouldn't. So an unused 中 counts for both its western and its Asian font, and may keep a licensed name in each.
 
 ## Rules that must always hold
 1. A converted template has the same text as before, in the same sizes and with the same emphasis. Nothing else in it changes either, apart from fonts, their declarations and the spans that set them.
@@ -19,6 +18,7 @@
 12. Cutting loses, adds and moves nothing, not even a space, and this is checked on every file before it's written.
 13. No template that's written declares or embeds a licensed font.
 14. A font that isn't licensed keeps its declarations and its data.
+15. An unused bullet's own font is never replaced by a proposal or fallback that lacks it.
 
 ## Other rules
 ### What counts as text
@@ -38,7 +38,6 @@
 ### Symbol fonts
 - Text is in a symbol font if the style that names its font, or the declaration that this style names, gives the character set `x-symbol` for that script. A declaration has one character set, which holds for any script.
 - In a licensed symbol font, U+0021 to U+00FF are signs, which no proposal or fallback has. The space and higher characters go by the lists.
-- An unused bullet that's such a sign keeps its font, even one with no proposal. If it had that from a declaration that goes, or from a character style that no longer names it, the list's level names the old font and its mark itself.
 
 ### Choosing fonts
 - Font names match whole, in any case. In a list such as `Arial, sans-serif`, only the first counts, and the replacement takes the place of the whole list.
@@ -46,9 +45,16 @@
 - Fewer local overrides come first, and then the policy's order. So a later proposal that fits all of a style's text beats an earlier one that needs an override.
 - A style isn't moved to a font that would put more characters under overrides, even to save some overrides. That keeps a form's body style out of the font of its check boxes. The exception is for text that can't be given a span and would otherwise block: its nearest style that can serve it is moved.
 - A style that text uses only through its shared heirs is never given a later proposal than the first. The heirs take what their text needs. It can still inherit one from a style that has text, even a symbol font.
-- A style that no text uses gets its font's first proposal, since people will type into a template. It's given that font by name if it would otherwise follow its parent or the default into another one. An unused character style that had no font then gets the first proposal for its parent's text. An unused bullet gets the first proposal that has it. If its font has proposals and none has it, it keeps that font, which its level names without a declaration, and blocks nothing.
+- A style that no text uses gets its font's first proposal, since people will type into a template. It's given that font by name if it would otherwise follow its parent or the default into another one. An unused character style that had no font then gets the first proposal for its parent's text.
 - A local override is a new span, or a font that's added to an automatic style, other than a list's. Local formatting that already named a font is edited in place, and isn't counted or removed.
 - Generated text, a computed cell, text that's directly in a drop-down control, and already formatted text in a spreadsheet can't be given a span, and none goes around a drop-down control. If proposals fit them, but no choice of the styles' fonts serves them all, their font blocks the template, with no missing characters.
+
+### Unused bullets
+- An unused bullet blocks nothing. Its own font is the one that its level or its character style names.
+- It gets the first proposal that has it. If none has it, it keeps its font by name, unless its character style gets a fallback that has it, from that font's line.
+- If a marked symbol font has no proposal, any unused bullet keeps it by name. Any other font with no proposal is taken out, as from a style.
+- A font that's kept is named by the level itself, with its mark and without a declaration, so an audit that searches for names will find it. A level keeps a licensed name only for an unused bullet, in that bullet's own script. Its other names are on no text, and are treated as a style's are.
+- One with no font of its own doesn't follow its character style into a fallback, unless no proposal has it.
 
 ### Fallbacks
 - A fallback needs a list of characters, and can't be licensed. A bar anywhere but between a line's proposals and its fallbacks is a mistake, and so is a second bar.
@@ -61,13 +67,13 @@
 - Neighboring pieces with the same fallback share a span. So do those with only spaces between them, if that fallback has the space. Other spaces stay outside. A tab, a line break or a no-break space isn't such a space. New spans never nest.
 - A character style or a list's level is given a fallback when all the text that would get its font from there is due that fallback, and that text gets no span. Of several that could be, it's the nearest one that costs no override. No other style or default is given one.
 - A style isn't given a proposal just so that another can take a fallback. If a character style has only boxes, and its heir has words that need no font of their own, the boxes get spans, or block if they can't.
-- An unused style or bullet doesn't follow a character style into a fallback, unless it's a bullet that no proposal has. An unused level's number does follow it, since LibreOffice ignores a font on such a level.
+- An unused style doesn't follow a character style into a fallback. An unused level's number does follow it, since LibreOffice ignores a font on such a level.
 - A piece that no font on its line fits blocks the template, with the characters that the closest font on the line lacks, the earlier one on a tie. A piece that can get its fallback from neither a span nor a style blocks with those that its closest proposal lacks.
 - A converted template's line in the report names the fallbacks that its pieces got, ordered as `fonts` orders names.
 
 ### Clearing out licensed fonts
 - Every declaration of a licensed font goes, with all that's in it, also in embedded objects. It stands for the first font of its `svg:font-family`, and for its own name only if it has no such attribute.
-- Where a style names a licensed font that has no proposal, and gives it to no text, that script's font name, family and character set are taken out, so the style inherits its font. This isn't a local override. A family beside the name of another font doesn't count as naming one, and stays.
+- Where a style names a licensed font that has no proposal, and gives it to no text, that script's font name, family and character set are taken out, so the style inherits its font. It follows its parent anywhere, even into a symbol font or a fallback. This isn't a local override. A family beside the name of another font doesn't count as naming one, and stays.
 - A template that needs only this clearing is `converted with 0 local overrides`.
 - After any fallbacks, a converted template's line ends with `no longer embeds` and the fonts whose removed declarations had data in the file. Each is named once, as the policy spells it, and they're ordered as `fonts` orders names. Data is an `office:binary-data` that isn't blank, or a `data:` URL. Any other link isn't.
 

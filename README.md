@@ -47,7 +47,7 @@ After the report, `check` and `convert` warn on standard error of each line whos
 
 ## Limits
 - A symbol font that the file doesn't mark isn't recognized, whatever its name. List it with no proposal, as in `Wingdings =`.
-- An unused bullet still names its licensed font, with no declaration or data, if it's a marked font's sign, or if the font has proposals and none has the bullet. Any other unused bullet loses a font that has no proposal, and the font that it inherits may lack it.
+- An unused bullet still names its licensed font, with no declaration or data, if that's a marked symbol font with no proposal, or if the font has proposals and none has the bullet, unless its character style gets a fallback that does. Any other unused bullet loses a font that has no proposal, and the font that it inherits may lack it.
 - A licensed font's name also stays where it isn't the one that counts, as in `Carlito, Arial`.
 - A font that's bold only by its name, such as Frutiger 65 Bold, needs a bold proposal.
 - Checking a template that has cuts takes about 100 bytes of memory for each character of its text.
@@ -62,6 +62,7 @@ A *run* is text in one script between two changes of style. The proofs are about
 - What's picked for cutting out starts and ends with a piece that needs it, and holds only such pieces and spaces. Deciding which pieces need it, and making the cuts, are only tested.
 - A font blocks a template only if it's licensed and is on a run that nothing fits, or that can't be given a span. A blocked template's fonts include every licensed one with a run that nothing fits. Fallbacks count here only for the runs that may have one.
 - A template is never converted if one of its runs has a sign in a licensed font that's marked as a symbol font.
+- A font that's picked to replace an unused bullet's own is on that font's line and has the bullet, and one is picked whenever a proposal has it. Finding the bullet's own font, and giving it the new one, are only tested.
 - A line of the policy is picked for a warning exactly when its font isn't among those found on text.
 - The ranking has one row for each font that blocks a template. Blocks counts the templates that it blocks, and Alone those that no other font does. The rows are in order of Blocks, and then of Alone. Printing the table is only tested.
 - The declarations that are picked for removal are just those of licensed fonts, and no file passes the checks below with one left. Reading which font a declaration stands for is only tested.
@@ -79,7 +80,7 @@ A *run* is text in one script between two changes of style. The proofs are about
 - Finding the pieces, that each one which no proposal fits is cut out, and that neighbors share a span.
 - Which styles get a fallback, and that no paragraph style, cell style or default does.
 - Reading the policy and the lists, matching font names, reading and writing XML, and the two checks' notions of the same look and the same XML.
-- That a template which isn't blocked passes the checks, that an unused style gets its first proposal, and that an unused bullet keeps a marked font's sign.
+- That a template which isn't blocked passes the checks, that an unused style gets its first proposal, and which unused bullets keep their font.
 - That leftover names are taken out, and that no style still refers to a removed declaration.
 - That there's no override where some choice of proposals for the shared styles serves all the text, and that no safe edit of one shared style would spare one. Where overrides are needed, their number isn't always the lowest possible.
 - That text which can't be given a span blocks a template only if no choice of proposals for the styles serves it.

@@ -158,3 +158,20 @@ test "a bullet that's in use leaves no licensed name behind" (case: Case) {
       or (case.is_marked and case.glyph == :section)
   }
 }
+
+test "an unused Asian bullet keeps its Asian font too, and one that's in use doesn't" {
+  naming =
+    "fo:font-family='Arial' style:font-family-asian='Arial' style:font-family-complex='Arial'"
+  xml = converted(listing(level(2, "中", text_properties(naming))))
+  expect xml.count("Arial") == 2 and xml.contains(`style:font-name-complex="Lib"`)
+
+  used = listing(level(1, "中", text_properties(naming + " style:font-name='Carlito'")))
+  expect converted(used).contains(`style:font-name-asian="Lib"`)
+  expect converted(used, "Arial = Lib, Han").contains(`style:font-name-asian="Han"`)
+}
+
+test "a level's own font suits its unused bullet even if its character style is broken" {
+  var sample = listing(bullet_level(1, "•") + level(2, "▪", text_properties(in_font("Arial"))))
+  sample.styles += style("text", "B")
+  expect converted(sample).contains(`style:font-name="Noto"`)
+}

@@ -2,10 +2,10 @@
 // declared.
 import ./declarations
 import ./plan { Slot, StyleFonts }
-import ./policy { Needs, Policy }
+import ./policy { Policy }
 import ./runs { Run }
 import ./script { Script }
-import ./styles { Styles }
+import ./styles { Format, Styles }
 import ./tree { Id, Stretch, Tree }
 import ./unused
 
@@ -55,49 +55,53 @@ fn apply_to_document(
   definitions = styles.section(tree, document, "office:styles")
     + styles.section(tree, document, "office:automatic-styles")
   bullets = definitions.flat_map(style => unused.bullets_in(tree, before, style))
-  for_unused = unused.fonts_to_add(tree, before, bullets, runs, policy, fonts)
+  for_unused = unused.changes_in(tree, before, bullets, runs, policy, fonts)
   faces = plain_faces(tree, before)
   var taken_names = Set<Text>()
   find_names(tree, document, edit taken_names)
   var editor = Editor { tree, document, faces, taken_names }
 
-  for style in definitions { editor.replace_named(style, before, policy, fonts) }
+  for style in definitions {
+    editor.replace_named(style, before, policy, fonts, for_unused)
+  }
+
   for slot in Set.of(runs.flat_map(plan.slots_of)) {
     font = fonts.get(slot) else continue
     editor.set_font(editor.properties_of(slot.style), slot.script, font)
   }
 
-  for slot, font in for_unused {
+  for slot, font in for_unused.fonts {
     editor.set_font(editor.properties_of(slot.style), slot.script, font)
   }
 
-  for bullet in bullets { editor.keep_sign(bullet, before) }
+  for slot, format in for_unused.kept { editor.keep_inherited(slot, format) }
   editor.add_spans(runs, policy, fonts)
   take editor.tree
 }
 
-// Replaces the licensed fonts that a style or its list levels name. One that's on no text gets its
-// first proposal, for the text that's typed later, or the first that has its bullet. If there are
-// no proposals, the name is taken out, unless that would turn a bullet's sign into a letter.
-fn Editor.replace_named(edit self, style: Id, before: Styles, policy: Policy, planned: StyleFonts) {
+// Replaces the licensed fonts that a style or its list levels name. One that's on no text or bullet
+// gets its first proposal, for the text that's typed later. With none, the name is taken out.
+fn Editor.replace_named(
+  edit self,
+  style: Id,
+  before: Styles,
+  policy: Policy,
+  planned: StyleFonts,
+  for_unused: unused.Changes,
+) {
   for child in copy @tree.children(style) {
-    @replace_named(child, before, policy, planned)
+    @replace_named(child, before, policy, planned, for_unused)
     for script in Script.all {
       font = before.font_in(@tree, child, script) else continue
       rule = policy.rule_for(font) else continue
-      needs = Needs {
-        chars: (@tree.attribute(style, "text:bullet-char") else "").char_list(),
-        is_in_symbol_font: before.names_symbol_font(@tree, style, child, script),
-      }
-
-      fitting = rule.fonts_for(needs)
-      is_for_sign = script == :western and needs.has_sign()  // A bullet has just this one font.
-      if (planned.get(Slot { style, script }) else fitting.first()) is some(replacement) {
-        @set_font(child, script, replacement)
-      } else if rule.proposals.is_empty() and not is_for_sign {
-        @take_out_font(child, script)
-      } else {
+      slot = Slot { style, script }
+      chosen = planned.get(slot) else for_unused.fonts.get(slot)
+      if for_unused.kept.has(slot) {
         @keep_without_declaration(style, child, script, before)
+      } else if (chosen else rule.proposals.first()?.font) is some(replacement) {
+        @set_font(child, script, replacement)
+      } else {
+        @take_out_font(child, script)
       }
     }
   }
@@ -124,13 +128,12 @@ fn Editor.keep_without_declaration(
   }
 }
 
-// An unused bullet may have had its symbol font from a character style that now has another, or
+// A bullet may have had the font that it keeps from a character style, which now has another, or
 // none. The level then names that font itself.
-fn Editor.keep_sign(edit self, bullet: unused.Bullet, before: Styles) {
-  if not bullet.needs.has_sign() { return }
-  font = bullet.format.font else panic("a symbol font has a name")
-  if before.resolve(@tree, bullet.chain, :western).font == font { return }
-  @name_family(@properties_of(bullet.level), :western, font, is_symbol_font: true)
+fn Editor.keep_inherited(edit self, level: Slot, format: Format) {
+  if format.layers.size == 1 { return }
+  font = format.font else panic("a font that's kept has a name")
+  @name_family(@properties_of(level.style), level.script, font, format.is_symbol_font)
 }
 
 // Names a font without a declaration.

@@ -145,7 +145,7 @@ test "a template whose only licensed font is on an unused sign is copied as it i
     and not ready.has_changed
 }
 
-test "an unused sign keeps a font that has no proposal, and any other bullet loses it" {
+test "an unused bullet keeps a marked font that has no proposal, and loses any other" {
   naming = each(Naming.all.filter(each => each.is_symbol is not none))
   bullet = each("§", "\u{f0fc}")
   styles = default_style("paragraph", in_font("Carlito"))
@@ -156,9 +156,8 @@ test "an unused sign keeps a font that has no proposal, and any other bullet los
 
   used = ready.contents.replace("<!--here-->", list_of("<text:p/>", "text:style-name='L'"))
   format = Template.parse(used).runs[0].format
-  is_sign = naming.is_symbol == true and bullet == "§"
-  expect format.font == if is_sign { "Wingdings" } else { "Carlito" }
-  expect format.is_symbol_font == is_sign
+  expect format.font == if naming.is_symbol == true { "Wingdings" } else { "Carlito" }
+  expect format.is_symbol_font == naming.is_symbol
   expect not ready.contents.contains("-complex")
   expect conversion.convert(ready.contents, policy).verdict is :ready(again)
     and not again.has_changed

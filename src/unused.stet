@@ -1,22 +1,24 @@
 // Keeps the styles that no text uses fit for typing in. The search picks a style's font for the
 // text that's in it, so it may pick a symbol font, which the style's unused heirs mustn't follow.
 import ./plan { Slot, StyleFonts }
-import ./policy { Needs, Policy }
+import ./policy { Needs, Policy, Rule }
 import ./runs { Run }
 import ./script { Script }
 import ./styles { Chain, Format, Styles }
 import ./tree { Id, Tree }
 
-// The fonts that one document's unused styles have to name from now on. No run has any of these
-// slots, so no text changes.
-pub fn fonts_to_add(
+// The fonts that unused styles and levels have to name from now on, and the bullets that keep a
+// licensed one. No run has any of these slots, so no text changes.
+pub data Changes { fonts: StyleFonts, kept: Map<Slot, Format> = Map() }
+
+pub fn changes_in(
   tree: Tree,
   styles: Styles,
   bullets: [Bullet],
   runs: [Run],
   policy: Policy,
   planned: StyleFonts,
-) -> StyleFonts {
+) -> Changes {
   // Each slot that's in use, and the font that its text was in.
   var used = Map<Slot, Text?>()
   for run in runs {
@@ -42,29 +44,58 @@ pub fn fonts_to_add(
     }
   }
 
+  var changes = Changes { fonts: added }
   for bullet in bullets {
-    if bullet.font_instead_of_fallback(used, policy, planned) is some(font) {
-      added[Slot { style: bullet.level, script: :western }] = font
-    }
+    if not used.has(bullet.slot) { changes.add_bullet(bullet, used, policy, planned) }
   }
 
-  added
+  changes
 }
 
-// The first proposal that has an unused bullet, if it would follow its character style into a
-// fallback.
-fn Bullet.font_instead_of_fallback(
-  self,
+fn Changes.add_bullet(
+  edit self,
+  bullet: Bullet,
   used: Map<Slot, Text?>,
   policy: Policy,
   planned: StyleFonts,
-) -> Text? {
-  slots = @format.layers.map(layer => Slot { style: layer.style, script: :western })
-  if used.has(slots[0]) or not used.has(try slots.get(1)) { return none }
-  source = try slots.first_where(slot => planned.has(slot))
-  rule = try policy.rule_for(try (@format.font else used[source]))
-  if not rule.fallbacks.any(fallback => fallback.font == planned[source]) { return none }
-  rule.fonts_for(@needs).first()
+) {
+  source = bullet.character.first_where(slot => planned.has(slot) or @fonts.has(slot))
+  given: Text? = if source is some(slot) { planned.get(slot) else @fonts[slot] } else { none }
+  old_font = bullet.format.font else {
+    // With no font of its own, it's only kept from following its character style into a fallback.
+    around = used.get(source else return) else return
+    rule = policy.rule_for(around else return) else return
+    if not rule.fallbacks.any(fallback => fallback.font == given) { return }
+    if rule.fonts_for(bullet.needs).first() is some(font) { @fonts[bullet.slot] = font }
+    return
+  }
+
+  rule = policy.rule_for(old_font) else return
+  if font_for_bullet(bullet.needs, rule, given) is some(font) {
+    // Left alone, a level has its character style's font or, like any style, the first proposal.
+    inherited = if bullet.format.layers.size > 1 { given } else { none }
+    if font != (inherited else rule.proposals.first()?.font) { @fonts[bullet.slot] = font }
+  } else if not used.has(Slot { ..bullet.slot, script: :western })
+      and (bullet.format.is_symbol_font or not rule.proposals.is_empty()) {
+    @kept[bullet.slot] = bullet.format
+  }
+}
+
+// What replaces an unused bullet's own font. `given` is the new font of its character style.
+fn font_for_bullet(needs: Needs, rule: Rule, given: Text?) -> Text? {
+  // Nobody who indents an item sees a box, or a letter in place of a sign.
+  claim if result is some(font) {
+    any listed in rule.proposals + rule.fallbacks {
+      listed.font == font and every char in needs.chars {
+        listed.charset.has(char) and not (needs.is_in_symbol_font and 0x21 <= Int(char) <= 0xff)
+      }
+    }
+  }
+
+  claim if result is none { not rule.has_proposal_for(needs) }
+
+  if rule.fonts_for(needs).first() is some(font) { return font }
+  if given is some(font) and rule.allows_fallback(font, needs) { font } else { none }
 }
 
 fn font_for_typing(old_font: Str, policy: Policy) -> Text? {
@@ -85,21 +116,31 @@ fn defaults_under(tree: Tree, styles: Styles, style: Id) -> Chain {
   }
 }
 
-// A list's level that has a bullet, with the styles that may give it a font.
-pub data Bullet { level: Id, chain: Chain, format: Format, needs: Needs }
+// Where a list's level can name its bullet's font. `character` has the slots of its character
+// style, as far as the one that names a font.
+pub data Bullet { slot: Slot, character: List<Slot>, format: Format, needs: Needs }
 
-// Those in and below an element.
+// Those in and below an element. A bullet is set in the western font, but a program that goes by
+// its characters would take the font of their script.
 pub fn bullets_in(tree: Tree, styles: Styles, id: Id) -> List<Bullet> {
   bullet = tree.attribute(id, "text:bullet-char")
     else return tree.children(id).flat_map(child => bullets_in(tree, styles, child))
 
   // A broken style gives no font.
-  character = styles.chain(tree, "text", tree.attribute(id, "text:style-name")) catch _ {
-    return []
-  }
-
+  character = styles.chain(tree, "text", tree.attribute(id, "text:style-name")) catch _ { Chain() }
   chain: Chain = [id].list() + character
-  format = styles.resolve(tree, chain, :western)
-  needs = Needs { chars: bullet.char_list(), is_in_symbol_font: format.is_symbol_font }
-  [Bullet { level: id, chain, format, needs }]
+  chars = bullet.char_list()
+  scripts =
+    Script.all.filter(script => chars.any(char => script == :western or Script.of(char) == script))
+
+  scripts.map(script => {
+    format = styles.resolve(tree, chain, script)
+    layers = styles.resolve(tree, character, script).layers
+    Bullet {
+      slot: Slot { style: id, script },
+      character: layers.map(layer => Slot { style: layer.style, script }),
+      needs: Needs { chars, is_in_symbol_font: format.is_symbol_font },
+      format,
+    }
+  })
 }

@@ -46,7 +46,7 @@ test "only the topmost unused style is edited" {
   parsed = Template.parse(sample.xml())
   planned = search.choose_fonts(parsed.runs, parse_policy())
   before = Styles.of(parsed.tree, parsed.tree.root())
-  added = fonts_to_add(parsed.tree, before, [], parsed.runs, parse_policy(), planned)
+  added = changes_in(parsed.tree, before, [], parsed.runs, parse_policy(), planned).fonts
   expect added.keys().map(slot => parsed.tree.attribute(slot.style, "style:name") else "") == ["C"]
 }
 

@@ -78,12 +78,13 @@ def licensed_faces(document):
 
 
 def judge_names(after):
-    """Only a bullet may still name a licensed font, and every name of a declaration has one."""
+    """Only an unused bullet may still name a licensed font, and every name of a declaration has one."""
     for parent in after.root.iter():
         if (properties := parent.find(STYLE + "text-properties")) is not None:
             for script, (name, *_) in FONT_ATTRIBUTES.items():
                 assert properties.get(name) in [None, *after.faces], properties.attrib
-                assert after.font([parent], script) not in POLICY or parent.get(TEXT + "bullet-char"), properties.attrib
+                may_keep = parent.get(TEXT + "bullet-char") and parent not in after.used and script == "western"
+                assert after.font([parent], script) not in POLICY or may_keep, properties.attrib
 
 
 def count_overrides(before, after):
