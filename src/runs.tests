@@ -1,6 +1,6 @@
 import ./samples {
-  Sample, bullet_level, content_control, default_style, in_font, list_item, list_of, list_style,
-  paragraph, span, style, text_properties,
+  Sample, bullet_level, cell, content_control, default_style, in_font, list_item, list_of,
+  list_style, one_row, paragraph, span, style, text_properties,
 }
 
 // Each run of a document, as FONT:text.
@@ -153,14 +153,6 @@ test "a form control's labels are in its shape's font" {
   forms = "<office:forms><form:listbox xml:id='c'>{options}</form:listbox></office:forms>"
   shape = "<draw:control draw:control='c' draw:text-style-name='Q'/>"
   expect runs_with("", forms + paragraph("P", shape)) == ["Q:JaNein"]
-}
-
-fn cell(content: Str, attributes: Str = "") -> Text {
-  "<table:table-cell {attributes}><text:p>{content}</text:p></table:table-cell>"
-}
-
-fn one_row(cells: Str, attributes: Str = "") -> Text {
-  "<table:table {attributes}><table:table-row>{cells}</table:table-row></table:table>"
 }
 
 fn sheet(body: Str) -> Sample {

@@ -63,8 +63,12 @@ pub fn Sample.xml(self) -> Text {
   declared = namespaces.map(
     ((prefix, name)) => "xmlns:{prefix}='urn:oasis:names:tc:opendocument:xmlns:{name}:1.0'"
   )
+  extensions = [("loext", "office"), ("calcext", "calc")].map(((prefix, program)) => {
+    "xmlns:{prefix}='urn:org:documentfoundation:names:experimental:{program}:xmlns:{prefix}:1.0'"
+  })
+
   """
-    <office:document {declared.join(" ")}>
+    <office:document {declared.join(" ")} {extensions.join(" ")}>
     <office:font-face-decls>{@faces}</office:font-face-decls>
     <office:styles>{@styles}</office:styles>
     <office:automatic-styles>{@automatic}</office:automatic-styles>
@@ -132,6 +136,14 @@ pub fn list_style(name: Str, levels: Str) -> Text {
 // A list of one item.
 pub fn list_of(content: Str, attributes: Str = "") -> Text {
   "<text:list {attributes}><text:list-item>{content}</text:list-item></text:list>"
+}
+
+pub fn cell(content: Str, attributes: Str = "") -> Text {
+  "<table:table-cell {attributes}><text:p>{content}</text:p></table:table-cell>"
+}
+
+pub fn one_row(cells: Str, attributes: Str = "") -> Text {
+  "<table:table {attributes}><table:table-row>{cells}</table:table-row></table:table>"
 }
 
 pub fn embedded(object: Sample) -> Text {
