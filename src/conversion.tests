@@ -276,6 +276,14 @@ type Place =
   | bullet
   | shape_bullet
   | number_suffix
+  | number_format
+  | standard_number_format
+  | sheet_name_in_footer
+  | sheet_name_in_cell
+  | user_field
+  | user_field_input
+  | notice_forward
+  | notice_backward
   | page_number
   | page_count
   | date
@@ -285,6 +293,7 @@ type Place =
   | date_cell
   | time_cell
   | boolean_cell
+  | user_number
 
 // The office program makes the text of these itself, in digits or Latin letters.
 fn Place.is_computed(self) -> Bool { Int(self) >= Int(Place.page_number) }
@@ -305,6 +314,28 @@ fn in_cell(attribute: Str, value: Str) -> Sample {
   Sample {
     kind: "spreadsheet",
     body: "<table:table><table:table-row>{cell}</table:table-row></table:table>",
+  }
+}
+
+fn numbered(attribute: Str) -> Sample {
+  Sample {
+    automatic: samples.list_style("L", "<text:list-level-style-number {attribute}/>"),
+    body: samples.list_of("<text:p/>", "text:style-name='L'"),
+  }
+}
+
+fn in_user_field(field: Str, value: Str) -> Sample {
+  Sample {
+    body: "<text:user-field-decls><text:user-field-decl text:name='N' {value}/></text:user-field-decls>"
+      + paragraph("", "<text:user-field-{field} text:name='N'/>"),
+  }
+}
+
+fn in_notice(direction: Str, text: Str) -> Sample {
+  tag = "text:note-continuation-notice-{direction}"
+  Sample {
+    styles: "<text:notes-configuration text:note-class='footnote'><{tag}>{text}</{tag}></text:notes-configuration>",
+    body: paragraph("", "<text:note><text:note-body><text:p/></text:note-body></text:note>"),
   }
 }
 
@@ -340,13 +371,23 @@ fn Place.showing(self, text: Str) -> Sample {
       ),
       body: "<draw:rect draw:style-name='G'>{samples.list_of("<text:p/>")}</draw:rect>",
     }
-    :number_suffix => Sample {
-      automatic: samples.list_style(
-        "L",
-        "<text:list-level-style-number style:num-suffix='{text}'/>",
-      ),
-      body: listed,
+    :number_suffix => numbered("style:num-suffix='{text}'")
+    :number_format => numbered("loext:num-list-format='%1%{text}'")
+    :standard_number_format => numbered("style:num-list-format='{text}%1%'")
+    :sheet_name_in_footer => Sample {
+      kind: "spreadsheet",
+      master: "<style:master-page><style:footer><text:p><text:sheet-name/></text:p></style:footer></style:master-page>",
+      body: "<table:table/><table:table table:name='{text}'/>",
     }
+    :sheet_name_in_cell => Sample {
+      kind: "spreadsheet",
+      body: "<table:table table:name='ж'/>"
+        + samples.one_row(samples.cell("<text:sheet-name/>"), "table:name='{text}'"),
+    }
+    :user_field => in_user_field("get", "office:string-value='{text}'")
+    :user_field_input => in_user_field("input", "office:string-value='{text}'")
+    :notice_forward => in_notice("forward", text)
+    :notice_backward => in_notice("backward", text)
     :page_number => in_line("<text:page-number/>")
     :page_count => in_line("<text:page-count/>")
     :date => in_line("<text:date/>")
@@ -356,6 +397,7 @@ fn Place.showing(self, text: Str) -> Sample {
     :date_cell => in_cell("date-value", "2027-01-07")
     :time_cell => in_cell("time-value", "PT9H")
     :boolean_cell => in_cell("boolean-value", "true")
+    :user_number => in_user_field("get", "office:value='7'")
   }
 }
 
@@ -363,10 +405,8 @@ test "wherever text is kept, it gets a font that has it, or it blocks the templa
   place = each(Place.all)
   font = each(Font.all)
   words = if place.is_computed() { Words.latin } else { each(Words.all) }
-  sample = Sample {
-    ..place.showing(words.text),
-    styles: default_style("paragraph", in_font(font.title)),
-  }
+  var sample = place.showing(words.text)
+  sample.styles += default_style("paragraph", in_font(font.title))
 
   wanted = acceptable(font, words)
   match convert(sample.xml(), parse_policy()).verdict {
@@ -379,12 +419,9 @@ test "wherever text is kept, it gets a font that has it, or it blocks the templa
 
 test "wherever a sign is kept, it blocks the template" {
   place = each(Place.all)
-  sample = Sample {
-    ..place.showing("ü"),
-    faces: samples.symbol_face("Times"),
-    styles: default_style("paragraph", in_font("Times")),
-  }
-
+  var sample = place.showing("ü")
+  sample.faces = samples.symbol_face("Times")
+  sample.styles += default_style("paragraph", in_font("Times"))
   expect convert(sample.xml(), parse_policy()).verdict is :blocked([blocker])
     and blocker.font == "Times"
     and (place.is_computed() or blocker.missing == ['ü'])
