@@ -51,7 +51,7 @@ After the report, `check` and `convert` warn on standard error of each line whos
 - A licensed font's name also stays where it isn't the one that counts, as in `Carlito, Arial`.
 - A font that's bold only by its name, such as Frutiger 65 Bold, needs a bold proposal.
 - Checking a template that has cuts takes about 100 bytes of memory for each character of its text.
-- OLE objects aren't read, and nor are empty fields whose text isn't in the file, other than page numbers and counts, dates and times.
+- OLE objects aren't read. A field counts only for the text that's saved in it, except for sheet names, user fields, a slide's header and footer, and empty page numbers and counts, dates and times.
 
 ## How sure you can be
 A *run* is text in one script between two changes of style. The proofs are about the runs, pieces and fonts that refont found, and the policy and lists as it read them. Finding and reading those are only tested. Text that's overlooked blocks nothing, so it can lose its font, or get one that lacks a character, with no warning. REVIEWS.md has known cases.

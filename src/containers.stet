@@ -55,19 +55,6 @@ fn Reader.presentation_chain(self, shape: Id, list_level: Int) -> Chain {
   chain
 }
 
-// A control's shape refers to it by an id.
-fn find_controls(tree: Tree, parent: Id, edit controls: Map<Text, Id>) {
-  for child in tree.children(parent) {
-    if tree.name(child).starts_with("form:") {
-      if (tree.attribute(child, "xml:id") else tree.attribute(child, "form:id")) is some(id) {
-        controls[id] = child
-      }
-    }
-
-    if tree.name(child) != "office:document" { find_controls(tree, child, edit controls) }
-  }
-}
-
 fn Reader.shown_value(self, control: Id) -> Text {
   if @tree.name(control) is "form:checkbox" | "form:radio" | "form:button" | "form:image"
       | "form:value-range" {
@@ -83,7 +70,7 @@ fn Reader.control_text(self, id: Id) -> Text {
 }
 
 fn Reader.read_control(edit self, shape: Id) {
-  control = @controls.get(@tree.attribute(shape, "draw:control") else return) else return
+  control = @targets.controls.get(@tree.attribute(shape, "draw:control") else return) else return
   @add_label(@control_text(control), [@shape_chain(shape, 1)])
 }
 

@@ -4,9 +4,9 @@ part of runs
 
 const control_tag = "loext:content-control"
 
-// Any other element has none.
+// The texts that an element may show in place of its own. Most have none.
 fn Reader.choices_of(self, id: Id) -> List<Text> {
-  if @tree.name(id) != control_tag { return [] }
+  if @tree.name(id) != control_tag { return @updates_of(id) }
   var choices = List<Text>()
   for item in @tree.children_named(id, "loext:list-item") {
     shown = @tree.attribute(item, "loext:display-text") else ""

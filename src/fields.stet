@@ -21,12 +21,35 @@ fn Reader.texts_of_field(self, id: Id) -> List<Text> {
       has_format = @tree.attribute(id, "style:num-format") is not none
       [if has_format { @digits_of(id) } else { decimal_digits }]
     }
+    "text:user-field-get" | "text:user-field-input" if @tree.all_text(id).is_blank() => [
+      @value_of(@declaration_of(id) else return []) else "",
+    ]
     // This is one choice in a drop-down field that came from Word.
     "field:param" if @tree.attribute(id, "field:name") == "Dropdown_ListEntry" => [
       @tree.attribute(id, "field:value") else "",
     ]
     else => other_values(name).filter_map(attribute => @tree.attribute(id, attribute))
   }
+}
+
+// What a field may show once it's brought up to date.
+fn Reader.updates_of(self, id: Id) -> List<Text> {
+  match @tree.name(id) {
+    "text:sheet-name" => {
+      // A header or a footer may be printed with any sheet.
+      sheets = if @sheet is some(at) { @sheets[at..at + 1] } else { @sheets[..] }
+      sheets.filter_map(sheet => @tree.attribute(sheet, "table:name"))
+    }
+    "text:user-field-get" | "text:user-field-input" => {
+      value = @tree.attribute(@declaration_of(id) else return [], "office:string-value")
+      if value is some(text) and text != @tree.all_text(id) { [text] } else { [] }
+    }
+    else => []
+  }
+}
+
+fn Reader.declaration_of(self, user_field: Id) -> Id? {
+  @targets.user_fields.get(try @tree.attribute(user_field, "text:name"))
 }
 
 // A master slide has the field for a header, a footer or a date, and each slide picks its text.

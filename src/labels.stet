@@ -74,7 +74,32 @@ fn Reader.add_list_label(edit self, list_style: Id, level: Int, paragraph: [Chai
   // LibreOffice ignores a numbered level's own text properties, and other programs don't.
   var upper: Alternatives = [character]
   if @tree.child(style, "style:text-properties") is not none { upper.push(with_level) }
-  @add_label(@with_affixes(style, digits.join(".")), stacked(upper, paragraph))
+  chains = stacked(upper, paragraph)
+  plain = @with_affixes(style, digits.join("."))
+  @add_label(plain, chains)
+
+  // A newer program shows this instead.
+  for attribute in ["loext:num-list-format", "style:num-list-format"] {
+    formatted = @fill_in(@tree.attribute(style, attribute) else continue, list_style)
+    if formatted != plain { @add_label(formatted, chains) }
+  }
+}
+
+// In a format such as "%1%–%2%", each number stands for that level's digits.
+fn Reader.fill_in(self, format: Str, list_style: Id) -> Text {
+  var filled = "", rest = format
+  while rest.cut('%') is (before, some(tail)) {
+    filled.add(before)
+    if tail.cut('%') is (number, some(after)) and number.to_int() is some(level) {
+      if @level_style(list_style, level) is some(style) { filled.add(@digits_of(style)) }
+      rest = after
+    } else {
+      filled.add("%")
+      rest = tail
+    }
+  }
+
+  filled + rest
 }
 
 fn Reader.read_list(edit self, id: Id, around: Context) {
@@ -140,10 +165,14 @@ fn Reader.add_heading_number(edit self, heading: Id, chains: [Chain]) {
 fn Reader.read_note(edit self, id: Id, in_text: [Chain]) {
   mark = @tree.children_named(id, "text:note-citation").map(each => @tree.all_text(each)).join("")
   var text_style = Chain(), note_style = Chain(), note_mark = copy mark
+  var context = @page()
   if @styles.notes.get(@tree.attribute(id, "text:note-class") else "footnote") is some(settings) {
     text_style = @named(settings, "text:citation-body-style-name", "text")
     note_style = @named(settings, "text:citation-style-name", "text")
     note_mark = @with_affixes(settings, mark)
+    context.notices = @tree.children(settings)
+      .filter(child => @tree.name(child).contains("-continuation-notice-"))
+      .map(notice => @tree.all_text(notice))
   }
 
   @add_label(mark, stacked([text_style], in_text))
@@ -152,7 +181,7 @@ fn Reader.read_note(edit self, id: Id, in_text: [Chain]) {
     @add_label(note_mark, stacked([note_style], @paragraph_chains(paragraph, @page())))
   }
 
-  @read_blocks_in(body, @page())
+  @read_blocks_in(body, context)
 }
 
 fn Reader.add_line_numbers(edit self) {

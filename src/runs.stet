@@ -55,7 +55,8 @@ data Context {
   list: ListPlace = ListPlace {},
   shape: Id? = none,
   spans: SpanSupport = :anywhere,
-  choices: Glyphs = Map(),  // Those of the content controls that the text is in.
+  choices: Glyphs = Map(),   // Those of the content controls that the text is in.
+  notices: List<Text> = [],  // What's shown where the note that the text is in runs over a page.
 }
 
 // The character styles around a place in a paragraph, before and after its link is visited.
@@ -118,11 +119,37 @@ pub fn kind_of(tree: Tree, document: Id) -> Kind {
 // parts that are listed for their stretch.
 pub type Division = whole | pieces | parts(Map<Stretch, List<Stretch>>)
 
+// The elements that others refer to by an id or a name.
+data Targets { controls: Map<Text, Id> = Map(), user_fields: Map<Text, Id> = Map() }
+
+fn Targets.add_below(edit self, tree: Tree, parent: Id) {
+  for child in tree.children(parent) {
+    name = tree.name(child)
+    if name.starts_with("form:") {
+      if (tree.attribute(child, "xml:id") else tree.attribute(child, "form:id")) is some(id) {
+        @controls[id] = child
+      }
+    } else if name == "text:user-field-decl" and tree.attribute(child, "text:name") is some(field) {
+      @user_fields[field] = child
+    }
+
+    if name != "office:document" { @add_below(tree, child) }
+  }
+}
+
+fn sheets_of(tree: Tree, document: Id) -> List<Id> {
+  styles.section(tree, document, "office:body")
+    .filter(contents => tree.name(contents) == "office:spreadsheet")
+    .flat_map(contents => tree.children_named(contents, "table:table"))
+}
+
 type Reader {
   tree: read Tree,
   division: read Division,
   kind: Kind,
-  controls: Map<Text, Id> = Map(),
+  targets: Targets = Targets {},
+  sheets: List<Id>,
+  sheet: Size? = none,  // The position of the one that's being read.
   styles: Styles,
   formats: Map<(Chain, Script), Frozen<Format>> = Map(),
   runs: List<Run> = [],
@@ -133,10 +160,11 @@ pub fn find(tree: Tree, document: Id, division: Division = :whole) -> List<Run> 
     tree,
     division,
     kind: kind_of(tree, document),
+    sheets: sheets_of(tree, document),
     styles: Styles.of(tree, document),
   }
 
-  find_controls(tree, document, edit reader.controls)
+  reader.targets.add_below(tree, document)
   for part in tree.children(document) {
     // Headers and footers are among the master styles.
     if tree.name(part) is "office:master-styles" | "office:body" {
@@ -195,8 +223,11 @@ fn Reader.read_block(edit self, id: Id, context: Context) {
     "text:list" | "text:numbered-paragraph" => @read_list(id, context)
     "text:list-item" => @read_item(id, context)
     "table:table" => {
+      outer = copy @sheet
+      @sheet = @sheets.find(id) else outer
       var columns = List<Columns>()
       @read_table(id, @table_context(id, context), edit columns)
+      @sheet = outer
     }
     "chart:chart" => @read_chart(id)
     // An embedded object has its own styles.
@@ -226,6 +257,7 @@ fn Reader.paragraph_chains(self, id: Id, around: Context) -> Alternatives {
 fn Reader.read_paragraph(edit self, id: Id, around: Context) {
   chains = @paragraph_chains(id, around)
   if @tree.name(id) == "text:h" and around.list.level == 0 { @add_heading_number(id, chains) }
+  for notice in around.notices { @add_label(notice, chains) }
   first_run = @runs.size
   drop_cap = @add_drop_cap(id, chains[0])
 

@@ -463,3 +463,37 @@ test "no nesting of containers multiplies the work" (pattern: [Wrapper; 3]) {
   for level in 0..12 { body = pattern[level % 3].around(body) }
   expect is_cheap_to_read(with_design(each("text", "spreadsheet", "presentation"), body))
 }
+
+test "a list's format needs the digits of the levels that it names, beside the older form" {
+  levels = """
+    <text:list-level-style-number text:level='1' style:num-format='i'/>
+    <text:list-level-style-number text:level='2' style:num-format='I' style:num-suffix='.'
+      loext:num-list-format='#'/>
+    """
+  labels = ["%2%.", "%1%–%2%", "%2%1%1% %"].map(format => {
+    list = list_of(list_of("<text:p/>"), "text:style-name='L'")
+    runs_with(list_style("L", levels.replace("#", format)), list)[1..].join("")
+  })
+
+  expect labels == ["", "Default:ivxlcdm–IVXLCDM", "Default:IVXLCDM1ivxlcdm %"]
+}
+
+test "a note may run over a page in any of its paragraphs" {
+  tag = "text:footnote-continuation-notice-forward"
+  settings = "<text:notes-configuration text:note-class='footnote'><{tag}>→</{tag}></text:notes-configuration>"
+  body = "<text:note-body>{paragraph("P", "a")}{list_of(paragraph("Q", "b"))}</text:note-body>"
+  expect runs_with(settings, "<text:p><text:note>{body}</text:note>c</text:p>")
+    == ["P:→", "P:a", "Q:→", "Q:b", "Default:c"]
+  expect runs_with(
+    settings,
+    "<text:p><text:note text:note-class='endnote'>{body}</text:note></text:p>",
+  ) == ["P:a", "Q:b"]
+}
+
+test "one sheet's name doesn't decide the script of another's" {
+  master =
+    "<style:master-page><text:p><text:sheet-name>?</text:sheet-name></text:p></style:master-page>"
+  body = one_row("", "table:name='中'") + one_row("", "table:name='→'")
+  expect runs_in(Sample { ..with_body(body), kind: "spreadsheet", master })
+    == ["Asian:中", "Default:→?"]
+}
