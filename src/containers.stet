@@ -10,17 +10,16 @@ fn Reader.page(self) -> Context {
 
 // By the standard, a text document's frames and cells pass their fonts on, but LibreOffice ignores
 // them. So the text has to suit both readings.
-fn Reader.with_and_without(self, container: Chain) -> Context {
-  var context = @page()
+fn Reader.with_and_without(self, container: [Chain]) -> Context {
+  page = @page()
+  Context { ..page, chains: stacked([Chain()].list() + container, page.chains) }
+}
 
-  // Ancestors that say nothing about text are left out. If one were given a font, its other
-  // containers would gain a second reading.
-  last = container.find_last_where(style => @tree.child(style, "style:text-properties") is not none)
-  if last is some(at) {
-    context.chains = stacked([Chain(), copy container[..at + 1]], context.chains)
-  }
-
-  context
+// Such a container's styles, without the ancestors that say nothing about text. If one of those
+// were given a font, its other containers would gain a second reading.
+fn Reader.passed_on(self, chain: Chain) -> Chain {
+  last = chain.find_last_where(style => @tree.child(style, "style:text-properties") is not none)
+  copy chain[..(last else return []) + 1]
 }
 
 fn Reader.shape_context(self, shape: Id) -> Context {
@@ -29,18 +28,29 @@ fn Reader.shape_context(self, shape: Id) -> Context {
     graphic = @named(shape, "draw:style-name", "graphic")
     is_frame = graphic.any(style => not @styles.is_automatic(style))
       or (graphic.is_empty() and @tree.name(shape) is "draw:frame" | "office:annotation")
-    if is_frame { return @with_and_without(graphic) }
+    if is_frame {
+      return @with_and_without(@with_classes(shape, @passed_on(graphic), "graphic"))
+    }
   }
 
-  Context { chains: [@shape_chain(shape, 1)], shape }
+  Context { chains: @shape_chains(shape, 1), shape }
 }
 
-fn Reader.shape_chain(self, shape: Id, list_level: Int) -> Chain {
-  @named(shape, "draw:text-style-name", "paragraph")
-    + @named(shape, "draw:style-name", "graphic")
-    + @presentation_chain(shape, list_level)
-    + @styles.default_for("graphic")
-    + @styles.default_for("paragraph")
+// Either a shape's own style or its classes may be taken to come first.
+fn Reader.with_classes(self, shape: Id, own: Chain, family: Str) -> Alternatives {
+  attribute = if family == "graphic" { "draw:class-names" } else { "presentation:class-names" }
+  classes = @classes(shape, family, attribute)
+  var orders: Alternatives = [own + classes]
+  orders.push_unique(classes + own)
+  orders
+}
+
+fn Reader.shape_chains(self, shape: Id, list_level: Int) -> Alternatives {
+  text = @named(shape, "draw:text-style-name", "paragraph")
+  graphic = @with_classes(shape, @named(shape, "draw:style-name", "graphic"), "graphic")
+  presentation = @with_classes(shape, @presentation_chain(shape, list_level), "presentation")
+  defaults = @styles.default_for("graphic") + @styles.default_for("paragraph")
+  stacked(stacked([text], graphic), stacked(presentation, [defaults]))
 }
 
 // A slide's outline names only the style of its first level. The others are found by their names.
@@ -71,26 +81,38 @@ fn Reader.control_text(self, id: Id) -> Text {
 
 fn Reader.read_control(edit self, shape: Id) {
   control = @targets.controls.get(@tree.attribute(shape, "draw:control") else return) else return
-  @add_label(@control_text(control), [@shape_chain(shape, 1)])
+  @add_label(@control_text(control), @shape_chains(shape, 1))
 }
 
 // Neighboring columns, which stop before the position `end`.
 data Columns { end: Int, element: Id }
 
-// Reads a table, or a group of its rows or columns.
-fn Reader.read_table(edit self, parent: Id, context: Context, edit columns: List<Columns>) {
+// What's known of the table that's being read.
+data Table { is_sheet: Bool, columns: List<Columns> = [] }
+
+fn Reader.read_table(edit self, id: Id, around: Context) {
+  outer = copy @sheet
+  sheet = @sheets.find(id)
+  @sheet = sheet else outer
+  var table = Table { is_sheet: sheet is not none }
+  @read_table_parts(id, @table_context(id, around), edit table)
+  @sheet = outer
+}
+
+// `parent` is the table, or a group of its rows or columns.
+fn Reader.read_table_parts(edit self, parent: Id, context: Context, edit table: Table) {
   for child in copy @tree.children(parent) {
     name = @tree.name(child)
     if name == "table:table-column" {
-      start = columns.last()?.end else 0
-      columns.push(Columns {
+      start = table.columns.last()?.end else 0
+      table.columns.push(Columns {
         end: start + @count_in(child, "table:number-columns-repeated"),
         element: child,
       })
     } else if name == "table:table-row" {
-      @read_row(child, context, columns)
+      @read_row(child, context, table)
     } else if name.starts_with("table:table-") {
-      @read_table(child, context, edit columns)
+      @read_table_parts(child, context, edit table)
     } else {
       @read_block(child, context)
     }
@@ -102,7 +124,7 @@ fn Reader.table_context(self, table: Id, around: Context) -> Context {
   if @kind != :drawing { return around }
 
   // Each level of nesting would multiply the alternatives. Office programs don't nest these tables.
-  if around.chains.size > 1 { fail styles.BadStyle.nested_table }
+  if around.shape is none and around.chains.size > 1 { fail styles.BadStyle.nested_table }
   name = @tree.attribute(table, "table:template-name") else return around
   design = @styles.table_designs.get(name) else return around
   parts = @tree.children(design).filter(part => @tree.is_element(part))
@@ -116,7 +138,7 @@ fn Reader.table_context(self, table: Id, around: Context) -> Context {
   }
 }
 
-fn Reader.read_row(edit self, row: Id, around: Context, columns: [Columns]) {
+fn Reader.read_row(edit self, row: Id, around: Context, table: Table) {
   var end = 0
   for cell in @tree.children(row).filter(child => @tree.is_element(child)) {
     start = end
@@ -125,8 +147,16 @@ fn Reader.read_row(edit self, row: Id, around: Context, columns: [Columns]) {
 
     own: Text? = @tree.attribute(cell, "table:style-name")
       else @tree.attribute(row, "table:default-cell-style-name")
-    names: List<Text?> = if own is none { @column_styles(columns, start, end) } else { [own] }
-    @read_cell(cell, names, around)
+    names: List<Text?> = if own is none { @column_styles(table.columns, start, end) } else { [own] }
+    var context = @context_of_copies(cell, names, around)
+
+    // A frame or a cell around the table may pass its font on too. Each is a reading of its own,
+    // so nesting adds alternatives and doesn't multiply them.
+    if @kind != :drawing and not table.is_sheet {
+      for chain in around.chains { context.chains.push_unique(chain) }
+    }
+
+    @read_cell(cell, context)
   }
 }
 
@@ -145,7 +175,7 @@ fn Reader.column_styles(self, columns: [Columns], start: Int, end: Int) -> List<
 fn Reader.cell_context(self, cell: Id, style_name: Str?, around: Context) -> Context {
   own = @styles.chain(@tree, "table-cell", style_name)
   match @kind {
-    :text => @with_and_without(own)
+    :text => @with_and_without([@passed_on(own)])
     :spreadsheet => @sheet_cell_context(cell, style_name else "Default")
     :drawing => Context { chains: stacked([own], around.chains) }
   }
@@ -165,12 +195,16 @@ fn Reader.value_of(self, cell: Id) -> Text? {
 }
 
 // Each copy of a repeated cell may take another column's style, and the text has to suit them all.
-fn Reader.read_cell(edit self, cell: Id, style_names: [Text?], around: Context) {
+fn Reader.context_of_copies(self, cell: Id, style_names: [Text?], around: Context) -> Context {
   var context = @cell_context(cell, style_names[0], around)
   for name in style_names[1..] {
     for chain in @cell_context(cell, name, around).chains { context.chains.push_unique(chain) }
   }
 
+  context
+}
+
+fn Reader.read_cell(edit self, cell: Id, context: Context) {
   // A cell with no paragraph shows its value.
   if @tree.child(cell, "text:p") is none and @value_of(cell) is some(shown) {
     @add_label(shown, context.chains)

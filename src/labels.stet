@@ -110,7 +110,7 @@ fn Reader.read_list(edit self, id: Id, around: Context) {
     @read_item(id, context)
   } else {
     context.list.level += 1
-    if context.shape is some(shape) { context.chains = [@shape_chain(shape, context.list.level)] }
+    if context.shape is some(shape) { context.chains = @shape_chains(shape, context.list.level) }
     @read_blocks_in(id, context)
   }
 }

@@ -233,3 +233,10 @@ test "a conditional format reaches just the cells in its ranges" (
   wanted = ranges.flat_map(((from, to)) => grid.letters_between(from, to))
   expect found.flat_map(run => copy run.text) == Set.of(wanted).keys().sorted()
 }
+
+test "a class that says nothing about text isn't given a font that its frames would then have" {
+  styles = default_style("paragraph", in_font("Arial")) + style("graphic", "G")
+  shape = "<draw:rect draw:class-names='G'>{paragraph("", "☐")}</draw:rect>"
+  body = paragraph("", "abc{shape}") + in_frame(paragraph("", "abc"), "draw:style-name='G'")
+  expect Sample { styles, body }.fonts_by(parse_policy()) == "Latin, Signs"
+}

@@ -182,9 +182,12 @@ fn Reader.named(self, id: Id, attribute: Str, family: Str) -> Chain {
 }
 
 // An element's own style overrides its classes, and a later class overrides an earlier one.
-fn Reader.classes(self, id: Id, family: Str) -> Chain {
-  names = (@tree.attribute(id, "text:class-names") else return []).words().list()
-  names.reversed().flat_map(name => @styles.chain(@tree, family, name))
+fn Reader.classes(self, id: Id, family: Str, attribute: Str = "text:class-names") -> Chain {
+  names = (@tree.attribute(id, attribute) else return []).words().list()
+  names.reversed().flat_map(name => {
+    chain = @styles.chain(@tree, family, name)
+    if @kind == :text and family == "graphic" { @passed_on(chain) } else { chain }
+  })
 }
 
 fn Reader.add_runs(edit self, glyphs: Glyphs, chains: [Chain], stretch: Stretch?) {
@@ -222,13 +225,7 @@ fn Reader.read_block(edit self, id: Id, context: Context) {
     "text:p" | "text:h" => @read_paragraph(id, context)
     "text:list" | "text:numbered-paragraph" => @read_list(id, context)
     "text:list-item" => @read_item(id, context)
-    "table:table" => {
-      outer = copy @sheet
-      @sheet = @sheets.find(id) else outer
-      var columns = List<Columns>()
-      @read_table(id, @table_context(id, context), edit columns)
-      @sheet = outer
-    }
+    "table:table" => @read_table(id, context)
     "chart:chart" => @read_chart(id)
     // An embedded object has its own styles.
     "office:document" => @runs.append(find(@tree, id, @division))
