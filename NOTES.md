@@ -27,12 +27,13 @@
 - A space or a symbol has the script of the character before it, and is western at the start of a paragraph.
 - Spaces are text, so a font that's only on spaces can block. Tabs, line breaks, empty paragraphs and white space that XML collapses aren't.
 - Headers, notes, comments, tracked deletions, hidden text, shapes, form controls and embedded objects are text. So are bullets, list and line numbers, note marks, drop caps and tab leaders. A cell's help and error messages, the reason for a tracked change, and the value behind a button or a check box aren't.
-- A list's number needs all the digits of its format, and a chart's label needs the digits and all of the chart's data. A field, a note's mark or a computed cell needs only the values that are saved in the file. A page number, a date or a time that has none needs the digits, and a master slide's header, footer or date needs that of every slide.
+- A list's number needs all the digits of its format, and a chart's label or data table needs the digits and all of the chart's data. A field, a note's mark or a computed cell needs only the values that are saved in the file. A page number, a date or a time that has none needs the digits, and a master slide's header, footer or date needs that of every slide.
 - A user field needs the text that's declared for it too, and any declared value if it's empty. A sheet's name in a header or footer needs the name of every sheet, and elsewhere that of its own.
 - A note's continuation notices are text in each of its paragraphs' styles. A list's number needs what its format, such as "%1%–%2%", shows, and also its prefix and suffix, which older programs show.
 - A content control's choices are text: each `loext:list-item`'s `loext:display-text`, or its `loext:value` if that's absent or empty, and the control's `loext:checked-state` and `loext:unchecked-state`. All text inside the control, in a span or not, has to suit every choice. If it shows no text, its choices are text in the style around it. A note, a comment or a frame that's anchored in it isn't its text.
 - Each choice is read as if it stood where its control starts. So its Asian letters need the Asian font, and its first letters may be a drop cap.
 - Text that can be shown in several styles has to suit them all: a link and a visited link, a conditional style, a cell that's repeated across columns, the parts of a slide table's design, a text document's frame or cell with and without its own font, each frame or cell around a nested table, and a shape's own style both over and under its classes.
+- Text also has to suit these both ways: a tab's leader with and without its own style, a list's number or bullet with and without its paragraph's `loext:marker-style-name`, and a grid's column with and without its own style. A level and its character style come before that marker style. A leader's style that names no font isn't given one.
 - Text that a style shows in capitals, small capitals or lowercase needs its letters in that case too, with İ and ı if it's marked as Turkish or Azeri. With capital initials, a word starts after anything but a letter, and at each span or field. A drop cap needs every case that's used in its paragraph.
 - A paragraph that names no style has the default paragraph style. A default style for the family `text` is ignored.
 - A style that isn't defined does nothing. A template fails if it uses one that's defined twice or inherits from itself. So does a slide or a drawing with a table inside a cell that can be shown in several styles.

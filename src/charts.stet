@@ -8,16 +8,18 @@ fn Reader.read_chart(edit self, chart: Id) {
   @read_chart_parts(chart, [], distinct)
 }
 
-// `series` is the style of the series that the parts are in, if they're in one.
+fn is_chart_part(name: Str) -> Bool { name.starts_with("chart:") or name == "loext:data-table" }
+
+// `series` is the style of the series or the point that the parts are in, if they're in one.
 fn Reader.read_chart_parts(edit self, parent: Id, series: Chain, labels: Str) {
-  for part in @tree.children(parent).filter(child => @tree.name(child).starts_with("chart:")) {
+  for part in @tree.children(parent).filter(child => is_chart_part(@tree.name(child))) {
     chain = @named(part, "chart:style-name", "chart") + copy series
     context = Context { chains: [chain + @styles.default_for("chart")], spans: :nowhere }
     for title in @tree.children_named(part, "text:p") { @read_paragraph(title, context) }
     if @shows_labels(part, chain) { @add_label(labels, context.chains) }
     @read_chart_parts(
       part,
-      if @tree.name(part) == "chart:series" { chain } else { copy series },
+      if @tree.name(part) is "chart:series" | "chart:data-point" { chain } else { copy series },
       labels,
     )
   }
@@ -29,12 +31,14 @@ fn Reader.read_chart_parts(edit self, parent: Id, series: Chain, labels: Str) {
 
 fn Reader.shows_labels(self, part: Id, chain: Chain) -> Bool {
   match @tree.name(part) {
-    "chart:legend" | "chart:equation" => true
+    "chart:legend" | "chart:equation" | "chart:data-table" | "loext:data-table" => true
     "chart:axis" => @chart_property(chain, "chart:display-label") != "false"
-    "chart:series" | "chart:data-point" => (@chart_property(chain, "chart:data-label-number")
-          else "none")
-        != "none"
-      or @chart_property(chain, "chart:data-label-text") == "true"
+    "chart:series" | "chart:data-point" | "chart:data-label" => {
+      number = @chart_property(chain, "chart:data-label-number") else "none"
+      number != "none"
+        or @chart_property(chain, "chart:data-label-text") == "true"
+        or @chart_property(chain, "chart:data-label-series") == "true"
+    }
     else => false
   }
 }

@@ -81,7 +81,14 @@ fn Reader.control_text(self, id: Id) -> Text {
 
 fn Reader.read_control(edit self, shape: Id) {
   control = @targets.controls.get(@tree.attribute(shape, "draw:control") else return) else return
-  @add_label(@control_text(control), @shape_chains(shape, 1))
+  chains = @shape_chains(shape, 1)
+  @add_label(@control_text(control), chains)
+
+  // A grid's column may be shown in the grid's font, or in its own.
+  for column in @tree.children_named(control, "form:column") {
+    own = @named(column, "form:text-style-name", "paragraph")
+    if not own.is_empty() { @add_label(@control_text(column), stacked([own], chains)) }
+  }
 }
 
 // Neighboring columns, which stop before the position `end`.

@@ -52,6 +52,11 @@ fn Reader.level_style(self, list_style: Id, level: Int) -> Id? {
     .max_by(child => @count_in(child, "text:level"))
 }
 
+// A paragraph can have a character style for its number or bullet, which not all programs apply.
+fn Reader.with_marker(self, paragraph: Id, chains: [Chain]) -> Alternatives {
+  stacked([Chain(), @named(paragraph, "loext:marker-style-name", "text")], chains)
+}
+
 fn Reader.add_list_label(edit self, list_style: Id, level: Int, paragraph: [Chain]) {
   style = @level_style(list_style, level) else return
   character = @named(style, "text:style-name", "text")
@@ -148,7 +153,9 @@ fn Reader.read_item(edit self, id: Id, around: Context) {
       @list_style_in(chains[0])
     }
 
-    if list_style is some(found) { @add_list_label(found, context.list.level, chains) }
+    if list_style is some(found) {
+      @add_list_label(found, context.list.level, @with_marker(paragraph, chains))
+    }
   }
 
   @read_blocks_in(id, context)
@@ -157,7 +164,7 @@ fn Reader.read_item(edit self, id: Id, around: Context) {
 fn Reader.add_heading_number(edit self, heading: Id, chains: [Chain]) {
   if @tree.attribute(heading, "text:is-list-header") == "true" { return }
   if @list_style_in(chains[0], otherwise: @styles.outline) is some(found) {
-    @add_list_label(found, @count_in(heading, "text:outline-level"), chains)
+    @add_list_label(found, @count_in(heading, "text:outline-level"), @with_marker(heading, chains))
   }
 }
 
@@ -203,11 +210,34 @@ fn Reader.paragraph_property(self, chain: Chain, name: Str) -> Id? {
   none
 }
 
-fn Reader.tab_leaders(self, chain: Chain) -> Text {
-  stops = @paragraph_property(chain, "style:tab-stops") else return ""
-  @tree.children(stops)
-    .filter_map(stop => @tree.attribute(stop, "style:leader-text")?.trim())
-    .join("")
+fn Reader.tab_stops(self, paragraph: [Chain]) -> List<Id> {
+  Set.of(paragraph.filter_map(chain => @paragraph_property(chain, "style:tab-stops")))
+    .keys()
+    .flat_map(stops => @tree.children_named(stops, "style:tab-stop"))
+}
+
+fn Reader.leader_of(self, stop: Id) -> Text {
+  @tree.attribute(stop, "style:leader-text")?.trim() else ""
+}
+
+// A leader is part of the run that its tab is in, and may be shown in a style of its own too.
+fn Reader.add_styled_leaders(edit self, around: [Chain], edit flow: Flow) {
+  for before in flow.tabs {
+    for stop in flow.tab_stops {
+      own: Alternatives = [@named(stop, "style:leader-text-style", "text")]
+      if own[0].is_empty() { continue }
+      var leader = Flow { script: before }, glyphs = Glyphs()
+      leader.show_text(@leader_of(stop), edit glyphs)
+      for script, characters in take glyphs {
+        // If the style names no font, that run stands for the leader, and the style gets none.
+        has_font = @format_of(own[0], script).font is not none
+        chains = stacked(own, if has_font { around } else { [Chain()] })
+        @add_runs(Map.of_pairs([(script, characters)]), chains, none)
+      }
+    }
+  }
+
+  flow.tabs.clear()
 }
 
 // A paragraph's text, without the frames, comments and notes that are anchored in it, and the place

@@ -240,3 +240,17 @@ test "a class that says nothing about text isn't given a font that its frames wo
   body = paragraph("", "abc{shape}") + in_frame(paragraph("", "abc"), "draw:style-name='G'")
   expect Sample { styles, body }.fonts_by(parse_policy()) == "Latin, Signs"
 }
+
+test "a leader's style is on no text in a paragraph that has no tab" {
+  source = Way.leader.in_carlito("→", "Frutiger").xml().replace("<text:tab/>", "a")
+  expect Template.parse(source).fonts_in_use() == ["Carlito"]
+}
+
+test "a leader whose style names no font has its tab's, even in a new span" {
+  var sample = Way.leader.sample("☐", "fo:color='#808080'")
+  sample.styles += default_style("paragraph", in_font("Arial"))
+  sample.body += paragraph("", samples.span("X", "→"))
+  policy = parse_policy(each("Arial = Lib | Sym, Noto", "Arial = Lib, Sym, Noto"))
+  :ready(ready) = conversion.convert(sample.xml(), policy).verdict else panic("it's blocked")
+  expect Template.parse(ready.contents).runs.map(run => run.format.font) == ["Sym", none, "Noto"]
+}

@@ -72,7 +72,8 @@ data Flow {
   skips_space: Bool = true,
   is_in_word: Bool = false,
   shown_count: Int = 0,
-  tab_leaders: Text = "",
+  tab_stops: List<Id> = [],
+  tabs: Set<Script> = Set(),  // The script that each of the stretch's tabs follows.
 }
 
 // `initials` are the letters that may start a word.
@@ -258,7 +259,7 @@ fn Reader.read_paragraph(edit self, id: Id, around: Context) {
   first_run = @runs.size
   drop_cap = @add_drop_cap(id, chains[0])
 
-  var flow = Flow { tab_leaders: @tab_leaders(chains[0]) }
+  var flow = Flow { tab_stops: @tab_stops(chains) }
   @read_inline(id, Spans {}, Context { ..around, chains }, edit flow)
   if drop_cap is some(letters) { recase_drop_cap(letters, edit @runs[first_run..]) }
 }
@@ -310,6 +311,7 @@ fn Reader.read_inline(edit self, parent: Id, spans: Spans, context: Context, edi
       var glyphs = @show_stretch(children, stretch, edit flow)
       if not glyphs.is_empty() { add_choices(context.choices, edit glyphs) }
       @add_runs(glyphs, chains, if takes_span { stretch } else { none })
+      @add_styled_leaders(chains, edit flow)
     }
 
     if children.get(end) is some(next) { @read_nested(next, spans, context, edit flow) }
@@ -368,7 +370,8 @@ fn Reader.show(self, id: Id, edit flow: Flow, edit glyphs: Glyphs) {
   match @tree.name(id) {
     "text:s" => flow.show(' ', edit glyphs)
     "text:tab" => {
-      flow.show_text(copy flow.tab_leaders, edit glyphs)
+      _ = flow.tabs.add(flow.script)
+      flow.show_text(flow.tab_stops.map(stop => @leader_of(stop)).join(""), edit glyphs)
       flow.skips_space = false
     }
     "text:line-break" => flow.skips_space = false
