@@ -95,13 +95,47 @@ fn Reader.read_control(edit self, shape: Id) {
 data Columns { end: Int, element: Id }
 
 // What's known of the table that's being read.
-data Table { is_sheet: Bool, columns: List<Columns> = [] }
+data Table {
+  is_sheet: Bool,
+  conditions: List<Condition>,
+  columns: List<Columns> = [],
+  row_count: Int = 0,
+}
+
+// A style that a conditional format may give to some cells.
+data Condition { area: Area, style_name: Text }
+
+fn Reader.conditions_of(self, table: Id) -> List<Condition> {
+  var conditions = List<Condition>()
+  lists = @tree.children_named(table, "calcext:conditional-formats")
+  for format in lists.flat_map(list => copy @tree.children(list)) {
+    var names = Set<Text>()
+    for rule in @tree.children(format) {
+      name = (@tree.attribute(rule, "calcext:apply-style-name")
+          else @tree.attribute(rule, "calcext:style"))
+        else continue
+      _ = names.add(name)
+
+      // Here LibreOffice writes the name that it displays.
+      if @styles.cell_styles_shown_as.get(name) is some(real) { _ = names.add(real) }
+    }
+
+    ranges = @tree.attribute(format, "calcext:target-range-address") else continue
+    for range in addresses.split(ranges, ' ').filter_map(Range.parse) {
+      for style_name in names {
+        conditions.push(Condition { area: range.area(), style_name })
+      }
+    }
+  }
+
+  conditions
+}
 
 fn Reader.read_table(edit self, id: Id, around: Context) {
   outer = copy @sheet
   sheet = @sheets.find(id)
   @sheet = sheet else outer
-  var table = Table { is_sheet: sheet is not none }
+  var table = Table { is_sheet: sheet is not none, conditions: @conditions_of(id) }
   @read_table_parts(id, @table_context(id, around), edit table)
   @sheet = outer
 }
@@ -117,7 +151,9 @@ fn Reader.read_table_parts(edit self, parent: Id, context: Context, edit table: 
         element: child,
       })
     } else if name == "table:table-row" {
-      @read_row(child, context, table)
+      first = table.row_count
+      table.row_count += @count_in(child, "table:number-rows-repeated")
+      @read_row(child, Interval { first, last: table.row_count - 1 }, context, table)
     } else if name.starts_with("table:table-") {
       @read_table_parts(child, context, edit table)
     } else {
@@ -145,7 +181,8 @@ fn Reader.table_context(self, table: Id, around: Context) -> Context {
   }
 }
 
-fn Reader.read_row(edit self, row: Id, around: Context, table: Table) {
+fn Reader.read_row(edit self, row: Id, rows: Interval, around: Context, table: Table) {
+  conditions = table.conditions.filter(condition => condition.area.rows.overlaps(rows))
   var end = 0
   for cell in @tree.children(row).filter(child => @tree.is_element(child)) {
     start = end
@@ -155,7 +192,10 @@ fn Reader.read_row(edit self, row: Id, around: Context, table: Table) {
     own: Text? = @tree.attribute(cell, "table:style-name")
       else @tree.attribute(row, "table:default-cell-style-name")
     names: List<Text?> = if own is none { @column_styles(table.columns, start, end) } else { [own] }
-    var context = @context_of_copies(cell, names, around)
+    columns = Interval { first: start, last: end - 1 }
+    applied =
+      conditions.filter(each => each.area.columns.overlaps(columns)).map(each => each.style_name)
+    var context = @context_of_copies(cell, names, applied, around)
 
     // A frame or a cell around the table may pass its font on too. Each is a reading of its own,
     // so nesting adds alternatives and doesn't multiply them.
@@ -179,11 +219,18 @@ fn Reader.column_styles(self, columns: [Columns], start: Int, end: Int) -> List<
   names
 }
 
-fn Reader.cell_context(self, cell: Id, style_name: Str?, around: Context) -> Context {
+// `applied` are the styles that conditional formats may give it.
+fn Reader.cell_context(
+  self,
+  cell: Id,
+  style_name: Str?,
+  applied: [Text],
+  around: Context,
+) -> Context {
   own = @styles.chain(@tree, "table-cell", style_name)
   match @kind {
     :text => @with_and_without([@passed_on(own)])
-    :spreadsheet => @sheet_cell_context(cell, style_name else "Default")
+    :spreadsheet => @sheet_cell_context(cell, style_name else "Default", applied)
     :drawing => Context { chains: stacked([own], around.chains) }
   }
 }
@@ -202,10 +249,18 @@ fn Reader.value_of(self, cell: Id) -> Text? {
 }
 
 // Each copy of a repeated cell may take another column's style, and the text has to suit them all.
-fn Reader.context_of_copies(self, cell: Id, style_names: [Text?], around: Context) -> Context {
-  var context = @cell_context(cell, style_names[0], around)
+fn Reader.context_of_copies(
+  self,
+  cell: Id,
+  style_names: [Text?],
+  applied: [Text],
+  around: Context,
+) -> Context {
+  var context = @cell_context(cell, style_names[0], applied, around)
   for name in style_names[1..] {
-    for chain in @cell_context(cell, name, around).chains { context.chains.push_unique(chain) }
+    for chain in @cell_context(cell, name, applied, around).chains {
+      context.chains.push_unique(chain)
+    }
   }
 
   context
@@ -226,12 +281,16 @@ fn Reader.sheet_chain(self, style_name: Str) -> Chain {
     + @styles.default_for("paragraph")
 }
 
-fn Reader.sheet_cell_context(self, cell: Id, style_name: Str) -> Context {
+fn Reader.sheet_cell_context(self, cell: Id, style_name: Str, applied: [Text]) -> Context {
   usual = @sheet_chain(style_name)
   conditions = usual.flat_map(style => @tree.children_named(style, "style:map"))
   var chains: Alternatives = [usual]
   for condition in conditions {
     chains.push_unique(@named(condition, "style:apply-style-name", "table-cell") + usual)
+  }
+
+  for name in applied {
+    chains.push_unique(@styles.chain(@tree, "table-cell", name) + usual)
   }
 
   // A number's or a formula's text is made again on loading, which would lose a span.

@@ -6,6 +6,7 @@ from stet import BadXml, Content, Item
 
 ODF = "urn:oasis:names:tc:opendocument:xmlns:"
 URI_OF = {
+    "calcext": "urn:org:documentfoundation:names:experimental:calc:xmlns:calcext:1.0",
     "chart": ODF + "chart:1.0",
     "draw": ODF + "drawing:1.0",
     "field": "urn:openoffice:names:experimental:ooo-ms-interop:xmlns:field:1.0",

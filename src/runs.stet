@@ -2,6 +2,7 @@
 part charts, containers, content_controls, fields, labels
 
 import unicode
+import ./addresses { Area, Interval, Range }
 import ./casing { Casing }
 import ./pieces
 import ./policy { Needs }

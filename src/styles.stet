@@ -39,6 +39,7 @@ pub type Styles {
   automatic: Map<StyleName, List<Id>> = Map(),
   automatic_ids: Set<Id> = Set(),
   defaults: Map<Text, Id> = Map(),
+  pub readonly cell_styles_shown_as: Map<Text, Text> = Map(),  // Their names, by display name.
   pub readonly lists: Map<Text, Id> = Map(),
   pub readonly outline: Id? = none,           // This is the list style that numbers the headings.
   pub readonly notes: Map<Text, Id> = Map(),  // The settings for footnotes and for endnotes.
@@ -85,6 +86,11 @@ fn Styles.add_special(edit self, tree: Tree, id: Id) {
   match tree.name(id) {
     "style:default-style" => if tree.attribute(id, "style:family") is some(family) {
       @defaults[family] = id
+    }
+    "style:style" => if tree.attribute(id, "style:display-name") is some(shown)
+        and name_of(tree, id) is some(style)
+        and style.family == "table-cell" {
+      @cell_styles_shown_as[shown] = style.name
     }
     "text:list-style" | "text:outline-style" => {
       if tree.attribute(id, "style:name") is some(name) { @lists[name] = id }
