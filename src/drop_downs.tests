@@ -1,5 +1,7 @@
 // A cell's validation list and a list box offer choices that the file may keep in other cells.
+import ./grids { Copies, Corner, Grid, Spelling }
 import ./samples { Sample, cell, in_font, one_row, parse_policy, style }
+import ./template { Template }
 
 // The validation v, for a list that's given as in a formula.
 fn validation(list: Str, attributes: Str = "") -> Text {
@@ -47,4 +49,127 @@ test "a list box gets a font that has the cells that feed it" {
   row = "<table:table-row>{cell("Chóśebuz", "table:style-name='Free'")}</table:table-row>"
   expect fonts_for("<table:table table:name='T'>{list_box("T.A1:T.A1")}{row}</table:table>")
     == "Carlito, Noto"
+}
+
+// The characters that are found in the font Picked, which only drop-downs have.
+fn offered(body: Str) -> Set<Char> {
+  found = Template.parse(spreadsheet(body, "Picked").xml()).runs
+    .filter(run => run.format.font == "Picked")
+  expect found.all(run => run.stretch is none)
+  Set.of(found.flat_map(run => copy run.text))
+}
+
+fn Grid.in_free_style(self, name: Str, after_rows: Str = "") -> Text {
+  @xml(name, after_rows)
+    .replace("<table:table-row ", "<table:table-row table:default-cell-style-name='Free' ")
+}
+
+// How a drop-down refers to its cells.
+type Reference =
+  | direct
+  | named_range
+  | named_expression
+  | name_in_own_sheet
+  | name_in_other_sheet
+  | database_range
+  | list_box
+  | combo_box
+  | list_box_by_name
+
+fn names(definition: Str) -> Text {
+  "<table:named-expressions><table:{definition} table:name='Städte'/></table:named-expressions>"
+}
+
+test "a drop-down offers just the cells of its range, however it refers to them" (
+  grid: Grid,
+  from: Corner,
+  to: Corner,
+  spelling: Spelling,
+  reference: Reference,
+  is_form_first: Bool,
+) {
+  range = spelling.range(from, to)
+  named = names("named-range table:cell-range-address=\"{range}\"")
+  var before = validation("STÄDTE"), in_form = "", in_source = "", after = ""
+  match reference {
+    :direct => before = validation("[{range}]")
+    :named_range => after = named
+    :named_expression => after = names("named-expression table:expression=\"of:=[{range}]\"")
+    :name_in_own_sheet => {
+      in_form = named
+      after = names("named-range table:cell-range-address='Other.A1'")
+    }
+    :name_in_other_sheet => {
+      before = validation("{spelling.first.trim_suffix("$")}Städte")
+      in_source = named
+    }
+    :database_range => {
+      database =
+        "<table:database-range table:name='Städte' table:target-range-address=\"{range}\"/>"
+      after = "<table:database-ranges>{database}</table:database-ranges>"
+    }
+    :list_box | :combo_box | :list_box_by_name => {
+      tag = if reference == :combo_box { "form:combobox" } else { "form:listbox" }
+      before = ""
+      in_form = list_box(if reference == :list_box_by_name { "Städte" } else { range }, tag)
+      after = named
+    }
+  }
+
+  row = "<table:table-row><table:table-cell {validated}/></table:table-row>"
+  form = "<table:table table:name='Form'>{row}{in_form}</table:table>"
+  source = grid.in_free_style(spelling.sheet, in_source)
+  other = one_row(cell("ж", "table:style-name='Free'"), "table:name='Other'")
+  sheets = if is_form_first { form + other + source } else { source + other + form }
+  expect offered(before + sheets + after) == Set.of(grid.letters_between(from, to))
+}
+
+// Each corner's column and row may be fixed by a $. The validated cell is repeated from B2 on.
+test "a range that isn't fixed moves along with each copy of the cell" (
+  grid: Grid,
+  corners: [(Corner, Bool, Bool); 2],
+  across: Copies,
+  down: Copies,
+) {
+  written = corners.map(((corner, is_column_fixed, is_row_fixed)) => {
+    name = corner.text()
+    "$".repeat(Int(is_column_fixed)) + name[..1] + "$".repeat(Int(is_row_fixed)) + name[1..]
+  })
+
+  var wanted = Set<Char>()
+  for right in 1..=across {
+    for lower in 1..=down {
+      moved = corners.map(((corner, is_column_fixed, is_row_fixed)) => {
+        column = corner.column + if is_column_fixed { 0 } else { right }
+        (column, corner.row + if is_row_fixed { 0 } else { lower })
+      })
+
+      wanted.extend(grid.letters_within(moved[0], moved[1]))
+    }
+  }
+
+  cells =
+    "<table:table-cell/><table:table-cell {validated} table:number-columns-repeated='{across}'/>"
+  rows = "<table:table-row/><table:table-row table:number-rows-repeated='{down}'>{cells}</table:table-row>"
+  rule = validation("[$T.{written.join(":.")}]", "table:base-cell-address='Form.A1'")
+  expect offered(
+    "{rule}<table:table table:name='Form'>{rows}</table:table>{grid.in_free_style("T")}"
+  ) == wanted
+}
+
+table Choice | written: Str  | shown: Str {
+  word       | `"ab"`        | "ab"
+  empty      | `""`          | ""
+  quote      | `"c""d"`      | `c"d`
+  syntax     | `"e;[.A1])|"` | "e;[.A1])|"
+  apostrophe | `"f'"`        | "f'"
+  spaced     | `" g"`        | " g"
+  number     | "-1.5"        | "-1.5"
+}
+
+test "a list that's written out offers just its choices" (choices: List<Choice>, is_array: Bool) {
+  items = choices.map(choice => choice.written)
+  list = if is_array { "\{{items.join(each(";", "|"))}}" } else { items.join(each(";", " ; ")) }
+  expect offered(validation(list) + one_row("<table:table-cell {validated}/>"))
+    == Set.of(choices.flat_map(choice => choice.shown.char_list()))
 }

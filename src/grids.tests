@@ -56,11 +56,16 @@ fn Grid.written_out(self) -> List<List<Char?>> {
 }
 
 pub fn Grid.letters_between(self, from: Corner, to: Corner) -> List<Char> {
+  @letters_within((from.column, from.row), (to.column, to.row))
+}
+
+// Each corner is a column and a row.
+pub fn Grid.letters_within(self, from: (Int, Int), to: (Int, Int)) -> List<Char> {
   var letters = List<Char>()
   for row, line in @written_out() {
     for column, letter in line {
-      is_inside = min(from.row, to.row) <= row <= max(from.row, to.row)
-        and min(from.column, to.column) <= column <= max(from.column, to.column)
+      is_inside = min(from.1, to.1) <= row <= max(from.1, to.1)
+        and min(from.0, to.0) <= column <= max(from.0, to.0)
       if is_inside and letter is some(found) { letters.push(found) }
     }
   }
