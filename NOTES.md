@@ -32,6 +32,8 @@
 - A note's continuation notices are text in each of its paragraphs' styles. A list's number needs what its format, such as "%1%–%2%", shows, and also its prefix and suffix, which older programs show.
 - A content control's choices are text: each `loext:list-item`'s `loext:display-text`, or its `loext:value` if that's absent or empty, and the control's `loext:checked-state` and `loext:unchecked-state`. All text inside the control, in a span or not, has to suit every choice. If it shows no text, its choices are text in the style around it. A note, a comment or a frame that's anchored in it isn't its text.
 - Each choice is read as if it stood where its control starts. So its Asian letters need the Asian font, and its first letters may be a drop cap.
+- Each choice of a spreadsheet's validation list is text of the cell, even an empty one, in all of its styles, and can't be given a span. That holds even if the list isn't set to drop down. A list box or a combo box that's fed from cells has their text in its own style.
+- Such a list is written out, or is a range of this file's cells, given directly or by the name of a range, an expression or a database range. A range without $ signs moves along with each cell that uses it, from its base cell. If its sheet moves too, both sheets count.
 - Text that can be shown in several styles has to suit them all: a link and a visited link, a conditional style, a conditional format whose range has any copy of the cell, a cell that's repeated across columns, the parts of a slide table's design, a text document's frame or cell with and without its own font, each frame or cell around a nested table, and a shape's own style both over and under its classes.
 - Text also has to suit these both ways: a tab's leader with and without its own style, a list's number or bullet with and without its paragraph's `loext:marker-style-name`, and a grid's column with and without its own style. A level and its character style come before that marker style. A leader's style that names no font isn't given one.
 - Text that a style shows in capitals, small capitals or lowercase needs its letters in that case too, with İ and ı if it's marked as Turkish or Azeri. With capital initials, a word starts after anything but a letter, and at each span or field. A drop cap needs every case that's used in its paragraph.

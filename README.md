@@ -43,7 +43,7 @@ After the report, `check` and `convert` warn on standard error of each line whos
 
 **Symbol fonts** keep signs on the codes of letters, as Wingdings has its check mark on ü. If the file marks a licensed font with the character set `x-symbol`, no proposal or fallback has its characters from U+0021 to U+00FF, so they block the template.
 
-**Forms.** The text of a LibreOffice drop-down or check box only gets a font that has all of its choices.
+**Forms.** The text of a LibreOffice drop-down or check box only gets a font that has all of its choices. So does a spreadsheet's cell with a validation list, even an empty one, and a list box that's fed from cells.
 
 ## Limits
 - A symbol font that the file doesn't mark isn't recognized, whatever its name. List it with no proposal, as in `Wingdings =`.
@@ -51,6 +51,7 @@ After the report, `check` and `convert` warn on standard error of each line whos
 - A licensed font's name also stays where it isn't the one that counts, as in `Carlito, Arial`.
 - A font that's bold only by its name, such as Frutiger 65 Bold, needs a bold proposal.
 - Checking a template that has cuts takes about 100 bytes of memory for each character of its text.
+- A validation list is read if it's written out, or is a range of the file's own cells, named or not. Lists that a formula computes, as with INDIRECT or OFFSET, aren't read, and nor are those in other files. Such a cell may get a font that lacks a choice.
 - OLE objects aren't read. A field counts only for the text that's saved in it, except for sheet names, user fields, a slide's header and footer, and empty page numbers and counts, dates and times.
 
 ## How sure you can be

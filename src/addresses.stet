@@ -31,8 +31,29 @@ pub fn split(text: Str, separator: u8) -> List<Str> {
   parts
 }
 
+// What stands between two of these quotes, where a doubled one stands for itself.
+pub fn unquote(text: Str, quote: Str) -> Text? {
+  inside = try text.strip_prefix(quote)?.strip_suffix(quote)
+  doubled = quote.repeat(2)
+  if inside.replace(doubled, "").contains(quote) { none } else { inside.replace(doubled, quote) }
+}
+
+// A sheet's name, as it's written before the dot.
+pub fn sheet_name(written: Str) -> Text {
+  name = written.trim_prefix("$")
+  unquote(name, "'") else name
+}
+
+// Without a $, a row or a column moves along with the cell that refers to it.
+pub data Coordinate { at: i32, is_fixed: Bool }
+
 // One that leaves out its row stands for a whole column, and the other way around.
-data Address { column: i32?, row: i32? }
+pub data Address {
+  sheet: Text?,
+  is_sheet_fixed: Bool,
+  column: Coordinate? = none,
+  row: Coordinate? = none,
+}
 
 const letters = ascii_set_where(byte => byte is 'A'..='Z' | 'a'..='z')
 
@@ -45,20 +66,30 @@ fn column_number(name: Str) -> i32? {
   number - 1
 }
 
-fn Address.parse(text: Str) -> Address? {
+pub fn Address.parse(text: Str) -> Address? {
   (before, after) = text.cut_last('.')
-  cell = (after else before).trim_prefix("$")
+  written = after else before
+  cell = written.trim_prefix("$")
   end = cell.skip(0, letters)
   digits = cell[end..].trim_prefix("$")
   if cell.is_empty() { return none }
 
-  var address = Address { column: none, row: none }
-  if end > 0 { address.column = try column_number(cell[..end]) }
-  if not digits.is_empty() { address.row = (try i32.of(try digits.parse_digits(10))) - 1 }
+  sheet: Text? = if after is none or before.is_empty() { none } else { sheet_name(before) }
+  var address = Address { sheet, is_sheet_fixed: before.starts_with("$") }
+  if end > 0 {
+    at = try column_number(cell[..end])
+    address.column = Coordinate { at, is_fixed: written.starts_with("$") }
+  }
+
+  if not digits.is_empty() {
+    number = try i32.of(try digits.parse_digits(10))
+    address.row = Coordinate { at: number - 1, is_fixed: written.ends_with("${digits}") }
+  }
+
   address
 }
 
-pub type Range { start: Address, end: Address }
+pub data Range { start: Address, end: Address }
 
 // Returns none for anything else, such as the #REF! of cells that were deleted.
 pub fn Range.parse(text: Str) -> Range? {
@@ -66,11 +97,50 @@ pub fn Range.parse(text: Str) -> Range? {
   Range { start: try Address.parse(corners[0]), end: try Address.parse(corners[corners.size - 1]) }
 }
 
-fn between(start: i32?, end: i32?) -> Interval {
-  (some(one), some(other)) = (start, end) else return Interval { first: 0, last: Int.max_value() }
-  Interval { first: min(one, other), last: max(one, other) }
+// Where it points from each of these rows or columns, if it was written for the one at `base`.
+fn Coordinate.seen_from(self, cells: Interval, base: Coordinate?) -> Interval {
+  if not @is_fixed and base is some(origin) {
+    distance = Int(@at) - origin.at
+    return Interval { first: cells.first + distance, last: cells.last + distance }
+  }
+
+  Interval { first: @at, last: @at }
 }
 
-pub fn Range.area(self) -> Area {
-  Area { rows: between(@start.row, @end.row), columns: between(@start.column, @end.column) }
+fn between(start: Coordinate?, end: Coordinate?, cells: Interval, base: Coordinate?) -> Interval {
+  (some(one), some(other)) = (start?.seen_from(cells, base), end?.seen_from(cells, base))
+    else return Interval { first: 0, last: Int.max_value() }
+  Interval { first: min(one.first, other.first), last: max(one.last, other.last) }
+}
+
+// All that it covers for any of these cells, if it was written for the one at `base`.
+pub fn Range.seen_from(self, cells: Area, base: Address?) -> Area {
+  Area {
+    rows: between(@start.row, @end.row, cells.rows, base?.row),
+    columns: between(@start.column, @end.column, cells.columns, base?.column),
+  }
+}
+
+pub const first_cell = Area {
+  rows: Interval { first: 0, last: 0 },
+  columns: Interval { first: 0, last: 0 },
+}
+
+// Its cells as they're written.
+pub fn Range.area(self) -> Area { @seen_from(first_cell, none) }
+
+// The same cells, with the areas that touch each other down the same columns made one.
+pub fn merged(areas: [Area]) -> List<Area> {
+  var found = List<Area>()
+  for area in areas.sorted_by(each => (each.columns.first, each.columns.last, each.rows.first)) {
+    if edit found.last() is some(above)
+        and above.columns == area.columns
+        and area.rows.first - 1 <= above.rows.last {
+      above.rows.last = max(above.rows.last, area.rows.last)
+    } else {
+      found.push(area)
+    }
+  }
+
+  found
 }

@@ -79,15 +79,20 @@ fn Reader.control_text(self, id: Id) -> Text {
   own + @tree.children(id).map(child => @control_text(child)).join("")
 }
 
+fn Reader.add_control_text(edit self, control: Id, chains: [Chain]) {
+  @add_label(@control_text(control), chains)
+  @note_list_boxes(control, chains)
+}
+
 fn Reader.read_control(edit self, shape: Id) {
   control = @targets.controls.get(@tree.attribute(shape, "draw:control") else return) else return
   chains = @shape_chains(shape, 1)
-  @add_label(@control_text(control), chains)
+  @add_control_text(control, chains)
 
   // A grid's column may be shown in the grid's font, or in its own.
   for column in @tree.children_named(control, "form:column") {
     own = @named(column, "form:text-style-name", "paragraph")
-    if not own.is_empty() { @add_label(@control_text(column), stacked([own], chains)) }
+    if not own.is_empty() { @add_control_text(column, stacked([own], chains)) }
   }
 }
 
@@ -96,7 +101,7 @@ data Columns { end: Int, element: Id }
 
 // What's known of the table that's being read.
 data Table {
-  is_sheet: Bool,
+  sheet: Size?,  // Its position, if it's one of a spreadsheet's own.
   conditions: List<Condition>,
   columns: List<Columns> = [],
   row_count: Int = 0,
@@ -133,9 +138,9 @@ fn Reader.conditions_of(self, table: Id) -> List<Condition> {
 
 fn Reader.read_table(edit self, id: Id, around: Context) {
   outer = copy @sheet
-  sheet = @sheets.find(id)
+  sheet = @lists.sheets.find(id)
   @sheet = sheet else outer
-  var table = Table { is_sheet: sheet is not none, conditions: @conditions_of(id) }
+  var table = Table { sheet, conditions: @conditions_of(id) }
   @read_table_parts(id, @table_context(id, around), edit table)
   @sheet = outer
 }
@@ -187,22 +192,28 @@ fn Reader.read_row(edit self, row: Id, rows: Interval, around: Context, table: T
   for cell in @tree.children(row).filter(child => @tree.is_element(child)) {
     start = end
     end += @count_in(cell, "table:number-columns-repeated")
-    if @tree.children(cell).is_empty() and @value_of(cell) is none { continue }
+    columns = Interval { first: start, last: end - 1 }
+    area = Area { rows, columns }
+    if @tree.children(cell).is_empty() and @value_of(cell) is none {
+      if @validation_of(cell) is none { continue }
+    } else if table.sheet is some(sheet) {
+      @filled.push(FilledCell { sheet, area, element: cell })
+    }
 
     own: Text? = @tree.attribute(cell, "table:style-name")
       else @tree.attribute(row, "table:default-cell-style-name")
     names: List<Text?> = if own is none { @column_styles(table.columns, start, end) } else { [own] }
-    columns = Interval { first: start, last: end - 1 }
     applied =
       conditions.filter(each => each.area.columns.overlaps(columns)).map(each => each.style_name)
     var context = @context_of_copies(cell, names, applied, around)
 
     // A frame or a cell around the table may pass its font on too. Each is a reading of its own,
     // so nesting adds alternatives and doesn't multiply them.
-    if @kind != :drawing and not table.is_sheet {
+    if @kind != :drawing and table.sheet is none {
       for chain in around.chains { context.chains.push_unique(chain) }
     }
 
+    if @validation_of(cell) is some(list) { @note_drop_down(list, context.chains, area) }
     @read_cell(cell, context)
   }
 }

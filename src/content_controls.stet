@@ -25,21 +25,26 @@ fn Reader.choices_of(self, id: Id) -> List<Text> {
 // Each choice starts where the control does, so none decides the script of another, or of the text
 // that's shown.
 fn Reader.show_choices(self, id: Id, before: Flow, edit glyphs: Glyphs) {
-  for choice in @choices_of(id) {
-    var flow = Flow { script: before.script, skips_space: false }
-    flow.show_text(choice, edit glyphs)
+  for choice in @choices_of(id) { show_choice(choice, before.script, edit glyphs) }
+}
+
+fn show_choice(choice: Str, before: Script, edit glyphs: Glyphs) {
+  var flow = Flow { script: before, skips_space: false }
+  flow.show_text(choice, edit glyphs)
+}
+
+// Many runs may get the same choices, so a long list is cut down to its alphabet.
+fn keep_alphabet(edit choices: Glyphs) {
+  for _, edit characters in choices {
+    characters.text = Set.of(characters.text).keys()
+    characters.initials = Set.of(characters.initials).keys()
   }
 }
 
 fn Reader.read_content_control(edit self, id: Id, spans: Spans, around: Context, edit flow: Flow) {
   var context = copy around
   @show_choices(id, flow, edit context.choices)
-
-  // Every run in the control gets these, so a long list is cut down to its alphabet.
-  for _, edit characters in context.choices {
-    characters.text = Set.of(characters.text).keys()
-    characters.initials = Set.of(characters.initials).keys()
-  }
+  keep_alphabet(edit context.choices)
 
   shown_before = flow.shown_count
   @read_inline(id, spans, context, edit flow)

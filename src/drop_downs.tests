@@ -173,3 +173,62 @@ test "a list that's written out offers just its choices" (choices: List<Choice>,
   expect offered(validation(list) + one_row("<table:table-cell {validated}/>"))
     == Set.of(choices.flat_map(choice => choice.shown.char_list()))
 }
+
+// The sheets T, U and V have α, β and γ in A1, and T has the drop-down in B1.
+fn offered_in_three(list: Str, attributes: Str = "", definitions: Str = "") -> Text {
+  sheets = [("T", "α"), ("U", "β"), ("V", "γ")].map(((name, letter)) => {
+    more = if name == "T" { "<table:table-cell {validated}/>" } else { "" }
+    one_row(cell(letter, "table:style-name='Free'") + more, "table:name='{name}'")
+  })
+
+  found = offered(validation(list, attributes) + sheets.join("") + definitions)
+  found.keys().sorted().map(char => "{char}").join("")
+}
+
+test "a range is on its cell's own sheet, or on all the sheets that it names" {
+  expect offered_in_three("[.$A$1]") == "α"
+  expect offered_in_three("[$U.$A:.$A]") == "β"
+  expect offered_in_three("[$V.$A$1:$T.$A$1]") == "αβγ"
+  expect offered_in_three("[$V.$A$1]", "table:base-cell-address='U.A1'") == "γ"
+  expect offered_in_three("[V.$A$1]", "table:base-cell-address='U.A1'") == "βγ"
+}
+
+test "a list that's computed, broken or in another file offers nothing" {
+  list = each(
+    `IF([.A1]="x";"y";"z")`,
+    `INDIRECT("T.A1")`,
+    `"x"&"y"`,
+    "[.A1]&[.A1]",
+    "['file:///other.ods'#$T.A1]",
+    "[$Gone.A1]",
+    "[#REF!]",
+    "A",
+    "Städte",
+  )
+  circular = names("named-expression table:expression='of:=Städte'")
+  expect offered_in_three(list, definitions: circular) == ""
+}
+
+test "no list breaks the reader" (list: Text) {
+  printable = list.char_list().filter(char => char is ' '..='~' and char != '<')
+  _ = offered_in_three(printable.map(char => "{char}").join(""))
+}
+
+test "a choice can't be given a span, and suits each of its cell's styles" {
+  box = validation(`"☐"`) + one_row(cell("☐", validated))
+  expect fonts_for(box) == "blocked by Arial (U+2610)"
+
+  condition = "<style:map style:apply-style-name='Up'/>"
+  cells = "<table:table-cell table:style-name='If' {validated}/>"
+  var sample = spreadsheet(validation(`"ÿ"`) + one_row(cells), "Carlito")
+  sample.styles += style("table-cell", "If", inside: condition)
+    + style("table-cell", "Up", in_font("Arial") + "fo:text-transform='uppercase'")
+  expect sample.fonts_by(parse_policy(samples.wider_policy)) == "Noto"
+}
+
+test "no choice decides the script of another" {
+  cells = cell("中", "table:style-name='Free'") + cell("→", "table:style-name='Free'")
+  body =
+    validation(each(`"中";"→"`, "[.B1:.C1]")) + one_row("<table:table-cell {validated}/>{cells}")
+  expect fonts_for(body) == "Carlito, Noto"
+}

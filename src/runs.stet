@@ -1,5 +1,5 @@
 // Finds all the text that a document shows, and the styles that decide its fonts.
-part charts, containers, content_controls, fields, labels
+part charts, containers, content_controls, drop_downs, fields, labels
 
 import unicode
 import ./addresses { Area, Interval, Range }
@@ -7,6 +7,7 @@ import ./casing { Casing }
 import ./pieces
 import ./policy { Needs }
 import ./script { Script }
+import ./sheet_lists { Cells, SheetLists, Source }
 import ./styles { Chain, Format, Styles }
 import ./tree { Id, Point, Stretch, Tree }
 
@@ -139,19 +140,15 @@ fn Targets.add_below(edit self, tree: Tree, parent: Id) {
   }
 }
 
-fn sheets_of(tree: Tree, document: Id) -> List<Id> {
-  styles.section(tree, document, "office:body")
-    .filter(contents => tree.name(contents) == "office:spreadsheet")
-    .flat_map(contents => tree.children_named(contents, "table:table"))
-}
-
 type Reader {
   tree: read Tree,
   division: read Division,
   kind: Kind,
   targets: Targets = Targets {},
-  sheets: List<Id>,
-  sheet: Size? = none,  // The position of the one that's being read.
+  lists: SheetLists,
+  sheet: Size? = none,            // The position of the one that's being read.
+  filled: List<FilledCell> = [],  // Those of all the sheets, in order.
+  drop_downs: Map<DropDown, List<Area>> = Map(),
   styles: Styles,
   formats: Map<(Chain, Script), Frozen<Format>> = Map(),
   runs: List<Run> = [],
@@ -162,7 +159,7 @@ pub fn find(tree: Tree, document: Id, division: Division = :whole) -> List<Run> 
     tree,
     division,
     kind: kind_of(tree, document),
-    sheets: sheets_of(tree, document),
+    lists: SheetLists.of(tree, styles.section(tree, document, "office:body")),
     styles: Styles.of(tree, document),
   }
 
@@ -175,6 +172,7 @@ pub fn find(tree: Tree, document: Id, division: Division = :whole) -> List<Run> 
   }
 
   reader.add_line_numbers()
+  reader.add_drop_downs()
   take reader.runs
 }
 
@@ -232,7 +230,8 @@ fn Reader.read_block(edit self, id: Id, context: Context) {
     // An embedded object has its own styles.
     "office:document" => @runs.append(find(@tree, id, @division))
     "office:forms" => {}  // A control's text is read where its shape is.
-    "table:content-validations" | "office:change-info" => {}  // These appear in dialogs and tips.
+    // Their paragraphs appear in dialogs and tips.
+    "table:content-validations" | "office:change-info" => {}
     "draw:control" => @read_control(id)
     // These have their frame's styles.
     "draw:text-box" | "draw:image" => @read_blocks_in(id, context)
