@@ -57,7 +57,7 @@
 ### Unused bullets
 - An unused bullet blocks nothing. Its own font is the one that its level or its character style names.
 - It gets the first proposal that has it. If none has it, it keeps its font by name, unless its character style gets a fallback that has it, from that font's line.
-- If a marked symbol font has no proposal, any unused bullet keeps it by name. Any other font with no proposal is taken out, as from a style.
+- If a marked symbol font has no proposal, any unused bullet keeps it by name. Any other font with no proposal is taken out, as from a style. If that leaves the bullet with a licensed font from its character style, it gets that font's first proposal that has it, and otherwise just inherits.
 - A font that's kept is named by the level itself, with its mark and without a declaration, so an audit that searches for names will find it. A level keeps a licensed name only for an unused bullet, in that bullet's own script. Its other names are on no text, and are treated as a style's are.
 - One with no font of its own doesn't follow its character style into a fallback, unless no proposal has it.
 

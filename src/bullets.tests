@@ -48,6 +48,19 @@ test "any unused bullet keeps a marked symbol font that has no proposal" {
   expect indented(xml).runs[1].format.font == font
 }
 
+test "a template whose only licensed font is on such a bullet is copied as it is" {
+  properties = text_properties("fo:font-family='Wingdings' style:font-charset='x-symbol'")
+  sample = listing(level(1, "•") + level(2, "\u{f0a7}", properties))
+  expect converted(sample) == sample.xml()
+}
+
+test "a bullet that loses its level's font doesn't fall into a proposal that lacks it" {
+  (character, font) = each(("Arial", "Noto"), ("Caladea", "Caladea"), ("Frutiger", "Carlito"))
+  levels = bullet_level(1, "•") + level(2, "▪", text_properties(in_font("Frutiger")))
+  xml = converted(listing(levels, in_font(character)))
+  expect indented(xml).runs[1].format.font == font and not xml.contains("Frutiger")
+}
+
 test "a bullet's level keeps no licensed font for another script" {
   properties = in_font("OpenSymbol") + "style:font-name-complex='Arial'"
   xml = converted(listing(level(1, "◦", text_properties(properties))))

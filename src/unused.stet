@@ -75,10 +75,21 @@ fn Changes.add_bullet(
     // Left alone, a level has its character style's font or, like any style, the first proposal.
     inherited = if bullet.format.layers.size > 1 { given } else { none }
     if font != (inherited else rule.proposals.first()?.font) { @fonts[bullet.slot] = font }
-  } else if not used.has(Slot { ..bullet.slot, script: :western })
-      and (bullet.format.is_symbol_font or not rule.proposals.is_empty()) {
+  } else if rule.proposals.is_empty() and not bullet.format.is_symbol_font {
+    if bullet.proposal_for_next_font(policy) is some(font) { @fonts[bullet.slot] = font }
+  } else if not used.has(Slot { ..bullet.slot, script: :western }) {
     @kept[bullet.slot] = bullet.format
   }
+}
+
+// Once a font with no proposal is taken out, the next one that its styles name is the bullet's.
+fn Bullet.proposal_for_next_font(self, policy: Policy) -> Text? {
+  for font in @named {
+    rule = try policy.rule_for(font)
+    if not rule.proposals.is_empty() { return font_for_bullet(@needs, rule, none) }
+  }
+
+  none
 }
 
 // What replaces an unused bullet's own font. `given` is the new font of its character style.
@@ -116,9 +127,14 @@ fn defaults_under(tree: Tree, styles: Styles, style: Id) -> Chain {
   }
 }
 
-// Where a list's level can name its bullet's font. `character` has the slots of its character
-// style, as far as the one that names a font.
-pub data Bullet { slot: Slot, character: List<Slot>, format: Format, needs: Needs }
+// Where a list's level can name its bullet's font.
+pub data Bullet {
+  slot: Slot,
+  character: List<Slot>,  // Those of its character style, as far as the one that names a font.
+  named: List<Text>,      // The fonts that the level and all its styles name, nearest first.
+  format: Format,
+  needs: Needs,
+}
 
 // Those in and below an element. A bullet is set in the western font, but a program that goes by
 // its characters would take the font of their script.
@@ -139,6 +155,7 @@ pub fn bullets_in(tree: Tree, styles: Styles, id: Id) -> List<Bullet> {
     Bullet {
       slot: Slot { style: id, script },
       character: layers.map(layer => Slot { style: layer.style, script }),
+      named: chain.filter_map(style => styles.resolve(tree, [style], script).font),
       needs: Needs { chars, is_in_symbol_font: format.is_symbol_font },
       format,
     }
