@@ -2,10 +2,11 @@
 
 ## Open questions
 - **Which is an Asian or complex bullet's own script?** LibreOffice sets any bullet in the western font, and a program that goes by the character wouldn't. So an unused 中 counts for both its western and its Asian font, and may keep a licensed name in each.
+- **Should bugs 2 and 8 of REVIEWS.md be fixed?** They haven't been asked for, but they break rule 2, and bug 2 breaks rule 8 too.
 
 ## Rules that must always hold
 1. A converted template has the same text as before, in the same sizes and with the same emphasis. Nothing else in it changes either, apart from fonts, their declarations and the spans that set them.
-2. No text is given a font that lacks one of its characters, whether as saved or as shown.
+2. No text is given a font that lacks one of its characters, whether as saved or as shown, whichever choice I pick and whichever style shows it.
 3. A font that's declared but isn't on any text never blocks a template.
 4. No text in a converted template is still in a licensed font, and text in any other font keeps it.
 5. Text gets no local override where editing a shared style would safely do.

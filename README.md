@@ -55,7 +55,7 @@ After the report, `check` and `convert` warn on standard error of each line whos
 - OLE objects aren't read. A field counts only for the text that's saved in it, except for sheet names, user fields, a slide's header and footer, and empty page numbers and counts, dates and times.
 
 ## How sure you can be
-A *run* is text in one script between two changes of style. The proofs are about the runs, pieces and fonts that refont found, and the policy and lists as it read them. Finding and reading those are only tested. Text that's overlooked blocks nothing, so it can lose its font, or get one that lacks a character, with no warning. REVIEWS.md has known cases.
+A *run* is text in one script between two changes of style. The proofs are about the runs, pieces and fonts that refont found, and the policy and lists as it read them. Finding and reading those are only tested. Text that's overlooked blocks nothing, so it can lose its font, or get one that lacks a character, with no warning. Bugs 2 and 8 in REVIEWS.md are known cases.
 
 **Proved:**
 - The font that's planned for a run is a proposal or a fallback whose list has all of the run's characters. If the run is shown in capitals or lowercase, the list has each letter's usual form in that case too.
@@ -63,7 +63,7 @@ A *run* is text in one script between two changes of style. The proofs are about
 - What's picked for cutting out starts and ends with a piece that needs it, and holds only such pieces and spaces. Deciding which pieces need it, and making the cuts, are only tested.
 - A font blocks a template only if it's licensed and is on a run that nothing fits, or that can't be given a span. A blocked template's fonts include every licensed one with a run that nothing fits. Fallbacks count here only for the runs that may have one.
 - A template is never converted if one of its runs has a sign in a licensed font that's marked as a symbol font.
-- A font that's picked to replace an unused bullet's own is on that font's line and has the bullet, and one is picked whenever a proposal has it. Finding the bullet's own font, and giving it the new one, are only tested.
+- A font that's picked to replace an unused bullet's own is on the policy's line and has the bullet, and one is picked whenever a proposal on that line has it. Finding the bullet's line, and giving it the new one, are only tested.
 - A line of the policy is picked for a warning exactly when its font isn't among those found on text.
 - The ranking has one row for each font that blocks a template. Blocks counts the templates that it blocks, and Alone those that no other font does. The rows are in order of Blocks, and then of Alone. Printing the table is only tested.
 - The declarations that are picked for removal are just those of licensed fonts, and no file passes the checks below with one left. Reading which font a declaration stands for is only tested.
@@ -76,7 +76,7 @@ A *run* is text in one script between two changes of style. The proofs are about
 - The XML has no declaration of a licensed font, and so none of the font data that such a declaration holds. This goes for an unchanged template too. OLE objects and pictures aren't looked into, so one of those can still name or embed a licensed font.
 
 **Only tested:**
-- Finding the runs, their scripts, their fonts and their case. That includes the marks of symbol fonts, the choices of content controls, capital initials, drop caps, and special forms such as SS for ß and the Turkish İ.
+- Finding the runs, their scripts, their fonts and their case. That includes the marks of symbol fonts, the choices of content controls and of a spreadsheet's lists, the cells that a conditional format covers, capital initials, drop caps, and special forms such as SS for ß and the Turkish İ.
 - That the written file has the very fonts that were planned. The checks accept any proposal or fallback that fits.
 - Finding the pieces, that each one which no proposal fits is cut out, and that neighbors share a span.
 - Which styles get a fallback, and that no paragraph style, cell style or default does.
@@ -88,6 +88,6 @@ A *run* is text in one script between two changes of style. The proofs are about
 - Gathering the fonts for the warnings, their order and wording, and that they change nothing else.
 - The printed report, with its counts of overrides, its fallbacks, the fonts that are no longer embedded, its missing characters and its order for ties, the output's paths, and that a full disk leaves only whole files.
 
-test/archive.py judges 2,502 generated text documents and spreadsheets with a resolver of its own, and test/fallbacks.py judges 1,252 more under a policy with fallbacks. They have spaces, tabs, fields, links, headers, lists, tables, pictures, embedded fonts, symbol fonts, content controls and every case. Notes, shapes, slides, charts and other form controls only have tests with small samples, as does the list of places that can hold text.
+test/archive.py judges 2,502 generated text documents and spreadsheets with a resolver of its own, and test/fallbacks.py judges 1,252 more under a policy with fallbacks. They have spaces, tabs, fields, links, headers, lists, tables, pictures, embedded fonts, symbol fonts, content controls and every case. Notes, shapes, slides, charts and other form controls only have tests with small samples, as do the lists of places that can hold text and of ways that a style can reach it. Validation lists, conditional formats, unused bullets and words with soft hyphens are also tried on small generated cases.
 
 **Not tested:** no file from an office program has been converted, and no result has been opened in one. Line and page breaks move if a replacement has other widths.

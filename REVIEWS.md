@@ -1,4 +1,5 @@
 # Reviews
+Bugs 1, 3, 4, 6, 7 and 10 have since been fixed, as have the cut at a soft hyphen and the unused bullet that lost a marked Wingdings. Bugs 2, 5, 8, 9 and 11 are open.
 
 ## 2027-01-08, at 4230594
 Five bugs were found, each on the built program. No office program was at hand, so what a file shows is judged by OpenDocument's meaning and by NOTES.md, whose rules are cited by number.
