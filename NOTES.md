@@ -1,25 +1,18 @@
 # Notes
 
-## Open questions
-- **Which is an Asian or complex bullet's own script?** LibreOffice sets any bullet in the western font, and a program that goes by the character wouldn't. So an unused 中 counts for both its western and its Asian font, and may keep a licensed name in each.
-- **Should bugs 2 and 8 of REVIEWS.md be fixed?** They haven't been asked for, but they break rule 2, and bug 2 breaks rule 8 too.
-
 ## Rules that must always hold
-1. A converted template has the same text as before, in the same sizes and with the same emphasis. Nothing else in it changes either, apart from fonts, their declarations and the spans that set them.
-2. No text is given a font that lacks one of its characters, whether as saved or as shown, whichever choice I pick and whichever style shows it.
-3. A font that's declared but isn't on any text never blocks a template.
-4. No text in a converted template is still in a licensed font, and text in any other font keeps it.
-5. Text gets no local override where editing a shared style would safely do.
-6. My originals are never changed, and no file is overwritten.
-7. Converting never turns a marked symbol font's sign into a letter.
-8. Whichever choice I pick in a converted form, its new font has the characters.
-9. A warning changes neither the report, the exit code nor what's written.
-10. A font is used as a fallback only on pieces that no proposal fits, and on the spaces between them.
-11. A cut never falls inside a word, or between a character and its accents.
-12. Cutting loses, adds and moves nothing, not even a space, and this is checked on every file before it's written.
-13. No template that's written declares or embeds a licensed font.
-14. A font that isn't licensed keeps its declarations and its data.
-15. An unused bullet's own font is never replaced by a proposal or fallback that lacks it.
+1. A converted template has the same text as before, down to each space, in the same sizes and with the same emphasis. Nothing else in it changes either, apart from fonts, their declarations and the spans that set them. This is checked on every file before it's written.
+2. No text is given a font that lacks one of its characters, whether as saved or as shown, whichever choice I pick in a form and whichever style shows it. The known exceptions are among README.md's limits.
+3. An unused bullet's own font is never replaced by a proposal or fallback that lacks it.
+4. Converting never turns a marked symbol font's sign into a letter.
+5. No template that's written has text in a licensed font, declares one or embeds one.
+6. A font that isn't licensed stays on its text, and keeps its declarations and its data.
+7. A font that's declared but isn't on any text never blocks a template.
+8. Text gets no local override where editing a shared style would safely do.
+9. A font is used as a fallback only on pieces that no proposal fits, and on the spaces between them.
+10. A cut never falls inside a word, or between a character and its accents.
+11. My originals are never changed, and no file is overwritten.
+12. A warning changes neither the report, the exit code nor what's written.
 
 ## Other rules
 ### What counts as text
@@ -59,7 +52,8 @@
 - An unused bullet blocks nothing. Its own font is the one that its level or its character style names.
 - It gets the first proposal that has it. If none has it, it keeps its font by name, unless its character style gets a fallback that has it, from that font's line.
 - If a marked symbol font has no proposal, any unused bullet keeps it by name. Any other font with no proposal is taken out, as from a style. If that leaves the bullet with a licensed font from its character style, it gets that font's first proposal that has it, and otherwise just inherits.
-- A font that's kept is named by the level itself, with its mark and without a declaration, so an audit that searches for names will find it. A level keeps a licensed name only for an unused bullet, in that bullet's own script. Its other names are on no text, and are treated as a style's are.
+- A font that's kept is named by the level itself, with its mark and without a declaration, so an audit that searches for names will find it. A level keeps a licensed name only for an unused bullet, in the scripts that the bullet counts for. Its other names are on no text, and are treated as a style's are.
+- Every bullet counts for the western script, as in LibreOffice. An Asian or complex one counts for its own script too, so an unused 中 may keep a licensed name in both.
 - One with no font of its own doesn't follow its character style into a fallback, unless no proposal has it.
 
 ### Fallbacks
