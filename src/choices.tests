@@ -1,54 +1,38 @@
 // A content control shows one of its choices, and its font has to have them all.
 import ./charset { Charset }
 import ./conversion
-import ./policy { Policy }
 import ./samples {
-  Sample, content_control, default_style, in_font, list_item, paragraph, span, style,
+  Sample, characters_of, check_box, content_control, default_style, in_font, list_item, paragraph,
+  parse_policy, span, style,
 }
 import ./template { Template }
-
-table characters_of(font: Str) -> Str {
-  "Sans"  => "20-7e a0-ff"
-  "Boxes" => "20 2610"
-  "Wide"  => "20-7e a0-17f"
-  "Marks" => "20 2610-2612"
-  "Han"   => "20 4e00-9fff"
-  "Full"  => "0-10ffff"
-  else    => ""
-}
-
-fn policy_of(text: Str) -> Policy {
-  Policy.parse(text, font => Charset.parse(characters_of(font)))
-}
-
-const check_box = "loext:checkbox='true' loext:checked-state='☒' loext:unchecked-state='☐'"
 
 test "a form gets a font that has its choices, or is blocked by them" {
   (content, with_two, with_four) = each(
     (
       content_control(list_item("Ayşe") + list_item("Anna") + "Name"),
       "blocked by Arial (U+015F)",
-      "Wide",
+      "Turkish",
     ),
     (
       "Antrag gestellt: " + content_control(span("B", "☐"), check_box),
       "blocked by Arial (U+2612)",
-      "Marks, Sans",
+      "Latin, Marks",
     ),
     (
       content_control("<loext:list-item loext:value='Michał'/>"),
       "blocked by Arial (U+0142)",
-      "Wide",
+      "Turkish",
     ),
-    (content_control(list_item("Anna", value: "Ayşe") + "Name"), "Sans", "Sans"),
+    (content_control(list_item("Anna", value: "Ayşe") + "Name"), "Latin", "Latin"),
   )
   sample = Sample {
     styles: default_style("paragraph", in_font("Arial")) + style("text", "B", in_font("Arial")),
     body: paragraph("", content),
   }
 
-  expect sample.fonts_by(policy_of("Arial = Sans, Boxes")) == with_two
-  expect sample.fonts_by(policy_of("Arial = Sans, Boxes, Wide, Marks")) == with_four
+  expect sample.fonts_by(parse_policy("Arial = Latin, Boxes")) == with_two
+  expect sample.fonts_by(parse_policy("Arial = Latin, Boxes, Turkish, Marks")) == with_four
 }
 
 table Words | text: Str {
@@ -115,7 +99,8 @@ fn Form.xml(self) -> Text {
 // The choice is put in place of what was shown, as plain text, which needs no knowledge of controls
 // to read.
 test "whichever choice is picked in a converted form, its font has the characters" (form: Form) {
-  policy = policy_of("Arial = Sans, Wide, Marks, Full\nTimes = Sans, Full\nSimSun = Han, Full")
+  policy =
+    parse_policy("Arial = Latin, Turkish, Marks, Full\nTimes = Latin, Full\nSimSun = Han, Full")
   :ready(ready) = conversion.convert(form.xml(), policy).verdict else panic("Full fits all text")
   plain = ready.contents.replace("content-control", "no-control")
   places = ["#1", "#2"].filter(shown => plain.contains(shown))

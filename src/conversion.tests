@@ -73,20 +73,20 @@ test "a new file that declares a licensed font, or has lost another font, is ref
   expect convert(source, parse_policy()) fails Unusable { .. }
 }
 
-fn with_cuts(content: Str, fallback: Str = "Wide") -> List<u8> {
+fn with_cuts(content: Str, fallback: Str = "Turkish") -> List<u8> {
   spanned = content.replace("[", "<text:span text:style-name='New'>").replace("]", "</text:span>")
   sample = Sample {
     ..forms.form(paragraph("", spanned)),
     automatic: style("text", "New", in_font(fallback)),
   }
 
-  sample.xml().replace("Arial", "Sans").into_bytes()
+  sample.xml().replace("Arial", "Latin").into_bytes()
 }
 
 test "a new file with a wrong cut is refused" {
   source = forms.form(paragraph("", "Ayşe, Jose\u{301}")).xml()
   ElementTree.serialize.answer_next(with_cuts("[Ayşe], [Jose\u{301}]"))
-  expect convert(source, forms.parse_policy()).verdict is :ready(_)
+  expect convert(source, parse_policy(samples.fallback_policy)).verdict is :ready(_)
 
   ElementTree.serialize.answer_next(
     each(
@@ -99,7 +99,7 @@ test "a new file with a wrong cut is refused" {
       with_cuts("[Ayşe], [Jose\u{301}]", "Full"),
     )
   )
-  expect convert(source, forms.parse_policy()) fails Unusable { .. }
+  expect convert(source, parse_policy(samples.fallback_policy)) fails Unusable { .. }
 }
 
 test "new spans and fonts in automatic styles both count as overrides" {
@@ -195,33 +195,28 @@ fn in_capitals(font: Str, text: Str, property: Str = "fo:text-transform='upperca
   }.xml()
 }
 
-// Small has ş but not Ş, and Full has both.
-fn turkish_policy(text: Str) -> Policy {
-  Policy.parse(text, font => Charset.parse(if font == "Full" { "20-17f" } else { "20-7e 15f" }))
-}
-
 test "a font that lacks a capital isn't given to text that's shown in capitals" {
   source = in_capitals(
     "Arial",
     "Ayşe",
     each("fo:text-transform='uppercase'", "fo:font-variant='small-caps'"),
   )
-  expect convert(source, turkish_policy("Arial = Small")).verdict
+  expect convert(source, parse_policy("Arial = Small")).verdict
     == :blocked([Blocker { font: "Arial", missing: ['Ş'] }])
-  expect convert(source, turkish_policy("Arial = Small, Full")).verdict is :ready(conversion)
-    and Template.parse(conversion.contents).fonts_in_use() == ["Full"]
+  expect convert(source, parse_policy("Arial = Small, Turkish")).verdict is :ready(conversion)
+    and Template.parse(conversion.contents).fonts_in_use() == ["Turkish"]
 }
 
 test "a capital that's never shown isn't needed" {
   source = in_capitals("Arial", "Ayşe", each("", "fo:text-transform='capitalize'"))
-  expect convert(source, turkish_policy("Arial = Small")).verdict is :ready(_)
+  expect convert(source, parse_policy("Arial = Small")).verdict is :ready(_)
 }
 
 test "a new file whose font lacks a capital that it shows is refused" {
   ElementTree.serialize.answer_next(in_capitals("Small", "Ayşe").into_bytes())
   expect convert(
     in_capitals("Arial", "Ayşe"),
-    turkish_policy("Arial = Small, Full"),
+    parse_policy("Arial = Small, Turkish"),
   ) fails Unusable { .. }
 }
 

@@ -3,56 +3,57 @@ import ./conversion
 import ./forms { form, spans_in }
 import ./samples { content_control, list_item, paragraph, span, style }
 
-fn cut(content: Str, policy: Str = forms.policy_text) -> Text {
+fn cut(content: Str, policy: Str = samples.fallback_policy) -> Text {
   spans_in(form(paragraph("", content)), policy)
 }
 
 test "each piece that no proposal fits gets the first fallback that does" {
   expect cut("☐ Ja ☐ Nein") == "[Boxes:☐] Ja [Boxes:☐] Nein"
-  expect cut("Frau Ayşe Şahin, ☎ 0431") == "Frau [Wide:Ayşe Şahin], [Signs:☎] 0431"
-  expect cut("Ay<text:bookmark/>şe und Jose\u{301}") == "[Wide:Ayşe] und [Wide:Jose\u{301}]"
+  expect cut("Frau Ayşe Şahin, ☎ 0431") == "Frau [Turkish:Ayşe Şahin], [Pictos:☎] 0431"
+  expect cut("Ay<text:bookmark/>şe und Jose\u{301}") == "[Turkish:Ayşe] und [Turkish:Jose\u{301}]"
   expect cut("Antrag") == "Antrag"
 }
 
 test "a name isn't cut at its soft hyphen, though it is at an ordinary one" {
-  expect cut("Ayşe\u{ad}gül") == "[Wide:Ayşe\u{ad}gül]"
+  expect cut("Ayşe\u{ad}gül") == "[Turkish:Ayşe\u{ad}gül]"
   expect cut("Frau Şa\u{ad}hin\u{ad}taş und Herr Mül\u{ad}ler")
-    == "Frau [Wide:Şa\u{ad}hin\u{ad}taş] und Herr Mül\u{ad}ler"
-  expect cut("Ayşe-gül") == "[Wide:Ayşe]-gül"
+    == "Frau [Turkish:Şa\u{ad}hin\u{ad}taş] und Herr Mül\u{ad}ler"
+  expect cut("Ayşe-gül") == "[Turkish:Ayşe]-gül"
 }
 
 test "neighbors share a span, and so do the spaces between them if the fallback has those" {
   expect cut(" ☐☐ \n ☐<text:s/><text:bookmark/> ☐ Monat") == " [Boxes:☐☐ \n ☐ ☐] Monat"
-  expect cut("☎☎ ☎☐") == "[Signs:☎☎] [Signs:☎][Boxes:☐]"
+  expect cut("☎☎ ☎☐") == "[Pictos:☎☎] [Pictos:☎][Boxes:☐]"
   expect cut("☐\u{a0}☐") == "[Boxes:☐]\u{a0}[Boxes:☐]"
   expect cut("☐<text:{each("tab", "line-break", "text-input")}/>☐") == "[Boxes:☐][Boxes:☐]"
 }
 
 test "a space that no proposal has is cut out too, unless it's between two that share a span" {
-  expect cut("☎ a b ☎", "Arial = Signs | Boxes, Wide") == "☎[Boxes: ][Wide:a b][Boxes: ]☎"
+  expect cut("☎ a b ☎", "Arial = Pictos | Boxes, Turkish") == "☎[Boxes: ][Turkish:a b][Boxes: ]☎"
 }
 
 test "a span goes around a field or a control, and has all that it can show" {
-  expect cut("am <text:date>1. Şubat</text:date>.") == "am [Wide:1. Şubat]."
-  expect cut("Ja" + content_control("☐", forms.check_box)) == "Ja[Signs:☐]"
-  expect cut("an <text:drop-down><text:label text:value='ş'/>a</text:drop-down>") == "an [Wide:a]"
+  expect cut("am <text:date>1. Şubat</text:date>.") == "am [Turkish:1. Şubat]."
+  expect cut("Ja" + content_control("☐", samples.check_box)) == "Ja[Pictos:☐]"
+  expect cut("an <text:drop-down><text:label text:value='ş'/>a</text:drop-down>")
+    == "an [Turkish:a]"
 }
 
 test "a drop-down gets no span, but formatted text in it does" {
   expect cut(content_control(list_item("Ayşe") + "Name")) == "blocked by Arial (U+015F)"
-  expect cut(content_control(list_item("Ayşe") + span("None", "Ihr Name"))) == "[Wide:Ihr Name]"
+  expect cut(content_control(list_item("Ayşe") + span("None", "Ihr Name"))) == "[Turkish:Ihr Name]"
 }
 
 test "each part that's left needs one proposal, and gets it as any run does" {
-  policy = "Arial = Sans, Signs | Wide"
-  expect cut("Antrag Ayşe☎☎", policy) == "Antrag [Wide:Ayşe][Signs:☎☎]"
-  expect cut("Ayşe a☎", "Arial = Sans, Signs | Full") == "blocked by Arial (U+260E)"
+  policy = "Arial = Latin, Pictos | Turkish"
+  expect cut("Antrag Ayşe☎☎", policy) == "Antrag [Turkish:Ayşe][Pictos:☎☎]"
+  expect cut("Ayşe a☎", "Arial = Latin, Pictos | Full") == "blocked by Arial (U+260E)"
 }
 
 test "just the pieces that nothing fits have missing characters" {
-  policy = "Arial = Sans | Boxes, Wide"
+  policy = "Arial = Latin | Boxes, Turkish"
   expect cut("☎ ☐ Ja", policy) == "blocked by Arial (U+260E)"
-  expect cut("Ja" + content_control("☐", forms.check_box), policy) == "blocked by Arial (U+2612)"
+  expect cut("Ja" + content_control("☐", samples.check_box), policy) == "blocked by Arial (U+2612)"
   expect cut("☐\u{301} şж", policy) == "blocked by Arial (U+0301 U+0436)"
 }
 
@@ -64,9 +65,9 @@ test "a piece needs its capitals, in a drop cap too" {
     """
   (properties, inside, expected) = each(
     ("", "", "ÿa b aÿ"),
-    ("fo:text-transform='uppercase'", "", "[Wide:ÿa] b [Wide:aÿ]"),
-    ("fo:text-transform='capitalize'", "", "[Wide:ÿa] b aÿ"),
-    ("", drop_cap, "[Wide:ÿa] b [Wide:aÿ]"),
+    ("fo:text-transform='uppercase'", "", "[Turkish:ÿa] b [Turkish:aÿ]"),
+    ("fo:text-transform='capitalize'", "", "[Turkish:ÿa] b aÿ"),
+    ("", drop_cap, "[Turkish:ÿa] b [Turkish:aÿ]"),
   )
   styles = style("paragraph", "P", properties, inside: inside)
     + style("text", "Up", "fo:text-transform='uppercase'")
@@ -74,10 +75,10 @@ test "a piece needs its capitals, in a drop cap too" {
 }
 
 test "the spans of two scripts never nest" {
-  expect cut("a文b" + span("None", "☎").repeat(3), "Arial = Signs, Sans\nSimSun = Han | Full")
-    == "[Sans:a][Full:文][Sans:b]☎☎☎"
+  expect cut("a文b" + span("None", "☎").repeat(3), "Arial = Pictos, Latin\nSimSun = OneHan | Full")
+    == "[Latin:a][Full:文][Latin:b]☎☎☎"
 
-  policy = "Arial = Sans | Full\nSimSun = Han | Full"
+  policy = "Arial = Latin | Full\nSimSun = OneHan | Full"
   expect cut("中ş文 ş a", policy) == "中[Full+Full:ş文 ş] a"
   expect cut("<text:date>ş中</text:date>文", policy) == "[Full:ş中][Full:文]"
 }
@@ -85,7 +86,7 @@ test "the spans of two scripts never nest" {
 test "a script that can't get a span stays one piece while another is cut" {
   styles = style("text", "Seen", samples.in_font("Carlito"))
   link = "<text:a text:visited-style-name='Seen'>#</text:a>"
-  policy = "Arial = Sans | Boxes\nSimSun = Han | Full"
+  policy = "Arial = Latin | Boxes\nSimSun = OneHan | Full"
   expect spans_in(form(paragraph("", link.replace("#", "a文b")), styles), policy) == "a[Full:文]b"
   expect spans_in(form(paragraph("", link.replace("#", "☐☎文ab")), styles), policy)
     == "blocked by Arial (U+260E U+2610)"
@@ -116,13 +117,13 @@ test "text in any mix of scripts is converted, and no span holds only what the p
   content = tokens.map(token => token.xml).join("")
   control = content_control(list_item("a中") + span("None", content))
   sample = form(paragraph("", if is_in_control { control } else { content }))
-  policy = forms.parse_policy("Arial = Sans | Boxes, Full\nSimSun = Han | Signs, Full")
+  policy = samples.parse_policy("Arial = Latin | Boxes, Full\nSimSun = OneHan | Pictos, Full")
   :ready(ready) = conversion.convert(sample.xml(), policy).verdict else panic("Full fits all text")
   expect ready.overrides <= tokens.count(token => token.is_lacking)
 
   for run in Template.parse(ready.contents).runs {
-    proposal = if run.format.script == :asian { "Han" } else { "Sans" }
-    fits = Charset.parse(forms.characters_of(proposal)).covers(run.text)
+    proposal = if run.format.script == :asian { "OneHan" } else { "Latin" }
+    fits = Charset.parse(samples.characters_of(proposal)).covers(run.text)
     expect fits == (run.format.font == proposal)
   }
 }
@@ -159,5 +160,5 @@ test "a word gets a fallback as a whole, and nothing beside it goes along" (
     )
   }
 
-  expect cut(contents.join("-"), "Arial = Sans | Full") == wanted.join("-")
+  expect cut(contents.join("-"), "Arial = Latin | Full") == wanted.join("-")
 }

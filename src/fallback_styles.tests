@@ -23,7 +23,8 @@ fn with_styles(body: Str, more: Str = "") -> Sample {
 }
 
 fn fallbacks_below(tree: Tree, id: Id) -> List<Text> {
-  if tree.attribute(id, "style:font-name") is some(font) and font is "Boxes" | "Signs" | "Wide" {
+  if tree.attribute(id, "style:font-name") is some(font)
+      and font is "Boxes" | "Pictos" | "Turkish" {
     return [font]
   }
 
@@ -32,8 +33,10 @@ fn fallbacks_below(tree: Tree, id: Id) -> List<Text> {
 
 // The styles that name a fallback afterward, where Refont is a new span's, and the overrides.
 fn given(body: Str, more: Str = "") -> Text {
-  :ready(ready) = conversion.convert(with_styles(body, more).xml(), forms.parse_policy()).verdict
-    else return "blocked"
+  :ready(ready) = conversion.convert(
+    with_styles(body, more).xml(),
+    samples.parse_policy(samples.fallback_policy),
+  ).verdict else return "blocked"
   tree = Tree.parse(ready.contents)
   var found = ""
   for section in ["office:styles", "office:automatic-styles"] {
@@ -50,7 +53,7 @@ fn given_for(content: Str) -> Text { given(paragraph("", content)) }
 
 test "a character style takes the fallback that all of its text is due" {
   expect given_for(span("K", "☐") + " Ja " + span("K", "☐ ☐<text:tab/>☐")) == "K=Boxes 0"
-  expect given_for(span("K", content_control(list_item("Ayşe") + "Name"))) == "K=Wide 0"
+  expect given_for(span("K", content_control(list_item("Ayşe") + "Name"))) == "K=Turkish 0"
 }
 
 test "it doesn't if any other text would get its font from there" {
@@ -62,13 +65,13 @@ test "it doesn't if any other text would get its font from there" {
     paragraph("Free", span("K", "☐")),
   )
   expect given(paragraph("", span("K", "☐")) + other) == "Refont=Boxes 1"
-  expect given_for(span("K", "☐☎")) == "Refont=Signs Refont2=Boxes 2"
+  expect given_for(span("K", "☐☎")) == "Refont=Pictos Refont2=Boxes 2"
 }
 
 test "text that has its font from a nearer style doesn't count" {
   expect given_for(span("K", "☐") + span("Named", "a")) == "K=Boxes 0"
-  expect given_for(span("K", "☐") + span("Heir", "☎")) == "K=Boxes Heir=Signs 0"
-  expect given_for(span("K", "☐") + span("T1", "☐") + span("T2", "☎")) == "K=Boxes T2=Signs 1"
+  expect given_for(span("K", "☐") + span("Heir", "☎")) == "K=Boxes Heir=Pictos 0"
+  expect given_for(span("K", "☐") + span("T1", "☐") + span("T2", "☎")) == "K=Boxes T2=Pictos 1"
 }
 
 test "an automatic style takes one only if no shared style can, and counts once" {
@@ -87,7 +90,7 @@ test "a bullet takes its fallback on its level, and leaves its character style a
   level = bullet_level(1, "➔", text_properties(each("", in_font("Arial"))))
     .replace("text:level=", "text:style-name='{each("None", "K", "Named")}' text:level=")
   list = list_of(paragraph("", "Anlage"), "text:style-name='L'")
-  expect given(list, list_style("L", level)) == "L=Signs 0"
+  expect given(list, list_style("L", level)) == "L=Pictos 0"
 }
 
 test "a sheet's plain text is cut, and its other text is one piece" {

@@ -1,30 +1,10 @@
-// The fonts and the documents that the tests of fallbacks share.
-import ./charset { Charset }
+// The document that the tests of fallbacks share, and a way to see its new spans.
 import ./conversion
-import ./policy { Policy }
 import ./ranking
-import ./samples { Sample, default_style, in_font }
+import ./samples { Sample, default_style, in_font, parse_policy }
 import ./script { Script }
 import ./styles { Styles }
 import ./tree { Id, Tree }
-
-pub const policy_text = "Arial = Sans | Boxes, Signs, Wide"
-
-pub table characters_of(font: Str) -> Str {
-  "Sans"  => "20-7e a0-ff"
-  "Wide"  => "20-7e a0-17f 300-36f"
-  "Boxes" => "20 2610"
-  "Signs" => "260e 2610-2612 2794"
-  "Han"   => "20 4e2d"
-  "Full"  => "0-10ffff"
-  else    => ""
-}
-
-pub fn parse_policy(text: Str = policy_text) -> Policy {
-  Policy.parse(text, font => Charset.parse(characters_of(font)))
-}
-
-pub const check_box = "loext:checkbox='true' loext:checked-state='☒' loext:unchecked-state='☐'"
 
 // A text document in Arial and SimSun.
 pub fn form(body: Str, more_styles: Str = "") -> Sample {
@@ -43,7 +23,7 @@ fn with_spans(tree: Tree, known: Styles, id: Id) -> Text {
 }
 
 // The converted text, with each new span as [FONT:text], or else what blocks the template.
-pub fn spans_in(sample: Sample, policy: Str = policy_text) -> Text {
+pub fn spans_in(sample: Sample, policy: Str = samples.fallback_policy) -> Text {
   match conversion.convert(sample.xml(), parse_policy(policy)).verdict {
     :blocked(blockers) => "blocked by {ranking.describe(blockers)}"
     :ready(ready) => {

@@ -19,7 +19,7 @@ const inputs = "in --policy policy.txt --characters lists"
 fn with_tool(scene: fn()) {
   scenarios.run(main, autostart: false, files: [("in/notes.txt", "")], () => {
     write_file("policy.txt", samples.policy_text)
-    for font in ["Latin", "Greek", "Signs", "Wide", "Han"] {
+    for font in ["Latin", "Greek", "Signs", "Wide", "Han", "Turkish", "Boxes", "Pictos"] {
       write_file("lists/{font}.txt", samples.characters_of(font))
     }
 
@@ -261,10 +261,6 @@ test "just the lines whose fonts are on no text get warnings, and they change no
 // and the fonts of what was written.
 fn migrated(policy: Str, templates: [Sample]) -> (CommandResult, Text) {
   write_file("policy.txt", policy)
-  for font in ["Sans", "Wide", "Boxes", "Signs"] {
-    write_file("lists/{font}.txt", forms.characters_of(font))
-  }
-
   for at, sample in templates {
     extension = if sample.kind == "text" { "fodt" } else { "fods" }
     write_file("in/{"abcdefgh"[at..at + 1]}.{extension}", sample.xml())
@@ -293,7 +289,7 @@ test "the report names the fallbacks that a template's pieces got" with scenario
     "☐ ☐ ☐ Monat",
     "☎ ☎ Zentrale",
     "Frau Ayşe Şahin, ☎ 0431",
-    "Ja" + content_control("☐", forms.check_box),
+    "Ja" + content_control("☐", samples.check_box),
     "Ay<text:bookmark text:name='m'/>şe",
     "Jose\u{301}",
     "Antrag",
@@ -301,29 +297,30 @@ test "the report names the fallbacks that a template's pieces got" with scenario
   stdout = """
     a.fodt: converted with 2 local overrides; falls back on Boxes
     b.fodt: converted with 1 local override; falls back on Boxes
-    c.fodt: converted with 2 local overrides; falls back on Signs
-    d.fodt: converted with 2 local overrides; falls back on Signs, Wide
-    e.fodt: converted with 1 local override; falls back on Signs
-    f.fodt: converted with 1 local override; falls back on Wide
-    g.fodt: converted with 1 local override; falls back on Wide
+    c.fodt: converted with 2 local overrides; falls back on Pictos
+    d.fodt: converted with 2 local overrides; falls back on Pictos, Turkish
+    e.fodt: converted with 1 local override; falls back on Pictos
+    f.fodt: converted with 1 local override; falls back on Turkish
+    g.fodt: converted with 1 local override; falls back on Turkish
     h.fodt: converted with 0 local overrides
 
     8 converted, 0 unchanged, 0 blocked, 0 failed
 
     """
   fonts = """
-    a.fodt: Boxes, Sans
-    b.fodt: Boxes, Sans
-    c.fodt: Sans, Signs
-    d.fodt: Sans, Signs, Wide
-    e.fodt: Sans, Signs
-    f.fodt: Wide
-    g.fodt: Wide
-    h.fodt: Sans
+    a.fodt: Boxes, Latin
+    b.fodt: Boxes, Latin
+    c.fodt: Latin, Pictos
+    d.fodt: Latin, Pictos, Turkish
+    e.fodt: Latin, Pictos
+    f.fodt: Turkish
+    g.fodt: Turkish
+    h.fodt: Latin
 
     """
   with_tool(() => {
-    expect migrated(forms.policy_text, contents.map(line)) == (CommandResult { stdout }, fonts)
+    expect migrated(samples.fallback_policy, contents.map(line))
+      == (CommandResult { stdout }, fonts)
   })
 }
 
@@ -346,13 +343,13 @@ test "a fallback that a style gives is named too" with scenarios {
     a.fodt: converted with 0 local overrides; falls back on Boxes
     b.fodt: converted with 1 local override; falls back on Boxes
     c.fodt: converted with 2 local overrides; falls back on Boxes
-    d.fodt: converted with 0 local overrides; falls back on Signs
+    d.fodt: converted with 0 local overrides; falls back on Pictos
 
     4 converted, 0 unchanged, 0 blocked, 0 failed
 
     """
   with_tool(() => {
-    expect migrated("Arial = Sans | Boxes, Signs", templates).0 == CommandResult { stdout }
+    expect migrated("Arial = Latin | Boxes, Pictos", templates).0 == CommandResult { stdout }
   })
 }
 
@@ -364,15 +361,18 @@ test "a font may be one line's proposal and another's fallback" with scenarios {
   ]
   stdout = """
     a.fodt: converted with 2 local overrides; falls back on Boxes
-    b.fodt: converted with 1 local override; falls back on Wide
+    b.fodt: converted with 1 local override; falls back on Turkish
     c.fodt: converted with 0 local overrides
 
     3 converted, 0 unchanged, 0 blocked, 0 failed
 
     """
   with_tool(() => {
-    expect migrated("Arial = Sans, Wide | Boxes\nTimes = Sans | Wide", templates)
-      == (CommandResult { stdout }, "a.fodt: Boxes, Wide\nb.fodt: Sans, Wide\nc.fodt: Sans\n")
+    expect migrated("Arial = Latin, Turkish | Boxes\nTimes = Latin | Turkish", templates)
+      == (
+        CommandResult { stdout },
+        "a.fodt: Boxes, Turkish\nb.fodt: Latin, Turkish\nc.fodt: Latin\n",
+      )
   })
 }
 
@@ -380,12 +380,12 @@ test "a piece that no fallback can serve blocks its template" with scenarios {
   sign = form(paragraph("", span("W", "ü") + " erledigt"), style("text", "W", in_font("Wingdings")))
   templates = [
     line("☎ ☐ Ja"),
-    line("Ja" + content_control("☐", forms.check_box)),
+    line("Ja" + content_control("☐", samples.check_box)),
     line(content_control(samples.list_item("Ayşe") + "Name", "loext:dropdown='true'")),
     Sample { ..sign, faces: samples.symbol_face("Wingdings") },
     in_times("☐ Ja"),
   ]
-  policy = "Arial = Sans | Boxes, Wide\nWingdings = Sans | Wide\nTimes = Sans, Boxes"
+  policy = "Arial = Latin | Boxes, Turkish\nWingdings = Latin | Turkish\nTimes = Latin, Boxes"
   stdout = """
     a.fodt: blocked by Arial (U+260E)
     b.fodt: blocked by Arial (U+2612)
@@ -428,11 +428,11 @@ test "a sheet falls back in plain text, and is blocked by formatted text" with s
 
     """
   with_tool(() => {
-    expect migrated("Arial = Sans | Boxes", sheets).0 == CommandResult { exit_code: 1, stdout }
+    expect migrated("Arial = Latin | Boxes", sheets).0 == CommandResult { exit_code: 1, stdout }
   })
 }
 
-const clearing_policy = "Arial = Sans | Boxes\nFrutiger ="
+const clearing_policy = "Arial = Latin | Boxes\nFrutiger ="
 const frutiger_warning = "refont: policy line 2: no template has text in Frutiger\n"
 
 // A template with these declarations, whose default font is the one that's named.
@@ -527,7 +527,7 @@ test "the report names the fonts whose data went, and a free font keeps its data
   with_tool(() => {
     expect migrated(clearing_policy, templates).0
       == CommandResult { exit_code: 1, stdout, stderr: frutiger_warning }
-    expect checked_again("Arial = Sans\nFrutiger =\nFree = Sans") == again
+    expect checked_again("Arial = Latin\nFrutiger =\nFree = Latin") == again
   })
 }
 
@@ -563,6 +563,6 @@ test "no leftover name is there for a later proposal to replace" with scenarios 
   with_tool(() => {
     expect migrated(clearing_policy, templates).0
       == CommandResult { stdout, stderr: frutiger_warning }
-    expect checked_again("Arial = Sans\nFrutiger = Sans") == again
+    expect checked_again("Arial = Latin\nFrutiger = Latin") == again
   })
 }

@@ -1,4 +1,4 @@
-// The policy and the documents that the tests share.
+// The fonts, the policies and the documents that the tests share.
 import ./charset { Charset }
 import ./conversion
 import ./policy { Policy }
@@ -19,17 +19,27 @@ pub const wider_policy = """
   Wingdings =
   """
 
+// Here there's just one proposal, and the other fonts are fallbacks.
+pub const fallback_policy = "Arial = Latin | Boxes, Pictos, Turkish"
+
+// A font's name means the same characters in every test.
 pub table characters_of(font: Str) -> Str {
-  "Latin" => "20-7e a0-ff"
-  "Greek" => "20 370-3ff"
-  "Signs" => "20 2022 2610"
-  "Wide"  => "20-7e a0-ff 370-3ff"
-  "Han"   => "20 4e00-9fff"
-  "Marks" => "20 2610-2612 f0fc"
-  "Lib"   => "20-7e a0-ff 2022"
-  "Noto"  => "20-7e a0-17f 2013 2022 25aa 2192"
-  "Sym"   => "20 2022 2610-2612 f0a7"
-  else    => ""
+  "Latin"   => "20-7e a0-ff"
+  "Greek"   => "20 370-3ff"
+  "Wide"    => "20-7e a0-ff 370-3ff"   // Latin and Greek together.
+  "Turkish" => "20-7e a0-17f 300-36f"  // This has the combining accents too.
+  "Small"   => "20-7e 15f"             // This has ş, but not Ş.
+  "Han"     => "20 4e00-9fff"
+  "OneHan"  => "20 4e2d"  // This has 中, but not 文.
+  "Boxes"   => "20 2610"
+  "Signs"   => "20 2022 2610"
+  "Marks"   => "20 2610-2612 f0fc"
+  "Pictos"  => "260e 2610-2612 2794"  // This has no space.
+  "Lib"     => "20-7e a0-ff 2022"
+  "Noto"    => "20-7e a0-17f 2013 2022 25aa 2192"
+  "Sym"     => "20 2022 2610-2612 f0a7"
+  "Full"    => "0-10ffff"
+  else      => ""
 }
 
 pub fn parse_policy(text: Str = policy_text) -> Policy {
@@ -165,6 +175,9 @@ pub fn content_control(content: Str, attributes: Str = "") -> Text {
   uri = "urn:org:documentfoundation:names:experimental:office:xmlns:loext:1.0"
   "<loext:content-control xmlns:loext='{uri}' {attributes}>{content}</loext:content-control>"
 }
+
+// The attributes of a content control that's a check box.
+pub const check_box = "loext:checkbox='true' loext:checked-state='☒' loext:unchecked-state='☐'"
 
 pub fn list_item(shown: Str, value: Str = "1") -> Text {
   "<loext:list-item loext:display-text='{shown}' loext:value='{value}'/>"

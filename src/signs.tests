@@ -1,7 +1,5 @@
 // A symbol font keeps its signs on the codes of letters, as Wingdings has its check mark on ü.
-import ./charset { Charset }
 import ./conversion
-import ./policy { Policy }
 import ./samples {
   Sample, bullet_level, default_style, in_font, list_of, list_style, paragraph, parse_policy, span,
   style, symbol_face, text_properties,
@@ -68,9 +66,7 @@ fn with_wingdings(styles: Str, body: Str) -> Sample {
 }
 
 // Its one proposal has every character.
-fn generous_policy() -> Policy {
-  Policy.parse("Wingdings = All", _ => Charset.parse("0-10ffff"))
-}
+const generous_policy = "Wingdings = Full"
 
 test "just the signs of a marked font are missing, through any layers of styles" (
   layers: [Naming; 3],
@@ -83,11 +79,11 @@ test "just the signs of a marked font are missing, through any layers of styles"
   body = paragraph("P", span("S", text[0].xml + text[1].xml))
   signs = Set.of(text.filter_map(saved => saved.code_point)).keys().sorted()
   is_symbol = layers.filter_map(naming => naming.is_symbol).first() else false
-  expect with_wingdings(styles, body).fonts_by(generous_policy())
+  expect with_wingdings(styles, body).fonts_by(parse_policy(generous_policy))
     == if is_symbol and not signs.is_empty() {
       "blocked by Wingdings ({signs.join(" ")})"
     } else {
-      "All"
+      "Full"
     }
 }
 
@@ -100,8 +96,8 @@ test "a font is marked for the script that it's named for" {
 
   // Of the signs, only this one can be in another script than the western one.
   sample = with_wingdings(style("paragraph", "P", properties), paragraph("P", "中&#xa0;"))
-  expect sample.fonts_by(generous_policy())
-    == if is_symbol { "blocked by Wingdings (U+00A0)" } else { "All" }
+  expect sample.fonts_by(parse_policy(generous_policy))
+    == if is_symbol { "blocked by Wingdings (U+00A0)" } else { "Full" }
 }
 
 // Where a list's level gets its font.
@@ -128,12 +124,13 @@ test "an unused bullet that's a sign is still that sign when its list is first u
   styles = default_style("paragraph", in_font("Plain"))
     + each(Source.all).styles(bullet, naming.properties)
   source = with_wingdings(styles, "<!--here-->{other_text}").xml()
-  :ready(ready) = conversion.convert(source, generous_policy()).verdict else panic("it's blocked")
+  :ready(ready) =
+    conversion.convert(source, parse_policy(generous_policy)).verdict else panic("it's blocked")
 
   used = ready.contents.replace("<!--here-->", list_of("<text:p/>", "text:style-name='L'"))
   format = Template.parse(used).runs[0].format
   is_sign = naming.is_symbol == true and bullet == "§"
-  expect format.font == if is_sign { "Wingdings" } else { "All" }
+  expect format.font == if is_sign { "Wingdings" } else { "Full" }
   expect format.is_symbol_font == is_sign
 }
 
@@ -186,5 +183,5 @@ test "an unused bullet that keeps its font doesn't need the font's declaration" 
 
 test "a broken style on an unused bullet doesn't fail the template" {
   styles = Source.character_style.styles("§", in_font("Wingdings")) + style("text", "W")
-  expect with_wingdings(styles, "").fonts_by(generous_policy()) == ""
+  expect with_wingdings(styles, "").fonts_by(parse_policy(generous_policy)) == ""
 }
