@@ -7,15 +7,13 @@ import ./samples {
 import ./script { Script }
 import ./template { Template }
 
-fn converted(sample: Sample, policy: Str = samples.wider_policy) -> Text {
-  :ready(ready) =
-    conversion.convert(sample.xml(), parse_policy(policy)).verdict else panic("it's blocked")
-  ready.contents.utf8_lossy()
+fn xml_after(sample: Sample, policy: Str = samples.wider_policy) -> Text {
+  samples.converted(sample.xml(), policy).contents.utf8_lossy()
 }
 
 // A level whose character style is B.
 fn level(number: Int, bullet: Str, inside: Str = "") -> Text {
-  bullet_level(number, bullet, inside).replace("text:level=", "text:style-name='B' text:level=")
+  bullet_level(number, bullet, inside, style_name: "B")
 }
 
 // A document in Carlito, whose list has one item at the first level.
@@ -35,7 +33,7 @@ fn indented(xml: Str) -> Template {
 
 test "an unused bullet that has its font from a character style gets one that has it" {
   (bullet, font) = each(("▪", "Noto"), ("►", "Arial"))
-  xml = converted(listing(level(1, "•") + level(2, bullet), in_font("Arial")))
+  xml = xml_after(listing(level(1, "•") + level(2, bullet), in_font("Arial")))
   expect indented(xml).runs.map(run => run.format.font else "") == ["Lib", font]
 }
 
@@ -44,26 +42,26 @@ test "any unused bullet keeps a marked symbol font that has no proposal" {
     ("fo:font-family='Wingdings' style:font-charset='x-symbol'", "Wingdings"),
     ("fo:font-family='Frutiger'", "Carlito"),
   )
-  xml = converted(listing(level(1, "•") + level(2, "\u{f0a7}", text_properties(properties))))
+  xml = xml_after(listing(level(1, "•") + level(2, "\u{f0a7}", text_properties(properties))))
   expect indented(xml).runs[1].format.font == font
 }
 
 test "a template whose only licensed font is on such a bullet is copied as it is" {
   properties = text_properties("fo:font-family='Wingdings' style:font-charset='x-symbol'")
   sample = listing(level(1, "•") + level(2, "\u{f0a7}", properties))
-  expect converted(sample) == sample.xml()
+  expect xml_after(sample) == sample.xml()
 }
 
 test "a bullet that loses its level's font doesn't fall into a proposal that lacks it" {
   (character, font) = each(("Arial", "Noto"), ("Caladea", "Caladea"), ("Frutiger", "Carlito"))
   levels = bullet_level(1, "•") + level(2, "▪", text_properties(in_font("Frutiger")))
-  xml = converted(listing(levels, in_font(character)))
+  xml = xml_after(listing(levels, in_font(character)))
   expect indented(xml).runs[1].format.font == font and not xml.contains("Frutiger")
 }
 
 test "a bullet's level keeps no licensed font for another script" {
   properties = in_font("OpenSymbol") + "style:font-name-complex='Arial'"
-  xml = converted(listing(level(1, "◦", text_properties(properties))))
+  xml = xml_after(listing(level(1, "◦", text_properties(properties))))
   expect xml.contains(`style:font-name-complex="Lib"`) and not xml.contains("Arial")
 }
 
@@ -150,15 +148,14 @@ fn Case.wanted(self) -> Text? {
 test "an unused bullet gets a font that has it or keeps its own, and no other name is left" (
   case: Case,
 ) {
-  xml = converted(case.sample())
+  xml = xml_after(case.sample())
   format = indented(xml).runs[1].format
   if case.wanted() is some(font) { expect format.font == font }
 
   is_kept = case.wanted() == case.font.title
   expect xml.count("Arial") + xml.count("Wingdings") == Int(is_kept)
   expect format.is_symbol_font == (is_kept and case.is_marked)
-  expect conversion.convert(xml, parse_policy(samples.wider_policy)).verdict is :ready(again)
-    and not again.has_changed
+  expect not samples.converted(xml, samples.wider_policy).has_changed
 }
 
 test "a bullet that's in use leaves no licensed name behind" (case: Case) {
@@ -175,16 +172,16 @@ test "a bullet that's in use leaves no licensed name behind" (case: Case) {
 test "an unused Asian bullet keeps its Asian font too, and one that's in use doesn't" {
   naming =
     "fo:font-family='Arial' style:font-family-asian='Arial' style:font-family-complex='Arial'"
-  xml = converted(listing(level(2, "中", text_properties(naming))))
+  xml = xml_after(listing(level(2, "中", text_properties(naming))))
   expect xml.count("Arial") == 2 and xml.contains(`style:font-name-complex="Lib"`)
 
   used = listing(level(1, "中", text_properties(naming + " style:font-name='Carlito'")))
-  expect converted(used).contains(`style:font-name-asian="Lib"`)
-  expect converted(used, "Arial = Lib, Han").contains(`style:font-name-asian="Han"`)
+  expect xml_after(used).contains(`style:font-name-asian="Lib"`)
+  expect xml_after(used, "Arial = Lib, Han").contains(`style:font-name-asian="Han"`)
 }
 
 test "a level's own font suits its unused bullet even if its character style is broken" {
   var sample = listing(bullet_level(1, "•") + level(2, "▪", text_properties(in_font("Arial"))))
   sample.styles += style("text", "B")
-  expect converted(sample).contains(`style:font-name="Noto"`)
+  expect xml_after(sample).contains(`style:font-name="Noto"`)
 }

@@ -1,6 +1,5 @@
 // A content control shows one of its choices, and its font has to have them all.
 import ./charset { Charset }
-import ./conversion
 import ./samples {
   Sample, characters_of, check_box, content_control, default_style, in_font, list_item, paragraph,
   parse_policy, span, style,
@@ -66,12 +65,6 @@ data Form {
   choices: [Words; 2],
 }
 
-const drop_cap = """
-  <style:paragraph-properties>
-    <style:drop-cap style:lines='3' style:style-name='Initial'/>
-  </style:paragraph-properties>
-  """
-
 fn Form.xml(self) -> Text {
   first = @choices[0].text
   second = @choices[1].text
@@ -85,9 +78,10 @@ fn Form.xml(self) -> Text {
     content_control("{list_item(first)}{list_item("", value: second)}{shown}<!--end-->")
   }
 
+  drop_cap = if @has_drop_cap { samples.drop_cap("Initial") } else { "" }
   Sample {
     styles: default_style("paragraph", in_font("Arial") + "style:font-name-asian='SimSun'")
-      + style("paragraph", "P", inside: if @has_drop_cap { drop_cap } else { "" })
+      + style("paragraph", "P", inside: drop_cap)
       + style("text", "Plain")
       + style("text", "Times", in_font("Times"))
       + style("text", "Initial", in_font("Times") + "style:font-name-asian='SimSun'")
@@ -99,9 +93,8 @@ fn Form.xml(self) -> Text {
 // The choice is put in place of what was shown, as plain text, which needs no knowledge of controls
 // to read.
 test "whichever choice is picked in a converted form, its font has the characters" (form: Form) {
-  policy =
-    parse_policy("Arial = Latin, Turkish, Marks, Full\nTimes = Latin, Full\nSimSun = Han, Full")
-  :ready(ready) = conversion.convert(form.xml(), policy).verdict else panic("Full fits all text")
+  policy = "Arial = Latin, Turkish, Marks, Full\nTimes = Latin, Full\nSimSun = Han, Full"
+  ready = samples.converted(form.xml(), policy)
   plain = ready.contents.replace("content-control", "no-control")
   places = ["#1", "#2"].filter(shown => plain.contains(shown))
   for place in if places.is_empty() { ["<!--end-->"].list() } else { places } {

@@ -1,5 +1,4 @@
 import ./charset { Charset }
-import ./conversion
 import ./forms { form, spans_in }
 import ./samples { content_control, list_item, paragraph, span, style }
 
@@ -58,16 +57,11 @@ test "just the pieces that nothing fits have missing characters" {
 }
 
 test "a piece needs its capitals, in a drop cap too" {
-  drop_cap = """
-    <style:paragraph-properties>
-      <style:drop-cap style:lines='3' style:style-name='Up'/>
-    </style:paragraph-properties>
-    """
   (properties, inside, expected) = each(
     ("", "", "ÿa b aÿ"),
     ("fo:text-transform='uppercase'", "", "[Turkish:ÿa] b [Turkish:aÿ]"),
     ("fo:text-transform='capitalize'", "", "[Turkish:ÿa] b aÿ"),
-    ("", drop_cap, "[Turkish:ÿa] b [Turkish:aÿ]"),
+    ("", samples.drop_cap("Up"), "[Turkish:ÿa] b [Turkish:aÿ]"),
   )
   styles = style("paragraph", "P", properties, inside: inside)
     + style("text", "Up", "fo:text-transform='uppercase'")
@@ -117,8 +111,8 @@ test "text in any mix of scripts is converted, and no span holds only what the p
   content = tokens.map(token => token.xml).join("")
   control = content_control(list_item("a中") + span("None", content))
   sample = form(paragraph("", if is_in_control { control } else { content }))
-  policy = samples.parse_policy("Arial = Latin | Boxes, Full\nSimSun = OneHan | Pictos, Full")
-  :ready(ready) = conversion.convert(sample.xml(), policy).verdict else panic("Full fits all text")
+  policy = "Arial = Latin | Boxes, Full\nSimSun = OneHan | Pictos, Full"
+  ready = samples.converted(sample.xml(), policy)
   expect ready.overrides <= tokens.count(token => token.is_lacking)
 
   for run in Template.parse(ready.contents).runs {

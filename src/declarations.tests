@@ -1,4 +1,3 @@
-import ./conversion
 import ./samples { Sample, default_style, in_font, paragraph, parse_policy }
 
 // A declaration's attributes, and the sample policy's font that it stands for.
@@ -48,7 +47,7 @@ test "just the licensed fonts' declarations go, also in objects, and those with 
 ) {
   object = samples.embedded(Sample { faces: declaring(inner) })
   source = Sample { faces: declaring(outer), body: paragraph("", object) }.xml()
-  :ready(ready) = conversion.convert(source, parse_policy()).verdict else panic("it's blocked")
+  ready = samples.converted(source)
 
   parts = ready.contents.utf8_lossy().split_text("office:font-face-decls>").map(part => "{part}")
   expect parts[1] == "{declaring(outer, is_cleared: true)}</"

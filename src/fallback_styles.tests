@@ -87,8 +87,8 @@ test "no paragraph style or default takes one" {
 }
 
 test "a bullet takes its fallback on its level, and leaves its character style alone" {
-  level = bullet_level(1, "➔", text_properties(each("", in_font("Arial"))))
-    .replace("text:level=", "text:style-name='{each("None", "K", "Named")}' text:level=")
+  properties = text_properties(each("", in_font("Arial")))
+  level = bullet_level(1, "➔", properties, style_name: each("None", "K", "Named"))
   list = list_of(paragraph("", "Anlage"), "text:style-name='L'")
   expect given(list, list_style("L", level)) == "L=Pictos 0"
 }

@@ -250,7 +250,7 @@ test "a leader whose style names no font has its tab's, even in a new span" {
   var sample = Way.leader.sample("☐", "fo:color='#808080'")
   sample.styles += default_style("paragraph", in_font("Arial"))
   sample.body += paragraph("", samples.span("X", "→"))
-  policy = parse_policy(each("Arial = Lib | Sym, Noto", "Arial = Lib, Sym, Noto"))
-  :ready(ready) = conversion.convert(sample.xml(), policy).verdict else panic("it's blocked")
+  policy = each("Arial = Lib | Sym, Noto", "Arial = Lib, Sym, Noto")
+  ready = samples.converted(sample.xml(), policy)
   expect Template.parse(ready.contents).runs.map(run => run.format.font) == ["Sym", none, "Noto"]
 }

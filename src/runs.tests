@@ -271,21 +271,13 @@ test "a list's number is shown in its paragraph's case" {
 
 test "a drop cap's case may come from its own style or from its paragraph" {
   (own, parent) = each(("Up", "P"), ("S", "Up"))
-  inside = """
-    <style:paragraph-properties>
-      <style:drop-cap style:lines='3' style:style-name='{own}'/>
-    </style:paragraph-properties>
-    """
+  inside = samples.drop_cap(own)
   expect recased_in(paragraph("R", "a"), style("paragraph", "R", parent: parent, inside: inside))
     == ["A", "A"]
 }
 
 test "a drop cap is the paragraph's own first letter, whatever is anchored before it" {
-  inside = """
-    <style:paragraph-properties>
-      <style:drop-cap style:lines='3' style:style-name='S'/>
-    </style:paragraph-properties>
-    """
+  inside = samples.drop_cap("S")
   anchored = each(
     "<draw:frame><draw:image><office:binary-data>QUJD</office:binary-data></draw:image></draw:frame>",
     "<office:annotation><creator>Ann</creator><text:p/></office:annotation>",
@@ -382,11 +374,7 @@ test "each choice has its own scripts, and changes no other text's" {
 }
 
 test "a drop cap needs the start of each choice that can be in it" {
-  inside = """
-    <style:paragraph-properties>
-      <style:drop-cap style:lines='3' style:length='2' style:style-name='S'/>
-    </style:paragraph-properties>
-    """
+  inside = samples.drop_cap("S", "style:length='2'")
   control = content_control(list_item("xyz") + "c")
   dropped = ["", "a", "ab"].map(before => {
     runs_with(style("paragraph", "R", inside: inside), paragraph("R", before + control))

@@ -1,6 +1,6 @@
 // The fonts, the policies and the documents that the tests share.
 import ./charset { Charset }
-import ./conversion
+import ./conversion { Conversion }
 import ./policy { Policy }
 import ./ranking
 import ./template { Template }
@@ -126,6 +126,12 @@ pub fn text_properties(properties: Str) -> Text {
   if properties.is_empty() { "" } else { "<style:text-properties {properties}/>" }
 }
 
+// The paragraph properties for a drop cap in this character style.
+pub fn drop_cap(style_name: Str, attributes: Str = "") -> Text {
+  inside = "<style:drop-cap style:lines='3' style:style-name='{style_name}' {attributes}/>"
+  "<style:paragraph-properties>{inside}</style:paragraph-properties>"
+}
+
 pub fn paragraph(style_name: Str, content: Str) -> Text {
   "<text:p text:style-name='{style_name}'>{content}</text:p>"
 }
@@ -134,9 +140,10 @@ pub fn span(style_name: Str, content: Str) -> Text {
   "<text:span text:style-name='{style_name}'>{content}</text:span>"
 }
 
-pub fn bullet_level(level: Int, bullet: Str, inside: Str = "") -> Text {
+pub fn bullet_level(level: Int, bullet: Str, inside: Str = "", style_name: Str = "") -> Text {
   tag = "text:list-level-style-bullet"
-  "<{tag} text:level='{level}' text:bullet-char='{bullet}'>{inside}</{tag}>"
+  styled = if style_name.is_empty() { "" } else { "text:style-name='{style_name}'" }
+  "<{tag} {styled} text:level='{level}' text:bullet-char='{bullet}'>{inside}</{tag}>"
 }
 
 pub fn list_style(name: Str, levels: Str) -> Text {
@@ -181,6 +188,14 @@ pub const check_box = "loext:checkbox='true' loext:checked-state='☒' loext:unc
 
 pub fn list_item(shown: Str, value: Str = "1") -> Text {
   "<loext:list-item loext:display-text='{shown}' loext:value='{value}'/>"
+}
+
+// For a template that mustn't be blocked.
+pub fn converted(source: [u8], policy: Str = policy_text) -> Conversion {
+  match conversion.convert(source, parse_policy(policy)).verdict {
+    :blocked(blockers) => panic("it's blocked by {ranking.describe(blockers)}")
+    :ready(ready) => ready
+  }
 }
 
 // The report's words for what blocks a template, or else the fonts that its text gets.

@@ -1,5 +1,4 @@
 // A symbol font keeps its signs on the codes of letters, as Wingdings has its check mark on ü.
-import ./conversion
 import ./samples {
   Sample, bullet_level, default_style, in_font, list_of, list_style, paragraph, parse_policy, span,
   style, symbol_face, text_properties,
@@ -111,7 +110,7 @@ fn Source.styles(self, bullet: Str, properties: Str) -> Text {
     else => text_properties(each("", "fo:font-size='9pt'"))
   }
 
-  level = bullet_level(1, bullet, inside).replace("text:level=", "text:style-name='W' text:level=")
+  level = bullet_level(1, bullet, inside, style_name: "W")
   list_style("L", level)
     + style("text", "W", if self == :character_style { properties } else { "" }, parent: "Base")
     + style("text", "Base", if self == :its_parent { properties } else { "" })
@@ -124,8 +123,7 @@ test "an unused bullet that's a sign is still that sign when its list is first u
   styles = default_style("paragraph", in_font("Plain"))
     + each(Source.all).styles(bullet, naming.properties)
   source = with_wingdings(styles, "<!--here-->{other_text}").xml()
-  :ready(ready) =
-    conversion.convert(source, parse_policy(generous_policy)).verdict else panic("it's blocked")
+  ready = samples.converted(source, generous_policy)
 
   used = ready.contents.replace("<!--here-->", list_of("<text:p/>", "text:style-name='L'"))
   format = Template.parse(used).runs[0].format
@@ -138,8 +136,7 @@ test "a template whose only licensed font is on an unused sign is copied as it i
   source = each(Source.own_properties, Source.level_properties)
   policy = each("Wingdings = Latin", "Wingdings =")
   sample = Sample { styles: source.styles("§", marked_family) }
-  expect conversion.convert(sample.xml(), parse_policy(policy)).verdict is :ready(ready)
-    and not ready.has_changed
+  expect not samples.converted(sample.xml(), policy).has_changed
 }
 
 test "an unused bullet keeps a marked font that has no proposal, and loses any other" {
@@ -147,17 +144,15 @@ test "an unused bullet keeps a marked font that has no proposal, and loses any o
   bullet = each("§", "\u{f0fc}")
   styles = default_style("paragraph", in_font("Carlito"))
     + each(Source.all).styles(bullet, naming.properties + " style:font-name-complex='Wingdings'")
-  policy = parse_policy("Wingdings =")
-  :ready(ready) = conversion.convert(with_wingdings(styles, "<!--here-->").xml(), policy).verdict
-    else panic("it's blocked")
+  policy = "Wingdings ="
+  ready = samples.converted(with_wingdings(styles, "<!--here-->").xml(), policy)
 
   used = ready.contents.replace("<!--here-->", list_of("<text:p/>", "text:style-name='L'"))
   format = Template.parse(used).runs[0].format
   expect format.font == if naming.is_symbol == true { "Wingdings" } else { "Carlito" }
   expect format.is_symbol_font == naming.is_symbol
   expect not ready.contents.contains("-complex")
-  expect conversion.convert(ready.contents, policy).verdict is :ready(again)
-    and not again.has_changed
+  expect not samples.converted(ready.contents, policy).has_changed
 }
 
 test "an unused bullet that keeps its font doesn't need the font's declaration" {
@@ -174,8 +169,7 @@ test "an unused bullet that keeps its font doesn't need the font's declaration" 
     styles: source.styles(bullet, in_font("F1") + each("", "fo:font-family='Other'")),
   }
 
-  :ready(ready) =
-    conversion.convert(sample.xml(), parse_policy(policy_text)).verdict else panic("it's blocked")
+  ready = samples.converted(sample.xml(), policy_text)
   mark = if is_marked { ` style:font-charset="x-symbol"` } else { "" }
   expect ready.contents.contains("<style:text-properties fo:font-family=\"'Wingdings'\"{mark} />")
   expect not ready.contents.contains("style:font-name=") and not ready.contents.contains("Other")

@@ -1,4 +1,3 @@
-import ./conversion
 import ./samples { Sample, default_style, in_font, paragraph, parse_policy, span, style }
 import ./search
 import ./template { Template }
@@ -10,8 +9,7 @@ fn fonts_after(
   names: Str,
   policy: Str = samples.policy_text,
 ) -> List<Text> {
-  :ready(ready) =
-    conversion.convert(sample.xml(), parse_policy(policy)).verdict else panic("it's blocked")
+  ready = samples.converted(sample.xml(), policy)
   tree = Template.parse(ready.contents).tree
   after = Styles.of(tree, tree.root())
   names.words()
@@ -89,11 +87,10 @@ test "an unused style doesn't follow its parent into a fallback" {
 
 test "an unused bullet doesn't follow its character style into a fallback, if a proposal has it" {
   (bullet, expected) = each(("-", "Latin"), ("Ω", "Greek"), ("•", "Signs"))
-  level = samples.bullet_level(1, bullet).replace("text:level=", "text:style-name='B' text:level=")
+  level = samples.bullet_level(1, bullet, style_name: "B")
   styles = style("text", "B", each("", in_font("Arial"))) + samples.list_style("L", level)
   source = in_arial(styles, "<!--here-->" + paragraph("", span("B", "☐"))).xml()
-  :ready(ready) =
-    conversion.convert(source, parse_policy(with_fallback)).verdict else panic("it's blocked")
+  ready = samples.converted(source, with_fallback)
 
   used = ready.contents.replace("<!--here-->", samples.list_of("<text:p/>", "text:style-name='L'"))
   expect Template.parse(used).runs.map(run => run.format.font else "") == [expected, "Signs"]
