@@ -1,10 +1,11 @@
 // A list's unused levels show their bullets as soon as someone indents an item.
-import ./conversion
+import ./conversion { Conversion }
 import ./samples {
-  Sample, bullet_level, default_style, in_font, list_of, list_style, parse_policy, style,
-  text_properties,
+  Sample, bullet_level, default_style, in_font, list_of, list_style, paragraph, parse_policy, span,
+  style, text_properties,
 }
 import ./script { Script }
+import ./signs { Naming, generous_policy, marked_family, with_wingdings }
 import ./template { Template }
 
 fn xml_after(sample: Sample, policy: Str = samples.wider_policy) -> Text {
@@ -74,7 +75,22 @@ table Glyph | text: Str  | proposal: Str? | is_in_fallback: Bool {
   arrow     | "►"        | none           | false
 }
 
+// Where a level gets its font. Base is the parent of its character style.
 type Source = own_properties | level_properties | character_style | its_parent
+
+// What the level itself holds, if the font is named there.
+fn Source.in_level(self, naming: Str) -> Text? {
+  match self {
+    :own_properties => text_properties(naming)
+    :level_properties => "<style:list-level-properties {naming}/>"
+    :character_style | :its_parent => none
+  }
+}
+
+fn Source.character_styles(self, naming: Str) -> Text {
+  style("text", "B", if self == :character_style { naming } else { "" }, parent: "Base")
+    + style("text", "Base", if self == :its_parent { naming } else { "" })
+}
 
 table OldFont | title: Str {
   arial       | "Arial"
@@ -117,20 +133,14 @@ fn Case.sample(self) -> Sample {
     if @is_marked { naming += "{script.encoding_attribute}='x-symbol' " }
   }
 
-  inside = match @source {
-    :own_properties => text_properties(naming)
-    :level_properties => "<style:list-level-properties {naming}/>"
-    :character_style | :its_parent => ""
-  }
-
+  inside = @source.in_level(naming) else ""
   levels = level(1, "-", text_properties(in_font("Carlito"))) + level(2, @glyph.text, inside)
   Sample {
     faces: samples.face("F1", @font.title),
     styles: default_style("paragraph", in_font("Arial"))
-      + style("text", "B", if @source == :character_style { naming } else { "" }, parent: "Base")
-      + style("text", "Base", if @source == :its_parent { naming } else { "" })
+      + @source.character_styles(naming)
       + list_style("L", levels),
-    body: listing("").body + samples.paragraph("", samples.span("B", @neighbor_text())),
+    body: listing("").body + paragraph("", span("B", @neighbor_text())),
   }
 }
 
@@ -184,4 +194,104 @@ test "a level's own font suits its unused bullet even if its character style is 
   var sample = listing(bullet_level(1, "•") + level(2, "▪", text_properties(in_font("Arial"))))
   sample.styles += style("text", "B")
   expect xml_after(sample).contains(`style:font-name="Noto"`)
+}
+
+test "a bullet gets a font that has it, even on a level that isn't used yet" {
+  arial = text_properties(in_font("Arial"))
+  automatic = list_style(
+    "L",
+    bullet_level(1, "•") + bullet_level(2, "Ω", arial) + bullet_level(3, "✓", arial),
+  )
+  styles = style("paragraph", "P", in_font("Arial"))
+  body = list_of(paragraph("P", "a"), "text:style-name='L'")
+  xml = xml_after(Sample { styles, automatic, body }, samples.policy_text)
+  for (bullet, font) in [("•", "Signs"), ("Ω", "Greek"), ("✓", "Arial")] {
+    expect xml.contains("\"{bullet}\"><style:text-properties style:font-name=\"{font}\"")
+  }
+
+  expect Template.parse(xml).fonts_in_use() == ["Latin", "Signs"] and not xml.contains("text:span")
+}
+
+// How the first level's bullet is set, once the unused list L has been started.
+fn with_first_item(ready: Conversion) -> Template {
+  Template.parse(ready.contents.replace("<!--here-->", list_of("<text:p/>", "text:style-name='L'")))
+}
+
+test "an unused bullet doesn't follow its character style into a fallback, if a proposal has it" {
+  (bullet, expected) = each(("-", "Latin"), ("Ω", "Greek"), ("•", "Signs"))
+  styles = default_style("paragraph", in_font("Arial"))
+    + style("text", "B", each("", in_font("Arial")))
+    + list_style("L", level(1, bullet))
+  source = Sample { styles, body: "<!--here-->" + paragraph("", span("B", "☐")) }.xml()
+  ready = samples.converted(source, "Arial = Latin, Greek | Signs")
+
+  expect with_first_item(ready).runs.map(run => run.format.font else "") == [expected, "Signs"]
+}
+
+// The list L, which has just one level, and its character styles.
+fn Source.styles(self, bullet: Str, naming: Str) -> Text {
+  inside = @in_level(naming) else text_properties(each("", "fo:font-size='9pt'"))
+  list_style("L", level(1, bullet, inside)) + @character_styles(naming)
+}
+
+test "an unused bullet that's a sign is still that sign when its list is first used" {
+  naming = each(Naming.all.filter(each => each.is_symbol is not none))
+  bullet = each("§", "\u{f0fc}")
+  other_text = each("", paragraph("", span("B", "\u{f0fc}")))
+  styles = default_style("paragraph", in_font("Plain"))
+    + each(Source.all).styles(bullet, naming.properties)
+  source = with_wingdings(styles, "<!--here-->{other_text}").xml()
+  ready = samples.converted(source, generous_policy)
+
+  format = with_first_item(ready).runs[0].format
+  is_sign = naming.is_symbol == true and bullet == "§"
+  expect format.font == if is_sign { "Wingdings" } else { "Full" }
+  expect format.is_symbol_font == is_sign
+}
+
+test "a template whose only licensed font is on an unused sign is copied as it is" {
+  source = each(Source.own_properties, Source.level_properties)
+  policy = each("Wingdings = Latin", "Wingdings =")
+  sample = Sample { styles: source.styles("§", marked_family) }
+  expect not samples.converted(sample.xml(), policy).has_changed
+}
+
+test "an unused bullet keeps a marked font that has no proposal, and loses any other" {
+  naming = each(Naming.all.filter(each => each.is_symbol is not none))
+  bullet = each("§", "\u{f0fc}")
+  styles = default_style("paragraph", in_font("Carlito"))
+    + each(Source.all).styles(bullet, naming.properties + " style:font-name-complex='Wingdings'")
+  policy = "Wingdings ="
+  ready = samples.converted(with_wingdings(styles, "<!--here-->").xml(), policy)
+
+  format = with_first_item(ready).runs[0].format
+  expect format.font == if naming.is_symbol == true { "Wingdings" } else { "Carlito" }
+  expect format.is_symbol_font == naming.is_symbol
+  expect not ready.contents.contains("-complex")
+  expect not samples.converted(ready.contents, policy).has_changed
+}
+
+test "an unused bullet that keeps its font doesn't need the font's declaration" {
+  (bullet, is_marked) = each(("§", true), ("✓", true), ("✓", false))
+  source = each(Source.own_properties, Source.level_properties)
+  declaration = if is_marked {
+    samples.symbol_face("Wingdings")
+  } else {
+    samples.face("Wingdings", "Wingdings")
+  }
+
+  sample = Sample {
+    faces: declaration.replace("name='Wingdings'", "name='F1'"),
+    styles: source.styles(bullet, in_font("F1") + each("", "fo:font-family='Other'")),
+  }
+
+  ready = samples.converted(sample.xml(), signs.policy_text)
+  mark = if is_marked { ` style:font-charset="x-symbol"` } else { "" }
+  expect ready.contents.contains("<style:text-properties fo:font-family=\"'Wingdings'\"{mark} />")
+  expect not ready.contents.contains("style:font-name=") and not ready.contents.contains("Other")
+}
+
+test "a broken style on an unused bullet doesn't fail the template" {
+  styles = Source.character_style.styles("§", in_font("Wingdings")) + style("text", "B")
+  expect with_wingdings(styles, "").fonts_by(parse_policy(generous_policy)) == ""
 }

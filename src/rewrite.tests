@@ -1,6 +1,4 @@
-import ./samples {
-  Sample, bullet_level, face, in_font, list_of, list_style, paragraph, parse_policy, span, style,
-}
+import ./samples { Sample, face, in_font, paragraph, parse_policy, span, style }
 import ./search
 import ./template { Template }
 
@@ -130,22 +128,6 @@ test "missing sections and namespaces are added" {
   names = after.tree.children(after.tree.root()).map(child => after.tree.name(child))
   expect names.filter(name => not name.is_empty()) == sections
   expect after.fonts_in_use() == ["Greek", "Latin"]
-}
-
-test "a bullet gets a font that has it, even on a level that isn't used yet" {
-  arial = samples.text_properties(in_font("Arial"))
-  automatic = list_style(
-    "L",
-    bullet_level(1, "•") + bullet_level(2, "Ω", arial) + bullet_level(3, "✓", arial),
-  )
-  xml = rewritten(
-    Sample { ..in_arial(list_of(paragraph("P", "a"), "text:style-name='L'")), automatic }.xml()
-  )
-  for (bullet, font) in [("•", "Signs"), ("Ω", "Greek"), ("✓", "Arial")] {
-    expect xml.contains("\"{bullet}\"><style:text-properties style:font-name=\"{font}\"")
-  }
-
-  expect Template.parse(xml).fonts_in_use() == ["Latin", "Signs"] and not xml.contains("text:span")
 }
 
 test "an embedded object gets its own declarations and span styles" {

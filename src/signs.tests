@@ -3,10 +3,9 @@ import ./samples {
   Sample, bullet_level, default_style, in_font, list_of, list_style, paragraph, parse_policy, span,
   style, symbol_face, text_properties,
 }
-import ./template { Template }
 
-const policy_text = "Arial = Latin\nWingdings = Latin, Marks"
-const marked_family = "fo:font-family='Wingdings' style:font-charset='x-symbol'"
+pub const policy_text = "Arial = Latin\nWingdings = Latin, Marks"
+pub const marked_family = "fo:font-family='Wingdings' style:font-charset='x-symbol'"
 
 // The fonts of a template in Arial, whose style W has these properties, and whose list L has a
 // bullet in Wingdings.
@@ -38,7 +37,7 @@ test "spaces, higher characters, free symbol fonts and unused bullets block noth
 }
 
 // How a style can name a font, and mark it. Only the declaration Wingdings is marked.
-table Naming     | properties: Str                 | is_symbol: Bool? {
+pub table Naming | properties: Str                 | is_symbol: Bool? {
   nothing        | ""                              | none
   only_marked    | "style:font-charset='x-symbol'" | none
   by_declaration | "style:font-name='Wingdings'"   | true
@@ -60,12 +59,12 @@ table Saved      | xml: Str    | code_point: Str? {
   private_use    | "&#xf0fc;"  | none
 }
 
-fn with_wingdings(styles: Str, body: Str) -> Sample {
+pub fn with_wingdings(styles: Str, body: Str) -> Sample {
   Sample { faces: symbol_face("Wingdings") + samples.face("Plain", "Wingdings"), styles, body }
 }
 
 // Its one proposal has every character.
-const generous_policy = "Wingdings = Full"
+pub const generous_policy = "Wingdings = Full"
 
 test "just the signs of a marked font are missing, through any layers of styles" (
   layers: [Naming; 3],
@@ -97,85 +96,4 @@ test "a font is marked for the script that it's named for" {
   sample = with_wingdings(style("paragraph", "P", properties), paragraph("P", "中&#xa0;"))
   expect sample.fonts_by(parse_policy(generous_policy))
     == if is_symbol { "blocked by Wingdings (U+00A0)" } else { "Full" }
-}
-
-// Where a list's level gets its font.
-type Source = own_properties | level_properties | character_style | its_parent
-
-// The list L, whose bullet is in Wingdings, and the character style W.
-fn Source.styles(self, bullet: Str, properties: Str) -> Text {
-  inside = match self {
-    :own_properties => text_properties(properties)
-    :level_properties => "<style:list-level-properties {properties}/>"
-    else => text_properties(each("", "fo:font-size='9pt'"))
-  }
-
-  level = bullet_level(1, bullet, inside, style_name: "W")
-  list_style("L", level)
-    + style("text", "W", if self == :character_style { properties } else { "" }, parent: "Base")
-    + style("text", "Base", if self == :its_parent { properties } else { "" })
-}
-
-test "an unused bullet that's a sign is still that sign when its list is first used" {
-  naming = each(Naming.all.filter(each => each.is_symbol is not none))
-  bullet = each("§", "\u{f0fc}")
-  other_text = each("", paragraph("", span("W", "\u{f0fc}")))
-  styles = default_style("paragraph", in_font("Plain"))
-    + each(Source.all).styles(bullet, naming.properties)
-  source = with_wingdings(styles, "<!--here-->{other_text}").xml()
-  ready = samples.converted(source, generous_policy)
-
-  used = ready.contents.replace("<!--here-->", list_of("<text:p/>", "text:style-name='L'"))
-  format = Template.parse(used).runs[0].format
-  is_sign = naming.is_symbol == true and bullet == "§"
-  expect format.font == if is_sign { "Wingdings" } else { "Full" }
-  expect format.is_symbol_font == is_sign
-}
-
-test "a template whose only licensed font is on an unused sign is copied as it is" {
-  source = each(Source.own_properties, Source.level_properties)
-  policy = each("Wingdings = Latin", "Wingdings =")
-  sample = Sample { styles: source.styles("§", marked_family) }
-  expect not samples.converted(sample.xml(), policy).has_changed
-}
-
-test "an unused bullet keeps a marked font that has no proposal, and loses any other" {
-  naming = each(Naming.all.filter(each => each.is_symbol is not none))
-  bullet = each("§", "\u{f0fc}")
-  styles = default_style("paragraph", in_font("Carlito"))
-    + each(Source.all).styles(bullet, naming.properties + " style:font-name-complex='Wingdings'")
-  policy = "Wingdings ="
-  ready = samples.converted(with_wingdings(styles, "<!--here-->").xml(), policy)
-
-  used = ready.contents.replace("<!--here-->", list_of("<text:p/>", "text:style-name='L'"))
-  format = Template.parse(used).runs[0].format
-  expect format.font == if naming.is_symbol == true { "Wingdings" } else { "Carlito" }
-  expect format.is_symbol_font == naming.is_symbol
-  expect not ready.contents.contains("-complex")
-  expect not samples.converted(ready.contents, policy).has_changed
-}
-
-test "an unused bullet that keeps its font doesn't need the font's declaration" {
-  (bullet, is_marked) = each(("§", true), ("✓", true), ("✓", false))
-  source = each(Source.own_properties, Source.level_properties)
-  declaration = if is_marked {
-    symbol_face("Wingdings")
-  } else {
-    samples.face("Wingdings", "Wingdings")
-  }
-
-  sample = Sample {
-    faces: declaration.replace("name='Wingdings'", "name='F1'"),
-    styles: source.styles(bullet, in_font("F1") + each("", "fo:font-family='Other'")),
-  }
-
-  ready = samples.converted(sample.xml(), policy_text)
-  mark = if is_marked { ` style:font-charset="x-symbol"` } else { "" }
-  expect ready.contents.contains("<style:text-properties fo:font-family=\"'Wingdings'\"{mark} />")
-  expect not ready.contents.contains("style:font-name=") and not ready.contents.contains("Other")
-}
-
-test "a broken style on an unused bullet doesn't fail the template" {
-  styles = Source.character_style.styles("§", in_font("Wingdings")) + style("text", "W")
-  expect with_wingdings(styles, "").fonts_by(parse_policy(generous_policy)) == ""
 }

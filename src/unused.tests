@@ -85,17 +85,6 @@ test "an unused style doesn't follow its parent into a fallback" {
     == ["Signs", "Latin", "Latin", "Carlito"]
 }
 
-test "an unused bullet doesn't follow its character style into a fallback, if a proposal has it" {
-  (bullet, expected) = each(("-", "Latin"), ("Ω", "Greek"), ("•", "Signs"))
-  level = samples.bullet_level(1, bullet, style_name: "B")
-  styles = style("text", "B", each("", in_font("Arial"))) + samples.list_style("L", level)
-  source = in_arial(styles, "<!--here-->" + paragraph("", span("B", "☐"))).xml()
-  ready = samples.converted(source, with_fallback)
-
-  used = ready.contents.replace("<!--here-->", samples.list_of("<text:p/>", "text:style-name='L'"))
-  expect Template.parse(used).runs.map(run => run.format.font else "") == [expected, "Signs"]
-}
-
 test "a style that loses a leftover name inherits its font, and so do its heirs" {
   styles = style("paragraph", "B", in_font(each("Carlito", "Times")))
     + style("paragraph", "C", in_font("Frutiger"), parent: "B")
