@@ -60,6 +60,23 @@ test "a bullet that loses its level's font doesn't fall into a proposal that lac
   expect indented(xml).runs[1].format.font == font and not xml.contains("Frutiger")
 }
 
+test "a list that's never used brings in a later proposal only for a bullet that needs it" {
+  (levels, needs_noto) = each(
+    (level(1, "•"), false),
+    (level(1, "▪"), true),
+    (level(1, "▪", text_properties(in_font("Frutiger"))), true),
+  )
+  xml = xml_after(Sample { ..listing(levels, in_font("Arial")), body: paragraph("", "a") })
+  expect samples.converted(xml, "Noto =").has_changed == needs_noto
+}
+
+test "a level gets no text properties if its bullet has the right font without them" {
+  older_form = "<style:list-level-properties {in_font("Arial")}/>"
+  xml = xml_after(listing(level(2, "•", each("", older_form)), in_font("Arial")))
+  expect indented(xml).fonts_in_use() == ["Lib"]
+  expect xml.count("<style:text-properties") == 2  // They're the default's and B's.
+}
+
 test "a bullet's level keeps no licensed font for another script" {
   properties = in_font("OpenSymbol") + "style:font-name-complex='Arial'"
   xml = xml_after(listing(level(1, "◦", text_properties(properties))))

@@ -45,6 +45,14 @@ test "an empty cell's choices block a font that has no proposal" {
   expect fonts_for(body, "Frutiger") == "blocked by Frutiger"
 }
 
+test "an empty cell's font has the cells of a named range, but not those of a computed list" {
+  (list, fonts) = each(("Städte", "Carlito, Noto"), (`INDIRECT("U.A1")`, "Carlito, Lib"))
+  sheets = one_row("<table:table-cell {validated}/>{cell("Cottbus")}", "table:name='T'")
+    + one_row(cell("Chóśebuz", "table:style-name='Free'"), "table:name='U'")
+  named = names("named-range table:cell-range-address='$U.$A$1'")
+  expect fonts_for(validation(list) + sheets + named) == fonts
+}
+
 test "a list box gets a font that has the cells that feed it" {
   row = "<table:table-row>{cell("Chóśebuz", "table:style-name='Free'")}</table:table-row>"
   expect fonts_for("<table:table table:name='T'>{list_box("T.A1:T.A1")}{row}</table:table>")
@@ -155,6 +163,15 @@ test "a range that isn't fixed moves along with each copy of the cell" (
   expect offered(
     "{rule}<table:table table:name='Form'>{rows}</table:table>{grid.in_free_style("T")}"
   ) == wanted
+}
+
+test "a list box reads a named range that isn't fixed as if it stood in A1" {
+  cells = ["α", "β", "γ"].map(letter => cell(letter, "table:style-name='Free'")).join("")
+  row = "<table:table-row>{cells}</table:table-row>"
+  named = names("named-range table:cell-range-address='$T.C1' table:base-cell-address='T.B1'")
+  expect offered("<table:table table:name='T'>{list_box("Städte")}{row}</table:table>{named}")
+      .keys()
+    == ['β']
 }
 
 table Choice | written: Str  | shown: Str {

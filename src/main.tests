@@ -46,6 +46,40 @@ test "fonts lists what's used, and goes on past a file that it can't read" with 
   })
 }
 
+// A slide whose table has a design of two styles, and a table in its cell.
+fn nested_tables() -> Sample {
+  parts = "<table:body table:style-name='A'/><table:first-row table:style-name='B'/>"
+  design = "<table:table-template table:name='D'>{parts}</table:table-template>"
+  outer_cell = "<table:table-cell>{samples.one_row(samples.cell("a"))}</table:table-cell>"
+  Sample {
+    kind: "presentation",
+    styles: style("table-cell", "A") + style("table-cell", "B") + design,
+    body: samples.one_row(outer_cell, "table:template-name='D'"),
+  }
+}
+
+test "a template that fails is given its reason, and an unused style is never one" with scenarios {
+  circle = style("paragraph", "X", in_font("Frutiger"), parent: "X")
+  with_tool(() => {
+    write_file("in/a.fodt", form(paragraph("X", "a"), circle).xml())
+    write_file("in/b.fodt", form(paragraph("X", "a"), style("paragraph", "X").repeat(2)).xml())
+    write_file("in/c.fodp", nested_tables().xml())
+    write_file("in/d.fodt", "<!DOCTYPE a>" + letter("Arial", "a"))
+    write_file("in/e.fodt", letter("Arial", "<text:tab/>"))
+    write_file("in/sub/f.fodt", form(paragraph("", "a"), circle).xml())
+    stdout = """
+      a.fodt: failed: the style X inherits from itself
+      b.fodt: failed: the style X is defined twice
+      c.fodp: failed: a slide's table is inside a cell that can have several styles
+      d.fodt: failed: bad XML: OpenDocument files have no DOCTYPE
+      e.fodt: no fonts
+      sub/f.fodt: Arial
+
+      """
+    expect run_command("fonts in") == CommandResult { exit_code: 1, stdout }
+  })
+}
+
 test "a missing folder stops the run" with scenarios {
   with_tool(() => {
     expect run_command("fonts gone")
@@ -130,6 +164,7 @@ test "a mistake in the policy or in a list stops the run" with scenarios {
       "the policy, line 2: a bar needs proposals before it and fallbacks after it",
     ),
     ("lists/Han.txt", "20 zz", "Han.txt, line 1: zz isn't a code point or a range"),
+    ("lists/Latin.txt", "20-7e\nff-a0", "Latin.txt, line 2: ff-a0 isn't a code point or a range"),
   )
   with_tool(() => {
     write_file(file, text)
@@ -257,13 +292,18 @@ test "just the lines whose fonts are on no text get warnings, and they change no
   })
 }
 
+table extension_of(kind: Str) -> Str {
+  "spreadsheet"  => "fods"
+  "presentation" => "fodp"
+  else           => "fodt"
+}
+
 // Converts the samples as a.fodt, b.fodt and so on. Returns the result, which `check` has to share,
 // and the fonts of what was written.
 fn migrated(policy: Str, templates: [Sample]) -> (CommandResult, Text) {
   write_file("policy.txt", policy)
   for at, sample in templates {
-    extension = if sample.kind == "text" { "fodt" } else { "fods" }
-    write_file("in/{"abcdefgh"[at..at + 1]}.{extension}", sample.xml())
+    write_file("in/{"abcdefgh"[at..at + 1]}.{extension_of(sample.kind)}", sample.xml())
   }
 
   result = run_command("convert {inputs} --out new")
@@ -402,6 +442,61 @@ test "a piece that no fallback can serve blocks its template" with scenarios {
     """
   with_tool(() => {
     expect migrated(policy, templates) == (CommandResult { exit_code: 1, stdout }, "")
+  })
+}
+
+// A paragraph in one font, which ends with a span in another.
+fn in_two_fonts(font: Str, text: Str, other: Str) -> Sample {
+  Sample {
+    styles: samples.default_style("paragraph", in_font(font)) + style("text", "K", in_font(other)),
+    body: paragraph("", text + span("K", "b")),
+  }
+}
+
+test "a template that two fonts block counts for both, and for neither alone" with scenarios {
+  templates = [
+    in_two_fonts("Arial", "ż", "Frutiger"),
+    in_two_fonts("Arial", "ł", "Frutiger"),
+    in_two_fonts("Frutiger", "a", "Univers"),
+    in_two_fonts("Arial", "a", "Univers"),
+  ]
+  stdout = """
+    a.fodt: blocked by Arial (U+017C), Frutiger
+    b.fodt: blocked by Arial (U+0142), Frutiger
+    c.fodt: blocked by Frutiger, Univers
+    d.fodt: blocked by Univers
+
+    0 converted, 0 unchanged, 4 blocked, 0 failed
+    Font      Blocks  Alone  Missing characters
+    Frutiger       3      0
+    Univers        2      1
+    Arial          2      0  U+0142 U+017C
+
+    """
+  with_tool(() => {
+    expect migrated("Arial = Latin\nFrutiger =\nUnivers =", templates)
+      == (CommandResult { exit_code: 1, stdout }, "")
+  })
+}
+
+test "Asian text gets its own proposal, and a slide's text falls back" with scenarios {
+  frame = "<draw:frame><draw:text-box>{paragraph("", "☐ erledigt")}</draw:text-box></draw:frame>"
+  slide = Sample {
+    kind: "presentation",
+    styles: samples.default_style("graphic", in_font("Arial")),
+    body: "<draw:page>{frame}</draw:page>",
+  }
+
+  stdout = """
+    a.fodt: converted with 0 local overrides
+    b.fodp: converted with 1 local override; falls back on Boxes
+
+    2 converted, 0 unchanged, 0 blocked, 0 failed
+
+    """
+  with_tool(() => {
+    expect migrated("Arial = Latin, Turkish | Boxes\nSimSun = Han", [line("Antrag 中文"), slide])
+      == (CommandResult { stdout }, "a.fodt: Han, Latin\nb.fodp: Boxes, Latin\n")
   })
 }
 

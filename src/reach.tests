@@ -216,6 +216,12 @@ test "text suits every frame and cell around it, and not the cells beside them" 
   expect named_after(sample, "Beside") == ["Lib"]
 }
 
+test "a conditional format's style needn't suit the cell beside its range" {
+  var sample = Way.condition.in_carlito("Ali", "Arial")
+  sample.body = sample.body.replace(cell("Ali"), cell("Ali") + cell("Ayşe"))
+  expect sample.fonts_by(parse_policy(samples.wider_policy)) == "Carlito, Lib"
+}
+
 test "a conditional format reaches just the cells in its ranges" (
   grid: Grid,
   ranges: [(Corner, Corner); 2],
