@@ -16,6 +16,18 @@ fn slot_of(run: Run, layer: Layer) -> Slot {
 
 pub fn slots_of(run: Run) -> List<Slot> { run.format.layers.map(layer => slot_of(run, layer)) }
 
+// Each slot that some text uses, and the font that this text was in.
+pub type UsedSlots = Map<Slot, Text?>
+
+pub fn used_slots(runs: [Run]) -> UsedSlots {
+  var used = UsedSlots()
+  for run in runs {
+    for slot in slots_of(run) { _ = used.get_or_insert(slot, run.format.font) }
+  }
+
+  used
+}
+
 // A licensed font that has to stay on some text, and what its closest proposal lacks for that text.
 pub data Blocker { font: Text, missing: List<Char> }
 

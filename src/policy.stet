@@ -140,6 +140,9 @@ pub fn Rule.fonts_for(self, needs: Needs) -> List<Text> {
   })
 }
 
+// What replaces the font where it's on no text, for the text that's typed later.
+pub fn Rule.first_proposal(self) -> Text? { @proposals.first()?.font }
+
 pub fn Rule.has_proposal_for(self, needs: Needs) -> Bool {
   @proposals.any(proposal => proposal.fits(needs))
 }

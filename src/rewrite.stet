@@ -1,13 +1,14 @@
 // Edits a document so that each run gets the font that was planned for it, and no licensed font is
 // declared.
+import ./assignments { Assignments }
+import ./bullets { KeptFont }
 import ./declarations
 import ./plan { Slot, StyleFonts }
 import ./policy { Policy }
 import ./runs { Run }
 import ./script { Script }
-import ./styles { Format, Styles }
+import ./styles { Styles }
 import ./tree { Id, Stretch, Tree }
-import ./unused
 
 // The sections that OpenDocument wants in this order.
 const sections = [
@@ -21,9 +22,13 @@ type Override = List<(Script, Text)>
 type Editor {
   tree: Tree,
   document: Id,
+  before: read Styles,
+  policy: read Policy,
+  assigned: read Assignments,
   faces: Map<Text, Text>,  // The declarations that text may be given, and their fonts.
   taken_names: Set<Text>,
   span_styles: Map<Override, Text> = Map(),
+  written: Set<Slot> = Set(),  // The slots whose text properties have their assigned font by now.
 }
 
 pub fn apply(take tree: Tree, runs: [Run], policy: Policy, fonts: StyleFonts) -> Tree {
@@ -54,92 +59,78 @@ fn apply_to_document(
   before = Styles.of(tree, document)
   definitions = styles.section(tree, document, "office:styles")
     + styles.section(tree, document, "office:automatic-styles")
-  bullets = definitions.flat_map(style => unused.bullets_in(tree, before, style))
-  for_unused = unused.changes_in(tree, before, bullets, runs, policy, fonts)
+  assigned = assignments.of(tree, before, definitions, runs, policy, fonts)
   faces = plain_faces(tree, before)
   var taken_names = Set<Text>()
   find_names(tree, document, edit taken_names)
-  var editor = Editor { tree, document, faces, taken_names }
+  var editor = Editor { tree, document, before, policy, assigned, faces, taken_names }
 
-  for style in definitions {
-    editor.replace_named(style, before, policy, fonts, for_unused)
-  }
-
-  for slot in Set.of(runs.flat_map(plan.slots_of)) {
-    font = fonts.get(slot) else continue
-    editor.set_font(editor.properties_of(slot.style), slot.script, font)
-  }
-
-  for slot, font in for_unused.fonts {
-    editor.set_font(editor.properties_of(slot.style), slot.script, font)
-  }
-
-  for slot, format in for_unused.kept { editor.keep_inherited(slot, format) }
-  editor.add_spans(runs, policy, fonts)
+  for style in definitions { editor.replace_names(style) }
+  editor.add_names()
+  editor.add_spans(runs, fonts)
   take editor.tree
 }
 
-// Replaces the licensed fonts that a style or its list levels name. One that's on no text or bullet
-// gets its first proposal, for the text that's typed later. With none, the name is taken out.
-fn Editor.replace_named(
-  edit self,
-  style: Id,
-  before: Styles,
-  policy: Policy,
-  planned: StyleFonts,
-  for_unused: unused.Changes,
-) {
+// Deals with each licensed font that a style or its list levels name, as its slot's assignment
+// says.
+fn Editor.replace_names(edit self, style: Id) {
   for child in copy @tree.children(style) {
-    @replace_named(child, before, policy, planned, for_unused)
+    @replace_names(child)
     for script in Script.all {
-      font = before.font_in(@tree, child, script) else continue
-      rule = policy.rule_for(font) else continue
+      old_font = @before.font_in(@tree, child, script) else continue
+      rule = @policy.rule_for(old_font) else continue
       slot = Slot { style, script }
-      chosen = planned.get(slot) else for_unused.fonts.get(slot)
-      if for_unused.kept.has(slot) {
-        @keep_without_declaration(style, child, script, before)
-      } else if (chosen else rule.proposals.first()?.font) is some(replacement) {
-        @set_font(child, script, replacement)
-      } else {
-        @take_out_font(child, script)
+      match @assigned.get(slot) else :usual {
+        :usual => if rule.first_proposal() is some(font) {
+          @set_font(child, script, font)
+        } else {
+          @take_out_font(child, script)
+        }
+        :font(font) => {
+          @set_font(child, script, font)
+          if child == @tree.child(style, "style:text-properties") { _ = @written.add(slot) }
+        }
+        :kept(kept) => if child == kept.named_in { @keep_font(slot, kept) }
       }
     }
   }
 }
 
-// A bullet that keeps its licensed font can't go on relying on that font's declaration.
-fn Editor.keep_without_declaration(
-  edit self,
-  level: Id,
-  naming: Id,
-  script: Script,
-  before: Styles,
-) {
-  name = @tree.attribute(naming, script.name_attribute) else return
-  font = before.faces.get(name) else return
-  is_symbol_font = before.names_symbol_font(@tree, level, naming, script)
-  @tree.remove_attribute(naming, script.name_attribute)
-  @tree.remove_attribute(naming, script.family_attribute)
+// Writes the assignments that are left, whose text properties had no licensed name to replace. The
+// order decides that of the attributes and the new declarations in the file.
+fn Editor.add_names(edit self) {
+  for slot, assignment in @assigned {
+    if assignment is :font(font) and not @written.has(slot) {
+      @set_font(@properties_of(slot.style), slot.script, font)
+    }
+  }
 
-  // Only text properties can hold a family, and a font that they name already comes first.
-  properties = @properties_of(level)
-  if before.font_in(@tree, properties, script) is none {
-    @name_family(properties, script, font, is_symbol_font)
+  for slot, assignment in @assigned {
+    if assignment is :kept(kept) and kept.named_in is none { @keep_font(slot, kept) }
   }
 }
 
-// A bullet may have had the font that it keeps from a character style, which now has another, or
-// none. The level then names that font itself.
-fn Editor.keep_inherited(edit self, level: Slot, format: Format) {
-  if format.layers.size == 1 { return }
-  font = format.font else panic("a font that's kept has a name")
-  @name_family(@properties_of(level.style), level.script, font, format.is_symbol_font)
-}
+// Has a level name the font as a family of its own. It can rely neither on the declaration, which
+// goes, nor on its character style, which gets another font or none.
+fn Editor.keep_font(edit self, level: Slot, kept: KeptFont) {
+  script = level.script
+  by_declaration = @tree.children(level.style).filter(properties => {
+    @tree.attribute(properties, script.name_attribute) is some(name)
+      and @before.faces.get(name) is some(font)
+      and @policy.rule_for(font) is not none
+  })
 
-// Names a font without a declaration.
-fn Editor.name_family(edit self, properties: Id, script: Script, font: Str, is_symbol_font: Bool) {
-  @tree.set_attribute(properties, script.family_attribute, quoted(font))
-  if is_symbol_font {
+  for properties in by_declaration {
+    @tree.remove_attribute(properties, script.name_attribute)
+    @tree.remove_attribute(properties, script.family_attribute)
+  }
+
+  // A name that needed no declaration stays as it is.
+  if kept.named_in is some(own) and not by_declaration.has(own) { return }
+
+  properties = @properties_of(level.style)
+  @tree.set_attribute(properties, script.family_attribute, quoted(kept.font))
+  if kept.is_symbol_font {
     @tree.set_attribute(properties, script.encoding_attribute, styles.symbol_encoding)
   }
 }
@@ -244,10 +235,10 @@ fn Editor.section(edit self, name: Str) -> Id {
   @tree.insert(@document, at, name)
 }
 
-fn Editor.add_spans(edit self, runs: [Run], policy: Policy, fonts: StyleFonts) {
+fn Editor.add_spans(edit self, runs: [Run], fonts: StyleFonts) {
   var overrides = Map<Stretch, Override>()
   for run in runs {
-    :gets_span(font) = plan.fate_of(run, policy, fonts) else continue
+    :gets_span(font) = plan.fate_of(run, @policy, fonts) else continue
     stretch = run.stretch else panic("only a run with a stretch gets a span")
     overrides.get_or_insert(stretch, []).push_unique((run.format.script, font))
   }

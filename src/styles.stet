@@ -191,7 +191,7 @@ pub fn Styles.names_symbol_font(
 
 // The properties in which a style names its font, if it does. Older files have a bullet's font in
 // the second kind.
-fn Styles.font_properties(self, tree: Tree, style: Id, script: Script) -> Id? {
+pub fn Styles.font_properties(self, tree: Tree, style: Id, script: Script) -> Id? {
   for name in ["style:text-properties", "style:list-level-properties"] {
     properties = tree.child(style, name) else continue
     if @font_in(tree, properties, script) is not none { return properties }

@@ -44,7 +44,8 @@ test "only the topmost unused style is edited" {
   parsed = Template.parse(sample.xml())
   planned = search.choose_fonts(parsed.runs, parse_policy())
   before = Styles.of(parsed.tree, parsed.tree.root())
-  added = changes_in(parsed.tree, before, [], parsed.runs, parse_policy(), planned).fonts
+  used = plan.used_slots(parsed.runs)
+  added = fonts_for_styles(parsed.tree, before, used, parse_policy(), planned)
   expect added.keys().map(slot => parsed.tree.attribute(slot.style, "style:name") else "") == ["C"]
 }
 
