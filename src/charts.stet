@@ -14,7 +14,7 @@ fn is_chart_part(name: Str) -> Bool { name.starts_with("chart:") or name == "loe
 fn Reader.read_chart_parts(edit self, parent: Id, series: Chain, labels: Str) {
   for part in @tree.children(parent).filter(child => is_chart_part(@tree.name(child))) {
     chain = @named(part, "chart:style-name", "chart") + copy series
-    context = Context { chains: [chain + @styles.default_for("chart")], spans: :nowhere }
+    context = Context { chains: [chain + @styles.defaults_under("chart")], spans: :nowhere }
     for title in @tree.children_named(part, "text:p") { @read_paragraph(title, context) }
     if @shows_labels(part, chain) { @add_label(labels, context.chains) }
     @read_chart_parts(

@@ -1,10 +1,13 @@
-// Shapes, table cells and form controls, whose styles lie under those of the paragraphs in them.
+// What frames and table cells have in common: their styles lie between a paragraph's and the
+// page's.
 part of runs
 
 // What lies under text that's in no container.
 fn Reader.page(self) -> Context {
-  default = @styles.default_for("paragraph")
-  if @kind != :spreadsheet { return Context { chains: [default] } }
+  if @kind != :spreadsheet {
+    return Context { chains: [@styles.defaults_under("paragraph")] }
+  }
+
   Context { chains: [@sheet_chain("Default")], spans: :only_in_paragraph }
 }
 
@@ -20,292 +23,4 @@ fn Reader.with_and_without(self, container: [Chain]) -> Context {
 fn Reader.passed_on(self, chain: Chain) -> Chain {
   last = chain.find_last_where(style => @tree.child(style, "style:text-properties") is not none)
   copy chain[..(last else return []) + 1]
-}
-
-fn Reader.shape_context(self, shape: Id) -> Context {
-  if @kind == :text {
-    // A text frame is told from a drawing by having a common style.
-    graphic = @named(shape, "draw:style-name", "graphic")
-    is_frame = graphic.any(style => not @styles.is_automatic(style))
-      or (graphic.is_empty() and @tree.name(shape) is "draw:frame" | "office:annotation")
-    if is_frame {
-      return @with_and_without(@with_classes(shape, @passed_on(graphic), "graphic"))
-    }
-  }
-
-  Context { chains: @shape_chains(shape, 1), shape }
-}
-
-// Either a shape's own style or its classes may be taken to come first.
-fn Reader.with_classes(self, shape: Id, own: Chain, family: Str) -> Alternatives {
-  attribute = if family == "graphic" { "draw:class-names" } else { "presentation:class-names" }
-  classes = @classes(shape, family, attribute)
-  var orders: Alternatives = [own + classes]
-  orders.push_unique(classes + own)
-  orders
-}
-
-fn Reader.shape_chains(self, shape: Id, list_level: Int) -> Alternatives {
-  text = @named(shape, "draw:text-style-name", "paragraph")
-  graphic = @with_classes(shape, @named(shape, "draw:style-name", "graphic"), "graphic")
-  presentation = @with_classes(shape, @presentation_chain(shape, list_level), "presentation")
-  defaults = @styles.default_for("graphic") + @styles.default_for("paragraph")
-  stacked(stacked([text], graphic), stacked(presentation, [defaults]))
-}
-
-// A slide's outline names only the style of its first level. The others are found by their names.
-fn Reader.presentation_chain(self, shape: Id, list_level: Int) -> Chain {
-  chain = @named(shape, "presentation:style-name", "presentation")
-  for at, style in chain {
-    master = @tree.attribute(style, "style:name")?.strip_suffix("-outline1") else continue
-    deeper = @styles.chain(@tree, "presentation", "{master}-outline{list_level}")
-    if not deeper.is_empty() { return chain[..at] + deeper }
-  }
-
-  chain
-}
-
-fn Reader.shown_value(self, control: Id) -> Text {
-  if @tree.name(control) is "form:checkbox" | "form:radio" | "form:button" | "form:image"
-      | "form:value-range" {
-    return ""
-  }
-
-  ["form:value", "form:current-value"].filter_map(name => @tree.attribute(control, name)).join("")
-}
-
-fn Reader.control_text(self, id: Id) -> Text {
-  own = @tree.text(id) else @tree.attribute(id, "form:label") else @shown_value(id)
-  own + @tree.children(id).map(child => @control_text(child)).join("")
-}
-
-fn Reader.add_control_text(edit self, control: Id, chains: [Chain]) {
-  @add_label(@control_text(control), chains)
-  @note_list_boxes(control, chains)
-}
-
-fn Reader.read_control(edit self, shape: Id) {
-  control = @targets.controls.get(@tree.attribute(shape, "draw:control") else return) else return
-  chains = @shape_chains(shape, 1)
-  @add_control_text(control, chains)
-
-  // A grid's column may be shown in the grid's font, or in its own.
-  for column in @tree.children_named(control, "form:column") {
-    own = @named(column, "form:text-style-name", "paragraph")
-    if not own.is_empty() { @add_control_text(column, stacked([own], chains)) }
-  }
-}
-
-// Neighboring columns, which stop before the position `end`.
-data Columns { end: Int, element: Id }
-
-// What's known of the table that's being read.
-data Table {
-  sheet: Size?,  // Its position, if it's one of a spreadsheet's own.
-  conditions: List<Condition>,
-  columns: List<Columns> = [],
-  row_count: Int = 0,
-}
-
-// A style that a conditional format may give to some cells.
-data Condition { area: Area, style_name: Text }
-
-fn Reader.conditions_of(self, table: Id) -> List<Condition> {
-  var conditions = List<Condition>()
-  lists = @tree.children_named(table, "calcext:conditional-formats")
-  for format in lists.flat_map(list => copy @tree.children(list)) {
-    var names = Set<Text>()
-    for rule in @tree.children(format) {
-      name = (@tree.attribute(rule, "calcext:apply-style-name")
-          else @tree.attribute(rule, "calcext:style"))
-        else continue
-      _ = names.add(name)
-
-      // Here LibreOffice writes the name that it displays.
-      if @styles.cell_styles_shown_as.get(name) is some(real) { _ = names.add(real) }
-    }
-
-    ranges = @tree.attribute(format, "calcext:target-range-address") else continue
-    for range in addresses.split(ranges, ' ').filter_map(Range.parse) {
-      for style_name in names {
-        conditions.push(Condition { area: range.area(), style_name })
-      }
-    }
-  }
-
-  conditions
-}
-
-fn Reader.read_table(edit self, id: Id, around: Context) {
-  outer = copy @sheet
-  sheet = @lists.sheets.find(id)
-  @sheet = sheet else outer
-  var table = Table { sheet, conditions: @conditions_of(id) }
-  @read_table_parts(id, @table_context(id, around), edit table)
-  @sheet = outer
-}
-
-// `parent` is the table, or a group of its rows or columns.
-fn Reader.read_table_parts(edit self, parent: Id, context: Context, edit table: Table) {
-  for child in copy @tree.children(parent) {
-    name = @tree.name(child)
-    if name == "table:table-column" {
-      start = table.columns.last()?.end else 0
-      table.columns.push(Columns {
-        end: start + @count_in(child, "table:number-columns-repeated"),
-        element: child,
-      })
-    } else if name == "table:table-row" {
-      first = table.row_count
-      table.row_count += @count_in(child, "table:number-rows-repeated")
-      @read_row(child, Interval { first, last: table.row_count - 1 }, context, table)
-    } else if name.starts_with("table:table-") {
-      @read_table_parts(child, context, edit table)
-    } else {
-      @read_block(child, context)
-    }
-  }
-}
-
-// On a slide, a table's design has a cell style for each part of it. Any of them may apply.
-fn Reader.table_context(self, table: Id, around: Context) -> Context {
-  if @kind != :drawing { return around }
-
-  // Each level of nesting would multiply the alternatives. Office programs don't nest these tables.
-  if around.shape is none and around.chains.size > 1 { fail styles.BadStyle.nested_table }
-  name = @tree.attribute(table, "table:template-name") else return around
-  design = @styles.table_designs.get(name) else return around
-  parts = @tree.children(design).filter(part => @tree.is_element(part))
-  if parts.is_empty() { return around }
-  Context {
-    ..around,
-    chains: stacked(
-      parts.map(part => @named(part, "table:style-name", "table-cell")),
-      around.chains,
-    ),
-  }
-}
-
-fn Reader.read_row(edit self, row: Id, rows: Interval, around: Context, table: Table) {
-  conditions = table.conditions.filter(condition => condition.area.rows.overlaps(rows))
-  var end = 0
-  for cell in @tree.children(row).filter(child => @tree.is_element(child)) {
-    start = end
-    end += @count_in(cell, "table:number-columns-repeated")
-    columns = Interval { first: start, last: end - 1 }
-    area = Area { rows, columns }
-    if @tree.children(cell).is_empty() and @value_of(cell) is none {
-      if @validation_of(cell) is none { continue }
-    } else if table.sheet is some(sheet) {
-      @filled.push(FilledCell { sheet, area, element: cell })
-    }
-
-    own: Text? = @tree.attribute(cell, "table:style-name")
-      else @tree.attribute(row, "table:default-cell-style-name")
-    names: List<Text?> = if own is none { @column_styles(table.columns, start, end) } else { [own] }
-    applied =
-      conditions.filter(each => each.area.columns.overlaps(columns)).map(each => each.style_name)
-    var context = @context_of_copies(cell, names, applied, around)
-
-    // A frame or a cell around the table may pass its font on too. Each is a reading of its own,
-    // so nesting adds alternatives and doesn't multiply them.
-    if @kind != :drawing and table.sheet is none {
-      for chain in around.chains { context.chains.push_unique(chain) }
-    }
-
-    if @validation_of(cell) is some(list) { @note_drop_down(list, context.chains, area) }
-    @read_cell(cell, context)
-  }
-}
-
-// The cell styles of the columns from `start` up to `end`. A column that isn't declared has none.
-fn Reader.column_styles(self, columns: [Columns], start: Int, end: Int) -> List<Text?> {
-  var names = List<Text?>()
-  for column in columns[columns.partition_point(each => each.end <= start)..] {
-    names.push_unique(@tree.attribute(column.element, "table:default-cell-style-name"))
-    if column.end >= end { return names }
-  }
-
-  names.push_unique(none)
-  names
-}
-
-// `applied` are the styles that conditional formats may give it.
-fn Reader.cell_context(
-  self,
-  cell: Id,
-  style_name: Str?,
-  applied: [Text],
-  around: Context,
-) -> Context {
-  own = @styles.chain(@tree, "table-cell", style_name)
-  match @kind {
-    :text => @with_and_without([@passed_on(own)])
-    :spreadsheet => @sheet_cell_context(cell, style_name else "Default", applied)
-    :drawing => Context { chains: stacked([own], around.chains) }
-  }
-}
-
-const value_attributes = [
-  "office:string-value", "office:value", "office:date-value", "office:time-value",
-  "office:boolean-value",
-]
-
-fn Reader.value_of(self, cell: Id) -> Text? {
-  for attribute in value_attributes {
-    if @tree.attribute(cell, attribute) is some(value) { return value }
-  }
-
-  none
-}
-
-// Each copy of a repeated cell may take another column's style, and the text has to suit them all.
-fn Reader.context_of_copies(
-  self,
-  cell: Id,
-  style_names: [Text?],
-  applied: [Text],
-  around: Context,
-) -> Context {
-  var context = @cell_context(cell, style_names[0], applied, around)
-  for name in style_names[1..] {
-    for chain in @cell_context(cell, name, applied, around).chains {
-      context.chains.push_unique(chain)
-    }
-  }
-
-  context
-}
-
-fn Reader.read_cell(edit self, cell: Id, context: Context) {
-  // A cell with no paragraph shows its value.
-  if @tree.child(cell, "text:p") is none and @value_of(cell) is some(shown) {
-    @add_label(shown, context.chains)
-  }
-
-  @read_blocks_in(cell, context)
-}
-
-fn Reader.sheet_chain(self, style_name: Str) -> Chain {
-  @styles.chain(@tree, "table-cell", style_name)
-    + @styles.default_for("table-cell")
-    + @styles.default_for("paragraph")
-}
-
-fn Reader.sheet_cell_context(self, cell: Id, style_name: Str, applied: [Text]) -> Context {
-  usual = @sheet_chain(style_name)
-  conditions = usual.flat_map(style => @tree.children_named(style, "style:map"))
-  var chains: Alternatives = [usual]
-  for condition in conditions {
-    chains.push_unique(@named(condition, "style:apply-style-name", "table-cell") + usual)
-  }
-
-  for name in applied {
-    chains.push_unique(@styles.chain(@tree, "table-cell", name) + usual)
-  }
-
-  // A number's or a formula's text is made again on loading, which would lose a span.
-  is_computed = @tree.attribute(cell, "table:formula") is not none
-    or (@tree.attribute(cell, "office:value-type") else "string") != "string"
-  Context { chains, spans: if is_computed { :nowhere } else { :only_in_paragraph } }
 }

@@ -1,5 +1,14 @@
 // Finds all the text that a document shows, and the styles that decide its fonts.
-part charts, containers, content_controls, drop_downs, fields, labels
+part charts
+part containers
+part content_controls
+part drop_downs
+part fields
+part form_controls
+part labels
+part shapes
+part sheets
+part tables
 
 import unicode
 import ./addresses { Area, Interval, Range }

@@ -162,8 +162,17 @@ fn Styles.chain_from(self, tree: Tree, first: StyleName, may_be_automatic: Bool)
 
 pub fn Styles.is_automatic(self, style: Id) -> Bool { @automatic_ids.has(style) }
 
-pub fn Styles.default_for(self, family: Str) -> Chain {
+fn Styles.default_for(self, family: Str) -> Chain {
   if @defaults.get(family) is some(style) { [style] } else { [] }
+}
+
+// The defaults that lie under text in a style of this family. Cells and shapes hold paragraphs.
+pub fn Styles.defaults_under(self, family: Str) -> Chain {
+  match family {
+    "table-cell" => @default_for("table-cell") + @default_for("paragraph")
+    "graphic" | "presentation" => @default_for("graphic") + @default_for("paragraph")
+    else => @default_for(family)
+  }
 }
 
 // The font that an element such as style:text-properties names.

@@ -16,8 +16,9 @@ pub fn fonts_for_styles(
   policy: Policy,
   planned: StyleFonts,
 ) -> StyleFonts {
+  kind = runs.kind_of(tree, styles.document)
   var added = StyleFonts()
-  for chain in styles.shared_chains(tree).map(own => own + defaults_under(tree, styles, own[0])) {
+  for chain in styles.shared_chains(tree).map(own => with_defaults(tree, styles, kind, own)) {
     for script in Script.all {
       slot = Slot { style: chain[0], script }
       if used.has(slot) { continue }
@@ -43,15 +44,16 @@ fn font_for_typing(old_font: Str, policy: Policy) -> Text? {
   rule.first_proposal()
 }
 
-// The defaults that would lie under text in a style, if it's of the kind that's typed in.
-fn defaults_under(tree: Tree, styles: Styles, style: Id) -> Chain {
-  family = tree.attribute(style, "style:family") else panic("a shared style has a family")
-  match (runs.kind_of(tree, styles.document), family) {
-    (:text, "paragraph") => styles.default_for("paragraph")
-    (:spreadsheet, "table-cell") =>
-      styles.default_for("table-cell") + styles.default_for("paragraph")
-    (:drawing, "graphic" | "presentation") =>
-      styles.default_for("graphic") + styles.default_for("paragraph")
-    else => []
-  }
+// The families of style that people type in, in each kind of document.
+table is_typed_in(kind: runs.Kind, family: Str) -> Bool {
+  :text        | "paragraph"                 => true
+  :spreadsheet | "table-cell"                => true
+  :drawing     | "graphic" or "presentation" => true
+  _            | _                           => false
+}
+
+// The chain that text would have if it were typed in a shared style.
+fn with_defaults(tree: Tree, styles: Styles, kind: runs.Kind, own: Chain) -> Chain {
+  family = tree.attribute(own[0], "style:family") else panic("a shared style has a family")
+  if is_typed_in(kind, family) { own + styles.defaults_under(family) } else { own }
 }
