@@ -9,6 +9,10 @@ pub fn Interval.overlaps(self, other: Interval) -> Bool {
 
 pub data Area { rows: Interval, columns: Interval }
 
+pub fn Area.overlaps(self, other: Area) -> Bool {
+  @columns.overlaps(other.columns) and @rows.overlaps(other.rows)
+}
+
 // Splits text at the separators that are outside any quotes or brackets.
 pub fn split(text: Str, separator: u8) -> List<Str> {
   var parts = List<Str>(), start: Size = 0, depth = 0, quote: u8? = none

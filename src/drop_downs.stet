@@ -5,32 +5,31 @@ part of runs
 // The places of a sheet that offer the same list in the same styles are read as one.
 data DropDown { list: Source, sheet: Size, chains: Alternatives }
 
-// A cell that isn't empty, and where its copies are.
-data FilledCell { sheet: Int, area: Area, element: Id }
-
 fn Reader.validation_of(self, cell: Id) -> Source? {
   name = try @tree.attribute(cell, "table:content-validation-name")
-  if @lists.has_validation(name) { :validation(name) } else { none }
+  if @workbook.lists.has_validation(name) { :validation(name) } else { none }
 }
 
-fn Reader.note_drop_down(edit self, list: Source, chains: [Chain], area: Area) {
-  sheet = @sheet else return
+fn Workbook.record_drop_down(edit self, list: Source, chains: [Chain], area: Area) {
+  sheet = @current_sheet else return
   @drop_downs.get_or_insert(DropDown { list, sheet, chains }, []).push(area)
 }
 
 // A control may hold others, as a grid does.
-fn Reader.note_list_boxes(edit self, control: Id, chains: [Chain]) {
+fn Reader.record_list_boxes(edit self, control: Id, chains: [Chain]) {
   if @tree.attribute(control, "form:source-cell-range") is some(source) {
-    @note_drop_down(:control(source), chains, addresses.first_cell)
+    // A list box is in no cell, but a named range without $ signs has to be seen from one. So it's
+    // taken to stand in A1.
+    @workbook.record_drop_down(:control(source), chains, addresses.first_cell)
   }
 
-  for child in copy @tree.children(control) { @note_list_boxes(child, chains) }
+  for child in copy @tree.children(control) { @record_list_boxes(child, chains) }
 }
 
 fn Reader.add_drop_downs(edit self) {
   var known = Map<Cells, Glyphs>()
-  for drop_down, areas in replace(edit @drop_downs, Map()) {
-    offer = @lists.offer(drop_down.list, drop_down.sheet, areas)
+  for drop_down, areas in replace(edit @workbook.drop_downs, Map()) {
+    offer = @workbook.lists.offer(drop_down.list, drop_down.sheet, areas)
     var glyphs = Glyphs()
     for text in offer.texts { show_choice(text, :western, edit glyphs) }
     for cells in offer.cells {
@@ -44,11 +43,12 @@ fn Reader.add_drop_downs(edit self) {
 
 fn Reader.choices_in(self, cells: Cells) -> Glyphs {
   rows = cells.area.rows
-  above =
-    @filled.partition_point(cell => (cell.sheet, cell.area.rows.last) < (cells.sheet, rows.first))
+  above = @workbook.filled.partition_point(
+    cell => (cell.sheet, cell.area.rows.last) < (cells.sheet, rows.first)
+  )
 
   var glyphs = Glyphs()
-  for cell in @filled[above..] {
+  for cell in @workbook.filled[above..] {
     if cell.sheet != cells.sheet or cell.area.rows.first > rows.last { break }
     if not cell.area.columns.overlaps(cells.area.columns) { continue }
 

@@ -37,7 +37,8 @@ fn Reader.updates_of(self, id: Id) -> List<Text> {
   match @tree.name(id) {
     "text:sheet-name" => {
       // A header or a footer may be printed with any sheet.
-      sheets = if @sheet is some(at) { @lists.sheets[at..at + 1] } else { @lists.sheets[..] }
+      all = @workbook.lists.sheets[..]
+      sheets = if @workbook.current_sheet is some(at) { all[at..at + 1] } else { all }
       sheets.filter_map(sheet => @tree.attribute(sheet, "table:name"))
     }
     "text:user-field-get" | "text:user-field-input" => {

@@ -17,7 +17,7 @@ fn Reader.control_text(self, id: Id) -> Text {
 
 fn Reader.add_control_text(edit self, control: Id, chains: [Chain]) {
   @add_label(@control_text(control), chains)
-  @note_list_boxes(control, chains)
+  @record_list_boxes(control, chains)
 }
 
 fn Reader.read_control(edit self, shape: Id) {

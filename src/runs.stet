@@ -11,8 +11,9 @@ part sheets
 part tables
 
 import unicode
-import ./addresses { Area, Interval, Range }
+import ./addresses { Area, Interval }
 import ./casing { Casing }
+import ./conditional_formats { ConditionalFormats }
 import ./pieces
 import ./policy { Needs }
 import ./script { Script }
@@ -154,10 +155,7 @@ type Reader {
   division: read Division,
   kind: Kind,
   targets: Targets = Targets {},
-  lists: SheetLists,
-  sheet: Size? = none,            // The position of the one that's being read.
-  filled: List<FilledCell> = [],  // Those of all the sheets, in order.
-  drop_downs: Map<DropDown, List<Area>> = Map(),
+  workbook: Workbook,
   styles: Styles,
   formats: Map<(Chain, Script), Frozen<Format>> = Map(),
   runs: List<Run> = [],
@@ -168,7 +166,9 @@ pub fn find(tree: Tree, document: Id, division: Division = :whole) -> List<Run> 
     tree,
     division,
     kind: kind_of(tree, document),
-    lists: SheetLists.of(tree, styles.section(tree, document, "office:body")),
+    workbook: Workbook {
+      lists: SheetLists.of(tree, styles.section(tree, document, "office:body")),
+    },
     styles: Styles.of(tree, document),
   }
 

@@ -6,48 +6,24 @@ data Columns { end: Int, element: Id }
 
 // What's known of the table that's being read.
 data Table {
-  sheet: Size?,  // Its position, if it's one of a spreadsheet's own.
-  conditions: List<Condition>,
+  is_sheet: Bool,  // It's one of a spreadsheet's own, and not a table inside one.
+  formats: ConditionalFormats,
   columns: List<Columns> = [],
   row_count: Int = 0,
 }
 
-// A style that a conditional format may give to some cells.
-data Condition { area: Area, style_name: Text }
-
-fn Reader.conditions_of(self, table: Id) -> List<Condition> {
-  var conditions = List<Condition>()
-  lists = @tree.children_named(table, "calcext:conditional-formats")
-  for format in lists.flat_map(list => copy @tree.children(list)) {
-    var names = Set<Text>()
-    for rule in @tree.children(format) {
-      name = (@tree.attribute(rule, "calcext:apply-style-name")
-          else @tree.attribute(rule, "calcext:style"))
-        else continue
-      _ = names.add(name)
-
-      // Here LibreOffice writes the name that it displays.
-      if @styles.cell_styles_shown_as.get(name) is some(real) { _ = names.add(real) }
-    }
-
-    ranges = @tree.attribute(format, "calcext:target-range-address") else continue
-    for range in addresses.split(ranges, ' ').filter_map(Range.parse) {
-      for style_name in names {
-        conditions.push(Condition { area: range.area(), style_name })
-      }
-    }
-  }
-
-  conditions
-}
+// A row or a cell may be repeated, so it stands for all of its copies.
+data Row { element: Id, copies: Interval, formats: ConditionalFormats }
+data Cell { element: Id, area: Area }
 
 fn Reader.read_table(edit self, id: Id, around: Context) {
-  outer = copy @sheet
-  sheet = @lists.sheets.find(id)
-  @sheet = sheet else outer
-  var table = Table { sheet, conditions: @conditions_of(id) }
+  outer = copy @workbook.current_sheet
+  position = @workbook.lists.sheets.find(id)
+  @workbook.current_sheet = position else outer
+  formats = ConditionalFormats.of(@tree, @styles, id)
+  var table = Table { is_sheet: position is not none, formats }
   @read_table_parts(id, @table_context(id, around), edit table)
-  @sheet = outer
+  @workbook.current_sheet = outer
 }
 
 // `parent` is the table, or a group of its rows or columns.
@@ -63,7 +39,9 @@ fn Reader.read_table_parts(edit self, parent: Id, context: Context, edit table: 
     } else if name == "table:table-row" {
       first = table.row_count
       table.row_count += @count_in(child, "table:number-rows-repeated")
-      @read_row(child, Interval { first, last: table.row_count - 1 }, context, table)
+      copies = Interval { first, last: table.row_count - 1 }
+      row = Row { element: child, copies, formats: table.formats.in_rows(copies) }
+      @read_row(row, table, context)
     } else if name.starts_with("table:table-") {
       @read_table_parts(child, context, edit table)
     } else {
@@ -91,64 +69,31 @@ fn Reader.table_context(self, table: Id, around: Context) -> Context {
   }
 }
 
-fn Reader.read_row(edit self, row: Id, rows: Interval, around: Context, table: Table) {
-  conditions = table.conditions.filter(condition => condition.area.rows.overlaps(rows))
+fn Reader.read_row(edit self, row: Row, table: Table, around: Context) {
   var end = 0
-  for cell in @tree.children(row).filter(child => @tree.is_element(child)) {
-    start = end
-    end += @count_in(cell, "table:number-columns-repeated")
-    columns = Interval { first: start, last: end - 1 }
-    area = Area { rows, columns }
-    if @tree.children(cell).is_empty() and @value_of(cell) is none {
-      if @validation_of(cell) is none { continue }
-    } else if table.sheet is some(sheet) {
-      @filled.push(FilledCell { sheet, area, element: cell })
-    }
-
-    own: Text? = @tree.attribute(cell, "table:style-name")
-      else @tree.attribute(row, "table:default-cell-style-name")
-    names: List<Text?> = if own is none { @column_styles(table.columns, start, end) } else { [own] }
-    applied =
-      conditions.filter(each => each.area.columns.overlaps(columns)).map(each => each.style_name)
-    var context = @context_of_copies(cell, names, applied, around)
-
-    // A frame or a cell around the table may pass its font on too. Each is a reading of its own,
-    // so nesting adds alternatives and doesn't multiply them.
-    if @kind != :drawing and table.sheet is none {
-      for chain in around.chains { context.chains.push_unique(chain) }
-    }
-
-    if @validation_of(cell) is some(list) { @note_drop_down(list, context.chains, area) }
-    @read_cell(cell, context)
+  for element in @tree.children(row.element).filter(child => @tree.is_element(child)) {
+    first = end
+    end += @count_in(element, "table:number-columns-repeated")
+    area = Area { rows: row.copies, columns: Interval { first, last: end - 1 } }
+    @read_cell(Cell { element, area }, row, table, around)
   }
 }
 
-// The cell styles of the columns from `start` up to `end`. A column that isn't declared has none.
-fn Reader.column_styles(self, columns: [Columns], start: Int, end: Int) -> List<Text?> {
-  var names = List<Text?>()
-  for column in columns[columns.partition_point(each => each.end <= start)..] {
-    names.push_unique(@tree.attribute(column.element, "table:default-cell-style-name"))
-    if column.end >= end { return names }
+fn Reader.read_cell(edit self, cell: Cell, row: Row, table: Table, around: Context) {
+  is_filled = not @tree.children(cell.element).is_empty() or @value_of(cell.element) is not none
+  validation = @validation_of(cell.element)
+  if not is_filled and validation is none { return }
+
+  context = @cell_context(cell, row, table, around)
+  if is_filled and table.is_sheet { @workbook.record_filled(cell) }
+  if validation is some(list) { @workbook.record_drop_down(list, context.chains, cell.area) }
+
+  // A cell with no paragraph shows its value.
+  if @tree.child(cell.element, "text:p") is none and @value_of(cell.element) is some(shown) {
+    @add_label(shown, context.chains)
   }
 
-  names.push_unique(none)
-  names
-}
-
-// `applied` are the styles that conditional formats may give it.
-fn Reader.cell_context(
-  self,
-  cell: Id,
-  style_name: Str?,
-  applied: [Text],
-  around: Context,
-) -> Context {
-  own = @styles.chain(@tree, "table-cell", style_name)
-  match @kind {
-    :text => @with_and_without([@passed_on(own)])
-    :spreadsheet => @sheet_cell_context(cell, style_name else "Default", applied)
-    :drawing => Context { chains: stacked([own], around.chains) }
-  }
+  @read_blocks_in(cell.element, context)
 }
 
 const value_attributes = [
@@ -165,28 +110,41 @@ fn Reader.value_of(self, cell: Id) -> Text? {
 }
 
 // Each copy of a repeated cell may take another column's style, and the text has to suit them all.
-fn Reader.context_of_copies(
-  self,
-  cell: Id,
-  style_names: [Text?],
-  applied: [Text],
-  around: Context,
-) -> Context {
-  var context = @cell_context(cell, style_names[0], applied, around)
-  for name in style_names[1..] {
-    for chain in @cell_context(cell, name, applied, around).chains {
-      context.chains.push_unique(chain)
-    }
+fn Reader.cell_context(self, cell: Cell, row: Row, table: Table, around: Context) -> Context {
+  names = @cell_style_names(cell, row, table.columns)
+  var context = match @kind {
+    :text => @with_and_without(names.map(name => @passed_on(@cell_chain(name))))
+    :spreadsheet => @sheet_cell_context(cell, names, row.formats)
+    :drawing => Context { chains: stacked(names.map(name => @cell_chain(name)), around.chains) }
+  }
+
+  // A frame or a cell around the table may pass its font on too. Each is a reading of its own, so
+  // nesting adds alternatives and doesn't multiply them.
+  if @kind != :drawing and not table.is_sheet {
+    for chain in around.chains { context.chains.push_unique(chain) }
   }
 
   context
 }
 
-fn Reader.read_cell(edit self, cell: Id, context: Context) {
-  // A cell with no paragraph shows its value.
-  if @tree.child(cell, "text:p") is none and @value_of(cell) is some(shown) {
-    @add_label(shown, context.chains)
+fn Reader.cell_chain(self, style_name: Str?) -> Chain {
+  @styles.chain(@tree, "table-cell", style_name)
+}
+
+// A cell's own style, or else its row's, or else those of its columns. A column that the table
+// doesn't list has none.
+fn Reader.cell_style_names(self, cell: Cell, row: Row, columns: [Columns]) -> List<Text?> {
+  own: Text? = @tree.attribute(cell.element, "table:style-name")
+    else @tree.attribute(row.element, "table:default-cell-style-name")
+  if own is not none { return [own] }
+
+  covered = cell.area.columns
+  var names = List<Text?>()
+  for column in columns[columns.partition_point(each => each.end <= covered.first)..] {
+    names.push_unique(@tree.attribute(column.element, "table:default-cell-style-name"))
+    if column.end > covered.last { return names }
   }
 
-  @read_blocks_in(cell, context)
+  names.push_unique(none)
+  names
 }
