@@ -25,20 +25,7 @@ fn Reader.choices_of(self, id: Id) -> List<Text> {
 // Each choice starts where the control does, so none decides the script of another, or of the text
 // that's shown.
 fn Reader.show_choices(self, id: Id, before: Flow, edit glyphs: Glyphs) {
-  for choice in @choices_of(id) { show_choice(choice, before.script, edit glyphs) }
-}
-
-fn show_choice(choice: Str, before: Script, edit glyphs: Glyphs) {
-  var flow = Flow { script: before, skips_space: false }
-  flow.show_text(choice, edit glyphs)
-}
-
-// Many runs may get the same choices, so a long list is cut down to its alphabet.
-fn keep_alphabet(edit choices: Glyphs) {
-  for _, edit characters in choices {
-    characters.text = Set.of(characters.text).keys()
-    characters.initials = Set.of(characters.initials).keys()
-  }
+  for choice in @choices_of(id) { show_from_start(choice, before.script, edit glyphs) }
 }
 
 fn Reader.read_content_control(edit self, id: Id, spans: Spans, around: Context, edit flow: Flow) {
@@ -49,12 +36,4 @@ fn Reader.read_content_control(edit self, id: Id, spans: Spans, around: Context,
   shown_before = flow.shown_count
   @read_inline(id, spans, context, edit flow)
   if flow.shown_count == shown_before { @add_runs(context.choices, spans.over(context), none) }
-}
-
-fn add_choices(choices: Glyphs, edit glyphs: Glyphs) {
-  for script, more in choices {
-    edit characters = glyphs.get_or_insert(script, Characters {})
-    characters.text.extend(more.text)
-    characters.initials.extend(more.initials)
-  }
 }

@@ -31,9 +31,9 @@ fn Reader.add_drop_downs(edit self) {
   for drop_down, areas in replace(edit @workbook.drop_downs, Map()) {
     offer = @workbook.lists.offer(drop_down.list, drop_down.sheet, areas)
     var glyphs = Glyphs()
-    for text in offer.texts { show_choice(text, :western, edit glyphs) }
+    for text in offer.texts { show_from_start(text, :western, edit glyphs) }
     for cells in offer.cells {
-      add_choices(known.get_or_insert_by(cells, () => @choices_in(cells)), edit glyphs)
+      add_glyphs(known.get_or_insert_by(cells, () => @choices_in(cells)), edit glyphs)
     }
 
     keep_alphabet(edit glyphs)
@@ -65,7 +65,7 @@ fn Reader.choices_in(self, cells: Cells) -> Glyphs {
       @tree.attribute(cell.element, "office:string-value")
     }
 
-    if value is some(text) { show_choice(text, :western, edit glyphs) }
+    if value is some(text) { show_from_start(text, :western, edit glyphs) }
   }
 
   keep_alphabet(edit glyphs)

@@ -5,6 +5,7 @@ part content_controls
 part drop_downs
 part fields
 part form_controls
+part glyphs
 part labels
 part shapes
 part sheets
@@ -76,47 +77,6 @@ data Spans { unvisited: Chain = [], visited: Chain = [] }
 
 fn Spans.over(self, context: Context) -> Alternatives {
   stacked([@unvisited, @visited], context.chains)
-}
-
-// What carries over from one character of a paragraph to the next.
-data Flow {
-  script: Script = :western,
-  skips_space: Bool = true,
-  is_in_word: Bool = false,
-  shown_count: Int = 0,
-  tab_stops: List<Id> = [],
-  tabs: Set<Script> = Set(),  // The script that each of the stretch's tabs follows.
-}
-
-// `initials` are the letters that may start a word.
-data Characters { text: List<Char> = [], initials: List<Char> = [] }
-
-// The characters that a stretch shows.
-type Glyphs = Map<Script, Characters>
-
-fn Flow.show(edit self, char: Char, edit glyphs: Glyphs) {
-  script = @script.followed_by(char)
-  is_letter = unicode.is_letter(char)
-  edit characters = glyphs.get_or_insert(script, Characters {})
-  characters.text.push(char)
-  if is_letter and not (@is_in_word and script == @script) { characters.initials.push(char) }
-  @script = script
-  @skips_space = false
-  @is_in_word = is_letter
-  @shown_count += 1
-}
-
-// XML's white space shows as one space, or as nothing at the start of a paragraph.
-fn Flow.show_text(edit self, text: Str, edit glyphs: Glyphs) {
-  @is_in_word = false  // Programs differ on whether a word goes on past a span or a field.
-  for char in text.chars {
-    if char is not ' ' | '\t' | '\n' | '\r' {
-      @show(char, edit glyphs)
-    } else if not @skips_space {
-      @show(' ', edit glyphs)
-      @skips_space = true
-    }
-  }
 }
 
 // A presentation counts as a drawing.
@@ -318,7 +278,7 @@ fn Reader.read_inline(edit self, parent: Id, spans: Spans, context: Context, edi
     whole = Stretch { parent, start: Point { child: start }, end: Point { child: end } }
     for stretch in @divide(children, whole) {
       var glyphs = @show_stretch(children, stretch, edit flow)
-      if not glyphs.is_empty() { add_choices(context.choices, edit glyphs) }
+      if not glyphs.is_empty() { add_glyphs(context.choices, edit glyphs) }
       @add_runs(glyphs, chains, if takes_span { stretch } else { none })
       @add_styled_leaders(chains, edit flow)
     }
