@@ -1,22 +1,10 @@
 // Form controls, such as buttons and list boxes, whose text is in the styles of their shapes.
 part of runs
 
-fn Reader.shown_value(self, control: Id) -> Text {
-  if @tree.name(control) is "form:checkbox" | "form:radio" | "form:button" | "form:image"
-      | "form:value-range" {
-    return ""
-  }
-
-  ["form:value", "form:current-value"].filter_map(name => @tree.attribute(control, name)).join("")
-}
-
-fn Reader.control_text(self, id: Id) -> Text {
-  own = @tree.text(id) else @tree.attribute(id, "form:label") else @shown_value(id)
-  own + @tree.children(id).map(child => @control_text(child)).join("")
-}
-
 fn Reader.add_control_text(edit self, control: Id, chains: [Chain]) {
-  @add_label(@control_text(control), chains)
+  var flow = Flow {}, glyphs = Glyphs()
+  flow.show_others(@form_control_texts(control), edit glyphs)
+  @add_label_runs(glyphs, chains)
   @record_list_boxes(control, chains)
 }
 

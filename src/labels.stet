@@ -8,7 +8,10 @@ data ListPlace { style_name: Text? = none, level: Int = 0 }
 fn Reader.add_label(edit self, text: Str, chains: [Chain]) {
   var flow = Flow {}, glyphs = Glyphs()
   flow.show_text(text, edit glyphs)
+  @add_label_runs(glyphs, chains)
+}
 
+fn Reader.add_label_runs(edit self, take glyphs: Glyphs, chains: [Chain]) {
   // A label may stand for many, as the alphabet does for a list's numbers.
   for _, edit characters in glyphs { characters.initials = characters.text }
   @add_runs(glyphs, chains, none)
@@ -241,14 +244,14 @@ fn Reader.add_styled_leaders(edit self, around: [Chain], edit flow: Flow) {
 }
 
 // A paragraph's text, without the frames, comments and notes that are anchored in it, and the place
-// in that text where each choice of a content control would start.
+// in that text where each of an element's other texts, such as a choice, would start.
 data Line { text: Text = "", choices: List<(Size, Text)> = [] }
 
 fn Reader.read_line(self, id: Id, edit line: Line) {
   name = @tree.name(id)
   if name is "office:annotation" | "text:note" or name.starts_with("draw:") { return }
   if @tree.text(id) is some(text) { line.text.add(text) }
-  for choice in @choices_of(id) { line.choices.push((line.text.size, choice)) }
+  for choice in @other_texts(id).each_from_start { line.choices.push((line.text.size, choice)) }
   for child in @tree.children(id) { @read_line(child, edit line) }
 }
 

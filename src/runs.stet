@@ -1,12 +1,11 @@
 // Finds all the text that a document shows, and the styles that decide its fonts.
 part charts
 part containers
-part content_controls
 part drop_downs
-part fields
 part form_controls
 part glyphs
 part labels
+part other_texts
 part shapes
 part sheets
 part tables
@@ -93,7 +92,7 @@ pub fn kind_of(tree: Tree, document: Id) -> Kind {
 pub type Division = whole | pieces | parts(Map<Stretch, List<Stretch>>)
 
 // The elements that others refer to by an id or a name.
-data Targets { controls: Map<Text, Id> = Map(), user_fields: Map<Text, Id> = Map() }
+data Targets { controls: Map<Text, Id> = Map(), user_variables: Map<Text, Id> = Map() }
 
 fn Targets.add_below(edit self, tree: Tree, parent: Id) {
   for child in tree.children(parent) {
@@ -103,7 +102,7 @@ fn Targets.add_below(edit self, tree: Tree, parent: Id) {
         @controls[id] = child
       }
     } else if name == "text:user-field-decl" and tree.attribute(child, "text:name") is some(field) {
-      @user_fields[field] = child
+      @user_variables[field] = child
     }
 
     if name != "office:document" { @add_below(tree, child) }
@@ -307,7 +306,7 @@ fn Reader.read_nested(edit self, id: Id, spans: Spans, context: Context, edit fl
     }
 
     @read_inline(id, inner, context, edit flow)
-  } else if name == control_tag {
+  } else if name == "loext:content-control" {
     @read_content_control(id, spans, context, edit flow)
   } else if name == "text:note" {
     @read_note(id, spans.over(context))
@@ -319,6 +318,18 @@ fn Reader.read_nested(edit self, id: Id, spans: Spans, context: Context, edit fl
   } else {
     @read_inline(id, spans, context, edit flow)
   }
+}
+
+// All the text in a content control has to suit each of its choices. If it shows none, they're text
+// in the style around it.
+fn Reader.read_content_control(edit self, id: Id, spans: Spans, around: Context, edit flow: Flow) {
+  var context = copy around
+  flow.show_others(@other_texts(id), edit context.choices)
+  keep_alphabet(edit context.choices)
+
+  shown_before = flow.shown_count
+  @read_inline(id, spans, context, edit flow)
+  if flow.shown_count == shown_before { @add_runs(context.choices, spans.over(context), none) }
 }
 
 fn Reader.show_stretch(self, children: [Id], stretch: Stretch, edit flow: Flow) -> Glyphs {
@@ -346,8 +357,7 @@ fn Reader.show(self, id: Id, edit flow: Flow, edit glyphs: Glyphs) {
     "text:line-break" => flow.skips_space = false
     "text:script" | "text:number" | "office:event-listeners" => {}
     else => {
-      @show_choices(id, flow, edit glyphs)
-      for text in @texts_of_field(id) { flow.show_text(text, edit glyphs) }
+      flow.show_others(@other_texts(id), edit glyphs)
       for child in @inline_children(id) { @show(child, edit flow, edit glyphs) }
     }
   }

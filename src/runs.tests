@@ -373,6 +373,16 @@ test "each choice has its own scripts, and changes no other text's" {
   expect runs_of(content_control(items + "☐") + "☐") == ["P:☐☒", "Asian:中文", "P:☐"]
 }
 
+// README.md lists this among the limits.
+test "the choices of a field or a list box are read end to end" {
+  labels = "<text:label text:value='中'/><text:label text:value='☒'/>"
+  expect runs_of("<text:drop-down>{labels}☐</text:drop-down>") == ["Asian:中☒☐"]
+
+  options = "<form:option form:label='中'/><form:option form:label='☒'/>"
+  forms = "<office:forms><form:listbox xml:id='c'>{options}</form:listbox></office:forms>"
+  expect runs_with("", forms + "<draw:control draw:control='c'/>") == ["Asian:中☒"]
+}
+
 test "a drop cap needs the start of each choice that can be in it" {
   inside = samples.drop_cap("S", "style:length='2'")
   control = content_control(list_item("xyz") + "c")
