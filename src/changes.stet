@@ -112,13 +112,15 @@ fn names_in(tree: Tree, document: Id, sections: [Text]) -> Set<Text> {
   Set.of(entries.filter_map(id => tree.attribute(id, "style:name").map(name => "{name}")))
 }
 
-// Python declares a namespace where a new name needs one.
-fn is_declaration(attribute: Str) -> Bool { attribute.starts_with("xmlns:") }
+// Python binds a prefix to a namespace where a new name needs one.
+fn binds_namespace(attribute: Str) -> Bool { attribute.starts_with("xmlns:") }
 
-fn is_for_font(attribute: Str) -> Bool { styles.names_font(attribute) or is_declaration(attribute) }
+fn is_for_font(attribute: Str) -> Bool {
+  styles.names_font(attribute) or binds_namespace(attribute)
+}
 
 fn has_only(tree: Tree, id: Id, attributes: [Text]) -> Bool {
-  tree.attributes(id).all((name, _) => attributes.has(name) or is_declaration(name))
+  tree.attributes(id).all((name, _) => attributes.has(name) or binds_namespace(name))
 }
 
 fn sets_only_fonts(tree: Tree, id: Id) -> Bool {

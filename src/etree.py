@@ -40,7 +40,7 @@ class ItemBuilder:
     def __init__(self):
         self.items = []
         self.depth = 0
-        self.declarations = {}
+        self.bindings = {}
         self.text = []
 
     def add(self, content):
@@ -53,12 +53,12 @@ class ItemBuilder:
             self.text = []
 
     def start_ns(self, prefix, uri):
-        self.declarations[f"xmlns:{prefix}" if prefix else "xmlns"] = uri
+        self.bindings[f"xmlns:{prefix}" if prefix else "xmlns"] = uri
 
     def start(self, tag, given):
         if self.depth == MAX_DEPTH:
             raise BadXml(f"elements are nested more than {MAX_DEPTH} deep")
-        attributes, self.declarations = self.declarations, {}
+        attributes, self.bindings = self.bindings, {}
         for name, value in given.items():
             attributes[usual_name(name)] = value
         self.add(Content.element(usual_name(tag), attributes))

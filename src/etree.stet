@@ -1,7 +1,7 @@
 // Reads and writes XML with Python's xml.etree.ElementTree. etree.py answers the port.
 
 // A name in one of OpenDocument's namespaces has its usual prefix, as in `text:p`, whichever prefix
-// the file uses. Namespace declarations are kept among the attributes.
+// the file uses. The `xmlns` bindings are kept among the attributes.
 pub type Content =
   | element(Text, Map<Text, Text>)
   | text(Text)

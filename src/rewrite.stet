@@ -196,7 +196,8 @@ const plain_face_attributes: List<Text> = [
   "style:name", "svg:font-family", "style:font-family-generic", "style:font-pitch",
 ]
 
-// Any other declaration could bring a weight, an encoding or a licensed fallback with it.
+// Any other declaration could bring along a weight, an encoding or a licensed font later in its
+// list.
 fn plain_faces(tree: Tree, before: Styles) -> Map<Text, Text> {
   var faces = before.faces
   for face in styles.section(tree, before.document, "office:font-face-decls") {

@@ -49,7 +49,7 @@ table Extra | attribute: Str                  | others: Str | inside: Str {
   size      | "svg:font-size='8pt'"           | ""          | ""
   symbols   | "style:font-charset='x-symbol'" | ""          | ""
   subset    | "svg:unicode-range='U+30-39'"   | ""          | ""
-  fallback  | ""                              | ", Arial"   | ""
+  stand_in  | ""                              | ", Arial"   | ""
   second    | ""                              | ";Arial"    | ""
   embedded  | ""                              | ""          | "<svg:font-face-src/>"
 }

@@ -149,7 +149,7 @@ fn Reader.named(self, id: Id, attribute: Str, family: Str) -> Chain {
   @styles.chain(@tree, family, @tree.attribute(id, attribute))
 }
 
-// An element's own style overrides its classes, and a later class overrides an earlier one.
+// The chain of an element's classes, in which a later class overrides an earlier one.
 fn Reader.classes(self, id: Id, family: Str, attribute: Str = "text:class-names") -> Chain {
   names = (@tree.attribute(id, attribute) else return []).words().list()
   names.reversed().flat_map(name => {
@@ -213,6 +213,7 @@ fn Reader.read_blocks_in(edit self, parent: Id, context: Context) {
   for child in copy @tree.children(parent) { @read_block(child, context) }
 }
 
+// A paragraph's own style is taken to override its classes.
 fn Reader.paragraph_chains(self, id: Id, around: Context) -> Alternatives {
   var own: Alternatives = [@named(id, "text:style-name", "paragraph")]
   conditional = @named(id, "text:cond-style-name", "paragraph")

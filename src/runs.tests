@@ -422,7 +422,7 @@ fn with_design(kind: Str, body: Str) -> Sample {
 
 // A template may be refused, but one letter can't cost more than a few runs.
 fn is_cheap_to_read(sample: Sample) -> Bool {
-  (runs_in(sample) catch styles.BadStyle(_) { return true }).size <= 8
+  (runs_in(sample) catch NestedTable(_) { return true }).size <= 8
 }
 
 test "tables with a design don't multiply the work when they're nested" {
@@ -431,7 +431,7 @@ test "tables with a design don't multiply the work when they're nested" {
     body = one_row("<table:table-cell>{body}</table:table-cell>", "table:template-name='D'")
   }
 
-  expect runs_in(with_design("presentation", body)) fails styles.BadStyle.nested_table
+  expect runs_in(with_design("presentation", body)) fails NestedTable { .. }
   expect runs_in(with_design("text", body)) == ["none:a"]
 }
 

@@ -25,7 +25,7 @@ pub data Format {
   casing: Casing,
 }
 
-pub type BadStyle = inherits_from_itself(Text) | defined_twice(Text) | nested_table
+pub type BadStyle = inherits_from_itself(Text) | defined_twice(Text)
 
 pub const symbol_encoding = "x-symbol"
 
@@ -107,7 +107,8 @@ fn Styles.add_special(edit self, tree: Tree, id: Id) {
   }
 }
 
-// The font that a list such as `'Times New Roman', serif` asks for. The rest are fallbacks.
+// The font that a list such as `'Times New Roman', serif` asks for. The rest only stand in for
+// it where it isn't installed.
 fn first_family(list: Str) -> Text {
   trimmed = list.trim()
   name = if trimmed.strip_prefix("'") is some(rest) {

@@ -50,12 +50,14 @@ fn Reader.read_table_parts(edit self, parent: Id, context: Context, edit table: 
   }
 }
 
+// A slide's table is inside a cell that can have several styles. Each level of nesting would
+// multiply the alternatives, and office programs don't nest these tables.
+pub data NestedTable {}
+
 // On a slide, a table's design has a cell style for each part of it. Any of them may apply.
 fn Reader.table_context(self, table: Id, around: Context) -> Context {
   if @kind != :drawing { return around }
-
-  // Each level of nesting would multiply the alternatives. Office programs don't nest these tables.
-  if around.shape is none and around.chains.size > 1 { fail styles.BadStyle.nested_table }
+  if around.shape is none and around.chains.size > 1 { fail NestedTable {} }
   name = @tree.attribute(table, "table:template-name") else return around
   design = @styles.table_designs.get(name) else return around
   parts = @tree.children(design).filter(part => @tree.is_element(part))

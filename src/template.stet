@@ -1,5 +1,6 @@
 // A flat OpenDocument file, and its runs of text.
-import ./runs { Division, Run }
+import ./runs { Division, NestedTable, Run }
+import ./styles { BadStyle }
 import ./tree { Tree }
 
 pub type Template { pub readonly tree: Tree, pub readonly runs: List<Run> }
@@ -20,9 +21,9 @@ pub fn Template.parse(source: [u8]) -> Template {
   found = runs.find(tree, tree.root()) catch e {
     fail Unusable {
       reason: match e {
-        :inherits_from_itself(name) => "the style {name} inherits from itself"
-        :defined_twice(name) => "the style {name} is defined twice"
-        :nested_table => "a slide's table is inside a cell that can have several styles"
+        BadStyle(:inherits_from_itself(name)) => "the style {name} inherits from itself"
+        BadStyle(:defined_twice(name)) => "the style {name} is defined twice"
+        NestedTable(_) => "a slide's table is inside a cell that can have several styles"
       },
     }
   }

@@ -1,4 +1,4 @@
-const declaration = "<?xml version=\"1.0\" encoding=\"UTF-8\"?>\n"
+const prolog = "<?xml version=\"1.0\" encoding=\"UTF-8\"?>\n"
 const text_uri = "urn:oasis:names:tc:opendocument:xmlns:text:1.0"
 
 test "a document is written back as it was read" {
@@ -9,7 +9,7 @@ test "a document is written back as it was read" {
     `<a xmlns="urn:one" xmlns:p="urn:two"><p:b xmlns:p="urn:three" p:c="1" /><d xmlns="" /></a>`,
     "<t:p xmlns:t=\"{text_uri}\" xmlns:text=\"urn:other\" t:style-name=\"A\"><text:p /></t:p>",
   )
-  expect Tree.parse(source).serialize().utf8_lossy() == "{declaration}{source}\n"
+  expect Tree.parse(source).serialize().utf8_lossy() == "{prolog}{source}\n"
 }
 
 test "names have their usual prefixes, whichever the file uses" {
@@ -22,7 +22,7 @@ test "names have their usual prefixes, whichever the file uses" {
 
 test "another encoding is read" {
   tree = Tree.parse(concat(["<?xml version='1.0' encoding='ISO-8859-1'?><a>", [0xe4], "</a>"]))
-  expect tree.serialize().utf8_lossy() == "{declaration}<a>ä</a>\n"
+  expect tree.serialize().utf8_lossy() == "{prolog}<a>ä</a>\n"
 }
 
 test "what isn't plain, well-formed XML is refused" {
@@ -55,6 +55,5 @@ test "stretches are wrapped where they are, even in the middle of a text" {
 
   wrappers = tree.wrap(parent, stretches, "w")
   expect wrappers.map(id => tree.all_text(id)) == ["☐", "de", "f"]
-  expect tree.serialize().utf8_lossy()
-    == "{declaration}<p>a<w>☐</w>c<w>d<m />e</w><w>f<n /></w>g</p>\n"
+  expect tree.serialize().utf8_lossy() == "{prolog}<p>a<w>☐</w>c<w>d<m />e</w><w>f<n /></w>g</p>\n"
 }
