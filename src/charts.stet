@@ -44,10 +44,5 @@ fn Reader.shows_labels(self, part: Id, chain: Chain) -> Bool {
 }
 
 fn Reader.chart_property(self, chain: Chain, name: Str) -> Text? {
-  for style in chain {
-    properties = @tree.child(style, "style:chart-properties") else continue
-    if @tree.attribute(properties, name) is some(value) { return value }
-  }
-
-  none
+  styles.nearest_attribute(@tree, chain, "style:chart-properties", name)
 }

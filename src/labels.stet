@@ -205,12 +205,7 @@ fn Reader.add_line_numbers(edit self) {
 
 // The nearest setting of a paragraph property that's an element, such as style:tab-stops.
 fn Reader.paragraph_property(self, chain: Chain, name: Str) -> Id? {
-  for style in chain {
-    properties = @tree.child(style, "style:paragraph-properties") else continue
-    if @tree.child(properties, name) is some(found) { return found }
-  }
-
-  none
+  styles.nearest(@tree, chain, "style:paragraph-properties", each => @tree.child(each, name))
 }
 
 fn Reader.tab_stops(self, paragraph: [Chain]) -> List<Id> {

@@ -231,23 +231,30 @@ fn look_of(tree: Tree, chain: [Id]) -> Text {
   look
 }
 
-fn nearest_property(tree: Tree, chain: [Id], name: Str) -> Text? {
+// The nearest setting that `find` finds in a chain's properties of one kind, such as
+// style:paragraph-properties.
+pub fn nearest<T>(tree: Tree, chain: [Id], kind: Str, find: fn(Id) -> T?) -> T? {
   for style in chain {
-    properties = tree.child(style, "style:text-properties") else continue
-    if tree.attribute(properties, name) is some(value) { return value }
+    found = find(tree.child(style, kind) else continue)
+    if found is not none { return found }
   }
 
   none
 }
 
+pub fn nearest_attribute(tree: Tree, chain: [Id], kind: Str, name: Str) -> Text? {
+  nearest<Text>(tree, chain, kind, properties => tree.attribute(properties, name))
+}
+
 fn casing_of(tree: Tree, chain: [Id]) -> Casing {
-  transform = nearest_property(tree, chain, "fo:text-transform")
+  kind = "style:text-properties"
+  transform = nearest_attribute(tree, chain, kind, "fo:text-transform")
   Casing {
     has_capitals: transform == "uppercase"
-      or nearest_property(tree, chain, "fo:font-variant") == "small-caps",
+      or nearest_attribute(tree, chain, kind, "fo:font-variant") == "small-caps",
     has_capital_initials: transform == "capitalize",
     has_lowercase: transform == "lowercase",
-    is_turkic: nearest_property(tree, chain, "fo:language") is some("tr" | "az"),
+    is_turkic: nearest_attribute(tree, chain, kind, "fo:language") is some("tr" | "az"),
   }
 }
 
