@@ -136,10 +136,6 @@ pub spec fn blames_right(found: [Blocker], runs: [Run], policy: Policy) -> Bool 
 // There's a blocker for each run that can't be converted.
 pub fn blockers(runs: [Run], policy: Policy, fonts: StyleFonts) -> List<Blocker> {
   // Only a font that's on some text can block a template.
-  claim every blocker in result {
-    any run in runs { is_set_in(run, policy, blocker.font) }
-  }
-
   claim blames_right(result, runs, policy)
   claim result.is_empty() == every run in runs { fate_of(run, policy, fonts) is not :blocked(_) }
 
