@@ -1,5 +1,5 @@
 # refont
-refont replaces the licensed fonts in a folder of office templates, for an organization that's moving to open fonts. It finds the fonts that each template's text really uses, checks your replacements against lists of the characters that they have, and writes converted copies. A template that can't be converted safely is *blocked*, and refont ranks the fonts that block the most templates, so that you know what to solve next.
+refont replaces the licensed fonts in a folder of office templates, for an organization that's moving to open fonts. It finds the fonts that each template's text really uses, checks your replacements against lists of the characters that they have, and writes converted copies. A template that can't be converted safely is *blocked* and isn't written. refont ranks the fonts that block the most templates, so that you know what to solve next.
 
 It reads flat OpenDocument files (.fodt, .fods, .fodp and .fodg), with Python's `xml.etree.ElementTree` in a sandbox. Save zipped files, such as .odt, as flat XML first. Your originals are never changed.
 
@@ -82,7 +82,7 @@ No file from an office program has been converted yet, and no result has been op
 - Text that needs a span blocks if it can be shown in two licensed fonts, as a link can, or in two spellings of one, such as `Arial` and `arial`.
 - An invisible character, such as a zero-width space, blocks unless a replacement's list has it.
 
-**The report leaves some things out.** It doesn't mention an empty policy, a linked folder, which is skipped, or a file with an ending that refont doesn't know, such as .otm, .odm, .oth or .xml. A copy doesn't keep its original's permissions.
+**The report leaves some things out.** It doesn't mention that a policy is empty. Linked folders are skipped without a word, and so are files with other endings, such as .otm, .odm, .oth or .xml. A copy doesn't keep its original's permissions.
 
 **Some inputs are costly.** A long list of single code points is far slower than the same list as ranges. A template that needs spans for its fallbacks takes about 100 bytes of memory for each character.
 
