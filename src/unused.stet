@@ -4,7 +4,7 @@ import ./plan { Slot, StyleFonts, UsedSlots }
 import ./policy { Policy }
 import ./runs
 import ./script { Script }
-import ./styles { Chain, Format, Styles }
+import ./styles { Chain, Styles }
 import ./tree { Id, Tree }
 
 // The fonts that unused styles have to name from now on. No run has any of these slots, so no text
