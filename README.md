@@ -99,8 +99,8 @@ No file from an office program has been converted yet, and no result has been op
 - **Files are only read or newly created.** Only a file that has passed the checks below is saved, and it's handed over for saving with its own template's name.
 
 ### Checked on every template
-The editing isn't proved, so refont reads each result back before it writes it, and refuses one that fails any of these checks.
-- **Each run has the same text, size and emphasis.** None is still in a licensed font, each new font has the characters that its run saves and shows, no sign has a new font, and text in other fonts keeps them. No new span starts inside a word or before an accent. This check finds runs as the conversion does, so it overlooks the same text.
+The editing isn't proved, so refont reads each result back before it writes it, and refuses one that fails any of these checks. What they take for the same emphasis and the same XML is only tested.
+- **Each run has the same text, size and emphasis.** None is still in a licensed font, each new font has the characters that its run saves and shows, no sign has a new font, and text in other fonts keeps them. A cut inside a word, or before an accent, is refused too. This check finds runs as the conversion does, so it overlooks the same text.
 - **The XML is the same, node for node.** Only the fonts that styles name may differ, only licensed fonts' declarations may go, and only declarations and spans that just set a font may be added. This check doesn't depend on finding runs, but both files are read by the same Python code.
 - **No licensed font is declared,** even in a template that's unchanged.
 
